@@ -163,3 +163,14 @@ pub proof fn equal_by_value(a: Fraction, b: Fraction) {
   a.numerator.equals_by_value(b.numerator)
   a.denominator.equals_by_value(b.denominator)
 }
+
+// x/d + y/d is (x + y)/d.
+pub proof fn numerators_add(a: Fraction, b: Fraction, sum: Fraction, x: Int, y: Int, d: Int) {
+  require a.is_ratio(x, d), b.is_ratio(y, d)
+  require sum.is_ratio(a.top() * b.bottom() + b.top() * a.bottom(), a.bottom() * b.bottom())
+  claim sum.is_ratio(x + y, d)
+
+  spec both = a.bottom() * b.bottom()
+  prove (a.top() * b.bottom() + b.top() * a.bottom()) * d == (x + y) * both
+  prove sum.top() * d * both == (x + y) * sum.bottom() * both
+}
