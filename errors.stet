@@ -1,0 +1,31 @@
+// Why a text was refused, and where.
+
+// The offset counts bytes from the start of the text.
+pub data Error { problem: Problem, offset: Size }
+
+pub type Problem =
+  | unknown_character
+  | unknown_word
+  | malformed_number
+  | too_many_digits(Size)
+  | expected_number
+  | expected_separator
+  | missing_unit
+
+Problem is Shown {
+  fn text(self) -> Text {
+    match self {
+      :unknown_character => "this character isn't part of a size"
+      :unknown_word => "this word isn't a unit or a label"
+      :malformed_number => "this isn't a number"
+      :too_many_digits(limit) => "this number has more than {limit} digits (max_digits)"
+      :expected_number => "expected a number"
+      :expected_separator => "expected an x between two sides"
+      :missing_unit => "this number needs a unit"
+    }
+  }
+}
+
+Error is Shown {
+  fn text(self) -> Text { "{@problem}, at byte {@offset}" }
+}

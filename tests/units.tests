@@ -1,0 +1,47 @@
+import sizes { Error, Fraction, Length, Settings, Unit }
+import ./helpers { read }
+
+test "a number and its unit make an exact length" {
+  expect sizes.parse("2.54 cm")[0].length == Length(Fraction(1), Unit.inch)
+  expect read(".5in") == "1/2 in"
+  expect read("007.50 m") == "7.5 m"
+  expect read("0 mm") == "0 mm"
+  expect read("30.480000000000000000000004 cm") == "30.480000000000000000000004 cm"
+}
+
+test "a unit has many spellings" {
+  expect read("5" + each("'", "′", "’", " ft", "FT.", " foot", " Feet")) == "5 ft"
+  expect read("5" + each("\"", "\u{2033}", "”", "''", "’’", "in", " in.", " inches", "\"."))
+    == "5 in"
+  expect read("5" + each("m", " metres", "\u{a0}meters")) == "5 m"
+}
+
+test "every unit is read by its symbol and its name" {
+  unit = each(Unit.all)
+  expect read("5 {each(unit.symbol, unit.name)}") == "5 {unit.symbol}"
+}
+
+test "sides have many separators" {
+  expect read("30cm{each("x", "X", " x ", " × ", "*", " by ")}4in") == "30 cm x 4 in"
+  expect read("2cmx.5cm") == "2 cm x 0.5 cm"
+}
+
+test "text that isn't a size is refused, with the place" {
+  expect read("") fails Error { problem: :expected_number, offset: 0 }
+  expect read("3 cm x") fails Error { problem: :expected_number, offset: 6 }
+  expect read("3 kg") fails Error { problem: :unknown_word, offset: 2 }
+  expect read("3 cm²") fails Error { problem: :unknown_character, offset: 4 }
+  expect read("1.2.3 cm") fails Error { problem: :malformed_number, offset: 0 }
+  expect read("3 cm 4 cm") fails Error { offset: 5, .. }
+  expect read("-3 cm") fails Error { offset: 0, .. }
+}
+
+test "the limit on digits can be changed, and its error names it" {
+  long = "9".repeat(101) + " m"
+  expect read(long[1..]) == long[1..]
+  expect read(long) fails Error { problem: :too_many_digits(100), offset: 0 }
+  expect read(long, Settings { max_digits: 101 }) == long
+
+  error = Error { problem: :too_many_digits(100), offset: 4 }
+  expect "{error}" == "this number has more than 100 digits (max_digits), at byte 4"
+}
