@@ -5,20 +5,35 @@ pub module
 import ./errors
 import ./exact/fraction
 import ./exact/length
+import ./meaning/resolve
+import ./readings
 import ./settings as options
 import ./syntax/grammar
 import ./syntax/tokens
-
-pub type WrittenSide = grammar.WrittenSide
 
 pub type Fraction = fraction.Fraction
 pub type Length = length.Length
 pub type Unit = length.Unit
 pub type Settings = options.Settings
+pub type Parsed = readings.Parsed
+pub type Reading = readings.Reading
+pub type Side = readings.Side
+pub type UnitSource = readings.UnitSource
+pub type Assumption = readings.Assumption
 pub type Error = errors.Error
 pub type Problem = errors.Problem
 
 // Reads a size with any number of sides. The whole text has to be part of the size.
-pub fn parse(text: Str, settings: Settings = Settings {}) -> List<grammar.WrittenSide> fails Error {
-  grammar.read_sides(tokens.tokenize(text, settings.max_digits), text.size)
+pub fn parse(text: Str, settings: Settings = Settings {}) -> Parsed fails Error {
+  phrase = grammar.read_phrase(tokens.tokenize(text, settings.max_digits), text.size)
+  distinct(resolve.all_readings(phrase, settings))
+}
+
+fn distinct(take candidates: List<Reading>) -> Parsed {
+  var kept = List<Reading>()
+  for reading in take candidates {
+    if not kept.any(other => other.says_same_as(reading)) { kept.push(reading) }
+  }
+
+  if kept is [only] { :one(only) } else { :ambiguous(kept) }
 }

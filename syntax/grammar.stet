@@ -3,14 +3,13 @@
 import ../errors { Error, Problem }
 import ../exact/fraction { Fraction }
 import ../exact/length { Length, Unit }
+import ./phrases { Phrase, Stated, WrittenSide }
 import ./tokens { Kind, Token }
-
-pub data WrittenSide { length: Length, unit: Unit }
 
 // `end` is the size of the text, which is where a missing token is reported.
 type Reader { tokens: [Token], at: Size = 0, end: Size }
 
-pub fn read_sides(tokens: [Token], end: Size) -> List<WrittenSide> {
+pub fn read_phrase(tokens: [Token], end: Size) -> Phrase {
   var reader = Reader { tokens, end }
   var sides: List<WrittenSide> = [reader.side()]
   while reader.peek() is not none {
@@ -18,14 +17,14 @@ pub fn read_sides(tokens: [Token], end: Size) -> List<WrittenSide> {
     sides.push(reader.side())
   }
 
-  sides
+  Phrase { sides }
 }
 
 fn Reader.side(edit self) -> WrittenSide {
   offset = @offset()
   amount = @amount() else fail @error(:expected_number)
-  unit = @unit() else fail Error { problem: :missing_unit, offset }
-  WrittenSide { length: Length(amount, unit), unit }
+  unit = @unit() else return WrittenSide { measure: :bare(amount), offset }
+  WrittenSide { measure: :stated(Stated { length: Length(amount, unit), unit }), offset }
 }
 
 fn Reader.amount(edit self) -> Fraction? {

@@ -1,7 +1,11 @@
 import sizes { Settings }
 
-// Writes out what a text was read as, so that a test can compare all of it in one line.
+// Writes out every reading of a text, so that a test can compare all of them in one line.
 pub fn read(text: Str, settings: Settings = Settings {}) -> Text {
-  sides = sizes.parse(text, settings)
-  sides.map(side => side.length.text_in(side.unit)).join(" x ")
+  sizes.parse(text, settings).readings().map(reading => "{reading}").join(" or ")
+}
+
+pub fn only(text: Str, settings: Settings = Settings {}) -> sizes.Reading {
+  :one(reading) = sizes.parse(text, settings) else panic("the text has several readings")
+  reading
 }

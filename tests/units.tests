@@ -1,8 +1,8 @@
 import sizes { Error, Fraction, Length, Settings, Unit }
-import ./helpers { read }
+import ./helpers { only, read }
 
 test "a number and its unit make an exact length" {
-  expect sizes.parse("2.54 cm")[0].length == Length(Fraction(1), Unit.inch)
+  expect only("2.54 cm").sides[0].length == Length(Fraction(1), Unit.inch)
   expect read(".5in") == "1/2 in"
   expect read("007.50 m") == "7.5 m"
   expect read("0 mm") == "0 mm"
