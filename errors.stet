@@ -8,6 +8,7 @@ pub type Problem =
   | unknown_word
   | malformed_number
   | too_many_digits(Size)
+  | improper_fraction
   | expected_number
   | expected_separator
   | missing_unit
@@ -19,6 +20,7 @@ Problem is Shown {
       :unknown_word => "this word isn't a unit or a label"
       :malformed_number => "this isn't a number"
       :too_many_digits(limit) => "this number has more than {limit} digits (max_digits)"
+      :improper_fraction => "a fraction after a whole number can't be more than 1"
       :expected_number => "expected a number"
       :expected_separator => "expected an x between two sides"
       :missing_unit => "this number needs a unit"

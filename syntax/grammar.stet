@@ -3,6 +3,7 @@
 import ../errors { Error, Problem }
 import ../exact/fraction { Fraction }
 import ../exact/length { Length, Unit }
+import ./numbers { Form, Number }
 import ./phrases { Phrase, Stated, WrittenSide }
 import ./tokens { Kind, Token }
 
@@ -22,15 +23,28 @@ pub fn read_phrase(tokens: [Token], end: Size) -> Phrase {
 
 fn Reader.side(edit self) -> WrittenSide {
   offset = @offset()
-  amount = @amount() else fail @error(:expected_number)
+  amount = @amount().value
   unit = @unit() else return WrittenSide { measure: :bare(amount), offset }
   WrittenSide { measure: :stated(Stated { length: Length(amount, unit), unit }), offset }
 }
 
-fn Reader.amount(edit self) -> Fraction? {
-  :number(amount) = try @peek() else return none
+// Reads a number, or a mixed number such as 3 1/2, 3-1/2 or 3 and 1/2.
+fn Reader.amount(edit self) -> Number {
+  :number(first) = @peek() else fail @error(:expected_number)
   @at += 1
-  amount
+  gap = if @peek() is some(:hyphen | :conjunction) { 1 } else { 0 }
+  if first.form != :whole { return first }
+  fraction = @number_ahead(gap, :fraction) else return first
+  @at += gap
+
+  // 5 11/2 is more likely 5 1 1/2 with a space missing than a way to write 10 1/2.
+  if fraction.compare(Fraction(1)) > 0 { fail @error(:improper_fraction) }
+  @at += 1
+  Number { value: first.value.add(fraction), form: :mixed }
+}
+
+fn Reader.number_ahead(self, ahead: Size, form: Form) -> Fraction? {
+  if @peek(ahead) is some(:number(number)) and number.form == form { number.value } else { none }
 }
 
 fn Reader.unit(edit self) -> Unit? {
@@ -39,7 +53,7 @@ fn Reader.unit(edit self) -> Unit? {
   unit
 }
 
-fn Reader.peek(self) -> Kind? { @tokens.get(@at)?.kind }
+fn Reader.peek(self, ahead: Size = 0) -> Kind? { @tokens.get(@at + ahead)?.kind }
 
 fn Reader.eat(edit self, kind: Kind) -> Bool {
   if @peek() != kind { return false }

@@ -4,16 +4,33 @@ import big { Nat }
 import ../errors { Error }
 import ../exact/fraction { Fraction }
 
-// Reads digits that may have a decimal point. `offset` is where they are in the whole text.
-pub fn read_decimal(written: Str, offset: Size, max_digits: Size) -> Fraction {
+// The form says what a number may be combined with: 3 1/2 is a mixed number, and 3.0 0.5 isn't.
+pub type Form = whole | decimal | fraction | mixed
+
+pub data Number { value: Fraction, form: Form }
+
+// Reads a number such as 3, 2.5 or 1/2. `offset` is where it is in the whole text.
+pub fn read_number(written: Str, offset: Size, max_digits: Size) -> Number {
   if written.bytes.count(byte => byte.is_digit()) > max_digits {
     fail Error { problem: :too_many_digits(max_digits), offset }
   }
 
-  (whole, after_point) = written.cut('.')
-  places = after_point else ""
-  ratio(whole + places, "1" + "0".repeat(places.size))
-    else fail Error { problem: :malformed_number, offset }
+  to_number(written) else fail Error { problem: :malformed_number, offset }
+}
+
+fn to_number(written: Str) -> Number? {
+  if written.cut('/') is (numerator, some(denominator)) {
+    return Number { value: try ratio(numerator, denominator), form: :fraction }
+  }
+
+  if written.cut('.') is (whole, some(places)) {
+    return Number {
+      value: try ratio(whole + places, "1" + "0".repeat(places.size)),
+      form: :decimal,
+    }
+  }
+
+  Number { value: try ratio(written, "1"), form: :whole }
 }
 
 fn ratio(numerator: Str, denominator: Str) -> Fraction? {

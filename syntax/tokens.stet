@@ -1,16 +1,17 @@
 // Splits a text into numbers, words and symbols.
 
 import scan
+import unicode
 import ../errors { Error }
-import ../exact/fraction { Fraction }
 import ../exact/length { Unit }
-import ./numbers
+import ./numbers { Number }
 import ./words
 
-pub type Kind = number(Fraction) | unit(Unit) | times
+pub type Kind = number(Number) | unit(Unit) | times | hyphen | conjunction
 
 pub data Token { kind: Kind, start: Size, end: Size }
 
+const fraction_slash = "\u{2044}"
 const digits = ascii_set("0123456789")
 const letters = ascii_set_where(byte => byte.is_letter())
 
@@ -18,9 +19,9 @@ pub fn tokenize(text: Str, max_digits: Size) -> List<Token> {
   var tokens = List<Token>(), scanner = scan.new(text)
   while scanner.peek() is some(character) {
     start = scanner.offset()
-    if character.is_digit() or is_mark_in_number(text, start) {
-      kind = read_number(edit scanner, text, max_digits)
-      tokens.push(Token { kind, start, end: scanner.offset() })
+    if eat_number(edit scanner) is some(written) {
+      number = numbers.read_number(written, start, max_digits)
+      tokens.push(Token { kind: :number(number), start, end: scanner.offset() })
     } else if character is 'a'..='z' | 'A'..='Z' {
       tokens.append(read_words(edit scanner))
     } else {
@@ -36,19 +37,39 @@ pub fn tokenize(text: Str, max_digits: Size) -> List<Token> {
   tokens
 }
 
-fn is_mark_in_number(text: Str, at: Size) -> Bool {
-  text.get(at) == '.' and text.get(at + 1) is some(next) and next.is_digit()
-}
-
-fn read_number(edit scanner: scan.Scanner, text: Str, max_digits: Size) -> Kind {
+// Returns the number that starts here, if one does, spelled in ASCII.
+fn eat_number(edit scanner: scan.Scanner) -> Text? {
   start = scanner.offset()
-  scanner.skip_while(digits)
-  while is_mark_in_number(text, scanner.offset()) {
+  first = try scanner.peek()
+  if first is '¼'..='¾' | '⅐'..='⅞' {
     _ = scanner.next()
+  } else if is_superscript(first) {
+    // With no slash after them, raised digits are an exponent, as in cm².
+    var ahead = scanner
+    _ = ahead.eat_chars_while(is_superscript)
+    if not eat_slash(edit ahead) { return none }
+    _ = ahead.eat_chars_while(character => character is '₀'..='₉' | '0'..='9')
+    scanner = ahead
+  } else {
     scanner.skip_while(digits)
+    while eat_mark_before_digit(edit scanner, start) { scanner.skip_while(digits) }
+    if scanner.offset() == start { return none }
   }
 
-  :number(numbers.read_decimal(scanner.text_since(start), start, max_digits))
+  unicode.nfkc(scanner.text_since(start)).replace(fraction_slash, "/")
+}
+
+fn is_superscript(character: Char) -> Bool { character is '⁰' | '¹' | '²' | '³' | '⁴'..='⁹' }
+
+fn eat_slash(edit scanner: scan.Scanner) -> Bool { scanner.eat("/") or scanner.eat(fraction_slash) }
+
+// Only a point can begin a number, as in .5.
+fn eat_mark_before_digit(edit scanner: scan.Scanner, start: Size) -> Bool {
+  var ahead = scanner
+  has_mark = ahead.eat(".") or (scanner.offset() > start and eat_slash(edit ahead))
+  if not (has_mark and ahead.peek() is some('0'..='9')) { return false }
+  scanner = ahead
+  true
 }
 
 fn read_words(edit scanner: scan.Scanner) -> List<Token> {

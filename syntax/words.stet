@@ -19,7 +19,11 @@ const times_letters = ascii_set("xX")
 
 fn meaning(word: Str) -> Kind? {
   if unit_named(word) is some(unit) { return :unit(unit) }
-  if word == "by" { :times } else { none }
+  match word {
+    "by" => :times
+    "and" => :conjunction
+    else => none
+  }
 }
 
 fn unit_named(word: Str) -> Unit? {
@@ -42,6 +46,8 @@ pub fn symbol(character: Char) -> Kind? {
     '\'' | '′' | '’' | '‘' | '´' => :unit(:foot)
     '"' | '\u{2033}' | '”' | '“' => :unit(:inch)
     '×' | '✕' | '*' => :times
+    '-' | '\u{2010}'..='\u{2013}' => :hyphen
+    '&' => :conjunction
     else => none
   }
 }
