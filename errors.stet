@@ -9,6 +9,7 @@ pub type Problem =
   | malformed_number
   | too_many_digits(Size)
   | improper_fraction
+  | not_a_remainder
   | expected_number
   | expected_separator
   | missing_unit
@@ -21,6 +22,7 @@ Problem is Shown {
       :malformed_number => "this isn't a number"
       :too_many_digits(limit) => "this number has more than {limit} digits (max_digits)"
       :improper_fraction => "a fraction after a whole number can't be more than 1"
+      :not_a_remainder => "this isn't a smaller part of the length before it"
       :expected_number => "expected a number"
       :expected_separator => "expected an x between two sides"
       :missing_unit => "this number needs a unit"

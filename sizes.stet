@@ -25,8 +25,8 @@ pub type Problem = errors.Problem
 
 // Reads a size with any number of sides. The whole text has to be part of the size.
 pub fn parse(text: Str, settings: Settings = Settings {}) -> Parsed fails Error {
-  phrase = grammar.read_phrase(tokens.tokenize(text, settings.max_digits), text.size)
-  distinct(resolve.all_readings(phrase, settings))
+  phrases = grammar.read_phrases(tokens.tokenize(text, settings.max_digits), text.size)
+  distinct(phrases.flat_map(phrase => resolve.all_readings(phrase, settings)))
 }
 
 fn distinct(take candidates: List<Reading>) -> Parsed {

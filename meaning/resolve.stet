@@ -22,7 +22,7 @@ fn resolve(phrase: Phrase, settings: Settings, habit: Sharing) -> Reading {
 fn measure(written: WrittenSide, shared: Unit?, settings: Settings) -> Side {
   match written.measure {
     :stated(stated) => {
-      Side { length: stated.length, unit: stated.unit, unit_source: :written, assumptions: [] }
+      Side { length: stated.length, unit: stated.smallest, unit_source: :written, assumptions: [] }
     }
     :bare(amount) => {
       if shared is some(unit) {

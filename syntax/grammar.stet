@@ -1,66 +1,65 @@
 // Groups tokens into sides. This records only what's written, and knows nothing of the defaults.
 
-import ../errors { Error, Problem }
-import ../exact/fraction { Fraction }
-import ../exact/length { Length, Unit }
-import ./numbers { Form, Number }
-import ./phrases { Phrase, Stated, WrittenSide }
-import ./tokens { Kind, Token }
+import ../errors { Error }
+import ./measures
+import ./phrases { Phrase, Style, WrittenSide }
+import ./reader { Reader }
+import ./tokens { Token }
 
-// `end` is the size of the text, which is where a missing token is reported.
-type Reader { tokens: [Token], at: Size = 0, end: Size }
+// Returns each different phrase that the tokens make in some style. If they make none, it fails
+// with what was wrong in the usual style. `end` is the size of the text.
+pub fn read_phrases(tokens: [Token], end: Size) -> List<Phrase> {
+  var found = List<Phrase>(), errors = List<Error>()
+  for style in styles(tokens) {
+    phrase = read_phrase(Reader { tokens, end }, style) catch error {
+      errors.push(error)
+      continue
+    }
 
-pub fn read_phrase(tokens: [Token], end: Size) -> Phrase {
-  var reader = Reader { tokens, end }
-  var sides: List<WrittenSide> = [reader.side()]
+    found.push_unique(phrase)
+  }
+
+  if found.is_empty() { fail errors[0] }
+  found
+}
+
+// Returns the styles that the tokens may be written in, with the usual one first.
+fn styles(tokens: [Token]) -> List<Style> {
+  var all: List<Style> = [Style {}]
+  all.append(all.map(style => Style { ..style, tail_keeps_unit: true }))
+  if may_be_comma_list(tokens) {
+    all.append(all.map(style => Style { ..style, commas_split: true }))
+  }
+
+  all
+}
+
+// A text that has another way to set its sides apart isn't using commas for that. Nor is
+// `5 feet, 3 inches`, which is a common way to write one length.
+fn may_be_comma_list(tokens: [Token]) -> Bool {
+  if tokens.any(token => token.kind is :times) { return false }
+  commas = tokens.count(token => token.kind is :comma)
+  commas > 1 or (commas == 1 and tokens.any(token => token.kind is :unit(unit) and unit.is_metric))
+}
+
+fn read_phrase(start: Reader, style: Style) -> Phrase {
+  var reader = copy start
+  var sides: List<WrittenSide> = [read_side(edit reader, style)]
   while reader.peek() is not none {
-    if not reader.eat(:times) { fail reader.error(:expected_separator) }
-    sides.push(reader.side())
+    read_separator(edit reader)
+    sides.push(read_side(edit reader, style))
   }
 
   Phrase { sides }
 }
 
-fn Reader.side(edit self) -> WrittenSide {
-  offset = @offset()
-  amount = @amount().value
-  unit = @unit() else return WrittenSide { measure: :bare(amount), offset }
-  WrittenSide { measure: :stated(Stated { length: Length(amount, unit), unit }), offset }
+fn read_separator(edit reader: Reader) {
+  if reader.eat(:times) { return }
+  if not (reader.eat(:comma) or reader.eat(:semicolon)) { fail reader.error(:expected_separator) }
+  _ = reader.eat(:conjunction)
 }
 
-// Reads a number, or a mixed number such as 3 1/2, 3-1/2 or 3 and 1/2.
-fn Reader.amount(edit self) -> Number {
-  :number(first) = @peek() else fail @error(:expected_number)
-  @at += 1
-  gap = if @peek() is some(:hyphen | :conjunction) { 1 } else { 0 }
-  if first.form != :whole { return first }
-  fraction = @number_ahead(gap, :fraction) else return first
-  @at += gap
-
-  // 5 11/2 is more likely 5 1 1/2 with a space missing than a way to write 10 1/2.
-  if fraction.compare(Fraction(1)) > 0 { fail @error(:improper_fraction) }
-  @at += 1
-  Number { value: first.value.add(fraction), form: :mixed }
+fn read_side(edit reader: Reader, style: Style) -> WrittenSide {
+  offset = reader.offset()
+  WrittenSide { measure: measures.read_measure(edit reader, style), offset }
 }
-
-fn Reader.number_ahead(self, ahead: Size, form: Form) -> Fraction? {
-  if @peek(ahead) is some(:number(number)) and number.form == form { number.value } else { none }
-}
-
-fn Reader.unit(edit self) -> Unit? {
-  :unit(unit) = try @peek() else return none
-  @at += 1
-  unit
-}
-
-fn Reader.peek(self, ahead: Size = 0) -> Kind? { @tokens.get(@at + ahead)?.kind }
-
-fn Reader.eat(edit self, kind: Kind) -> Bool {
-  if @peek() != kind { return false }
-  @at += 1
-  true
-}
-
-fn Reader.offset(self) -> Size { @tokens.get(@at)?.start else @end }
-
-fn Reader.error(self, problem: Problem) -> Error { Error { problem, offset: @offset() } }

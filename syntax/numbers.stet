@@ -7,30 +7,26 @@ import ../exact/fraction { Fraction }
 // The form says what a number may be combined with: 3 1/2 is a mixed number, and 3.0 0.5 isn't.
 pub type Form = whole | decimal | fraction | mixed
 
-pub data Number { value: Fraction, form: Form }
+pub data Number { value: Fraction, form: Form, digits: Size }
 
 // Reads a number such as 3, 2.5 or 1/2. `offset` is where it is in the whole text.
 pub fn read_number(written: Str, offset: Size, max_digits: Size) -> Number {
-  if written.bytes.count(byte => byte.is_digit()) > max_digits {
-    fail Error { problem: :too_many_digits(max_digits), offset }
-  }
-
-  to_number(written) else fail Error { problem: :malformed_number, offset }
+  digits = written.bytes.count(byte => byte.is_digit())
+  if digits > max_digits { fail Error { problem: :too_many_digits(max_digits), offset } }
+  (value, form) = evaluate(written) else fail Error { problem: :malformed_number, offset }
+  Number { value, form, digits }
 }
 
-fn to_number(written: Str) -> Number? {
+fn evaluate(written: Str) -> (Fraction, Form)? {
   if written.cut('/') is (numerator, some(denominator)) {
-    return Number { value: try ratio(numerator, denominator), form: :fraction }
+    return (try ratio(numerator, denominator), :fraction)
   }
 
   if written.cut('.') is (whole, some(places)) {
-    return Number {
-      value: try ratio(whole + places, "1" + "0".repeat(places.size)),
-      form: :decimal,
-    }
+    return (try ratio(whole + places, "1" + "0".repeat(places.size)), :decimal)
   }
 
-  Number { value: try ratio(written, "1"), form: :whole }
+  (try ratio(written, "1"), :whole)
 }
 
 fn ratio(numerator: Str, denominator: Str) -> Fraction? {

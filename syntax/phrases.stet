@@ -9,11 +9,30 @@ pub data WrittenSide { measure: Measure, offset: Size }
 
 pub type Measure = stated(Stated) | bare(Fraction)
 
-// A length whose unit is written on its own side.
-pub data Stated { length: Length, unit: Unit }
+// A length whose unit is written on its own side. 5 ft 3 in has two units, and 30 cm has one.
+pub data Stated { length: Length, largest: Unit, smallest: Unit }
+
+// The habits that change what a text says. A writer is taken to keep to one style in a text, so the
+// number of readings doesn't grow with the number of sides.
+pub data Style {
+  // `5 ft 1/2` is 5 1/2 ft and `1m5` is 1.5 m, where they'd usually end in inches and centimeters.
+  tail_keeps_unit: Bool = false,
+  // `2 m, 30 cm` is two sides.
+  commas_split: Bool = false,
+}
+
+pub fn Stated.new(amount: Fraction, unit: Unit) -> Stated {
+  Stated { length: Length(amount, unit), largest: unit, smallest: unit }
+}
+
+pub fn Stated.plus(self, amount: Fraction, unit: Unit) -> Stated {
+  Stated { length: @length.add(Length(amount, unit)), largest: @largest, smallest: unit }
+}
 
 pub spec fn Phrase.has_unit(self, unit: Unit) -> Bool {
-  any side in @sides { side.measure is :stated(stated) and stated.unit == unit }
+  any side in @sides {
+    side.measure is :stated(stated) and (stated.largest == unit or stated.smallest == unit)
+  }
 }
 
 pub spec fn Phrase.has_no_unit(self) -> Bool {

@@ -7,7 +7,7 @@ import ../exact/length { Unit }
 import ./numbers { Number }
 import ./words
 
-pub type Kind = number(Number) | unit(Unit) | times | hyphen | conjunction
+pub type Kind = number(Number) | unit(Unit) | times | hyphen | conjunction | comma | semicolon
 
 pub data Token { kind: Kind, start: Size, end: Size }
 

@@ -47,6 +47,8 @@ pub fn symbol(character: Char) -> Kind? {
     '"' | '\u{2033}' | '”' | '“' => :unit(:inch)
     '×' | '✕' | '*' => :times
     '-' | '\u{2010}'..='\u{2013}' => :hyphen
+    ',' => :comma
+    ';' => :semicolon
     '&' => :conjunction
     else => none
   }

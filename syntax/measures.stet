@@ -1,0 +1,129 @@
+// Reads the length of one side, such as 30, 2.5 cm or 5 ft 3 1/2 in.
+
+import ../errors { Error }
+import ../exact/fraction { Fraction }
+import ../exact/length { Length, Unit }
+import ./numbers { Form, Number }
+import ./phrases { Measure, Stated, Style }
+import ./reader { Reader }
+
+pub fn read_measure(edit reader: Reader, style: Style) -> Measure {
+  first = read_amount(edit reader)
+  unit = read_unit(edit reader) else return :bare(first.value)
+
+  var stated = Stated(first.value, unit), last = first
+  while read_part(edit reader, stated.smallest, style) is some((amount, smaller)) {
+    stated = stated.plus(amount.value, smaller)
+    last = amount
+  }
+
+  if last.form == :whole and read_tail(edit reader, stated.smallest, style) is some((rest, of)) {
+    stated = stated.plus(rest, of)
+  }
+
+  :stated(stated)
+}
+
+// Reads a number, or a mixed number such as 3 1/2, 3-1/2 or 3 and 1/2.
+fn read_amount(edit reader: Reader) -> Number {
+  :number(first) = reader.peek() else fail reader.error(:expected_number)
+  reader.skip()
+  if first.form != :whole { return first }
+  gap = if reader.peek() is some(:hyphen | :conjunction) { 1 } else { 0 }
+  fraction = number_ahead(reader, gap, :fraction) else return first
+  reader.skip(gap)
+
+  // 5 11/2 is more likely 5 1 1/2 with a space missing than a way to write 10 1/2.
+  if fraction.compare(Fraction(1)) > 0 { fail reader.error(:improper_fraction) }
+  reader.skip()
+  Number { ..first, value: first.value.add(fraction), form: :mixed }
+}
+
+fn number_ahead(reader: Reader, ahead: Size, form: Form) -> Fraction? {
+  :number(number) = try reader.peek(ahead) else return none
+  if number.form == form { number.value } else { none }
+}
+
+// A hyphen may come first, as in 30-inch.
+pub fn read_unit(edit reader: Reader) -> Unit? {
+  gap = if reader.peek() == :hyphen { 1 } else { 0 }
+  :unit(unit) = try reader.peek(gap) else return none
+  reader.skip(gap + 1)
+  unit
+}
+
+// Only feet are joined to the rest by a hyphen, as in 5'-3". Elsewhere it's likely to be a range.
+fn skip_joint(edit reader: Reader, larger: Unit) -> Bool {
+  reader.eat(:conjunction) or (larger == :foot and reader.eat(:hyphen))
+}
+
+// Reads a further amount that has a smaller unit, such as the 3 in of 5 ft 3 in.
+fn read_part(edit reader: Reader, larger: Unit, style: Style) -> (Number, Unit)? {
+  var ahead = reader
+  has_comma = not style.commas_split and ahead.eat(:comma)
+  may_be_next_side = has_comma or ahead.peek() == :conjunction
+  _ = skip_joint(edit ahead, larger)
+  if ahead.peek() is not some(:number(_)) { return none }
+
+  offset = ahead.offset()
+  amount = read_amount(edit ahead)
+  unit = try read_unit(edit ahead)
+  if not is_remainder(amount.value, unit, larger) {
+    if may_be_next_side { return none }
+    fail Error { problem: :not_a_remainder, offset }
+  }
+
+  reader = ahead
+  (amount, unit)
+}
+
+// Reads a last amount whose unit is left out, as in 5'3, 1m20 or 3" 1/2.
+fn read_tail(edit reader: Reader, larger: Unit, style: Style) -> (Fraction, Unit)? {
+  var ahead = reader
+  is_after_and = ahead.peek() == :conjunction
+  _ = skip_joint(edit ahead, larger)
+  if ahead.peek() is not some(:number(_)) { return none }
+
+  offset = ahead.offset()
+  amount = read_amount(edit ahead)
+  if ahead.peek() is some(:unit(_)) or (is_after_and and amount.form != :fraction) { return none }
+  tail = interpret_tail(amount, larger, is_after_and, style)
+    else fail Error { problem: :not_a_remainder, offset }
+  reader = ahead
+  tail
+}
+
+fn interpret_tail(
+  amount: Number,
+  larger: Unit,
+  is_after_and: Bool,
+  style: Style,
+) -> (Fraction, Unit)? {
+  value = amount.value
+  if amount.form == :fraction and (larger != :foot or is_after_and or style.tail_keeps_unit) {
+    return if value.compare(Fraction(1)) < 0 { (value, larger) } else { none }
+  }
+
+  if larger == :meter and amount.form == :whole and amount.digits == 1 and style.tail_keeps_unit {
+    return (value.mul(Fraction(1, 10)), larger)
+  }
+
+  unit = try next_smaller(larger)
+  if is_remainder(value, unit, larger) { (value, unit) } else { none }
+}
+
+table next_smaller(unit: Unit) -> Unit? {
+  :yard       => :foot
+  :foot       => :inch
+  :meter      => :centimeter
+  :centimeter => :millimeter
+  :inch or :millimeter or :decimeter or :kilometer => none
+}
+
+// In `6 ft 72 in` or `12 in 30 cm`, the second amount restates the first or is another side, and
+// adding the two would give a length that nobody meant.
+fn is_remainder(amount: Fraction, unit: Unit, larger: Unit) -> Bool {
+  unit.is_metric == larger.is_metric
+    and unit.micrometers < larger.micrometers
+    and Length(amount, unit).compare(Length(Fraction(1), larger)) < 0
+}

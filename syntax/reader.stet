@@ -1,0 +1,21 @@
+// A position in a list of tokens. It's cheap to copy, which is how the grammar looks ahead.
+
+import ../errors { Error, Problem }
+import ./tokens { Kind, Token }
+
+// `end` is where a token that's missing from the end is reported.
+pub data Reader { tokens: [Token], at: Size = 0, end: Size }
+
+pub fn Reader.peek(self, ahead: Size = 0) -> Kind? { @tokens.get(@at + ahead)?.kind }
+
+pub fn Reader.skip(edit self, count: Size = 1) { @at += count }
+
+pub fn Reader.eat(edit self, kind: Kind) -> Bool {
+  if @peek() != kind { return false }
+  @skip()
+  true
+}
+
+pub fn Reader.offset(self) -> Size { @tokens.get(@at)?.start else @end }
+
+pub fn Reader.error(self, problem: Problem) -> Error { Error { problem, offset: @offset() } }

@@ -1,0 +1,59 @@
+import sizes { Error, Settings }
+import ./helpers { only, read }
+
+test "feet and inches make one length" {
+  text = each(
+    "5 ft 3 1/2 in",
+    "5'3½\"",
+    "5'-3 1/2\"",
+    "5' 3-1/2''",
+    "5ft.3.5in.",
+    "5'3\" 1/2",
+    "5 feet, 3 1/2 inches",
+    "5 feet and 3.5 inches",
+    "5'3.5",
+    "5-foot-3 1/2",
+  )
+  expect read(text) == "63 1/2 in"
+}
+
+test "other units combine too" {
+  expect read("1 yd 2 ft 3 in") == "63 in"
+  expect read("1 m 20 cm 5 mm") == "1205 mm"
+  expect read("1m20 x 30cm5") == "120 cm x 305 mm"
+  expect read("2 m and 1/2") == "2.5 m"
+}
+
+test "the unit left off the end comes from the one before it, and not from the default" {
+  reading = only("5'3", Settings { unit: :centimeter })
+  expect "{reading}" == "63 in" and reading.assumptions().is_empty()
+}
+
+test "a short tail has two readings" {
+  expect read("1m5") == "105 cm or 1.5 m"
+  expect read("1m05") == "105 cm"
+  expect read("5 ft 1/2") == "60 1/2 in or 5 1/2 ft"
+  expect read("5 ft 1/2 in") == "60 1/2 in"
+  expect read("5 ft and 1/2") == "5 1/2 ft"
+}
+
+test "a side next to one with two units may be in either" {
+  expect read("30 x 6'8\"") == "30 ft x 80 in or 30 in x 80 in"
+}
+
+test "a comma separates sides, unless it's within a length" {
+  expect read("30, 40, and 50 cm") == "30 cm x 40 cm x 50 cm"
+  expect read("30 cm, 2 m") == "30 cm x 2 m"
+  expect read("6 ft, 30 in") == "6 ft x 30 in"
+  expect read("6 ft; 3 in") == "6 ft x 3 in"
+  expect read("5 ft, 3 in x 6 ft, 2 in") == "63 in x 74 in"
+  expect read("2 m, 30 cm") == "230 cm or 2 m x 30 cm"
+  expect read("6 ft, 3 in, 4 in") == "75 in x 4 in or 6 ft x 3 in x 4 in"
+}
+
+test "amounts that aren't parts of one length are never added" {
+  text = each("6 ft 72 in", "6 ft 12", "6 ft 10 cm", "6 in 0 ft", "6 cm 0 cm", "6 in 2", "6 in 3/2")
+  expect read(text) fails Error { problem: :not_a_remainder, offset: 5 }
+  expect read("2.5 m 30") fails Error { problem: :expected_separator, offset: 6 }
+  expect read("1 m - 50 cm") fails Error { problem: :expected_separator, offset: 4 }
+}
