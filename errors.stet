@@ -10,6 +10,7 @@ pub type Problem =
   | too_many_digits(Size)
   | improper_fraction
   | not_a_remainder
+  | may_be_range
   | expected_number
   | expected_separator
   | missing_unit
@@ -23,6 +24,7 @@ Problem is Shown {
       :too_many_digits(limit) => "this number has more than {limit} digits (max_digits)"
       :improper_fraction => "a fraction after a whole number can't be more than 1"
       :not_a_remainder => "this isn't a smaller part of the length before it"
+      :may_be_range => "this may be a range, and a side has one length"
       :expected_number => "expected a number"
       :expected_separator => "expected an x between two sides"
       :missing_unit => "this number needs a unit"

@@ -15,7 +15,7 @@ pub data Side { length: Length, unit: Unit, unit_source: UnitSource, assumptions
 pub type UnitSource = written | shared | assumed
 
 // Something that the text didn't say, and that was taken from the settings.
-pub type Assumption = unit(Unit)
+pub type Assumption = unit(Unit) | feet_dash_inches
 
 // Returns every reading, with the most usual one first.
 pub fn Parsed.readings(self) -> List<Reading> {
@@ -52,6 +52,7 @@ Assumption is Shown {
   fn text(self) -> Text {
     match self {
       :unit(unit) => "the unit is {unit.symbol}"
+      :feet_dash_inches => "the hyphen is between feet and inches"
     }
   }
 }

@@ -1,36 +1,70 @@
 // Fills in what a phrase leaves out, first from the rest of the text and then from the settings.
 
 import ../errors { Error }
+import ../exact/fraction { Fraction }
 import ../exact/length { Length, Unit }
 import ../readings { Reading, Side }
 import ../settings { Settings }
 import ../syntax/phrases { Phrase, WrittenSide }
-import ./sharing { Sharing }
+import ./sharing { Sharing, shared_units }
 
-// Returns each way to read the phrase. Some of them may say the same thing.
+// The choices that one reading makes.
+data Habit { sharing: Sharing, dash_is_feet: Bool }
+
+// Returns each way to read the phrase. Some of them may say the same thing. If one of them can't be
+// finished, this fails, since the others would be passed off as all that the text can mean.
 pub fn all_readings(phrase: Phrase, settings: Settings) -> List<Reading> {
-  Sharing.all.map(habit => resolve(phrase, settings, habit))
+  var readings = List<Reading>()
+  for dash_is_feet in [false, true] {
+    for sharing in Sharing.all {
+      readings.push(resolve(phrase, settings, Habit { sharing, dash_is_feet }))
+    }
+  }
+
+  readings
 }
 
-fn resolve(phrase: Phrase, settings: Settings, habit: Sharing) -> Reading {
-  shared = sharing.shared_units(phrase, habit)
+fn resolve(phrase: Phrase, settings: Settings, habit: Habit) -> Reading {
+  shared = shared_units(phrase, habit.sharing)
   var sides = List<Side>()
-  for index, written in phrase.sides { sides.push(measure(written, shared[index], settings)) }
+  for index, written in phrase.sides {
+    sides.push(measure(written, shared[index], settings, habit))
+  }
+
   Reading { sides }
 }
 
-fn measure(written: WrittenSide, shared: Unit?, settings: Settings) -> Side {
+fn measure(written: WrittenSide, shared: Unit?, settings: Settings, habit: Habit) -> Side {
+  offset = written.offset
   match written.measure {
     :stated(stated) => {
       Side { length: stated.length, unit: stated.smallest, unit_source: :written, assumptions: [] }
     }
-    :bare(amount) => {
-      if shared is some(unit) {
-        return Side { length: Length(amount, unit), unit, unit_source: :shared, assumptions: [] }
+    :bare(amount) => with_unit(amount, shared, settings, offset)
+    :pair(length) => {
+      is_beside_metric = shared is some(unit) and unit.is_metric
+      if is_beside_metric or not settings.feet_dash_inches {
+        fail Error { problem: :may_be_range, offset }
       }
 
-      unit = settings.unit else fail Error { problem: :missing_unit, offset: written.offset }
-      Side { length: Length(amount, unit), unit, unit_source: :assumed, assumptions: [:unit(unit)] }
+      as_feet_and_inches(length)
     }
+    :dashed(dashed) if habit.dash_is_feet and settings.feet_dash_inches and shared is none => {
+      as_feet_and_inches(dashed.feet_and_inches)
+    }
+    :dashed(dashed) => with_unit(dashed.mixed, shared, settings, offset)
   }
+}
+
+fn with_unit(amount: Fraction, shared: Unit?, settings: Settings, offset: Size) -> Side {
+  if shared is some(unit) {
+    return Side { length: Length(amount, unit), unit, unit_source: :shared, assumptions: [] }
+  }
+
+  unit = settings.unit else fail Error { problem: :missing_unit, offset }
+  Side { length: Length(amount, unit), unit, unit_source: :assumed, assumptions: [:unit(unit)] }
+}
+
+fn as_feet_and_inches(length: Length) -> Side {
+  Side { length, unit: :inch, unit_source: :assumed, assumptions: [:feet_dash_inches] }
 }

@@ -4,12 +4,25 @@ import ../errors { Error }
 import ../exact/fraction { Fraction }
 import ../exact/length { Length, Unit }
 import ./numbers { Form, Number }
-import ./phrases { Measure, Stated, Style }
+import ./phrases { Dashed, Measure, Stated, Style }
 import ./reader { Reader }
 
 pub fn read_measure(edit reader: Reader, style: Style) -> Measure {
+  offset = reader.offset()
+  dashed = feet_dash_number(reader)
+  if dashed is some((feet, next)) and next.form != :fraction {
+    reader.skip(2)
+    inches = read_amount(edit reader).value
+    return pair(feet, inches, read_unit(edit reader))
+      else fail Error { problem: :may_be_range, offset }
+  }
+
   first = read_amount(edit reader)
-  unit = read_unit(edit reader) else return :bare(first.value)
+  unit = read_unit(edit reader) else {
+    (feet, inches) = dashed else return :bare(first.value)
+    as_pair = Stated(feet, :foot).plus(inches.value, :inch)
+    return :dashed(Dashed { mixed: first.value, feet_and_inches: as_pair.length })
+  }
 
   var stated = Stated(first.value, unit), last = first
   while read_part(edit reader, stated.smallest, style) is some((amount, smaller)) {
@@ -22,6 +35,27 @@ pub fn read_measure(edit reader: Reader, style: Style) -> Measure {
   }
 
   :stated(stated)
+}
+
+// Returns the numbers on each side of the hyphen, if something like 6-2 or 1-1/2 comes next.
+fn feet_dash_number(reader: Reader) -> (Fraction, Number)? {
+  feet = try number_ahead(reader, 0, :whole)
+  if reader.peek(1) == :hyphen and reader.peek(2) is some(:number(next)) {
+    (feet, next)
+  } else {
+    none
+  }
+}
+
+// With a unit, 6-2" can only be feet and inches, but 6-8" is just as likely to be a range.
+fn pair(feet: Fraction, inches: Fraction, unit: Unit?) -> Measure? {
+  if not is_remainder(inches, :inch, :foot) { return none }
+  stated = Stated(feet, :foot).plus(inches, :inch)
+  match unit {
+    none => :pair(stated.length)
+    some(:foot | :inch) if feet.compare(inches) >= 0 => :stated(stated)
+    else => none
+  }
 }
 
 // Reads a number, or a mixed number such as 3 1/2, 3-1/2 or 3 and 1/2.

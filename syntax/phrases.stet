@@ -7,7 +7,14 @@ pub data Phrase { sides: List<WrittenSide> }
 
 pub data WrittenSide { measure: Measure, offset: Size }
 
-pub type Measure = stated(Stated) | bare(Fraction)
+pub type Measure =
+  | stated(Stated)
+  | bare(Fraction)  // 30
+  | pair(Length)    // 6-2, which can only be feet and inches
+  | dashed(Dashed)  // 1-1/2
+
+// The two things that a whole number, a hyphen and a fraction can mean.
+pub data Dashed { mixed: Fraction, feet_and_inches: Length }
 
 // A length whose unit is written on its own side. 5 ft 3 in has two units, and 30 cm has one.
 pub data Stated { length: Length, largest: Unit, smallest: Unit }
