@@ -14,6 +14,7 @@ pub type Problem =
   | expected_number
   | expected_separator
   | missing_unit
+  | repeated_axis
 
 Problem is Shown {
   fn text(self) -> Text {
@@ -28,6 +29,7 @@ Problem is Shown {
       :expected_number => "expected a number"
       :expected_separator => "expected an x between two sides"
       :missing_unit => "this number needs a unit"
+      :repeated_axis => "an earlier side has the same label"
     }
   }
 }

@@ -8,8 +8,17 @@ pub type Parsed = one(Reading) | ambiguous(List<Reading>)
 // The sides are in the order that they were written.
 pub data Reading { sides: List<Side> }
 
-// `unit` is the one that the side was read in, or the smallest if it has several.
-pub data Side { length: Length, unit: Unit, unit_source: UnitSource, assumptions: List<Assumption> }
+pub data Side {
+  length: Length,
+  // This is none if neither the text nor the settings say which side it is.
+  axis: Axis? = none,
+  // The unit that the side was read in, or the smallest if it has several.
+  unit: Unit,
+  unit_source: UnitSource,
+  assumptions: List<Assumption> = [],
+}
+
+pub type Axis = length | width | height | depth | thickness | diameter
 
 // A shared unit was written elsewhere in the text, and an assumed one came from the settings.
 pub type UnitSource = written | shared | assumed
@@ -25,6 +34,11 @@ pub fn Parsed.readings(self) -> List<Reading> {
   }
 }
 
+// Returns the length of the side that has this axis, if one does.
+pub fn Reading.along(self, axis: Axis) -> Length? {
+  @sides.first_where(side => side.axis == axis)?.length
+}
+
 // Returns the assumptions of all the sides, each with the index of its side.
 pub fn Reading.assumptions(self) -> List<(Size, Assumption)> {
   var all = List<(Size, Assumption)>()
@@ -37,7 +51,7 @@ pub fn Reading.assumptions(self) -> List<(Size, Assumption)> {
 
 // Two readings say the same thing if they differ only in how they were reached.
 pub fn Reading.says_same_as(self, other: Reading) -> Bool {
-  @sides.map(side => side.length) == other.sides.map(side => side.length)
+  @sides.map(side => (side.length, side.axis)) == other.sides.map(side => (side.length, side.axis))
 }
 
 Reading is Shown {
@@ -45,7 +59,10 @@ Reading is Shown {
 }
 
 Side is Shown {
-  fn text(self) -> Text { @length.text_in(@unit) }
+  fn text(self) -> Text {
+    amount = @length.text_in(@unit)
+    if @axis is some(axis) { "{axis.name} {amount}" } else { amount }
+  }
 }
 
 Assumption is Shown {

@@ -18,6 +18,7 @@ pub type Settings = options.Settings
 pub type Parsed = readings.Parsed
 pub type Reading = readings.Reading
 pub type Side = readings.Side
+pub type Axis = readings.Axis
 pub type UnitSource = readings.UnitSource
 pub type Assumption = readings.Assumption
 pub type Error = errors.Error

@@ -28,7 +28,11 @@ fn resolve(phrase: Phrase, settings: Settings, habit: Habit) -> Reading {
   shared = shared_units(phrase, habit.sharing)
   var sides = List<Side>()
   for index, written in phrase.sides {
-    sides.push(measure(written, shared[index], settings, habit))
+    if written.label is not none and sides.any(side => side.axis == written.label) {
+      fail Error { problem: :repeated_axis, offset: written.offset }
+    }
+
+    sides.push(Side { ..measure(written, shared[index], settings, habit), axis: written.label })
   }
 
   Reading { sides }
@@ -38,16 +42,16 @@ fn measure(written: WrittenSide, shared: Unit?, settings: Settings, habit: Habit
   offset = written.offset
   match written.measure {
     :stated(stated) => {
-      Side { length: stated.length, unit: stated.smallest, unit_source: :written, assumptions: [] }
+      Side { length: stated.length, unit: stated.smallest, unit_source: :written }
     }
     :bare(amount) => with_unit(amount, shared, settings, offset)
-    :pair(length) => {
+    :pair(pair) => {
       is_beside_metric = shared is some(unit) and unit.is_metric
       if is_beside_metric or not settings.feet_dash_inches {
         fail Error { problem: :may_be_range, offset }
       }
 
-      as_feet_and_inches(length)
+      as_feet_and_inches(pair.length)
     }
     :dashed(dashed) if habit.dash_is_feet and settings.feet_dash_inches and shared is none => {
       as_feet_and_inches(dashed.feet_and_inches)
@@ -58,7 +62,7 @@ fn measure(written: WrittenSide, shared: Unit?, settings: Settings, habit: Habit
 
 fn with_unit(amount: Fraction, shared: Unit?, settings: Settings, offset: Size) -> Side {
   if shared is some(unit) {
-    return Side { length: Length(amount, unit), unit, unit_source: :shared, assumptions: [] }
+    return Side { length: Length(amount, unit), unit, unit_source: :shared }
   }
 
   unit = settings.unit else fail Error { problem: :missing_unit, offset }

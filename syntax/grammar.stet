@@ -1,6 +1,7 @@
 // Groups tokens into sides. This records only what's written, and knows nothing of the defaults.
 
 import ../errors { Error }
+import ../readings { Axis }
 import ./measures
 import ./phrases { Phrase, Style, WrittenSide }
 import ./reader { Reader }
@@ -27,6 +28,10 @@ pub fn read_phrases(tokens: [Token], end: Size) -> List<Phrase> {
 fn styles(tokens: [Token]) -> List<Style> {
   var all: List<Style> = [Style {}]
   all.append(all.map(style => Style { ..style, tail_keeps_unit: true }))
+  if tokens.any(token => token.kind is :label(_)) {
+    all.append(all.map(style => Style { ..style, label_leads: true }))
+  }
+
   if may_be_comma_list(tokens) {
     all.append(all.map(style => Style { ..style, commas_split: true }))
   }
@@ -37,29 +42,75 @@ fn styles(tokens: [Token]) -> List<Style> {
 // A text that has another way to set its sides apart isn't using commas for that. Nor is
 // `5 feet, 3 inches`, which is a common way to write one length.
 fn may_be_comma_list(tokens: [Token]) -> Bool {
-  if tokens.any(token => token.kind is :times) { return false }
+  if tokens.any(token => token.kind is :times | :label(_) | :adjective(_)) { return false }
   commas = tokens.count(token => token.kind is :comma)
   commas > 1 or (commas == 1 and tokens.any(token => token.kind is :unit(unit) and unit.is_metric))
 }
 
 fn read_phrase(start: Reader, style: Style) -> Phrase {
-  var reader = copy start
-  var sides: List<WrittenSide> = [read_side(edit reader, style)]
-  while reader.peek() is not none {
-    read_separator(edit reader)
-    sides.push(read_side(edit reader, style))
+  var reader = copy start, sides = List<WrittenSide>()
+  loop {
+    (side, ends_in_label) = read_side(edit reader, style)
+    sides.push(side)
+    if reader.peek() is none { return Phrase { sides } }
+    read_separator(edit reader, ends_in_label)
+  }
+}
+
+fn read_separator(edit reader: Reader, is_after_label: Bool) {
+  if reader.eat(:times) { return }
+  if reader.eat(:comma) or reader.eat(:semicolon) {
+    _ = reader.eat(:conjunction)
+    return
   }
 
-  Phrase { sides }
+  // A label sets two sides apart by itself. Without one, `1 200` or `30 - 40` may be a single side.
+  gap = if reader.peek() is some(:conjunction | :slash | :hyphen) { 1 } else { 0 }
+  if not (is_after_label or reader.peek(gap) is some(:label(_))) {
+    fail reader.error(:expected_separator)
+  }
+
+  reader.skip(gap)
 }
 
-fn read_separator(edit reader: Reader) {
-  if reader.eat(:times) { return }
-  if not (reader.eat(:comma) or reader.eat(:semicolon)) { fail reader.error(:expected_separator) }
-  _ = reader.eat(:conjunction)
-}
+// Returns the side, and whether its label came after its number.
+fn read_side(edit reader: Reader, style: Style) -> (WrittenSide, Bool) {
+  leading = read_label(edit reader)
+  var unit = measures.read_unit(edit reader)
+  if leading is not none { _ = reader.eat(:colon) or reader.eat(:hyphen) }
 
-fn read_side(edit reader: Reader, style: Style) -> WrittenSide {
   offset = reader.offset()
-  WrittenSide { measure: measures.read_measure(edit reader, style), offset }
+  var measure = measures.read_measure(edit reader, style)
+  trailing = if leading is none { read_trailing_label(edit reader, style) } else { none }
+  if trailing is not none and measure is not :stated(_) {
+    unit = measures.read_unit(edit reader) else unit
+  }
+
+  if unit is some(written) { measure = measures.with_unit(measure, written, offset) }
+  (WrittenSide { measure, label: leading else trailing, offset }, trailing is not none)
+}
+
+fn read_label(edit reader: Reader) -> Axis? {
+  :label(axis) = try reader.peek() else return none
+  reader.skip()
+  axis
+}
+
+fn read_trailing_label(edit reader: Reader, style: Style) -> Axis? {
+  gap = if reader.peek() == :hyphen { 1 } else { 0 }
+  if reader.peek(gap) is some(:adjective(axis)) {
+    reader.skip(gap + 1)
+    return axis
+  }
+
+  if label_leads_next_side(reader, style) { none } else { read_label(edit reader) }
+}
+
+// A label between two numbers goes with the one that it touches, or else as the style says.
+fn label_leads_next_side(reader: Reader, style: Style) -> Bool {
+  after = if reader.peek(1) is some(:unit(_)) { 2 } else { 1 }
+  if reader.peek(after) == :colon { return true }
+  if reader.peek(after) is not some(:number(_)) { return false }
+  touches_next = reader.touches_previous(after)
+  if touches_next != reader.touches_previous(0) { touches_next } else { style.label_leads }
 }

@@ -4,7 +4,7 @@ import ../errors { Error }
 import ../exact/fraction { Fraction }
 import ../exact/length { Length, Unit }
 import ./numbers { Form, Number }
-import ./phrases { Dashed, Measure, Stated, Style }
+import ./phrases { Dashed, Measure, Pair, Stated, Style }
 import ./reader { Reader }
 
 pub fn read_measure(edit reader: Reader, style: Style) -> Measure {
@@ -13,8 +13,11 @@ pub fn read_measure(edit reader: Reader, style: Style) -> Measure {
   if dashed is some((feet, next)) and next.form != :fraction {
     reader.skip(2)
     inches = read_amount(edit reader).value
-    return pair(feet, inches, read_unit(edit reader))
-      else fail Error { problem: :may_be_range, offset }
+    if not is_remainder(inches, :inch, :foot) { fail Error { problem: :may_be_range, offset } }
+    stated = Stated(feet, :foot).plus(inches, :inch)
+    pair = Measure.pair(Pair { length: stated.length, rises: feet.compare(inches) < 0 })
+    unit = read_unit(edit reader) else return pair
+    return with_unit(pair, unit, offset)
   }
 
   first = read_amount(edit reader)
@@ -47,14 +50,17 @@ fn feet_dash_number(reader: Reader) -> (Fraction, Number)? {
   }
 }
 
-// With a unit, 6-2" can only be feet and inches, but 6-8" is just as likely to be a range.
-fn pair(feet: Fraction, inches: Fraction, unit: Unit?) -> Measure? {
-  if not is_remainder(inches, :inch, :foot) { return none }
-  stated = Stated(feet, :foot).plus(inches, :inch)
-  match unit {
-    none => :pair(stated.length)
-    some(:foot | :inch) if feet.compare(inches) >= 0 => :stated(stated)
-    else => none
+// Gives a measure a unit that's written on its side, as in `Width (cm): 30`, unless it has one.
+pub fn with_unit(measure: Measure, unit: Unit, offset: Size) -> Measure {
+  match measure {
+    :stated(_) => measure
+    :bare(amount) => :stated(Stated(amount, unit))
+    :dashed(dashed) => :stated(Stated(dashed.mixed, unit))
+    :pair(pair) => {
+      // 6-2" can only be feet and inches, but 6-8" is just as likely to be a range.
+      if pair.rises or unit is not (:foot | :inch) { fail Error { problem: :may_be_range, offset } }
+      :stated(Stated { length: pair.length, largest: :foot, smallest: :inch })
+    }
   }
 }
 

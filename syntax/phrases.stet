@@ -2,16 +2,20 @@
 
 import ../exact/fraction { Fraction }
 import ../exact/length { Length, Unit }
+import ../readings { Axis }
 
 pub data Phrase { sides: List<WrittenSide> }
 
-pub data WrittenSide { measure: Measure, offset: Size }
+pub data WrittenSide { measure: Measure, label: Axis?, offset: Size }
 
 pub type Measure =
   | stated(Stated)
   | bare(Fraction)  // 30
-  | pair(Length)    // 6-2, which can only be feet and inches
+  | pair(Pair)      // 6-2, which can only be feet and inches
   | dashed(Dashed)  // 1-1/2
+
+// It rises if its second number is the larger, as in a range.
+pub data Pair { length: Length, rises: Bool }
 
 // The two things that a whole number, a hyphen and a fraction can mean.
 pub data Dashed { mixed: Fraction, feet_and_inches: Length }
@@ -26,6 +30,8 @@ pub data Style {
   tail_keeps_unit: Bool = false,
   // `2 m, 30 cm` is two sides.
   commas_split: Bool = false,
+  // The H of `30 x 40 H 50` is the 50's.
+  label_leads: Bool = false,
 }
 
 pub fn Stated.new(amount: Fraction, unit: Unit) -> Stated {

@@ -8,6 +8,11 @@ pub data Reader { tokens: [Token], at: Size = 0, end: Size }
 
 pub fn Reader.peek(self, ahead: Size = 0) -> Kind? { @tokens.get(@at + ahead)?.kind }
 
+// Says whether a token has no space before it.
+pub fn Reader.touches_previous(self, ahead: Size) -> Bool {
+  @tokens.get(@at + ahead - 1)?.end == @tokens.get(@at + ahead)?.start
+}
+
 pub fn Reader.skip(edit self, count: Size = 1) { @at += count }
 
 pub fn Reader.eat(edit self, kind: Kind) -> Bool {

@@ -4,10 +4,22 @@ import scan
 import unicode
 import ../errors { Error }
 import ../exact/length { Unit }
+import ../readings { Axis }
 import ./numbers { Number }
 import ./words
 
-pub type Kind = number(Number) | unit(Unit) | times | hyphen | conjunction | comma | semicolon
+pub type Kind =
+  | number(Number)
+  | unit(Unit)
+  | label(Axis)      // W or width, on either side of its number
+  | adjective(Axis)  // wide, which only follows it
+  | times
+  | hyphen
+  | conjunction
+  | comma
+  | semicolon
+  | colon
+  | slash
 
 pub data Token { kind: Kind, start: Size, end: Size }
 
@@ -34,7 +46,22 @@ pub fn tokenize(text: Str, max_digits: Size) -> List<Token> {
     }
   }
 
-  tokens
+  without_prepositions(tokens, text)
+}
+
+// Drops the "in" of `30 cm in width` and of `30 x 40 in cm`, where it can't be the inch.
+fn without_prepositions(tokens: [Token], text: Str) -> List<Token> {
+  var kept = List<Token>()
+  for index, token in tokens {
+    previous = tokens.get(index - 1)?.kind
+    next = tokens.get(index + 1)?.kind
+    is_spare = next is some(:unit(_)) or (previous is some(:unit(_)) and next is some(:label(_)))
+    if not (is_spare and text[token.start..token.end].equals_no_case_ascii("in")) {
+      kept.push(token)
+    }
+  }
+
+  kept
 }
 
 // Returns the number that starts here, if one does, spelled in ASCII.
@@ -81,8 +108,15 @@ fn read_words(edit scanner: scan.Scanner) -> List<Token> {
     start += size
   }
 
-  // The period of an abbreviation isn't a decimal point, even in 5ft.3in.
-  if tokens.last()?.kind is some(:unit(_)) { _ = scanner.eat(".") }
+  // The period of an abbreviation isn't a decimal point, even in 5ft.3in. But nothing says whether
+  // D.75 is 75 or 0.75, so that's refused.
+  last = tokens.last()?.kind
+  if last is some(:unit(_) | :label(_) | :adjective(_)) and scanner.eat(".") {
+    if last is not some(:unit(_)) and scanner.peek() is some('0'..='9') {
+      fail Error { problem: :malformed_number, offset: start }
+    }
+  }
+
   tokens
 }
 

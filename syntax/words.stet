@@ -1,6 +1,7 @@
 // The words and symbols that a size is written with.
 
 import ../exact/length { Unit }
+import ../readings { Axis }
 import ./tokens { Kind }
 
 // Returns the tokens in a run of letters, or none if it isn't made of known words. People leave out
@@ -9,7 +10,7 @@ pub fn split_letters(letters: Str) -> List<(Kind, Size)>? {
   var found = List<(Kind, Size)>()
   for index, word in letters.split_in(times_letters).list() {
     if index > 0 { found.push((:times, 1)) }
-    if not word.is_empty() { found.push((try meaning(word.lower_ascii()), word.size)) }
+    if not word.is_empty() { found.append(try split_word(word)) }
   }
 
   found
@@ -17,11 +18,50 @@ pub fn split_letters(letters: Str) -> List<(Kind, Size)>? {
 
 const times_letters = ascii_set("xX")
 
+// A label's letter may touch a unit, as in 30cmW and 40Hcm. It has to be a capital, or 500 ml would
+// be read as 500 m long.
+fn split_word(word: Str) -> List<(Kind, Size)>? {
+  if meaning(word.lower_ascii()) is some(kind) { return [(kind, word.size)] }
+  rest = word.size - 1
+  if capital_label(word[rest..]) is some(axis)
+      and unit_named(word[..rest].lower_ascii()) is some(unit) {
+    return [(:unit(unit), rest), (:label(axis), 1)]
+  }
+
+  [
+    (:label(try capital_label(word[..1])), 1),
+    (:unit(try unit_named(word[1..].lower_ascii())), rest),
+  ]
+}
+
+fn capital_label(letter: Str) -> Axis? {
+  if letter == letter.upper_ascii() { label_named(letter.lower_ascii()) } else { none }
+}
+
 fn meaning(word: Str) -> Kind? {
   if unit_named(word) is some(unit) { return :unit(unit) }
+  if label_named(word) is some(axis) { return :label(axis) }
   match word {
+    "long" => :adjective(:length)
+    "wide" => :adjective(:width)
+    "high" | "tall" => :adjective(:height)
+    "deep" => :adjective(:depth)
+    "thick" => :adjective(:thickness)
     "by" => :times
     "and" => :conjunction
+    else => none
+  }
+}
+
+// T isn't here, since it's as often "tall" as "thick".
+fn label_named(word: Str) -> Axis? {
+  match word {
+    "l" | "len" | "length" => :length
+    "w" | "width" | "breadth" => :width
+    "h" | "ht" | "hgt" | "height" => :height
+    "d" | "dp" | "depth" => :depth
+    "thk" | "thickness" => :thickness
+    "dia" | "diam" | "diameter" => :diameter
     else => none
   }
 }
@@ -49,6 +89,9 @@ pub fn symbol(character: Char) -> Kind? {
     '-' | '\u{2010}'..='\u{2013}' => :hyphen
     ',' => :comma
     ';' => :semicolon
+    ':' | '=' => :colon
+    '/' => :slash
+    'Ø' | 'ø' | '⌀' => :label(:diameter)
     '&' => :conjunction
     else => none
   }

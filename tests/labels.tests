@@ -1,0 +1,61 @@
+import sizes { Error }
+import ./helpers { only, read }
+
+test "a label may come before or after its number" {
+  text = each(
+    "W30 x H40 cm",
+    "30W x 40H cm",
+    "30cmWx40cmH",
+    "w 30 h 40 cm",
+    "30 w 40 h cm",
+    "30Wx40Hcm",
+    "Width: 30 cm, Height: 40 cm",
+    "W = 30; H = 40 cm",
+    "width - 30 cm\nheight - 40 cm",
+    "W30/H40 cm",
+    "30 cm wide by 40 cm high",
+    "30 wide and 40 cm tall",
+    "30-cm-wide x ht. 40",
+    "30 W x H 40 cm",
+    "30 cm in width, 40 in cm height",
+    "30 W H: 40 cm",
+    "Width in cm: 30 x 40 H",
+  )
+  expect read(text) == "width 30 cm x height 40 cm"
+}
+
+test "a side is found by its axis, in any order" {
+  reading = only("H 6'2\" x 18\"D x 3 ft")
+  expect "{reading}" == "height 74 in x depth 18 in x 3 ft"
+  expect reading.along(:depth) == only("1.5 ft").sides[0].length
+  expect reading.along(:width) is none
+}
+
+test "round and flat things have labels too" {
+  expect read("Ø30 x 2 m long x 5 mm thick") == "diameter 30 m x length 2 m x thickness 5 mm"
+  expect read("3 in dia.") == "diameter 3 in"
+}
+
+test "a label between two numbers may be either's" {
+  expect read("120 x 60 H 75 cm")
+    == "120 cm x height 60 cm x 75 cm or 120 cm x 60 cm x height 75 cm"
+  expect read(each("120 x 60 H75 cm", "120 x 60 H: 75 cm")) == "120 cm x 60 cm x height 75 cm"
+  expect read(each("120 x 60H 75 cm", "120 x 60 high 75 cm")) == "120 cm x height 60 cm x 75 cm"
+}
+
+test "a label keeps two sides from being added" {
+  expect read("W 2 m H 30 cm") == "width 2 m x height 30 cm"
+  expect read("2 m W 30 cm H") == "width 2 m x height 30 cm"
+}
+
+test "a unit next to a number beats one next to its label" {
+  expect read("Width in cm: 2 m") == "width 2 m"
+}
+
+test "labels that don't fit are refused" {
+  expect read("W30 x W40 cm") fails Error { problem: :repeated_axis, offset: 7 }
+  expect read("W 30 cm H") fails Error { problem: :expected_number, offset: 9 }
+  expect read("wide 30 cm") fails Error { problem: :expected_number, offset: 0 }
+  expect read("D.75 in") fails Error { problem: :malformed_number, offset: 1 }
+  expect read("500 ml") fails Error { problem: :unknown_word, offset: 4 }
+}
