@@ -24,7 +24,7 @@ pub type Axis = length | width | height | depth | thickness | diameter
 pub type UnitSource = written | shared | assumed
 
 // Something that the text didn't say, and that was taken from the settings.
-pub type Assumption = unit(Unit) | feet_dash_inches
+pub type Assumption = unit(Unit) | axis(Axis) | feet_dash_inches
 
 // Returns every reading, with the most usual one first.
 pub fn Parsed.readings(self) -> List<Reading> {
@@ -69,6 +69,7 @@ Assumption is Shown {
   fn text(self) -> Text {
     match self {
       :unit(unit) => "the unit is {unit.symbol}"
+      :axis(axis) => "this side is the {axis.name}"
       :feet_dash_inches => "the hyphen is between feet and inches"
     }
   }

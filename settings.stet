@@ -1,10 +1,14 @@
 // What the caller supplies for whatever a text leaves out.
 
 import ./exact/length { Unit }
+import ./readings { Axis }
 
 pub data Settings {
   // The unit for a text that has none. Without one, such a text is refused.
   unit: Unit? = none,
+  // The axes for sides that have no label, such as [:width, :height, :depth]. Those that a label
+  // took are skipped. If too few are left, the sides' axes stay unknown.
+  axes: List<Axis> = [],
   // Whether 6-2 is 6 ft 2 in. If it isn't, it's refused, and 1-1/2 is only a mixed number.
   feet_dash_inches: Bool = true,
   // The time to reduce a fraction grows with the square of its digits, so each number is limited.

@@ -6,6 +6,7 @@ import ../exact/length { Length, Unit }
 import ../readings { Reading, Side }
 import ../settings { Settings }
 import ../syntax/phrases { Phrase, WrittenSide }
+import ./axes { assign_axes, find_repeat }
 import ./sharing { Sharing, shared_units }
 
 // The choices that one reading makes.
@@ -25,14 +26,19 @@ pub fn all_readings(phrase: Phrase, settings: Settings) -> List<Reading> {
 }
 
 fn resolve(phrase: Phrase, settings: Settings, habit: Habit) -> Reading {
+  labels = phrase.sides.map(side => side.label)
+  if find_repeat(labels) is some(index) {
+    fail Error { problem: :repeated_axis, offset: phrase.sides[index].offset }
+  }
+
+  axes = assign_axes(labels, settings.axes)
   shared = shared_units(phrase, habit.sharing)
   var sides = List<Side>()
   for index, written in phrase.sides {
-    if written.label is not none and sides.any(side => side.axis == written.label) {
-      fail Error { problem: :repeated_axis, offset: written.offset }
-    }
-
-    sides.push(Side { ..measure(written, shared[index], settings, habit), axis: written.label })
+    var side = measure(written, shared[index], settings, habit)
+    side.axis = axes[index]
+    if written.label is none and side.axis is some(axis) { side.assumptions.push(:axis(axis)) }
+    sides.push(side)
   }
 
   Reading { sides }

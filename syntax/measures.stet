@@ -51,9 +51,9 @@ fn feet_dash_number(reader: Reader) -> (Fraction, Number)? {
 }
 
 // Gives a measure a unit that's written on its side, as in `Width (cm): 30`, unless it has one.
-pub fn with_unit(measure: Measure, unit: Unit, offset: Size) -> Measure {
-  match measure {
-    :stated(_) => measure
+pub fn with_unit(take measure: Measure, unit: Unit, offset: Size) -> Measure {
+  match take measure {
+    :stated(stated) => :stated(stated)
     :bare(amount) => :stated(Stated(amount, unit))
     :dashed(dashed) => :stated(Stated(dashed.mixed, unit))
     :pair(pair) => {

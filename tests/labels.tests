@@ -1,4 +1,4 @@
-import sizes { Error }
+import sizes { Error, Settings }
 import ./helpers { only, read }
 
 test "a label may come before or after its number" {
@@ -58,4 +58,29 @@ test "labels that don't fit are refused" {
   expect read("wide 30 cm") fails Error { problem: :expected_number, offset: 0 }
   expect read("D.75 in") fails Error { problem: :malformed_number, offset: 1 }
   expect read("500 ml") fails Error { problem: :unknown_word, offset: 4 }
+}
+
+const furniture = Settings { axes: [:width, :depth, :height] }
+
+test "sides with no label take the default axes, and that's reported" {
+  reading = only("80 x 40 cm", furniture)
+  expect "{reading}" == "width 80 cm x depth 40 cm"
+  expect reading.assumptions() == [(0, :axis(:width)), (1, :axis(:depth))]
+}
+
+test "a label beats the default order, and its axis isn't used again" {
+  reading = only("75 x 40 x 80W cm", furniture)
+  expect "{reading}" == "depth 75 cm x height 40 cm x width 80 cm"
+  expect reading.assumptions() == [(0, :axis(:depth)), (1, :axis(:height))]
+}
+
+test "with too few default axes, none is guessed" {
+  reading = only("1 x 2H x 3 x 4 m", furniture)
+  expect "{reading}" == "1 m x height 2 m x 3 m x 4 m" and reading.assumptions().is_empty()
+  expect read("1 x 2 m", Settings { axes: [:width, :width] }) == "1 m x 2 m"
+}
+
+test "a label between two numbers keeps both readings under a default order" {
+  expect read("80 W 40 cm", Settings { axes: [:height] })
+    == "width 80 cm x height 40 cm or height 80 cm x width 40 cm"
 }
