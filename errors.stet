@@ -15,6 +15,8 @@ pub type Problem =
   | expected_separator
   | missing_unit
   | repeated_axis
+  | legend_mismatch
+  | misplaced_bracket
 
 Problem is Shown {
   fn text(self) -> Text {
@@ -30,6 +32,8 @@ Problem is Shown {
       :expected_separator => "expected an x between two sides"
       :missing_unit => "this number needs a unit"
       :repeated_axis => "an earlier side has the same label"
+      :legend_mismatch => "these labels don't match the sides"
+      :misplaced_bracket => "brackets have to be in pairs, around all of the numbers or none"
     }
   }
 }

@@ -19,6 +19,7 @@ pub fn shared_units(phrase: Phrase, sharing: Sharing) -> List<Unit?> {
     if shared is some(unit) { phrase.has_unit(unit) } else { phrase.has_no_unit() }
   }
 
+  if phrase.caption_unit is not none { return List.filled(phrase.sides.size, phrase.caption_unit) }
   written = phrase.sides.map(side => lent_unit(side, sharing))
   if sharing.from_next {
     fill_forward(written.reversed()).reversed()

@@ -2,6 +2,7 @@
 
 import ../errors { Error }
 import ../readings { Axis }
+import ./captions
 import ./measures
 import ./phrases { Phrase, Style, WrittenSide }
 import ./reader { Reader }
@@ -10,9 +11,10 @@ import ./tokens { Token }
 // Returns each different phrase that the tokens make in some style. If they make none, it fails
 // with what was wrong in the usual style. `end` is the size of the text.
 pub fn read_phrases(tokens: [Token], end: Size) -> List<Phrase> {
+  (caption, body) = captions.split_caption(tokens, end)
   var found = List<Phrase>(), errors = List<Error>()
-  for style in styles(tokens) {
-    phrase = read_phrase(Reader { tokens, end }, style) catch error {
+  for style in styles(body.tokens) {
+    phrase = caption.apply(read_sides(body, style)) catch error {
       errors.push(error)
       continue
     }
@@ -47,12 +49,12 @@ fn may_be_comma_list(tokens: [Token]) -> Bool {
   commas > 1 or (commas == 1 and tokens.any(token => token.kind is :unit(unit) and unit.is_metric))
 }
 
-fn read_phrase(start: Reader, style: Style) -> Phrase {
+fn read_sides(start: Reader, style: Style) -> List<WrittenSide> {
   var reader = copy start, sides = List<WrittenSide>()
   loop {
     (side, ends_in_label) = read_side(edit reader, style)
     sides.push(side)
-    if reader.peek() is none { return Phrase { sides } }
+    if reader.peek() is none { return sides }
     read_separator(edit reader, ends_in_label)
   }
 }

@@ -4,7 +4,8 @@ import ../exact/fraction { Fraction }
 import ../exact/length { Length, Unit }
 import ../readings { Axis }
 
-pub data Phrase { sides: List<WrittenSide> }
+// `caption_unit` is one that's written for the size as a whole, as in `Size (cm): 30 x 40`.
+pub data Phrase { sides: List<WrittenSide>, caption_unit: Unit? }
 
 pub data WrittenSide { measure: Measure, label: Axis?, offset: Size }
 
@@ -43,11 +44,11 @@ pub fn Stated.plus(self, amount: Fraction, unit: Unit) -> Stated {
 }
 
 pub spec fn Phrase.has_unit(self, unit: Unit) -> Bool {
-  any side in @sides {
+  @caption_unit == unit or any side in @sides {
     side.measure is :stated(stated) and (stated.largest == unit or stated.smallest == unit)
   }
 }
 
 pub spec fn Phrase.has_no_unit(self) -> Bool {
-  every side in @sides { side.measure is not :stated(_) }
+  @caption_unit is none and every side in @sides { side.measure is not :stated(_) }
 }

@@ -20,6 +20,9 @@ pub type Kind =
   | semicolon
   | colon
   | slash
+  | heading  // Size or Dimensions
+  | open
+  | close
 
 pub data Token { kind: Kind, start: Size, end: Size }
 
@@ -46,7 +49,30 @@ pub fn tokenize(text: Str, max_digits: Size) -> List<Token> {
     }
   }
 
-  without_prepositions(tokens, text)
+  without_prepositions(without_brackets(tokens), text)
+}
+
+// Brackets mean nothing unless they set some numbers apart, as in `1 m (100 cm)`. That's a remark
+// and not more of the size, so it's refused.
+fn without_brackets(tokens: [Token]) -> List<Token> {
+  total = tokens.count(token => token.kind is :number(_))
+  var kept = List<Token>(), seen = 0
+  var unclosed = List<(Size, Int)>()  // Each bracket's offset, and how many numbers came before it.
+  for token in tokens {
+    if token.kind is :open {
+      unclosed.push((token.start, seen))
+    } else if token.kind is :close {
+      (offset, before) = unclosed.pop()
+        else fail Error { problem: :misplaced_bracket, offset: token.start }
+      if 0 < seen - before < total { fail Error { problem: :misplaced_bracket, offset } }
+    } else {
+      if token.kind is :number(_) { seen += 1 }
+      kept.push(token)
+    }
+  }
+
+  if unclosed.last() is some((offset, _)) { fail Error { problem: :misplaced_bracket, offset } }
+  kept
 }
 
 // Drops the "in" of `30 cm in width` and of `30 x 40 in cm`, where it can't be the inch.

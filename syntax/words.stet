@@ -22,6 +22,7 @@ const times_letters = ascii_set("xX")
 // be read as 500 m long.
 fn split_word(word: Str) -> List<(Kind, Size)>? {
   if meaning(word.lower_ascii()) is some(kind) { return [(kind, word.size)] }
+  if split_legend(word) is some(labels) { return labels }
   rest = word.size - 1
   if capital_label(word[rest..]) is some(axis)
       and unit_named(word[..rest].lower_ascii()) is some(unit) {
@@ -32,6 +33,17 @@ fn split_word(word: Str) -> List<(Kind, Size)>? {
     (:label(try capital_label(word[..1])), 1),
     (:unit(try unit_named(word[1..].lower_ascii())), rest),
   ]
+}
+
+// LWH is short for L x W x H.
+fn split_legend(word: Str) -> List<(Kind, Size)>? {
+  var found = List<(Kind, Size)>()
+  for at in 0..word.size {
+    if at > 0 { found.push((:times, 0)) }
+    found.push((:label(try capital_label(word[at..at + 1])), 1))
+  }
+
+  found
 }
 
 fn capital_label(letter: Str) -> Axis? {
@@ -47,6 +59,7 @@ fn meaning(word: Str) -> Kind? {
     "high" | "tall" => :adjective(:height)
     "deep" => :adjective(:depth)
     "thick" => :adjective(:thickness)
+    "size" | "dimension" | "dimensions" | "dims" | "measurements" => :heading
     "by" => :times
     "and" => :conjunction
     else => none
@@ -90,6 +103,8 @@ pub fn symbol(character: Char) -> Kind? {
     ',' => :comma
     ';' => :semicolon
     ':' | '=' => :colon
+    '(' | '[' => :open
+    ')' | ']' => :close
     '/' => :slash
     'Ø' | 'ø' | '⌀' => :label(:diameter)
     '&' => :conjunction

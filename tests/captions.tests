@@ -1,0 +1,45 @@
+import sizes { Error, Settings }
+import ./helpers { only, read }
+
+test "a legend labels the sides, and beats the default order" {
+  text = each(
+    "30 x 40 cm (W x H)",
+    "30x40cm WxH",
+    "30 x 40 (WH) cm",
+    "30 x 40 [width x height, in cm]",
+    "30 x 40 cm, W/H",
+    "W x H: 30 x 40 cm",
+    "Size (W x H, cm): 30 x 40",
+    "Dimensions in cm (WxH) = 30 x 40",
+    "30W x 40H cm (W x H)",
+    "30 (W) x 40 (H) cm",
+    "(W)30 x (H)40 (cm)",
+    "Width (cm): 30, Height: 40",
+  )
+  reading = only(text, Settings { unit: :inch, axes: [:height, :width] })
+  expect "{reading}" == "width 30 cm x height 40 cm" and reading.assumptions().is_empty()
+}
+
+test "a caption's unit goes to every side that has none" {
+  expect read("Size (cm): 30 x 40 x 5 mm") == "30 cm x 40 cm x 5 mm"
+  expect read("cm 30 x 40") == "30 cm x 40 cm"
+  expect read("(30 x 40) cm") == "30 cm x 40 cm"
+}
+
+test "a legend settles a comma" {
+  expect read("2 m, 30 cm (W x H)") == "width 2 m x height 30 cm"
+}
+
+test "a legend that doesn't fit is refused" {
+  expect read("30 x 40 cm (LxWxH)") fails Error { problem: :legend_mismatch, offset: 12 }
+  expect read("WxH: 30H x 40W cm") fails Error { problem: :legend_mismatch, offset: 0 }
+  expect read("WxW: 30 x 40 cm") fails Error { problem: :repeated_axis, offset: 10 }
+  expect read("WxH: 30 x 40 cm HxW") fails Error { .. }
+  expect read("Size in mm: 30 x 40 WxH cm") fails Error { .. }
+}
+
+test "a number in brackets is never added to the size" {
+  expect read("1 m (50 cm)") fails Error { problem: :misplaced_bracket, offset: 4 }
+  expect read("1 m (W") fails Error { problem: :misplaced_bracket, offset: 4 }
+  expect read("1 m)") fails Error { problem: :misplaced_bracket, offset: 3 }
+}
