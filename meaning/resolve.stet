@@ -52,8 +52,8 @@ fn measure(written: WrittenSide, shared: Unit?, settings: Settings, habit: Habit
     }
     :bare(amount) => with_unit(amount, shared, settings, offset)
     :pair(pair) => {
-      is_beside_metric = shared is some(unit) and unit.is_metric
-      if is_beside_metric or not settings.feet_dash_inches {
+      is_pair = if shared is some(unit) { pair.fits(unit) } else { true }
+      if not (is_pair and settings.feet_dash_inches) {
         fail Error { problem: :may_be_range, offset }
       }
 

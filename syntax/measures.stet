@@ -57,8 +57,7 @@ pub fn with_unit(take measure: Measure, unit: Unit, offset: Size) -> Measure {
     :bare(amount) => :stated(Stated(amount, unit))
     :dashed(dashed) => :stated(Stated(dashed.mixed, unit))
     :pair(pair) => {
-      // 6-2" can only be feet and inches, but 6-8" is just as likely to be a range.
-      if pair.rises or unit is not (:foot | :inch) { fail Error { problem: :may_be_range, offset } }
+      if not pair.fits(unit) { fail Error { problem: :may_be_range, offset } }
       :stated(Stated { length: pair.length, largest: :foot, smallest: :inch })
     }
   }

@@ -35,6 +35,9 @@ pub data Style {
   label_leads: Bool = false,
 }
 
+// 6-2" can only be feet and inches, but 6-8" is just as likely to be a range.
+pub fn Pair.fits(self, unit: Unit) -> Bool { not @rises and unit is :foot | :inch }
+
 pub fn Stated.new(amount: Fraction, unit: Unit) -> Stated {
   Stated { length: Length(amount, unit), largest: unit, smallest: unit }
 }

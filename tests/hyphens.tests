@@ -9,7 +9,8 @@ test "6-2 is feet and inches, and that's reported" {
   expect read("6-2", settings) == "74 in"
   expect only("6-2", settings).assumptions() == [(0, :feet_dash_inches)]
   expect read(each("6-2 1/2", "6-2-1/2", "6-2.5", "6–2½"), settings) == "74 1/2 in"
-  expect read("2-6 x 80 in", settings) == "30 in x 80 in"
+  expect read("2-6 x 6-8", settings) == "30 in x 80 in"
+  expect read("6-2 x 30 in", settings) == "74 in x 30 in"
 }
 
 test "6-2 with a mark needs no setting" {
@@ -18,7 +19,17 @@ test "6-2 with a mark needs no setting" {
 }
 
 test "what may be a range is refused" {
-  text = each("6-12", "10-20", "6-8 ft", "6-8 in", "6-2 cm", "6-8 x 30 cm")
+  text = each(
+    "6-12",
+    "10-20",
+    "6-8 ft",
+    "6-8 in",
+    "6-2 cm",
+    "6-2 x 30 cm",
+    "6-8 x 30 cm",
+    "10-11 x 12 in",
+    "2-6 x 80 in",
+  )
   expect read(text, in_inches) fails Error { problem: :may_be_range, offset: 0 }
   expect read("6-2", no_pairs) fails Error { problem: :may_be_range, offset: 0 }
 }
