@@ -24,7 +24,9 @@ pub type Axis = length | width | height | depth | thickness | diameter
 pub type UnitSource = written | shared | assumed
 
 // Something that the text didn't say, and that was taken from the settings.
-pub type Assumption = unit(Unit) | axis(Axis) | feet_dash_inches
+pub type Assumption = unit(Unit) | axis(Axis) | feet_dash_inches | decimal_mark(DecimalMark)
+
+pub type DecimalMark = point | comma
 
 // Returns every reading, with the most usual one first.
 pub fn Parsed.readings(self) -> List<Reading> {
@@ -71,6 +73,7 @@ Assumption is Shown {
       :unit(unit) => "the unit is {unit.symbol}"
       :axis(axis) => "this side is the {axis.name}"
       :feet_dash_inches => "the hyphen is between feet and inches"
+      :decimal_mark(mark) => "the decimal mark is a {mark.name}"
     }
   }
 }

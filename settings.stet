@@ -1,7 +1,7 @@
 // What the caller supplies for whatever a text leaves out.
 
 import ./exact/length { Unit }
-import ./readings { Axis }
+import ./readings { Axis, DecimalMark }
 
 pub data Settings {
   // The unit for a text that has none. Without one, such a text is refused.
@@ -11,6 +11,9 @@ pub data Settings {
   axes: List<Axis> = [],
   // Whether 6-2 is 6 ft 2 in. If it isn't, it's refused, and 1-1/2 is only a mixed number.
   feet_dash_inches: Bool = true,
+  // The decimal mark for a number such as 1,200 or 1.125, if no other number in the text shows it.
+  // With none, such a text has two readings. 2,5 and 2.5 are always read.
+  decimal_mark: DecimalMark? = :point,
   // The time to reduce a fraction grows with the square of its digits, so each number is limited.
   max_digits: Size = 100,
 }

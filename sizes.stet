@@ -9,6 +9,7 @@ import ./meaning/resolve
 import ./readings
 import ./settings as options
 import ./syntax/grammar
+import ./syntax/marks
 import ./syntax/tokens
 
 pub type Fraction = fraction.Fraction
@@ -21,12 +22,14 @@ pub type Side = readings.Side
 pub type Axis = readings.Axis
 pub type UnitSource = readings.UnitSource
 pub type Assumption = readings.Assumption
+pub type DecimalMark = readings.DecimalMark
 pub type Error = errors.Error
 pub type Problem = errors.Problem
 
 // Reads a size with any number of sides. The whole text has to be part of the size.
 pub fn parse(text: Str, settings: Settings = Settings {}) -> Parsed fails Error {
-  phrases = grammar.read_phrases(tokens.tokenize(text, settings.max_digits), text.size)
+  versions = marks.settle_marks(tokens.tokenize(text, settings.max_digits), settings.decimal_mark)
+  phrases = grammar.read_phrases(versions, text.size)
   distinct(phrases.flat_map(phrase => resolve.all_readings(phrase, settings)))
 }
 

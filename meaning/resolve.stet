@@ -38,6 +38,7 @@ fn resolve(phrase: Phrase, settings: Settings, habit: Habit) -> Reading {
     var side = measure(written, shared[index], settings, habit)
     side.axis = axes[index]
     if written.label is none and side.axis is some(axis) { side.assumptions.push(:axis(axis)) }
+    if written.assumed_mark is some(mark) { side.assumptions.push(:decimal_mark(mark)) }
     sides.push(side)
   }
 

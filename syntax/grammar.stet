@@ -3,23 +3,26 @@
 import ../errors { Error }
 import ../readings { Axis }
 import ./captions
+import ./marks
 import ./measures
 import ./phrases { Phrase, Style, WrittenSide }
 import ./reader { Reader }
 import ./tokens { Token }
 
-// Returns each different phrase that the tokens make in some style. If they make none, it fails
-// with what was wrong in the usual style. `end` is the size of the text.
-pub fn read_phrases(tokens: [Token], end: Size) -> List<Phrase> {
-  (caption, body) = captions.split_caption(tokens, end)
+// Returns each different phrase that a version of the tokens makes in some style. If there's none,
+// it fails with what was wrong in the usual style. `end` is the size of the text.
+pub fn read_phrases(versions: [List<Token>], end: Size) -> List<Phrase> {
   var found = List<Phrase>(), errors = List<Error>()
-  for style in styles(body.tokens) {
-    phrase = caption.apply(read_sides(body, style)) catch error {
-      errors.push(error)
-      continue
-    }
+  for tokens in versions {
+    (caption, body) = captions.split_caption(tokens, end)
+    for style in styles(body.tokens) {
+      phrase = caption.apply(read_sides(body, style)) catch error {
+        errors.push(error)
+        continue
+      }
 
-    found.push_unique(phrase)
+      found.push_unique(phrase)
+    }
   }
 
   if found.is_empty() { fail errors[0] }
@@ -82,14 +85,19 @@ fn read_side(edit reader: Reader, style: Style) -> (WrittenSide, Bool) {
   if leading is not none { _ = reader.eat(:colon) or reader.eat(:hyphen) }
 
   offset = reader.offset()
+  first = reader.at
   var measure = measures.read_measure(edit reader, style)
+  assumed_mark = marks.assumed_mark(reader.tokens[first..reader.at])
   trailing = if leading is none { read_trailing_label(edit reader, style) } else { none }
   if trailing is not none and measure is not :stated(_) {
     unit = measures.read_unit(edit reader) else unit
   }
 
   if unit is some(written) { measure = measures.with_unit(measure, written, offset) }
-  (WrittenSide { measure, label: leading else trailing, offset }, trailing is not none)
+  (
+    WrittenSide { measure, label: leading else trailing, assumed_mark, offset },
+    trailing is not none,
+  )
 }
 
 fn read_label(edit reader: Reader) -> Axis? {

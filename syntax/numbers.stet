@@ -3,30 +3,71 @@
 import big { Nat }
 import ../errors { Error }
 import ../exact/fraction { Fraction }
+import ../readings { DecimalMark }
 
 // The form says what a number may be combined with: 3 1/2 is a mixed number, and 3.0 0.5 isn't.
 pub type Form = whole | decimal | fraction | mixed
 
-pub data Number { value: Fraction, form: Form, digits: Size }
+// What a number says about the writer's decimal mark.
+pub type Marking =
+  | unmarked
+  | clear(DecimalMark)    // 2,5 and 1.200,5 can only have a decimal comma.
+  | unclear(DecimalMark)  // 1,200 is taken to have one until `with_mark` settles it.
+  | assumed(DecimalMark)  // It was unclear, and the caller's default settled it.
 
-// Reads a number such as 3, 2.5 or 1/2. `offset` is where it is in the whole text.
+pub data Number { value: Fraction, form: Form, digits: Size, marking: Marking = :unmarked }
+
+// Reads a number such as 3, 2.5, 1,200 or 1/2. `offset` is where it is in the whole text.
 pub fn read_number(written: Str, offset: Size, max_digits: Size) -> Number {
   digits = written.bytes.count(byte => byte.is_digit())
   if digits > max_digits { fail Error { problem: :too_many_digits(max_digits), offset } }
-  (value, form) = evaluate(written) else fail Error { problem: :malformed_number, offset }
-  Number { value, form, digits }
+  evaluate(written, digits) else fail Error { problem: :malformed_number, offset }
 }
 
-fn evaluate(written: Str) -> (Fraction, Form)? {
+pub fn Number.with_mark(self, mark: DecimalMark, is_assumed: Bool) -> Number {
+  :unclear(written) = @marking else return self
+  marking: Marking = if is_assumed { :assumed(mark) } else { :clear(mark) }
+  if mark == written { return Number { ..self, marking } }
+  Number { value: @value.mul(Fraction(1000)), form: :whole, digits: @digits, marking }
+}
+
+fn evaluate(written: Str, digits: Size) -> Number? {
+  if digits == written.size {
+    return Number { value: try ratio(written, "1"), form: :whole, digits }
+  }
+
   if written.cut('/') is (numerator, some(denominator)) {
-    return (try ratio(numerator, denominator), :fraction)
+    return Number { value: try ratio(numerator, denominator), form: :fraction, digits }
   }
 
-  if written.cut('.') is (whole, some(places)) {
-    return (try ratio(whole + places, "1" + "0".repeat(places.size)), :decimal)
+  match (evaluate_with(written, digits, :point), evaluate_with(written, digits, :comma)) {
+    (some(a), some(_)) if a.form == :decimal => Number { ..a, marking: :unclear(:point) }
+    (some(_), some(b)) => Number { ..b, marking: :unclear(:comma) }
+    (a, b) => a else b
   }
+}
 
-  (try ratio(written, "1"), :whole)
+// Returns none if the number can't be written that way by someone who uses this decimal mark.
+fn evaluate_with(written: Str, digits: Size, mark: DecimalMark) -> Number? {
+  (grouped, after_mark) = if mark == :point { written.cut('.') } else { written.cut(',') }
+  groups = if mark == :point { grouped.split(',').list() } else { grouped.split('.').list() }
+  if groups.size > 1 and not are_thousands(groups) { return none }
+  places = after_mark else ""
+  Number {
+    value: try ratio(groups.join("") + places, "1" + "0".repeat(places.size)),
+    form: if after_mark is none { :whole } else { :decimal },
+    digits,
+    marking: :clear(mark),
+  }
+}
+
+fn are_thousands(groups: [Str]) -> Bool {
+  // 100,200,300 is more likely three sides than one number, unlike 1,000,000.
+  may_be_list = groups.size > 2 and not groups.any(group => group.starts_with("0"))
+  1 <= groups[0].size <= 3
+    and not groups[0].starts_with("0")
+    and groups[1..].all(group => group.size == 3)
+    and not may_be_list
 }
 
 fn ratio(numerator: Str, denominator: Str) -> Fraction? {

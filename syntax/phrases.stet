@@ -2,12 +2,12 @@
 
 import ../exact/fraction { Fraction }
 import ../exact/length { Length, Unit }
-import ../readings { Axis }
+import ../readings { Axis, DecimalMark }
 
 // `caption_unit` is one that's written for the size as a whole, as in `Size (cm): 30 x 40`.
 pub data Phrase { sides: List<WrittenSide>, caption_unit: Unit? }
 
-pub data WrittenSide { measure: Measure, label: Axis?, offset: Size }
+pub data WrittenSide { measure: Measure, label: Axis?, assumed_mark: DecimalMark?, offset: Size }
 
 pub type Measure =
   | stated(Stated)

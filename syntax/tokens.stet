@@ -119,7 +119,8 @@ fn eat_slash(edit scanner: scan.Scanner) -> Bool { scanner.eat("/") or scanner.e
 // Only a point can begin a number, as in .5.
 fn eat_mark_before_digit(edit scanner: scan.Scanner, start: Size) -> Bool {
   var ahead = scanner
-  has_mark = ahead.eat(".") or (scanner.offset() > start and eat_slash(edit ahead))
+  is_inside = scanner.offset() > start
+  has_mark = ahead.eat(".") or (is_inside and (ahead.eat(",") or eat_slash(edit ahead)))
   if not (has_mark and ahead.peek() is some('0'..='9')) { return false }
   scanner = ahead
   true

@@ -1,0 +1,36 @@
+import sizes { Error, Settings }
+import ./helpers { only, read }
+
+const european = Settings { decimal_mark: :comma }
+const unknown = Settings { decimal_mark: none }
+
+test "a number with one meaning needs no setting" {
+  text = "2,5 x 2.5 x 0,125 x 1,200.5 x 1.200,5 x 1234,567 x 1,000,000 mm"
+  reading = only(text, each(Settings {}, european, unknown))
+  expect "{reading}"
+    == "2.5 mm x 2.5 mm x 0.125 mm x 1200.5 mm x 1200.5 mm x 1234.567 mm x 1000000 mm"
+  expect reading.assumptions().is_empty()
+}
+
+test "the default mark settles 1,200, and that's reported" {
+  expect read("30 x 1,200 mm") == "30 mm x 1200 mm"
+  expect only("30 x 1,200 mm").assumptions() == [(1, :decimal_mark(:point))]
+  expect read("1,200 x 1.200 mm", european) == "1.2 mm x 1200 mm"
+  expect only("1,200 mm", european).assumptions() == [(0, :decimal_mark(:comma))]
+}
+
+test "another number in the text beats the default mark" {
+  reading = only("1,200 x 2,5 m")
+  expect "{reading}" == "1.2 m x 2.5 m" and reading.assumptions().is_empty()
+  expect read("1,200 x 2.5 mm", european) == "1200 mm x 2.5 mm"
+}
+
+test "with no default mark, both readings are returned if both make sense" {
+  expect read("1,200 x 1,500 mm", unknown) == "1200 mm x 1500 mm or 1.2 mm x 1.5 mm"
+  expect read("5 ft 1.125 in", unknown) == "61 1/8 in"
+}
+
+test "digits that may be a list of sides aren't read as one number" {
+  text = each("30,40,50", "100,200,300", "1,2.5", "1,200/3")
+  expect read("{text} mm") fails Error { problem: :malformed_number, offset: 0 }
+}
