@@ -7,6 +7,7 @@ import ../readings { Reading, Side }
 import ../settings { Settings }
 import ../syntax/phrases { Phrase, WrittenSide }
 import ./axes { assign_axes, find_repeat }
+import ./rules
 import ./sharing { Sharing, shared_units }
 
 // The choices that one reading makes.
@@ -15,6 +16,11 @@ data Habit { sharing: Sharing, dash_is_feet: Bool }
 // Returns each way to read the phrase. Some of them may say the same thing. If one of them can't be
 // finished, this fails, since the others would be passed off as all that the text can mean.
 pub fn all_readings(phrase: Phrase, settings: Settings) -> List<Reading> {
+  claim if rules.is_complete(phrase, settings) { succeeds }
+  claim if succeeds {
+    result.size > 0 and every reading in result { rules.is_faithful(reading, phrase, settings) }
+  }
+
   var readings = List<Reading>()
   for dash_is_feet in [false, true] {
     for sharing in Sharing.all {
@@ -26,6 +32,9 @@ pub fn all_readings(phrase: Phrase, settings: Settings) -> List<Reading> {
 }
 
 fn resolve(phrase: Phrase, settings: Settings, habit: Habit) -> Reading {
+  claim if rules.is_complete(phrase, settings) { succeeds }
+  claim if succeeds { rules.is_faithful(result, phrase, settings) }
+
   labels = phrase.sides.map(side => side.label)
   if find_repeat(labels) is some(index) {
     fail Error { problem: :repeated_axis, offset: phrase.sides[index].offset }
@@ -35,6 +44,14 @@ fn resolve(phrase: Phrase, settings: Settings, habit: Habit) -> Reading {
   shared = shared_units(phrase, habit.sharing)
   var sides = List<Side>()
   for index, written in phrase.sides {
+    invariant sides.size == index
+    invariant every at in 0..index {
+      sides[at].axis == axes[at]
+        and rules.has_right_length(sides[at], phrase.sides[at], phrase, settings)
+        and rules.has_right_axis(sides[at], phrase.sides[at], settings)
+        and rules.reports_mark(sides[at], phrase.sides[at])
+    }
+
     var side = measure(written, shared[index], settings, habit)
     side.axis = axes[index]
     if written.label is none and side.axis is some(axis) { side.assumptions.push(:axis(axis)) }
