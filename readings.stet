@@ -51,11 +51,6 @@ pub fn Reading.assumptions(self) -> List<(Size, Assumption)> {
   all
 }
 
-// Two readings say the same thing if they differ only in how they were reached.
-pub fn Reading.says_same_as(self, other: Reading) -> Bool {
-  @sides.map(side => (side.length, side.axis)) == other.sides.map(side => (side.length, side.axis))
-}
-
 Reading is Shown {
   fn text(self) -> Text { @sides.map(side => "{side}").join(" x ") }
 }

@@ -5,7 +5,8 @@ pub module
 import ./errors
 import ./exact/fraction
 import ./exact/length
-import ./meaning/resolve
+import ./meaning/choices
+import ./meaning/rules
 import ./readings
 import ./settings as options
 import ./syntax/grammar
@@ -28,16 +29,10 @@ pub type Problem = errors.Problem
 
 // Reads a size with any number of sides. The whole text has to be part of the size.
 pub fn parse(text: Str, settings: Settings = Settings {}) -> Parsed fails Error {
-  versions = marks.settle_marks(tokens.tokenize(text, settings.max_digits), settings.decimal_mark)
-  phrases = grammar.read_phrases(versions, text.size)
-  distinct(phrases.flat_map(phrase => resolve.all_readings(phrase, settings)))
-}
-
-fn distinct(take candidates: List<Reading>) -> Parsed {
-  var kept = List<Reading>()
-  for reading in take candidates {
-    if not kept.any(other => other.says_same_as(reading)) { kept.push(reading) }
+  claim if succeeds {
+    every reading in result.readings() { rules.is_harmless(reading, settings) }
   }
 
-  if kept is [only] { :one(only) } else { :ambiguous(kept) }
+  versions = marks.settle_marks(tokens.tokenize(text, settings.max_digits), settings.decimal_mark)
+  choices.interpret(grammar.read_phrases(versions, text.size), settings)
 }

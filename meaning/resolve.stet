@@ -21,6 +21,16 @@ pub fn all_readings(phrase: Phrase, settings: Settings) -> List<Reading> {
     result.size > 0 and every reading in result { rules.is_faithful(reading, phrase, settings) }
   }
 
+  // Where 1-1/2 may be either, it's read both ways.
+  claim if succeeds and settings.feet_dash_inches and phrase.has_no_unit() {
+    every index, written in phrase.sides {
+      if written.measure is :dashed(_) {
+        (any reading in result { reading.sides[index].assumptions.has(:feet_dash_inches) })
+          and any reading in result { not reading.sides[index].assumptions.has(:feet_dash_inches) }
+      }
+    }
+  }
+
   var readings = List<Reading>()
   for dash_is_feet in [false, true] {
     for sharing in Sharing.all {
@@ -34,6 +44,13 @@ pub fn all_readings(phrase: Phrase, settings: Settings) -> List<Reading> {
 fn resolve(phrase: Phrase, settings: Settings, habit: Habit) -> Reading {
   claim if rules.is_complete(phrase, settings) { succeeds }
   claim if succeeds { rules.is_faithful(result, phrase, settings) }
+  claim if succeeds and settings.feet_dash_inches and phrase.has_no_unit() {
+    every index, written in phrase.sides {
+      if written.measure is :dashed(_) {
+        result.sides[index].assumptions.has(:feet_dash_inches) == habit.dash_is_feet
+      }
+    }
+  }
 
   labels = phrase.sides.map(side => side.label)
   if find_repeat(labels) is some(index) {

@@ -93,3 +93,17 @@ pub spec fn is_complete(phrase: Phrase, settings: Settings) -> Bool {
     }
   }
 }
+
+// What must hold of any reading, whatever the text was taken to say.
+pub spec fn is_harmless(reading: Reading, settings: Settings) -> Bool {
+  has_no_repeat(reading.sides.map(side => side.axis)) and every side in reading.sides {
+    // A unit is never assumed in silence.
+    (side.unit_source != :assumed or side.assumptions.size > 0)
+      and every assumption in side.assumptions {
+        // The default unit is never mixed in with one that was written.
+        if assumption is :unit(unit) {
+          settings.unit == unit and every other in reading.sides { other.unit_source == :assumed }
+        }
+      }
+  }
+}

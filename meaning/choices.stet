@@ -1,0 +1,68 @@
+// Gathers the readings of every phrase that a text may be, and drops those that repeat another.
+
+import ../readings { Parsed, Reading }
+import ../settings { Settings }
+import ../syntax/phrases { Phrase }
+import ./resolve
+import ./rules
+
+pub fn interpret(phrases: [Phrase], settings: Settings) -> Parsed {
+  claim if phrases.all(phrase => rules.is_complete(phrase, settings)) { succeeds }
+  claim if succeeds {
+    every reading in result.readings() {
+      any phrase in phrases { rules.is_faithful(reading, phrase, settings) }
+    }
+  }
+
+  var candidates = List<Reading>()
+  for phrase in phrases {
+    invariant every reading in candidates {
+      any source in phrases { rules.is_faithful(reading, source, settings) }
+    }
+
+    candidates.append(resolve.all_readings(phrase, settings))
+  }
+
+  distinct(candidates)
+}
+
+fn distinct(candidates: [Reading]) -> Parsed {
+  claim every reading in result.readings() { candidates.has(reading) }
+
+  // No reading is lost, so one is only returned alone if all the others agree with it.
+  claim every reading in candidates {
+    any kept in result.readings() { agree(kept, reading) }
+  }
+
+  claim if result is :ambiguous(kept) and candidates.size > 0 { kept.size >= 2 }
+
+  var kept = List<Reading>()
+  for index, reading in candidates {
+    invariant every other in kept { candidates.has(other) }
+    invariant every done in candidates[..index] {
+      any other in kept { agree(other, done) }
+    }
+
+    if not kept.any(other => says_same(other, reading)) { kept.push(reading) }
+  }
+
+  if kept is [only] { :one(only) } else { :ambiguous(kept) }
+}
+
+// Two readings say the same thing if they differ only in how they were reached.
+fn says_same(a: Reading, b: Reading) -> Bool {
+  claim result == agree(a, b)
+
+  if a.sides.size != b.sides.size { return false }
+  for index, side in a.sides {
+    if side.length != b.sides[index].length or side.axis != b.sides[index].axis { return false }
+  }
+
+  true
+}
+
+spec fn agree(a: Reading, b: Reading) -> Bool {
+  a.sides.size == b.sides.size and every index, side in a.sides {
+    side.length == b.sides[index].length and side.axis == b.sides[index].axis
+  }
+}
