@@ -16,6 +16,7 @@ pub fn read_phrases(versions: [List<Token>], end: Size) -> List<Phrase> {
   for tokens in versions {
     (caption, body) = captions.split_caption(tokens, end)
     for style in styles(body.tokens) {
+      if style.commas_split and found.any(usual => is_feet_comma_inches(usual, tokens)) { break }
       phrase = caption.apply(read_sides(body, style)) catch error {
         errors.push(error)
         continue
@@ -37,19 +38,25 @@ fn styles(tokens: [Token]) -> List<Style> {
     all.append(all.map(style => Style { ..style, label_leads: true }))
   }
 
-  if may_be_comma_list(tokens) {
+  if tokens.any(token => token.kind is :comma | :conjunction) {
     all.append(all.map(style => Style { ..style, commas_split: true }))
   }
 
   all
 }
 
-// A text that has another way to set its sides apart isn't using commas for that. Nor is
-// `5 feet, 3 inches`, which is a common way to write one length.
-fn may_be_comma_list(tokens: [Token]) -> Bool {
-  if tokens.any(token => token.kind is :times | :label(_) | :adjective(_)) { return false }
-  commas = tokens.count(token => token.kind is :comma)
-  commas > 1 or (commas == 1 and tokens.any(token => token.kind is :unit(unit) and unit.is_metric))
+// `5 feet, 3 inches` is a common way to write one length. If every side is written so, there's no
+// doubt about it, as there is in `10 x 12 ft, 4 in thick`.
+fn is_feet_comma_inches(phrase: Phrase, tokens: [Token]) -> Bool {
+  var joints = 0
+  for index, token in tokens {
+    next = tokens.get(index + 1)?.kind
+    if token.kind == :unit(:foot) and next is some(:comma | :conjunction) { joints += 1 }
+  }
+
+  joints == phrase.sides.size and phrase.sides.all(side => {
+    side.measure is :stated(stated) and stated.largest == :foot and stated.smallest == :inch
+  })
 }
 
 fn read_sides(start: Reader, style: Style) -> List<WrittenSide> {
@@ -63,14 +70,14 @@ fn read_sides(start: Reader, style: Style) -> List<WrittenSide> {
 }
 
 fn read_separator(edit reader: Reader, is_after_label: Bool) {
-  if reader.eat(:times) { return }
+  if reader.eat(:times) or reader.eat(:conjunction) { return }
   if reader.eat(:comma) or reader.eat(:semicolon) {
     _ = reader.eat(:conjunction)
     return
   }
 
   // A label sets two sides apart by itself. Without one, `1 200` or `30 - 40` may be a single side.
-  gap = if reader.peek() is some(:conjunction | :slash | :hyphen) { 1 } else { 0 }
+  gap = if reader.peek() is some(:slash | :hyphen) { 1 } else { 0 }
   if not (is_after_label or reader.peek(gap) is some(:label(_))) {
     fail reader.error(:expected_separator)
   }

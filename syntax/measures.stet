@@ -92,16 +92,17 @@ pub fn read_unit(edit reader: Reader) -> Unit? {
 }
 
 // Only feet are joined to the rest by a hyphen, as in 5'-3". Elsewhere it's likely to be a range.
-fn skip_joint(edit reader: Reader, larger: Unit) -> Bool {
-  reader.eat(:conjunction) or (larger == :foot and reader.eat(:hyphen))
+fn skip_joint(edit reader: Reader, larger: Unit) {
+  _ = reader.eat(:conjunction) or (larger == :foot and reader.eat(:hyphen))
 }
 
 // Reads a further amount that has a smaller unit, such as the 3 in of 5 ft 3 in.
 fn read_part(edit reader: Reader, larger: Unit, style: Style) -> (Number, Unit)? {
   var ahead = reader
-  has_comma = not style.commas_split and ahead.eat(:comma)
-  may_be_next_side = has_comma or ahead.peek() == :conjunction
-  _ = skip_joint(edit ahead, larger)
+  may_be_next_side = ahead.peek() is some(:comma | :conjunction)
+  if may_be_next_side and style.commas_split { return none }
+  _ = ahead.eat(:comma)
+  skip_joint(edit ahead, larger)
   if ahead.peek() is not some(:number(_)) { return none }
 
   offset = ahead.offset()
@@ -120,14 +121,18 @@ fn read_part(edit reader: Reader, larger: Unit, style: Style) -> (Number, Unit)?
 fn read_tail(edit reader: Reader, larger: Unit, style: Style) -> (Fraction, Unit)? {
   var ahead = reader
   is_after_and = ahead.peek() == :conjunction
-  _ = skip_joint(edit ahead, larger)
+  skip_joint(edit ahead, larger)
   if ahead.peek() is not some(:number(_)) { return none }
 
   offset = ahead.offset()
   amount = read_amount(edit ahead)
-  if ahead.peek() is some(:unit(_)) or (is_after_and and amount.form != :fraction) { return none }
-  tail = interpret_tail(amount, larger, is_after_and, style)
-    else fail Error { problem: :not_a_remainder, offset }
+  may_be_next_side = is_after_and and amount.form != :fraction
+  if ahead.peek() is some(:unit(_)) or (may_be_next_side and style.commas_split) { return none }
+  tail = interpret_tail(amount, larger, is_after_and, style) else {
+    if may_be_next_side { return none }
+    fail Error { problem: :not_a_remainder, offset }
+  }
+
   reader = ahead
   tail
 }

@@ -29,7 +29,7 @@ pub data Stated { length: Length, largest: Unit, smallest: Unit }
 pub data Style {
   // `5 ft 1/2` is 5 1/2 ft and `1m5` is 1.5 m, where they'd usually end in inches and centimeters.
   tail_keeps_unit: Bool = false,
-  // `2 m, 30 cm` is two sides.
+  // `2 m, 30 cm` and `2 m and 30 cm` are two sides each.
   commas_split: Bool = false,
   // The H of `30 x 40 H 50` is the 50's.
   label_leads: Bool = false,

@@ -35,6 +35,11 @@ pub fn tokenize(text: Str, max_digits: Size) -> List<Token> {
   while scanner.peek() is some(character) {
     start = scanner.offset()
     if eat_number(edit scanner) is some(written) {
+      // Between two amounts, a new line is as doubtful as a comma.
+      if tokens.last() is some(last) and last.kind is :unit(_) and text[last.end..start].has('\n') {
+        tokens.push(Token { kind: :comma, start: last.end, end: start })
+      }
+
       number = numbers.read_number(written, start, max_digits)
       tokens.push(Token { kind: :number(number), start, end: scanner.offset() })
     } else if character is 'a'..='z' | 'A'..='Z' {

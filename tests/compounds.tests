@@ -51,6 +51,16 @@ test "a comma separates sides, unless it's within a length" {
   expect read("6 ft, 3 in, 4 in") == "75 in x 4 in or 6 ft x 3 in x 4 in"
 }
 
+test "a third side after a comma isn't just added to the second" {
+  gap = each(", ", " and ", ", and ", "\n")
+  expect read("10 x 12 ft{gap}4 in thick").ends_with(" or 10 ft x 12 ft x thickness 4 in")
+  expect read("6'8\" x 3 ft{gap}2 in") == "80 in x 38 in or 80 in x 3 ft x 2 in"
+  expect read("width 2 m{gap}30 cm high") == "width 2 m x height 30 cm"
+  expect read("30 x 40 cm{gap}5 cm deep") == "30 cm x 40 cm x depth 5 cm"
+  expect read("5 feet{gap}3 inches tall") == "height 63 in"
+  expect read("W 5 ft{gap}3 in, H 6 ft{gap}2 in") == "width 63 in x height 74 in"
+}
+
 test "amounts that aren't parts of one length are never added" {
   text = each("6 ft 72 in", "6 ft 12", "6 ft 10 cm", "6 in 0 ft", "6 cm 0 cm", "6 in 2", "6 in 3/2")
   expect read(text) fails Error { problem: :not_a_remainder, offset: 5 }
