@@ -77,7 +77,7 @@ fn read_separator(edit reader: Reader, is_after_label: Bool) {
   }
 
   // A label sets two sides apart by itself. Without one, `1 200` or `30 - 40` may be a single side.
-  gap = if reader.peek() is some(:slash | :hyphen) { 1 } else { 0 }
+  gap = if reader.peek() == :slash or is_dash(reader) { 1 } else { 0 }
   if not (is_after_label or reader.peek(gap) is some(:label(_))) {
     fail reader.error(:expected_separator)
   }
@@ -85,11 +85,16 @@ fn read_separator(edit reader: Reader, is_after_label: Bool) {
   reader.skip(gap)
 }
 
+// The hyphen in `W - 30` or `W-30` is a dash, but the one in `W -30` is a minus sign.
+fn is_dash(reader: Reader) -> Bool {
+  reader.peek() == :hyphen and (reader.touches_previous(0) or not reader.touches_previous(1))
+}
+
 // Returns the side, and whether its label came after its number.
 fn read_side(edit reader: Reader, style: Style) -> (WrittenSide, Bool) {
   leading = read_label(edit reader)
   var unit = measures.read_unit(edit reader)
-  if leading is not none { _ = reader.eat(:colon) or reader.eat(:hyphen) }
+  if leading is not none and (reader.peek() == :colon or is_dash(reader)) { reader.skip() }
 
   offset = reader.offset()
   first = reader.at

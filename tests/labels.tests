@@ -52,6 +52,12 @@ test "a unit next to a number beats one next to its label" {
   expect read("Width in cm: 2 m") == "width 2 m"
 }
 
+test "a minus sign isn't skipped as a dash" {
+  expect read(each("W-30 - H-40 cm", "30W-40H cm")) == "width 30 cm x height 40 cm"
+  expect read("W -30 cm") fails Error { problem: :expected_number, offset: 2 }
+  expect read("30W -40H cm") fails Error { problem: :expected_number, offset: 4 }
+}
+
 test "labels that don't fit are refused" {
   expect read("W30 x W40 cm") fails Error { problem: :repeated_axis, offset: 7 }
   expect read("W 30 cm H") fails Error { problem: :expected_number, offset: 9 }
