@@ -2,6 +2,9 @@
 
 pub module
 
+// The text comes from people, so no index or sum may fail on it.
+must only panic explicitly
+
 import ./errors
 import ./exact/fraction
 import ./exact/length

@@ -26,7 +26,10 @@ pub fn read_phrases(versions: [List<Token>], end: Size) -> List<Phrase> {
     }
   }
 
-  if found.is_empty() { fail errors[0] }
+  if found.is_empty() {
+    fail errors.first() else panic("the usual style is always tried")
+  }
+
   found
 }
 

@@ -62,6 +62,8 @@ fn evaluate_with(written: Str, digits: Size, mark: DecimalMark) -> Number? {
 }
 
 fn are_thousands(groups: [Str]) -> Bool {
+  require groups.size > 1
+
   // 100,200,300 is more likely three sides than one number, unlike 1,000,000.
   may_be_list = groups.size > 2 and not groups.any(group => group.starts_with("0"))
   1 <= groups[0].size <= 3

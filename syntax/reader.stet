@@ -10,10 +10,14 @@ pub fn Reader.peek(self, ahead: Size = 0) -> Kind? { @tokens.get(@at + ahead)?.k
 
 // Says whether a token has no space before it.
 pub fn Reader.touches_previous(self, ahead: Size) -> Bool {
-  @tokens.get(@at + ahead - 1)?.end == @tokens.get(@at + ahead)?.start
+  previous = @tokens.get(@at + ahead - 1) else return false
+  @tokens.get(@at + ahead) is some(token) and token.start == previous.start + previous.text.size
 }
 
-pub fn Reader.skip(edit self, count: Size = 1) { @at += count }
+pub fn Reader.skip(edit self, count: Size = 1) {
+  if count > @tokens.size - @at { panic("a token is only skipped after it's been seen") }
+  @at += count
+}
 
 pub fn Reader.eat(edit self, kind: Kind) -> Bool {
   if @peek() != kind { return false }

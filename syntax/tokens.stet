@@ -24,38 +24,41 @@ pub type Kind =
   | open
   | close
 
-pub data Token { kind: Kind, start: Size, end: Size }
+pub data Token { kind: Kind, start: Size, text: Str }
 
 const fraction_slash = "\u{2044}"
 const digits = ascii_set("0123456789")
-const letters = ascii_set_where(byte => byte.is_letter())
+
+// People leave out the spaces around an x, as in 30cmx40cm, and no known word has one.
+const letters = ascii_set_where(byte => byte.is_letter() and byte is not ('x' | 'X'))
 
 pub fn tokenize(text: Str, max_digits: Size) -> List<Token> {
   var tokens = List<Token>(), scanner = scan.new(text)
-  while scanner.peek() is some(character) {
+  loop {
+    space = scanner.eat_chars_while(character => character.is_space())
+    if scanner.is_at_end() or is_final_period(scanner.rest) { break }
     start = scanner.offset()
     if eat_number(edit scanner) is some(written) {
       // Between two amounts, a new line is as doubtful as a comma.
-      if tokens.last() is some(last) and last.kind is :unit(_) and text[last.end..start].has('\n') {
-        tokens.push(Token { kind: :comma, start: last.end, end: start })
+      if space.has('\n') and tokens.last()?.kind is some(:unit(_)) {
+        tokens.push(Token { kind: :comma, start, text: "" })
       }
 
       number = numbers.read_number(written, start, max_digits)
-      tokens.push(Token { kind: :number(number), start, end: scanner.offset() })
-    } else if character is 'a'..='z' | 'A'..='Z' {
+      tokens.push(Token { kind: :number(number), start, text: scanner.text_since(start) })
+    } else if scanner.peek_byte() is some(byte) and letters.has(byte) {
       tokens.append(read_words(edit scanner))
     } else {
-      _ = scanner.next()
-      is_final_period = character == '.' and text[scanner.offset()..].is_blank()
-      if character.is_space() or is_final_period { continue }
-      kind = read_symbol(edit scanner, character)
+      kind = read_symbol(edit scanner)
         else fail Error { problem: :unknown_character, offset: start }
-      tokens.push(Token { kind, start, end: scanner.offset() })
+      tokens.push(Token { kind, start, text: scanner.text_since(start) })
     }
   }
 
-  without_prepositions(without_brackets(tokens), text)
+  without_prepositions(without_brackets(tokens))
 }
+
+fn is_final_period(rest: Str) -> Bool { rest.strip_prefix(".") is some(after) and after.is_blank() }
 
 // Brackets mean nothing unless they set some numbers apart, as in `1 m (100 cm)`. That's a remark
 // and not more of the size, so it's refused.
@@ -81,15 +84,13 @@ fn without_brackets(tokens: [Token]) -> List<Token> {
 }
 
 // Drops the "in" of `30 cm in width` and of `30 x 40 in cm`, where it can't be the inch.
-fn without_prepositions(tokens: [Token], text: Str) -> List<Token> {
+fn without_prepositions(tokens: [Token]) -> List<Token> {
   var kept = List<Token>()
   for index, token in tokens {
     previous = tokens.get(index - 1)?.kind
     next = tokens.get(index + 1)?.kind
     is_spare = next is some(:unit(_)) or (previous is some(:unit(_)) and next is some(:label(_)))
-    if not (is_spare and text[token.start..token.end].equals_no_case_ascii("in")) {
-      kept.push(token)
-    }
+    if not (is_spare and token.text.equals_no_case_ascii("in")) { kept.push(token) }
   }
 
   kept
@@ -132,28 +133,30 @@ fn eat_mark_before_digit(edit scanner: scan.Scanner, start: Size) -> Bool {
 }
 
 fn read_words(edit scanner: scan.Scanner) -> List<Token> {
-  var tokens = List<Token>(), start = scanner.offset()
-  found = words.split_letters(scanner.eat_while(letters))
-    else fail Error { problem: :unknown_word, offset: start }
-  for (kind, size) in take found {
-    tokens.push(Token { kind, start, end: start + size })
-    start += size
+  var tokens = List<Token>(), ahead = copy scanner
+  found = words.split_word(ahead.eat_while(letters))
+    else fail Error { problem: :unknown_word, offset: scanner.offset() }
+  for (kind, text) in take found {
+    tokens.push(Token { kind, start: scanner.offset(), text })
+    _ = scanner.eat(text)
   }
+
+  end = scanner.offset()
 
   // The period of an abbreviation isn't a decimal point, even in 5ft.3in. But nothing says whether
   // D.75 is 75 or 0.75, so that's refused.
   last = tokens.last()?.kind
   if last is some(:unit(_) | :label(_) | :adjective(_)) and scanner.eat(".") {
     if last is not some(:unit(_)) and scanner.peek() is some('0'..='9') {
-      fail Error { problem: :malformed_number, offset: start }
+      fail Error { problem: :malformed_number, offset: end }
     }
   }
 
   tokens
 }
 
-fn read_symbol(edit scanner: scan.Scanner, first: Char) -> Kind? {
-  kind = try words.symbol(first)
+fn read_symbol(edit scanner: scan.Scanner) -> Kind? {
+  kind = try words.symbol(try scanner.next())
 
   // Two feet marks make an inch mark.
   if kind == :unit(:foot) and scanner.peek() is some(second) and words.symbol(second) == kind {

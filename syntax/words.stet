@@ -4,43 +4,29 @@ import ../exact/length { Unit }
 import ../readings { Axis }
 import ./tokens { Kind }
 
-// Returns the tokens in a run of letters, or none if it isn't made of known words. People leave out
-// the spaces around an x, as in 30cmx40cm, and no known word has an x in it.
-pub fn split_letters(letters: Str) -> List<(Kind, Size)>? {
-  var found = List<(Kind, Size)>()
-  for index, word in letters.split_in(times_letters).list() {
-    if index > 0 { found.push((:times, 1)) }
-    if not word.is_empty() { found.append(try split_word(word)) }
-  }
-
-  found
-}
-
-const times_letters = ascii_set("xX")
-
+// Returns the tokens in a run of letters, each with its text, or none if they aren't known words.
 // A label's letter may touch a unit, as in 30cmW and 40Hcm. It has to be a capital, or 500 ml would
 // be read as 500 m long.
-fn split_word(word: Str) -> List<(Kind, Size)>? {
-  if meaning(word.lower_ascii()) is some(kind) { return [(kind, word.size)] }
+pub fn split_word(word: Str) -> List<(Kind, Str)>? {
+  if meaning(word.lower_ascii()) is some(kind) { return [(kind, word)] }
   if split_legend(word) is some(labels) { return labels }
-  rest = word.size - 1
-  if capital_label(word[rest..]) is some(axis)
-      and unit_named(word[..rest].lower_ascii()) is some(unit) {
-    return [(:unit(unit), rest), (:label(axis), 1)]
+
+  (front, last) = (word.first_bytes(word.size - 1), word.last_bytes(1))
+  if capital_label(last) is some(axis) and unit_named(front.lower_ascii()) is some(unit) {
+    return [(:unit(unit), front), (:label(axis), last)]
   }
 
-  [
-    (:label(try capital_label(word[..1])), 1),
-    (:unit(try unit_named(word[1..].lower_ascii())), rest),
-  ]
+  (first, rest) = (word.first_bytes(1), word.last_bytes(word.size - 1))
+  [(:label(try capital_label(first)), first), (:unit(try unit_named(rest.lower_ascii())), rest)]
 }
 
 // LWH is short for L x W x H.
-fn split_legend(word: Str) -> List<(Kind, Size)>? {
-  var found = List<(Kind, Size)>()
+fn split_legend(word: Str) -> List<(Kind, Str)>? {
+  var found = List<(Kind, Str)>()
   for at in 0..word.size {
-    if at > 0 { found.push((:times, 0)) }
-    found.push((:label(try capital_label(word[at..at + 1])), 1))
+    letter = try word.slice(at, at + 1)
+    if at > 0 { found.push((:times, "")) }
+    found.push((:label(try capital_label(letter)), letter))
   }
 
   found
@@ -98,7 +84,7 @@ pub fn symbol(character: Char) -> Kind? {
   match character {
     '\'' | '′' | '’' | '‘' | '´' => :unit(:foot)
     '"' | '\u{2033}' | '”' | '“' => :unit(:inch)
-    '×' | '✕' | '*' => :times
+    'x' | 'X' | '×' | '✕' | '*' => :times
     '-' | '\u{2010}'..='\u{2013}' => :hyphen
     ',' => :comma
     ';' => :semicolon
