@@ -4,10 +4,10 @@
 pub data Error { problem: Problem, offset: Size }
 
 pub type Problem =
+  | too_long(Size)
   | unknown_character
   | unknown_word
   | malformed_number
-  | too_many_digits(Size)
   | improper_fraction
   | not_a_remainder
   | may_be_range
@@ -21,10 +21,10 @@ pub type Problem =
 Problem is Shown {
   fn text(self) -> Text {
     match self {
+      :too_long(limit) => "the text has more than {limit} bytes (max_bytes)"
       :unknown_character => "this character isn't part of a size"
       :unknown_word => "this word isn't a unit or a label"
       :malformed_number => "this isn't a number"
-      :too_many_digits(limit) => "this number has more than {limit} digits (max_digits)"
       :improper_fraction => "a fraction after a whole number can't be more than 1"
       :not_a_remainder => "this isn't a smaller part of the length before it"
       :may_be_range => "this may be a range, and a side has one length"

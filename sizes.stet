@@ -36,6 +36,8 @@ pub fn parse(text: Str, settings: Settings = Settings {}) -> Parsed fails Error 
     every reading in result.readings() { rules.is_harmless(reading, settings) }
   }
 
-  versions = marks.settle_marks(tokens.tokenize(text, settings.max_digits), settings.decimal_mark)
+  limit = settings.max_bytes
+  if text.size > limit { fail Error { problem: :too_long(limit), offset: limit } }
+  versions = marks.settle_marks(tokens.tokenize(text), settings.decimal_mark)
   choices.interpret(grammar.read_phrases(versions, text.size), settings)
 }

@@ -1,7 +1,6 @@
 // Turns the characters of one number into its exact value.
 
 import big { Nat }
-import ../errors { Error }
 import ../exact/fraction { Fraction }
 import ../readings { DecimalMark }
 
@@ -17,13 +16,6 @@ pub type Marking =
 
 pub data Number { value: Fraction, form: Form, digits: Size, marking: Marking = :unmarked }
 
-// Reads a number such as 3, 2.5, 1,200 or 1/2. `offset` is where it is in the whole text.
-pub fn read_number(written: Str, offset: Size, max_digits: Size) -> Number {
-  digits = written.bytes.count(byte => byte.is_digit())
-  if digits > max_digits { fail Error { problem: :too_many_digits(max_digits), offset } }
-  evaluate(written, digits) else fail Error { problem: :malformed_number, offset }
-}
-
 pub fn Number.with_mark(self, mark: DecimalMark, is_assumed: Bool) -> Number {
   :unclear(written) = @marking else return self
   marking: Marking = if is_assumed { :assumed(mark) } else { :clear(mark) }
@@ -31,7 +23,9 @@ pub fn Number.with_mark(self, mark: DecimalMark, is_assumed: Bool) -> Number {
   Number { value: @value.mul(Fraction(1000)), form: :whole, digits: @digits, marking }
 }
 
-fn evaluate(written: Str, digits: Size) -> Number? {
+// Reads a number such as 3, 2.5, 1,200 or 1/2, or returns none if it's malformed.
+pub fn read_number(written: Str) -> Number? {
+  digits = written.bytes.count(byte => byte.is_digit())
   if digits == written.size {
     return Number { value: try ratio(written, "1"), form: :whole, digits }
   }
@@ -40,7 +34,7 @@ fn evaluate(written: Str, digits: Size) -> Number? {
     return Number { value: try ratio(numerator, denominator), form: :fraction, digits }
   }
 
-  match (evaluate_with(written, digits, :point), evaluate_with(written, digits, :comma)) {
+  match (read_with_mark(written, digits, :point), read_with_mark(written, digits, :comma)) {
     (some(a), some(_)) if a.form == :decimal => Number { ..a, marking: :unclear(:point) }
     (some(_), some(b)) => Number { ..b, marking: :unclear(:comma) }
     (a, b) => a else b
@@ -48,7 +42,7 @@ fn evaluate(written: Str, digits: Size) -> Number? {
 }
 
 // Returns none if the number can't be written that way by someone who uses this decimal mark.
-fn evaluate_with(written: Str, digits: Size, mark: DecimalMark) -> Number? {
+fn read_with_mark(written: Str, digits: Size, mark: DecimalMark) -> Number? {
   (grouped, after_mark) = if mark == :point { written.cut('.') } else { written.cut(',') }
   groups = if mark == :point { grouped.split(',').list() } else { grouped.split('.').list() }
   if groups.size > 1 and not are_thousands(groups) { return none }

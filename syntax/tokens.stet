@@ -32,7 +32,7 @@ const digits = ascii_set("0123456789")
 // People leave out the spaces around an x, as in 30cmx40cm, and no known word has one.
 const letters = ascii_set_where(byte => byte.is_letter() and byte is not ('x' | 'X'))
 
-pub fn tokenize(text: Str, max_digits: Size) -> List<Token> {
+pub fn tokenize(text: Str) -> List<Token> {
   var tokens = List<Token>(), scanner = scan.new(text)
   loop {
     space = scanner.eat_chars_while(character => character.is_space())
@@ -44,7 +44,8 @@ pub fn tokenize(text: Str, max_digits: Size) -> List<Token> {
         tokens.push(Token { kind: :comma, start, text: "" })
       }
 
-      number = numbers.read_number(written, start, max_digits)
+      number = numbers.read_number(written)
+        else fail Error { problem: :malformed_number, offset: start }
       tokens.push(Token { kind: :number(number), start, text: scanner.text_since(start) })
     } else if scanner.peek_byte() is some(byte) and letters.has(byte) {
       tokens.append(read_words(edit scanner))

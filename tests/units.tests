@@ -36,12 +36,17 @@ test "text that isn't a size is refused, with the place" {
   expect read("-3 cm") fails Error { offset: 0, .. }
 }
 
-test "the limit on digits can be changed, and its error names it" {
-  long = "9".repeat(101) + " m"
+test "the limit on a text's size can be changed, and its error names it" {
+  long = "9".repeat(999) + " m"
   expect read(long[1..]) == long[1..]
-  expect read(long) fails Error { problem: :too_many_digits(100), offset: 0 }
-  expect read(long, Settings { max_digits: 101 }) == long
+  expect read(long) fails Error { problem: :too_long(1_000), offset: 1_000 }
+  expect read(long, Settings { max_bytes: 1_001 }) == long
 
-  error = Error { problem: :too_many_digits(100), offset: 4 }
-  expect "{error}" == "this number has more than 100 digits (max_digits), at byte 4"
+  error = Error { problem: :too_long(1_000), offset: 1_000 }
+  expect "{error}" == "the text has more than 1000 bytes (max_bytes), at byte 1000"
+}
+
+test "the longest text has few readings, however many doubts it has" {
+  text = "1m5, 1,200 x 2 m, 3 cm x ".repeat(39) + "1 H 2"
+  expect 2 <= sizes.parse(text, Settings { decimal_mark: none }).readings().size <= 64
 }
