@@ -65,7 +65,7 @@ Side is Shown {
 Assumption is Shown {
   fn text(self) -> Text {
     match self {
-      :unit(unit) => "the unit is {unit.symbol}"
+      :unit(unit) => "the unit is the {unit.name}"
       :axis(axis) => "this side is the {axis.name}"
       :feet_dash_inches => "the hyphen is between feet and inches"
       :decimal_mark(mark) => "the decimal mark is a {mark.name}"

@@ -29,7 +29,7 @@ test "the default unit is reported for each side that it's used on" {
   reading = only("8 x 10", in_inches)
   expect "{reading}" == "8 in x 10 in"
   expect reading.assumptions() == [(0, :unit(:inch)), (1, :unit(:inch))]
-  expect "{reading.sides[0].assumptions[0]}" == "the unit is in"
+  expect "{reading.sides[0].assumptions[0]}" == "the unit is the inch"
 }
 
 test "with no unit anywhere, nothing is guessed" {
