@@ -3,11 +3,14 @@
 ## Open questions
 SPEC.md is a brief, so these were decided here.
 - **Which settings give `1-1/2` two readings?** It's 1½ of the default unit, or 1 ft ½ in, when the
-  text has no unit, there's a default unit, and forms like `6-2` are turned on.
+  text has no unit, there's a default unit, and `feet_dash_inches` is on, as it is by default. With
+  no default unit it's refused, since only one of its readings could be returned.
 - **What if more than one unit is written?** A side with none takes the nearest. If it stands
   between two different units, or next to a side like `6 ft 8 in`, each choice is a reading.
 - **Is `2 x 4 x 8 ft` lumber?** No. The unit is shared, so all three sides are in feet.
 - **Is `140/200 cm` two sides?** No. A slash between numbers is always a fraction bar.
+- **Should a text's size be limited?** SPEC.md gives no limit. `max_bytes` is one that the caller can
+  raise, since a megabyte of ambiguous text takes gigabytes to read.
 
 ## Rules that must always hold
 1. Nothing is rounded. Three thirds of an inch are one inch, and one inch is 25.4 mm.
@@ -17,3 +20,25 @@ SPEC.md is a brief, so these were decided here.
 5. I'm told of everything that was taken from the defaults, and of nothing that wasn't.
 6. If my text has two sensible readings, I get both, and neither is passed off as the only one.
 7. Text that isn't a size is refused, with the place and the reason. No part of it is skipped.
+
+## Other rules
+- A text is taken to keep one habit throughout, so `1-1/2 x 3-1/2` has two readings and not four.
+- `6-2` needs fewer than 12 inches. If the text has a unit, that has to be feet or inches, and the
+  second number can't be the larger, since `6-8 ft` and `10-11 x 12 in` may be ranges.
+- `6-2` has no written unit to share, so the 12 of `12 x 6-2` takes the default.
+- Each further part of a length has to be in a smaller unit of the same system, and less than one of
+  the unit before it. `6 ft 72 in` and `12 in 30 cm` are refused.
+- A last part with no unit is in the next smaller of yd, ft, in or m, cm, mm, and isn't reported as
+  an assumption. A lone fraction keeps the unit before it, as in `3" 1/2`, but `5 ft 1/2` has both
+  readings.
+- `5.10 ft` is a decimal, and not 5 ft 10 in.
+- A comma, an "and" or a new line before a smaller unit gives two readings, as in `2 m, 30 cm`,
+  unless every side is written like `5 feet, 3 inches`.
+- A space alone doesn't separate sides or thousands. A label between two sides does.
+- A comma between digits is part of the number. `100,200,300` is refused, since it may be a list.
+- The fraction in a mixed number can't be more than 1. A side may be zero.
+- A label between two numbers goes with the one that it touches, or with the next if a colon follows.
+- D is depth, and T isn't a label. "in" straight after a number is the inch, even in `30 in width`.
+- A caption's unit is shared before a neighbor's. A legend needs one label for each side.
+- Default axes skip those that labels took. If too few are left, none is used.
+- Brackets have to hold all of the numbers or none, so `12 in (30 cm)` is refused.
