@@ -45,6 +45,9 @@ pub fn Length.add(self, other: Length) -> Length {
 
 // Returns -1, 0 or 1 if this length is shorter than, equal to or longer than the other.
 pub fn Length.compare(self, other: Length) -> Int {
+  spec a = @micrometers
+  spec b = other.micrometers
+  claim result == (a.top() * b.bottom() - b.top() * a.bottom()).sign()
   claim (result == 0) == (self == other)
 
   proof fraction.equal_by_value(@micrometers, other.micrometers)

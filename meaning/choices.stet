@@ -14,8 +14,20 @@ pub fn interpret(phrases: [Phrase], settings: Settings) -> Parsed {
     }
   }
 
+  claim if succeeds {
+    every phrase in phrases {
+      every reading in resolve.all_readings(phrase, settings) {
+        any kept in result.readings() { agree(kept, reading) }
+      }
+    }
+  }
+
   var candidates = List<Reading>()
-  for phrase in phrases {
+  for index, phrase in phrases {
+    invariant every done in phrases[..index] {
+      every reading in resolve.all_readings(done, settings) { candidates.has(reading) }
+    }
+
     invariant every reading in candidates {
       any source in phrases { rules.is_faithful(reading, source, settings) }
     }
