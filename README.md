@@ -66,8 +66,8 @@ NOTES.md has the finer rules.
 - Adding, multiplying, comparing and converting are exact, and equal values are `==`. Three thirds
   of any unit are one.
 - No reading has two sides with the same axis, or uses the default unit beside a written one.
-- No index or sum in the package goes out of range. Two assumptions of the parser's are checked as
-  it runs.
+- Parsing always ends, and no index or sum goes out of range. Two of the parser's own assumptions are
+  checked as it runs.
 
 These are proved of the numbers, units and labels that were found in the text:
 - A side keeps its own unit and its own label, whatever the other sides or the settings say.

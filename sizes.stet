@@ -32,6 +32,7 @@ pub type Problem = errors.Problem
 
 // Reads a size with any number of sides. The whole text has to be part of the size.
 pub fn parse(text: Str, settings: Settings = Settings {}) -> Parsed fails Error {
+  claim terminates
   claim if succeeds {
     every reading in result.readings() { rules.is_harmless(reading, settings) }
   }

@@ -33,6 +33,8 @@ pub fn split_caption(tokens: [Token], end: Size) -> (Caption, Reader) {
 // Reads a legend and a unit, in either order.
 fn Caption.read_parts(edit self, edit reader: Reader) {
   loop {
+    decreases max(reader.tokens.size - reader.at, 0)
+
     if @unit is none and reader.peek() is some(:unit(unit)) {
       @unit = unit
       reader.skip()

@@ -65,6 +65,8 @@ fn is_feet_comma_inches(phrase: Phrase, tokens: [Token]) -> Bool {
 fn read_sides(start: Reader, style: Style) -> List<WrittenSide> {
   var reader = copy start, sides = List<WrittenSide>()
   loop {
+    decreases reader.tokens.size - reader.at
+
     (side, ends_in_label) = read_side(edit reader, style)
     sides.push(side)
     if reader.peek() is none { return sides }

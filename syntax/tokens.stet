@@ -35,6 +35,8 @@ const letters = ascii_set_where(byte => byte.is_letter() and byte is not ('x' | 
 pub fn tokenize(text: Str) -> List<Token> {
   var tokens = List<Token>(), scanner = scan.new(text)
   loop {
+    decreases scanner.remaining()
+
     space = scanner.eat_chars_while(character => character.is_space())
     if scanner.is_at_end() or is_final_period(scanner.rest) { break }
     start = scanner.offset()
@@ -99,6 +101,9 @@ fn without_prepositions(tokens: [Token]) -> List<Token> {
 
 // Returns the number that starts here, if one does, spelled in ASCII.
 fn eat_number(edit scanner: scan.Scanner) -> Text? {
+  claim scanner.remaining() <= old scanner.remaining()
+  claim (result is none) == (scanner.remaining() == old scanner.remaining())
+
   start = scanner.offset()
   first = try scanner.peek()
   if first is '¼'..='¾' | '⅐'..='⅞' {
@@ -134,12 +139,12 @@ fn eat_mark_before_digit(edit scanner: scan.Scanner, start: Size) -> Bool {
 }
 
 fn read_words(edit scanner: scan.Scanner) -> List<Token> {
-  var tokens = List<Token>(), ahead = copy scanner
-  found = words.split_word(ahead.eat_while(letters))
-    else fail Error { problem: :unknown_word, offset: scanner.offset() }
+  var tokens = List<Token>(), within = copy scanner
+  found = words.split_word(scanner.eat_while(letters))
+    else fail Error { problem: :unknown_word, offset: within.offset() }
   for (kind, text) in take found {
-    tokens.push(Token { kind, start: scanner.offset(), text })
-    _ = scanner.eat(text)
+    tokens.push(Token { kind, start: within.offset(), text })
+    _ = within.eat(text)
   }
 
   end = scanner.offset()
