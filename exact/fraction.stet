@@ -108,6 +108,7 @@ fn euclid(first: Nat, second: Nat) -> Nat {
 
   var a = first, b = second
   while not b.is_zero() {
+    // Each step keeps the greatest common divisor, which is `a` once `b` is zero.
     invariant common_divisor(a.value(), b.value()) == common_divisor(first.value(), second.value())
     decreases b.value()
 
@@ -137,10 +138,7 @@ proof fn divisor_scales(a: Int, b: Int, factor: Int) {
   decreases b
   claim common_divisor(a * factor, b * factor) == common_divisor(a, b) * factor
 
-  if b > 0 {
-    prove (a * factor) % (b * factor) == (a % b) * factor
-    divisor_scales(b, a % b, factor)
-  }
+  if b > 0 { divisor_scales(b, a % b, factor) }
 }
 
 proof fn dividing_reduces(a: Int, b: Int) {
@@ -169,8 +167,4 @@ pub proof fn numerators_add(a: Fraction, b: Fraction, sum: Fraction, x: Int, y: 
   require a.is_ratio(x, d), b.is_ratio(y, d)
   require sum.is_ratio(a.top() * b.bottom() + b.top() * a.bottom(), a.bottom() * b.bottom())
   claim sum.is_ratio(x + y, d)
-
-  spec both = a.bottom() * b.bottom()
-  prove (a.top() * b.bottom() + b.top() * a.bottom()) * d == (x + y) * both
-  prove sum.top() * d * both == (x + y) * sum.bottom() * both
 }

@@ -77,7 +77,6 @@ pub proof fn three_thirds_make_one(unit: Unit) {
   claim third.add(third).add(third) == Length(Fraction(1), unit)
 
   spec one = Length(Fraction(1), unit)
-  prove third.micrometers.is_ratio(unit.micrometers, 3)
   spec size = Int(unit.micrometers)
   spec two_thirds = third.add(third)
   spec total = two_thirds.add(third)

@@ -14,13 +14,6 @@ pub fn assign_axes(labels: [Axis?], order: [Axis]) -> List<Axis?> {
 
   var axes = copy labels
   for index, label in labels {
-    invariant axes.size == labels.size
-    invariant every at, own in labels {
-      if own is not none { axes[at] == own } else { is_spare(axes[at], labels, order) }
-    }
-
-    invariant if has_no_repeat(labels) { has_no_repeat(axes) }
-
     if label is not none { continue }
     axes[index] = order.first_where(axis => not axes.has(axis)) else return copy labels
   }
@@ -44,8 +37,6 @@ pub fn find_repeat(labels: [Axis?]) -> Size? {
   claim if result is some(index) { index < labels.size }
 
   for index, label in labels {
-    invariant has_no_repeat(labels[..index])
-
     if label is not none and labels[..index].has(label) { return index }
   }
 

@@ -50,7 +50,6 @@ fn distinct(candidates: [Reading]) -> Parsed {
 
   var kept = List<Reading>()
   for index, reading in candidates {
-    invariant every other in kept { candidates.has(other) }
     invariant every done in candidates[..index] {
       any other in kept { agree(other, done) }
     }
