@@ -29,6 +29,26 @@ test "the unit left off the end comes from the one before it, and not from the d
   expect "{reading}" == "63 in" and reading.assumptions().is_empty()
 }
 
+test "a last part with no unit is in the next smaller one, and is less than one of the larger" {
+  expect read("1 yd 2") == "5 ft"
+  expect read("1 yd 2 ft 11") == "71 in"
+  expect read("1 m 99") == "199 cm"
+  expect read("1 m 20 cm 9") == "1209 mm"
+  expect read(
+    each("1 yd 3", "1 ft 12", "10 m 100", "1 cm 10", "1 km 2", "1 dm 2", "1 mm 2")
+  ) fails Error { problem: :not_a_remainder, offset: 5 }
+}
+
+test "a lone fraction keeps the unit before it" {
+  expect read("1 yd 1/2 x 3\" 1/2 x 2 cm 1/2") == "1 1/2 yd x 3 1/2 in x 2.5 cm"
+  expect read("1 yd 2/2") fails Error { problem: :not_a_remainder, offset: 5 }
+}
+
+test "a plain number after an and is another side, or else may be either" {
+  expect read("2 m and 30") == "230 cm or 2 m x 30 m"
+  expect read("2 in and 30") == "2 in x 30 in"
+}
+
 test "a short tail has two readings" {
   expect read("1m5") == "105 cm or 1.5 m"
   expect read("1m05") == "105 cm"

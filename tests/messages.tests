@@ -1,0 +1,35 @@
+// What a person is shown when a text is refused, or when something was assumed.
+
+import sizes { Settings }
+import ./helpers { only }
+
+fn refusal(text: Str) -> Text {
+  _ = sizes.parse(text) catch error { return "{error}" }
+  "accepted"
+}
+
+test refusal {
+  "3 cm!"        => "this character isn't part of a size, at byte 4"
+  "3 kg"         => "this word isn't a unit or a label, at byte 2"
+  "1/0 in"       => "this isn't a number, at byte 0"
+  "5 3/2 in"     => "a fraction after a whole number can't be more than 1, at byte 2"
+  "6 ft 72 in"   => "this isn't a smaller part of the length before it, at byte 5"
+  "3 x 6-8 ft"   => "this may be a range, and a side has one length, at byte 4"
+  "3 cm ×"       => "expected a number, at byte 7"
+  "1 200 mm"     => "expected an x between two sides, at byte 2"
+  "W 30"         => "this number needs a unit, at byte 2"
+  "3W x 4W cm"   => "an earlier side has the same label, at byte 5"
+  "3 cm (W x H)" => "these labels don't match the sides, at byte 6"
+  "1 m (3 ft)"   => "brackets have to be in pairs, around all of the numbers or none, at byte 4"
+}
+
+test "each assumption says what was assumed" {
+  settings = Settings { unit: :millimeter, axes: [:width, :height], decimal_mark: :comma }
+  expect only("1.200 x 6-2", settings).assumptions().map(((side, made)) => "{side}: {made}") == [
+    "0: the unit is the millimeter",
+    "0: this side is the width",
+    "0: the decimal mark is a comma",
+    "1: the hyphen is between feet and inches",
+    "1: this side is the height",
+  ]
+}

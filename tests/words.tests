@@ -1,0 +1,98 @@
+// Every word and symbol that the package knows, written out again with what it has to mean.
+
+import sizes { Axis, Error, Unit }
+import ./helpers { read }
+
+const units: List<(Unit, Text)> = [
+  (:millimeter, "mm mms millimeter millimeters millimetre millimetres"),
+  (:centimeter, "cm cms centimeter centimeters centimetre centimetres"),
+  (:decimeter, "dm decimeter decimeters decimetre decimetres"),
+  (:meter, "m meter meters metre metres"),
+  (:kilometer, "km kilometer kilometers kilometre kilometres"),
+  (:inch, "in ins inch inches \" \u{2033} ” “ '' ′′ ’’ ‘’ ´´"),
+  (:foot, "ft foot feet ' ′ ’ ‘ ´"),
+  (:yard, "yd yds yard yards"),
+]
+
+const labels: List<(Axis, Text)> = [
+  (:length, "l len length"),
+  (:width, "w width breadth"),
+  (:height, "h ht hgt height"),
+  (:depth, "d dp depth"),
+  (:thickness, "thk thickness"),
+  (:diameter, "dia diam diameter Ø ø ⌀"),
+]
+
+const adjectives: List<(Axis, Text)> = [
+  (:length, "long"),
+  (:width, "wide"),
+  (:height, "high tall"),
+  (:depth, "deep"),
+  (:thickness, "thick"),
+]
+
+fn spellings(words: Str) -> List<Text> {
+  words.words().list().flat_map(word => [copy word, word.upper_ascii()])
+}
+
+test "each spelling of a unit means that unit" {
+  for (unit, words) in units {
+    for word in spellings(words) { expect read("5 {word}") == "5 {unit.symbol}" }
+  }
+}
+
+test "each spelling of a label means that axis, on either side of its number" {
+  for (axis, words) in labels {
+    for word in spellings(words) {
+      expect read("{word} 5 cm") == "{axis.name} 5 cm"
+      expect read("5 cm {word}") == "{axis.name} 5 cm"
+    }
+  }
+}
+
+test "each adjective means its axis, and only follows its number" {
+  for (axis, words) in adjectives {
+    for word in spellings(words) {
+      expect read("5 cm {word}") == "{axis.name} 5 cm"
+      expect read("{word} 5 cm") fails Error { problem: :expected_number, offset: 0 }
+    }
+  }
+}
+
+test "each heading, joint and bracket does its own job" {
+  for word in spellings("size dimension dimensions dims measurements") {
+    expect read("{word} 2 m") == "2 m"
+  }
+
+  for word in spellings("x × ✕ * by ;") { expect read("2 m {word} 3 cm") == "2 m x 3 cm" }
+  for word in spellings(", and &") { expect read("2 m {word} 3 cm") == "203 cm or 2 m x 3 cm" }
+  for word in spellings("- \u{2010} \u{2011} \u{2012} \u{2013}") {
+    expect read("6{word}2") == "74 in"
+  }
+
+  for word in spellings(": =") { expect read("2 W{word} 3 m") == "2 m x width 3 m" }
+  for word in spellings("(W) [W]") { expect read("2 m {word}") == "width 2 m" }
+}
+
+test "each character for a fraction has its value" {
+  found = "¼½¾⅐⅑⅒⅓⅔⅕⅖⅗⅘⅙⅚⅛⅜⅝⅞".char_list().map(fraction => read("{fraction} in"))
+  expect found.join(" ").replace(" in", "")
+    == "1/4 1/2 3/4 1/7 1/9 1/10 1/3 2/3 1/5 2/5 3/5 4/5 1/6 5/6 1/8 3/8 5/8 7/8"
+  expect read("¹²³⁴⁵⁶⁷⁸⁹⁰/₁ mm") == "1234567890 mm"
+  expect read("¹/₁₂₃₄₅₆₇₈₉₀ in") == "1/1234567890 in"
+}
+
+test "no other short word is read as a unit or a label" {
+  known =
+    Set.of((units.map(row => row.1) + labels.map(row => row.1) + ["by and"]).flat_map(spellings))
+  letters = "abcdefghijklmnopqrstuvwyz".char_list().map(letter => "{letter}")
+  for first in letters {
+    for second in letters + [""] {
+      for third in letters + [""] {
+        word = first + second + third
+        if known.has(word) { continue }
+        expect read("5 {word}") fails Error { problem: :unknown_word, offset: 2 }
+      }
+    }
+  }
+}
