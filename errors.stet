@@ -14,6 +14,7 @@ pub type Problem =
   | expected_number
   | expected_separator
   | missing_unit
+  | unused_unit
   | repeated_axis
   | legend_mismatch
   | misplaced_bracket
@@ -31,6 +32,7 @@ Problem is Shown {
       :expected_number => "expected a number"
       :expected_separator => "expected an x between two sides"
       :missing_unit => "this number needs a unit"
+      :unused_unit => "this unit comes before a number that has a different one"
       :repeated_axis => "an earlier side has the same label"
       :legend_mismatch => "these labels don't match the sides"
       :misplaced_bracket => "brackets have to be in pairs, around all of the numbers or none"

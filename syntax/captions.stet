@@ -10,13 +10,20 @@ import ./tokens { Token }
 // A legend names the axes of all the sides, in order.
 data Legend { axes: List<Axis>, offset: Size }
 
-pub type Caption { legend: Legend? = none, unit: Unit? = none }
+// It has a title if it has a word such as Size, or a colon.
+pub type Caption {
+  legend: Legend? = none,
+  unit: Unit? = none,
+  has_title: Bool = false,
+  start: Size,
+}
 
 // Returns the caption, and a reader of the tokens that are left for the sides.
 pub fn split_caption(tokens: [Token], end: Size) -> (Caption, Reader) {
-  var caption = Caption {}, front = Reader { tokens, end }
+  var front = Reader { tokens, end }, caption = Caption { start: front.offset() }
   _ = front.eat(:heading)
   caption.read_parts(edit front)
+  caption.has_title = tokens[..front.at].any(token => token.kind is :heading | :colon)
   body = tokens[front.at..]
 
   last_number = body.find_last_where(token => token.kind is :number(_))
@@ -88,6 +95,11 @@ pub fn Caption.apply(self, take sides: List<WrittenSide>) -> Phrase {
     for index, axis in legend.axes {
       if sides[index].label is some(own) and own != axis { fail mismatch }
       sides[index].label = axis
+    }
+  } else if @unit is some(unit) and not @has_title {
+    // A unit alone is no form's prompt, so it can't give way to every side's own, as in `cm 40 in`.
+    if sides.all(side => side.measure is :stated(_) and not side.measure.is_in(unit)) {
+      fail Error { problem: :unused_unit, offset: @start }
     }
   }
 

@@ -98,8 +98,11 @@ fn is_dash(reader: Reader) -> Bool {
 // Returns the side, and whether its label came after its number.
 fn read_side(edit reader: Reader, style: Style) -> (WrittenSide, Bool) {
   leading = read_label(edit reader)
-  var unit = measures.read_unit(edit reader)
-  if leading is not none and (reader.peek() == :colon or is_dash(reader)) { reader.skip() }
+  unused = reader.error(:unused_unit)
+  if leading is none and reader.peek() == :hyphen { fail reader.error(:expected_number) }
+  before = measures.read_unit(edit reader)
+  is_prompt = leading is not none and (reader.peek() == :colon or is_dash(reader))
+  if is_prompt { reader.skip() }
 
   offset = reader.offset()
   first = reader.at
@@ -107,10 +110,18 @@ fn read_side(edit reader: Reader, style: Style) -> (WrittenSide, Bool) {
   assumed_mark = marks.assumed_mark(reader.tokens[first..reader.at])
   trailing = if leading is none { read_trailing_label(edit reader, style) } else { none }
   if trailing is not none and measure is not :stated(_) {
-    unit = measures.read_unit(edit reader) else unit
+    if measures.read_unit(edit reader) is some(unit) {
+      measure = measures.with_unit(measure, unit, offset)
+    }
   }
 
-  if unit is some(written) { measure = measures.with_unit(measure, written, offset) }
+  if before is some(unit) {
+    measure = measures.with_unit(measure, unit, offset)
+
+    // `Width (cm): 2 m` answers a form in another unit, but `cm 2 m` contradicts itself.
+    if not (is_prompt or measure.is_in(unit)) { fail unused }
+  }
+
   (
     WrittenSide { measure, label: leading else trailing, assumed_mark, offset },
     trailing is not none,

@@ -38,6 +38,11 @@ pub data Style {
 // 6-2" can only be feet and inches, but 6-8" is just as likely to be a range.
 pub fn Pair.fits(self, unit: Unit) -> Bool { not @rises and unit is :foot | :inch }
 
+// Says whether the side states this unit, as its only one or as its first or last.
+pub fn Measure.is_in(self, unit: Unit) -> Bool {
+  self is :stated(stated) and (stated.largest == unit or stated.smallest == unit)
+}
+
 pub fn Stated.new(amount: Fraction, unit: Unit) -> Stated {
   Stated { length: Length(amount, unit), largest: unit, smallest: unit }
 }

@@ -18,6 +18,7 @@ test refusal {
   "3 cm ×"       => "expected a number, at byte 7"
   "1 200 mm"     => "expected an x between two sides, at byte 2"
   "W 30"         => "this number needs a unit, at byte 2"
+  "3 x cm 4 in"  => "this unit comes before a number that has a different one, at byte 4"
   "3W x 4W cm"   => "an earlier side has the same label, at byte 5"
   "3 cm (W x H)" => "these labels don't match the sides, at byte 6"
   "1 m (3 ft)"   => "brackets have to be in pairs, around all of the numbers or none, at byte 4"

@@ -1,0 +1,33 @@
+// No part of a text is skipped.
+
+import sizes { Error }
+import ./helpers { read }
+
+test "a unit before a number that has another is refused" {
+  text = each("30 x cm 40 in", "30 x cm 40 W in", "30 x cm 5 ft 3 in", "30 x cm 6-2 in")
+  expect read(text) fails Error { problem: :unused_unit, offset: 5 }
+  expect read(each(" cm 40 in", " cm, 30 in x 40 in")) fails Error {
+    problem: :unused_unit,
+    offset: 1,
+  }
+
+  expect read("W cm 40 in") fails Error { problem: :unused_unit, offset: 2 }
+  expect read("30 in H cm 50 in") fails Error { problem: :unused_unit, offset: 8 }
+}
+
+test "a unit before a number is read if a side takes it" {
+  expect read(each("30 x cm 40", "30 x cm 40 cm", "cm 30 cm x 40 cm")) == "30 cm x 40 cm"
+  expect read("cm 30 in x 40") == "30 in x 40 cm"
+  expect read("W ({each("ft", "in")}) 5 ft 3 in") == "width 63 in"
+  expect read("W (in) 1-1/2 x H (ft) 6-2") == "width 1 1/2 in x height 74 in"
+}
+
+test "a form's prompt gives way to the unit in its answer" {
+  expect read(each("Width (cm): 2 m", "Width (cm) - 2 m")) == "width 2 m"
+  expect read(each("Size (cm) 2 m x 3 m", "cm: 2 m x 3 m")) == "2 m x 3 m"
+  expect read(each("2 m x 3 m (W x H, cm)", "cm WxH 2 m x 3 m")) == "width 2 m x height 3 m"
+}
+
+test "a minus sign before a unit isn't skipped" {
+  expect read("30 x -cm 40") fails Error { problem: :expected_number, offset: 5 }
+}
