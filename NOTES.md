@@ -41,7 +41,9 @@ SPEC.md is a brief, so these were decided here.
 - A comma between digits is part of the number. `100,200,300` is refused, since it may be a list.
 - The fraction in a mixed number can't be more than 1. A side may be zero.
 - A label between two numbers goes with the one that it touches, or with the next if a colon follows.
-- D is depth, and T isn't a label. "in" straight after a number is the inch, even in `30 in width`.
+- D is depth, and T isn't a label.
+- "in" straight after a number is the inch, even in `30 in width` and `30 in in width`, unless it's
+  a word by itself before a unit, as in `30 x 40 in cm`. `40in cm` and `40 in (cm)` are refused.
 - A caption's unit is shared before a neighbor's. A legend needs one label for each side.
 - Default axes skip those that labels took. If too few are left, none is used.
 - Brackets have to hold all of the numbers or none, so `12 in (30 cm)` is refused.

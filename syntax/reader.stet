@@ -11,7 +11,7 @@ pub fn Reader.peek(self, ahead: Size = 0) -> Kind? { @tokens.get(@at + ahead)?.k
 // Says whether a token has no space before it.
 pub fn Reader.touches_previous(self, ahead: Size) -> Bool {
   previous = @tokens.get(@at + ahead - 1) else return false
-  @tokens.get(@at + ahead) is some(token) and token.start == previous.start + previous.text.size
+  @tokens.get(@at + ahead) is some(token) and token.touches(previous)
 }
 
 pub fn Reader.skip(edit self, count: Size = 1) {

@@ -26,6 +26,11 @@ pub type Kind =
 
 pub data Token { kind: Kind, start: Size, text: Str }
 
+// Says whether there's no space between the two.
+pub fn Token.touches(self, previous: Token) -> Bool {
+  @start == previous.start + previous.text.size
+}
+
 const fraction_slash = "\u{2044}"
 const digits = ascii_set("0123456789")
 
@@ -58,7 +63,7 @@ pub fn tokenize(text: Str) -> List<Token> {
     }
   }
 
-  without_prepositions(without_brackets(tokens))
+  without_prepositions(without_brackets(tokens), text)
 }
 
 fn is_final_period(rest: Str) -> Bool { rest.strip_prefix(".") is some(after) and after.is_blank() }
@@ -87,16 +92,36 @@ fn without_brackets(tokens: [Token]) -> List<Token> {
 }
 
 // Drops the "in" of `30 cm in width` and of `30 x 40 in cm`, where it can't be the inch.
-fn without_prepositions(tokens: [Token]) -> List<Token> {
-  var kept = List<Token>()
+fn without_prepositions(tokens: [Token], text: Str) -> List<Token> {
+  var kept = List<Token>(), is_dropped = false
   for index, token in tokens {
-    previous = tokens.get(index - 1)?.kind
-    next = tokens.get(index + 1)?.kind
-    is_spare = next is some(:unit(_)) or (previous is some(:unit(_)) and next is some(:label(_)))
-    if not (is_spare and token.text.equals_no_case_ascii("in")) { kept.push(token) }
+    // A word is only dropped for its neighbor's sake, so `12 in in width` keeps one of the two.
+    is_dropped = not is_dropped and is_preposition(tokens, index, text)
+    if not is_dropped { kept.push(token) }
   }
 
   kept
+}
+
+fn is_preposition(tokens: [Token], index: Size, text: Str) -> Bool {
+  require index < tokens.size
+
+  token = tokens[index]
+  if not token.text.equals_no_case_ascii("in") { return false }
+  next = tokens.get(index + 1) else return false
+  previous = tokens.get(index - 1)
+  if next.kind is :label(_) { return previous?.kind is some(:unit(_)) }
+  :unit(unit) = next.kind else return false
+
+  // `40in cm`, `40 in. cm` and `40 in (cm)` have two units.
+  if previous is some(number) and number.kind is :number(_) and unit != :inch {
+    return not token.touches(number)
+      and text.slice(token.start + token.text.size, next.start) is some(gap)
+      and not gap.is_empty()
+      and gap.chars.all(character => character.is_space())
+  }
+
+  true
 }
 
 // Returns the number that starts here, if one does, spelled in ASCII.

@@ -1,6 +1,6 @@
 // No part of a text is skipped.
 
-import sizes { Error }
+import sizes { Error, Settings }
 import ./helpers { read }
 
 test "a unit before a number that has another is refused" {
@@ -30,4 +30,19 @@ test "a form's prompt gives way to the unit in its answer" {
 
 test "a minus sign before a unit isn't skipped" {
   expect read("30 x -cm 40") fails Error { problem: :expected_number, offset: 5 }
+}
+
+test "an inch isn't dropped along with the preposition after it" {
+  metric = Settings { unit: :millimeter }
+  expect read("12{each(" in", " in.", "in", "\"")} in diameter", metric) == "diameter 12 in"
+  expect read("5 ft 3 in in height", metric) == "height 63 in"
+  expect read("Size in in (WxH): 30 x 40", metric) == "width 30 in x height 40 in"
+  expect read("30 in in cm", metric) fails Error { problem: :expected_separator, offset: 9 }
+}
+
+test "an inch isn't taken for a preposition before a second unit" {
+  text = each("400in cm", "4 in. cm", "4 in (cm)", "4 (in)cm", "400 in'")
+  expect read(text) fails Error { problem: :expected_separator, offset: 6 }
+  expect read(each("40 in cm", "40 in\u{a0} cm", "40(in cm)", "Size in (cm): 40")) == "40 cm"
+  expect read("40in\"") == "40 in"
 }
