@@ -34,7 +34,8 @@ SPEC.md is a brief, so these were decided here.
 - A last part with no unit is in the next smaller of yd, ft, in or m, cm, mm, and isn't reported as
   an assumption. A lone fraction keeps the unit before it, as in `3" 1/2`, but `5 ft 1/2` has both
   readings.
-- `5.10 ft` is a decimal, and not 5 ft 10 in.
+- `5.10 ft` is a decimal, and not 5 ft 10 in. The period of `5ft.3in` ends an abbreviation, but
+  `D.75` and `cm.75` are refused, since theirs may be a decimal point.
 - A comma, an "and" or a new line before a smaller unit gives two readings, as in `2 m, 30 cm`,
   unless every side is written like `5 feet, 3 inches`.
 - A space alone doesn't separate sides or thousands. A label between two sides does.

@@ -55,7 +55,8 @@ pub fn tokenize(text: Str) -> List<Token> {
         else fail Error { problem: :malformed_number, offset: start }
       tokens.push(Token { kind: :number(number), start, text: scanner.text_since(start) })
     } else if scanner.peek_byte() is some(byte) and letters.has(byte) {
-      tokens.append(read_words(edit scanner))
+      follows_number = tokens.last_where(token => token.kind != :hyphen)?.kind is some(:number(_))
+      tokens.append(read_words(edit scanner, follows_number))
     } else {
       kind = read_symbol(edit scanner)
         else fail Error { problem: :unknown_character, offset: start }
@@ -163,7 +164,7 @@ fn eat_mark_before_digit(edit scanner: scan.Scanner, start: Size) -> Bool {
   true
 }
 
-fn read_words(edit scanner: scan.Scanner) -> List<Token> {
+fn read_words(edit scanner: scan.Scanner, follows_number: Bool) -> List<Token> {
   var tokens = List<Token>(), within = copy scanner
   found = words.split_word(scanner.eat_while(letters))
     else fail Error { problem: :unknown_word, offset: within.offset() }
@@ -175,10 +176,11 @@ fn read_words(edit scanner: scan.Scanner) -> List<Token> {
   end = scanner.offset()
 
   // The period of an abbreviation isn't a decimal point, even in 5ft.3in. But nothing says whether
-  // D.75 is 75 or 0.75, so that's refused.
+  // D.75 or cm.75 is 75 or 0.75, so that's refused.
   last = tokens.last()?.kind
   if last is some(:unit(_) | :label(_) | :adjective(_)) and scanner.eat(".") {
-    if last is not some(:unit(_)) and scanner.peek() is some('0'..='9') {
+    ends_amount = follows_number and tokens.size == 1 and last is some(:unit(_))
+    if not ends_amount and scanner.peek() is some('0'..='9') {
       fail Error { problem: :malformed_number, offset: end }
     }
   }

@@ -46,3 +46,10 @@ test "an inch isn't taken for a preposition before a second unit" {
   expect read(each("40 in cm", "40 in\u{a0} cm", "40(in cm)", "Size in (cm): 40")) == "40 cm"
   expect read("40in\"") == "40 in"
 }
+
+test "what may be a decimal point isn't skipped as a unit's period" {
+  text = each("     cm.5", "30 x in.5", "30 W cm.5 H", "300 Wcm.5 H")
+  expect read(text) fails Error { problem: :malformed_number, offset: 7 }
+  expect read(each("5ft.3in", "5-ft.3in")) == "63 in"
+  expect read("cm. .5") == "0.5 cm"
+}
