@@ -1,6 +1,6 @@
 // No part of a text is skipped.
 
-import sizes { Error, Settings }
+import sizes { Error, Problem, Reading, Settings }
 import ./helpers { read }
 
 test "a unit before a number that has another is refused" {
@@ -52,4 +52,117 @@ test "what may be a decimal point isn't skipped as a unit's period" {
   expect read(text) fails Error { problem: :malformed_number, offset: 7 }
   expect read(each("5ft.3in", "5-ft.3in")) == "63 in"
   expect read("cm. .5") == "0.5 cm"
+}
+
+// Each word of a sample can be replaced, and another can be put before it or after it.
+const samples: List<Text> = [
+  "6",
+  "6 ft",
+  "6 x 2",
+  "6 m x 2 cm",
+  "6 ft 2 1/2 inch",
+  "6 m 20",
+  "6 m , 2 cm",
+  "6 ft and 1/2",
+  "6 - 2",
+  "6 - 1/2 x 2",
+  "W 6 H 2 m",
+  "6 W x 2 H m",
+  "6 m x 2 H 20 cm",
+  "6 - ft - tall",
+  "W : 6 ft ; H - 2",
+  "m 6 x 2",
+  "Size m : 6 x 2",
+  "W x H : 6 x 2 ft",
+  "6 x 2 ft W x H",
+  "6 x 2 ( W / H , m )",
+  "6 ft in W",
+  "6 x 2 in m",
+]
+
+const insertions: List<Text> = [
+  "2", "1/2", "ft", "inch", "in", "m", "cm", "W", "L", "tall", "x", "-", ",", "and", ":", "/",
+]
+
+// Returns a word of the same kind that no sample has.
+table stand_in(word: Str) -> Str? {
+  "6" or "2" or "20"            => "7"
+  "1/2"                         => "1/3"
+  "ft" or "inch" or "m" or "cm" => "km"
+  "W" or "H" or "L"             => "D"
+  "tall"                        => "deep"
+  else                          => none
+}
+
+fn is_unit(word: Str) -> Bool { stand_in(word) == "km" or word == "in" }
+
+// A unit may give way in a prompt, which is a caption or a label with a colon or a dash after it.
+fn may_be_prompt(words: [Text], at: Size) -> Bool {
+  is_outside = [words[..at], words[at..]].any(part => not part.any(word => word[0].is_digit()))
+  text = words.join(" ")
+  has_caption = ["Size", ":", "W x H", "W / H"].any(mark => text.contains(mark))
+  follows_label = words.get(at - 1) is some("W" | "H" | "L")
+  (is_outside and has_caption) or (follows_label and words.get(at + 1) is some(":" | "-"))
+}
+
+fn readings_of(words: [Text]) -> List<Reading> {
+  parsed = sizes.parse(words.join(" "), Settings { unit: :yard }) catch _ { return [] }
+  parsed.readings()
+}
+
+// Returns the words that could be replaced and leave some reading as it was.
+fn idle_words(words: [Text]) -> List<Text> {
+  before = readings_of(words).map(reading => "{reading}")
+  var idle = List<Text>()
+  if before.is_empty() { return idle }
+  for at, word in words {
+    if is_unit(word) and may_be_prompt(words, at) { continue }
+    var changed = copy words
+    changed[at] = stand_in(word) else continue
+    if readings_of(changed).any(reading => before.has("{reading}")) {
+      idle.push("{word} in {words.join(" ")}")
+    }
+  }
+
+  idle
+}
+
+fn words_of(sample: Str) -> List<Text> { sample.words().map(word => copy word) }
+
+fn with_insertions(words: [Text]) -> List<List<Text>> {
+  var all = List<List<Text>>()
+  for at in 0..=words.size {
+    for word in insertions { all.push(words[..at] + [word] + words[at..]) }
+  }
+
+  all
+}
+
+test "every number, unit and label of a text has an effect on each of its readings" {
+  set_time_limit(120s)
+  sample = words_of(each(samples))
+  expect not readings_of(sample).is_empty()
+  for once in with_insertions(sample) {
+    for words in [sample, once] + with_insertions(once) {
+      expect idle_words(words) == []
+
+      // The default is only for a text with no unit.
+      if words.any(word => is_unit(word)) {
+        expect readings_of(words)
+          .flat_map(reading => reading.assumptions())
+          .all(((_, made)) => made is not :unit(_))
+      }
+    }
+  }
+}
+
+test "an unknown word or character is refused at its place, wherever it stands" {
+  sample = words_of(each(samples))
+  for at in 0..=sample.size {
+    front = sample[..at].join(" ") + " "
+    for (junk, problem) in [("kg", Problem.unknown_word), ("é", :unknown_character)] {
+      expect read("{front}{junk} {sample[at..].join(" ")}") fails error
+        and error == Error { problem, offset: front.size }
+    }
+  }
 }
