@@ -26,6 +26,7 @@ SPEC.md is a brief, so these were decided here.
 
 ## Other rules
 - A text is taken to keep one habit throughout, so `1-1/2 x 3-1/2` has two readings and not four.
+  A habit that part of the text can't be read in gives no reading, so `1m5 x 5 ft 3/2` has one.
 - `6-2` needs fewer than 12 inches. If the text has a unit, that has to be feet or inches, and the
   second number can't be the larger, since `6-8 ft` and `10-11 x 12 in` may be ranges.
 - `6-2` has no written unit to share, so the 12 of `12 x 6-2` takes the default.

@@ -14,16 +14,30 @@ import ./tokens { Token }
 pub fn read_phrases(versions: [List<Token>], end: Size) -> List<Phrase> {
   var found = List<Phrase>(), errors = List<Error>()
   for tokens in versions {
-    (caption, body) = captions.split_caption(tokens, end)
-    for style in styles(body.tokens) {
-      if style.commas_split and found.any(usual => is_feet_comma_inches(usual, tokens)) { break }
-      phrase = caption.apply(read_sides(body, style)) catch error {
-        errors.push(error)
-        continue
-      }
-
-      found.push_unique(phrase)
+    phrases = read_version(tokens, end) catch error {
+      errors.push(error)
+      continue
     }
+
+    for phrase in take phrases { found.push_unique(phrase) }
+  }
+
+  if found.is_empty() { fail errors.first() else panic("there's always a version") }
+  found
+}
+
+// A style that doesn't fit the whole text isn't the writer's, and makes no phrase.
+fn read_version(tokens: [Token], end: Size) -> List<Phrase> {
+  (caption, body) = captions.split_caption(tokens, end)
+  var found = List<Phrase>(), errors = List<Error>()
+  for style in styles(body.tokens) {
+    phrase = caption.apply(read_sides(body, style)) catch error {
+      errors.push(error)
+      continue
+    }
+
+    if style.commas_split and found.any(whole => parts_feet_from_inches(phrase, whole)) { continue }
+    found.push_unique(phrase)
   }
 
   if found.is_empty() {
@@ -50,14 +64,8 @@ fn styles(tokens: [Token]) -> List<Style> {
 
 // `5 feet, 3 inches` is a common way to write one length. If every side is written so, there's no
 // doubt about it, as there is in `10 x 12 ft, 4 in thick`.
-fn is_feet_comma_inches(phrase: Phrase, tokens: [Token]) -> Bool {
-  var joints = 0
-  for index, token in tokens {
-    next = tokens.get(index + 1)?.kind
-    if token.kind == :unit(:foot) and next is some(:comma | :conjunction) { joints += 1 }
-  }
-
-  joints == phrase.sides.size and phrase.sides.all(side => {
+fn parts_feet_from_inches(split: Phrase, whole: Phrase) -> Bool {
+  split.sides.size == 2 * whole.sides.size and whole.sides.all(side => {
     side.measure is :stated(stated) and stated.largest == :foot and stated.smallest == :inch
   })
 }
