@@ -2,7 +2,7 @@
 
 import ../errors { Error }
 import ../readings { Axis }
-import ./captions
+import ./captions { Caption }
 import ./marks
 import ./measures
 import ./phrases { Phrase, Style, WrittenSide }
@@ -12,9 +12,20 @@ import ./tokens { Token }
 // Returns each different phrase that a version of the tokens makes in some style. If there's none,
 // it fails with what was wrong in the usual style. `end` is the size of the text.
 pub fn read_phrases(versions: [List<Token>], end: Size) -> List<Phrase> {
+  // A version is only dropped if it makes no phrase at all.
+  claim every tokens in versions {
+    (caption, body) = captions.split_caption(tokens, end)
+    if read_in_each_style(caption, body) returns phrases {
+      succeeds and every phrase in phrases { result.has(phrase) }
+    }
+  }
+
+  claim if succeeds { result.size > 0 }
+
   var found = List<Phrase>(), errors = List<Error>()
   for tokens in versions {
-    phrases = read_version(tokens, end) catch error {
+    (caption, body) = captions.split_caption(tokens, end)
+    phrases = read_in_each_style(caption, body) catch error {
       errors.push(error)
       continue
     }
@@ -27,11 +38,22 @@ pub fn read_phrases(versions: [List<Token>], end: Size) -> List<Phrase> {
 }
 
 // A style that doesn't fit the whole text isn't the writer's, and makes no phrase.
-fn read_version(tokens: [Token], end: Size) -> List<Phrase> {
-  (caption, body) = captions.split_caption(tokens, end)
+fn read_in_each_style(caption: Caption, body: Reader) -> List<Phrase> {
+  claim if succeeds { result.size > 0 }
+  claim every style: Style {
+    if could_matter(style, body.tokens) and read_in_style(caption, body, style) returns phrase {
+      succeeds and is_offered(phrase, style, result)
+    }
+  }
+
   var found = List<Phrase>(), errors = List<Error>()
-  for style in styles(body.tokens) {
-    phrase = caption.apply(read_sides(body, style)) catch error {
+  possible = styles(body.tokens)
+  for index, style in possible {
+    invariant every done in possible[..index] {
+      if read_in_style(caption, body, done) returns phrase { is_offered(phrase, done, found) }
+    }
+
+    phrase = read_in_style(caption, body, style) catch error {
       errors.push(error)
       continue
     }
@@ -47,8 +69,30 @@ fn read_version(tokens: [Token], end: Size) -> List<Phrase> {
   found
 }
 
+fn read_in_style(caption: Caption, body: Reader, style: Style) -> Phrase {
+  caption.apply(read_sides(body, style))
+}
+
+// The only phrase that may be left out is one that cuts each `5 ft, 3 in` of another in two.
+spec fn is_offered(phrase: Phrase, style: Style, offered: [Phrase]) -> Bool {
+  offered.has(phrase)
+    or (style.commas_split and any whole in offered {
+      phrase.sides.size == 2 * whole.sides.size and every side in whole.sides {
+        side.measure is :stated(stated) and stated.largest == :foot and stated.smallest == :inch
+      }
+    })
+}
+
+// A habit about labels or commas isn't tried on a text that has none, which saves time.
+spec fn could_matter(style: Style, tokens: [Token]) -> Bool {
+  (not style.label_leads or any token in tokens { token.kind is :label(_) })
+    and (not style.commas_split or any token in tokens { token.kind is :comma | :conjunction })
+}
+
 // Returns the styles that the tokens may be written in, with the usual one first.
 fn styles(tokens: [Token]) -> List<Style> {
+  claim every style: Style { result.has(style) == could_matter(style, tokens) }
+
   var all: List<Style> = [Style {}]
   all.append(all.map(style => Style { ..style, tail_keeps_unit: true }))
   if tokens.any(token => token.kind is :label(_)) {
@@ -105,6 +149,9 @@ fn is_dash(reader: Reader) -> Bool {
 
 // Returns the side, and whether its label came after its number.
 fn read_side(edit reader: Reader, style: Style) -> (WrittenSide, Bool) {
+  claim identical(reader.tokens, old reader.tokens)
+  claim if succeeds { old reader.at < reader.at <= reader.tokens.size }
+
   leading = read_label(edit reader)
   unused = reader.error(:unused_unit)
   if leading is none and reader.peek() == :hyphen { fail reader.error(:expected_number) }

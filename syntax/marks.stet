@@ -6,6 +6,21 @@ import ./tokens { Token }
 // Returns the tokens as they'd be under each decimal mark that the text may be using. The text's
 // other numbers are believed before the caller's default.
 pub fn settle_marks(take tokens: List<Token>, default: DecimalMark?) -> List<List<Token>> {
+  claim result.size > 0
+
+  // Each mark that the text may be using has its version, and no other mark does.
+  claim every mark: DecimalMark {
+    if may_use(tokens, default, mark) {
+      any version in result { is_version(version, tokens, default, mark) }
+    }
+  }
+
+  claim every version in result {
+    any mark in DecimalMark.all {
+      may_use(tokens, default, mark) and is_version(version, tokens, default, mark)
+    }
+  }
+
   if not tokens.any(token => token.kind is :number(number) and number.marking is :unclear(_)) {
     return [tokens]
   }
@@ -14,6 +29,39 @@ pub fn settle_marks(take tokens: List<Token>, default: DecimalMark?) -> List<Lis
   if shown is [mark] { return [with_mark(tokens, mark, is_assumed: false)] }
   if default is some(mark) { return [with_mark(tokens, mark, is_assumed: true)] }
   DecimalMark.all.map(mark => with_mark(tokens, mark, is_assumed: false))
+}
+
+spec fn is_shown(tokens: [Token], mark: DecimalMark) -> Bool {
+  any token in tokens {
+    token.kind is :number(number) and number.marking == :clear(mark)
+  }
+}
+
+// A text that shows both marks, or neither, leaves the choice to the default.
+spec fn is_open(tokens: [Token]) -> Bool { is_shown(tokens, :point) == is_shown(tokens, :comma) }
+
+spec fn may_use(tokens: [Token], default: DecimalMark?, mark: DecimalMark) -> Bool {
+  if is_open(tokens) { default is none or default == mark } else { is_shown(tokens, mark) }
+}
+
+// Says that only the unclear numbers differ, and that they're assumed if the default settled them.
+spec fn is_version(
+  version: [Token],
+  tokens: [Token],
+  default: DecimalMark?,
+  mark: DecimalMark,
+) -> Bool {
+  is_assumed = is_open(tokens) and default is not none
+  version.size == tokens.size and every index, token in tokens {
+    if token.kind is :number(number) and number.marking is :unclear(written) {
+      scale = if written == mark { 1 } else { 1000 }
+      version[index].kind is :number(settled)
+        and settled.value.is_ratio(number.value.top() * scale, number.value.bottom())
+        and settled.marking == if is_assumed { :assumed(mark) } else { :clear(mark) }
+    } else {
+      version[index].kind == token.kind
+    }
+  }
 }
 
 fn shows(tokens: [Token], mark: DecimalMark) -> Bool {

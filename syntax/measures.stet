@@ -8,6 +8,9 @@ import ./phrases { Dashed, Measure, Pair, Stated, Style }
 import ./reader { Reader }
 
 pub fn read_measure(edit reader: Reader, style: Style) -> Measure {
+  claim identical(reader.tokens, old reader.tokens)
+  claim if succeeds { old reader.at < reader.at <= reader.tokens.size }
+
   offset = reader.offset()
   dashed = feet_dash_number(reader)
   if dashed is some((feet, next)) and next.form != :fraction {
