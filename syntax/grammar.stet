@@ -2,6 +2,7 @@
 
 import ../errors { Error }
 import ../readings { Axis }
+import ./accounts { adds_nothing, is_punctuation, keeps }
 import ./captions { Caption }
 import ./marks
 import ./measures
@@ -115,8 +116,27 @@ fn parts_feet_from_inches(split: Phrase, whole: Phrase) -> Bool {
 }
 
 fn read_sides(start: Reader, style: Style) -> List<WrittenSide> {
+  spec tokens = start.tokens
+
+  // No label or unit is left over, between the sides or after them.
+  claim if succeeds {
+    every at in start.at..tokens.size {
+      any side in result { keeps(side, tokens, at) }
+    }
+  }
+
+  claim if succeeds {
+    result.size > 0 and every side in result { adds_nothing(side, tokens, 0, tokens.size) }
+  }
+
   var reader = copy start, sides = List<WrittenSide>()
   loop {
+    invariant identical(reader.tokens, tokens)
+    invariant every at in start.at..reader.at {
+      any side in sides { keeps(side, tokens, at) }
+    }
+
+    invariant every side in sides { adds_nothing(side, tokens, 0, tokens.size) }
     decreases reader.tokens.size - reader.at
 
     (side, ends_in_label) = read_side(edit reader, style)
@@ -127,6 +147,8 @@ fn read_sides(start: Reader, style: Style) -> List<WrittenSide> {
 }
 
 fn read_separator(edit reader: Reader, is_after_label: Bool) {
+  claim every at in old reader.at..reader.at { is_punctuation(reader.tokens[at]) }
+
   if reader.eat(:times) or reader.eat(:conjunction) { return }
   if reader.eat(:comma) or reader.eat(:semicolon) {
     _ = reader.eat(:conjunction)
@@ -151,6 +173,15 @@ fn is_dash(reader: Reader) -> Bool {
 fn read_side(edit reader: Reader, style: Style) -> (WrittenSide, Bool) {
   claim identical(reader.tokens, old reader.tokens)
   claim if succeeds { old reader.at < reader.at <= reader.tokens.size }
+
+  // The side has what's written on it, and nothing else.
+  claim if succeeds {
+    every at in old reader.at..reader.at { keeps(result.0, reader.tokens, at) }
+  }
+
+  claim if succeeds {
+    adds_nothing(result.0, reader.tokens, old reader.at, reader.at)
+  }
 
   leading = read_label(edit reader)
   unused = reader.error(:unused_unit)

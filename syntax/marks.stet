@@ -1,6 +1,7 @@
 // Decides whether numbers such as 1,200 and 1.125 have a decimal mark or a thousands separator.
 
 import ../readings { DecimalMark }
+import ./accounts { mark_of }
 import ./tokens { Token }
 
 // Returns the tokens as they'd be under each decimal mark that the text may be using. The text's
@@ -77,6 +78,12 @@ fn with_mark(tokens: [Token], mark: DecimalMark, is_assumed: Bool) -> List<Token
 
 // Returns the default mark, if any of these tokens relies on it.
 pub fn assumed_mark(tokens: [Token]) -> DecimalMark? {
+  claim if result is none {
+    every token in tokens { mark_of(token) is none }
+  } else {
+    any token in tokens { mark_of(token) == result }
+  }
+
   for token in tokens {
     if token.kind is :number(number) and number.marking is :assumed(mark) { return mark }
   }

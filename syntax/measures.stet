@@ -3,6 +3,7 @@
 import ../errors { Error }
 import ../exact/fraction { Fraction }
 import ../exact/length { Length, Unit }
+import ./accounts { axis_of, spans, unit_of }
 import ./numbers { Form, Number }
 import ./phrases { Dashed, Measure, Pair, Stated, Style }
 import ./reader { Reader }
@@ -10,6 +11,19 @@ import ./reader { Reader }
 pub fn read_measure(edit reader: Reader, style: Style) -> Measure {
   claim identical(reader.tokens, old reader.tokens)
   claim if succeeds { old reader.at < reader.at <= reader.tokens.size }
+
+  // It passes over no label, and over no unit that it doesn't use.
+  claim if succeeds {
+    every at in old reader.at..reader.at {
+      axis_of(reader.tokens[at]) is none
+        and if unit_of(reader.tokens[at]) is some(unit) { spans(result, unit) } else { true }
+    }
+  }
+
+  claim if succeeds and result is :stated(stated) {
+    spans(result, stated.largest)
+      and any at in old reader.at..reader.at { unit_of(reader.tokens[at]) is not none }
+  }
 
   offset = reader.offset()
   dashed = feet_dash_number(reader)
@@ -31,7 +45,20 @@ pub fn read_measure(edit reader: Reader, style: Style) -> Measure {
   }
 
   var stated = Stated(first.value, unit), last = first
+  spec first_unit = reader.at - 1
   while read_part(edit reader, stated.smallest, style) is some((amount, smaller)) {
+    invariant identical(reader.tokens, old reader.tokens)
+    invariant first_unit < reader.at <= reader.tokens.size
+    invariant stated.largest == unit and spans(:stated(stated), unit)
+    invariant every at in old reader.at..reader.at {
+      axis_of(reader.tokens[at]) is none
+        and if unit_of(reader.tokens[at]) is some(used) {
+          spans(:stated(stated), used)
+        } else {
+          true
+        }
+    }
+
     stated = stated.plus(amount.value, smaller)
     last = amount
   }
@@ -68,6 +95,10 @@ pub fn with_unit(take measure: Measure, unit: Unit, offset: Size) -> Measure {
 
 // Reads a number, or a mixed number such as 3 1/2, 3-1/2 or 3 and 1/2.
 fn read_amount(edit reader: Reader) -> Number {
+  claim identical(reader.tokens, old reader.tokens)
+  claim if succeeds { old reader.at < reader.at <= reader.tokens.size }
+  claim if succeeds { passes_only(reader, old reader.at, none) }
+
   :number(first) = reader.peek() else fail reader.error(:expected_number)
   reader.skip()
   if first.form != :whole { return first }
@@ -101,6 +132,17 @@ fn skip_joint(edit reader: Reader, larger: Unit) {
 
 // Reads a further amount that has a smaller unit, such as the 3 in of 5 ft 3 in.
 fn read_part(edit reader: Reader, larger: Unit, style: Style) -> (Number, Unit)? {
+  claim identical(reader.tokens, old reader.tokens)
+  claim if succeeds {
+    if result is some((_, unit)) {
+      old reader.at < reader.at
+        and is_within(unit, larger)
+        and passes_only(reader, old reader.at, unit)
+    } else {
+      reader.at == old reader.at
+    }
+  }
+
   var ahead = reader
   may_be_next_side = ahead.peek() is some(:comma | :conjunction)
   if may_be_next_side and style.commas_split { return none }
@@ -122,6 +164,15 @@ fn read_part(edit reader: Reader, larger: Unit, style: Style) -> (Number, Unit)?
 
 // Reads a last amount whose unit is left out, as in 5'3, 1m20 or 3" 1/2.
 fn read_tail(edit reader: Reader, larger: Unit, style: Style) -> (Fraction, Unit)? {
+  claim identical(reader.tokens, old reader.tokens)
+  claim if succeeds {
+    if result is some((_, unit)) {
+      is_within(unit, larger) and passes_only(reader, old reader.at, none)
+    } else {
+      reader.at == old reader.at
+    }
+  }
+
   var ahead = reader
   is_after_and = ahead.peek() == :conjunction
   skip_joint(edit ahead, larger)
@@ -173,4 +224,16 @@ fn is_remainder(amount: Fraction, unit: Unit, larger: Unit) -> Bool {
   unit.is_metric == larger.is_metric
     and unit.micrometers < larger.micrometers
     and Length(amount, unit).compare(Length(Fraction(1), larger)) < 0
+}
+
+spec fn is_within(unit: Unit, larger: Unit) -> Bool {
+  unit.is_metric == larger.is_metric and unit.micrometers <= larger.micrometers
+}
+
+// Says that since `from`, the reader has passed no label, and no unit but this one.
+spec fn passes_only(reader: Reader, from: Size, unit: Unit?) -> Bool {
+  from <= reader.at <= reader.tokens.size and every at in from..reader.at {
+    axis_of(reader.tokens[at]) is none
+      and (unit_of(reader.tokens[at]) is none or unit_of(reader.tokens[at]) == unit)
+  }
 }

@@ -1,0 +1,61 @@
+// What a phrase owes to the tokens that it was made from. These are only used in claims.
+
+import ../exact/length { Unit }
+import ../readings { Axis, DecimalMark }
+import ./phrases { Measure, WrittenSide }
+import ./tokens { Token }
+
+pub spec fn axis_of(token: Token) -> Axis? {
+  if token.kind is :label(axis) | :adjective(axis) { axis } else { none }
+}
+
+pub spec fn unit_of(token: Token) -> Unit? {
+  if token.kind is :unit(unit) { unit } else { none }
+}
+
+// Returns the default decimal mark, if the token's value relies on it.
+pub spec fn mark_of(token: Token) -> DecimalMark? {
+  if token.kind is :number(number) and number.marking is :assumed(mark) { mark } else { none }
+}
+
+// Says that the token is no number, unit or label.
+pub spec fn is_punctuation(token: Token) -> Bool {
+  token.kind is not (:number(_) | :unit(_) | :label(_) | :adjective(_))
+}
+
+// Says that the measure is stated in this unit, or in two that it lies between.
+pub spec fn spans(measure: Measure, unit: Unit) -> Bool {
+  measure is :stated(stated)
+    and stated.largest.is_metric == unit.is_metric
+    and stated.smallest.is_metric == unit.is_metric
+    and stated.smallest.micrometers <= unit.micrometers <= stated.largest.micrometers
+}
+
+// Says that the token stands between a label and a colon or a dash, as in `Width (cm): 2 m`.
+spec fn is_prompt(tokens: [Token], at: Int) -> Bool {
+  label_at = if tokens.get(at - 1)?.kind is some(:hyphen) { at - 2 } else { at - 1 }
+  tokens.get(label_at)?.kind is some(:label(_))
+    and tokens.get(at + 1)?.kind is some(:colon | :hyphen)
+}
+
+// Says that the side has the label, the unit or the assumed mark of the token at this index.
+pub spec fn keeps(side: WrittenSide, tokens: [Token], at: Int) -> Bool {
+  token = tokens.get(at) else return false
+  (if axis_of(token) is some(axis) { side.label == axis } else { true })
+    and (if mark_of(token) is not none { side.assumed_mark is not none } else { true })
+    and if unit_of(token) is some(unit) {
+      spans(side.measure, unit) or (side.measure is :stated(_) and is_prompt(tokens, at))
+    } else {
+      true
+    }
+}
+
+// Says that the side has no label, unit or assumed mark that these tokens don't have.
+pub spec fn adds_nothing(side: WrittenSide, tokens: [Token], from: Int, to: Int) -> Bool {
+  0 <= from
+    and to <= tokens.size
+    and (side.label is none or any at in from..to { axis_of(tokens[at]) == side.label })
+    and (side.measure is not :stated(_) or any at in from..to { unit_of(tokens[at]) is not none })
+    and (side.assumed_mark is none
+      or any at in from..to { mark_of(tokens[at]) == side.assumed_mark })
+}
