@@ -2,7 +2,8 @@
 
 import ../exact/length { Unit }
 import ../readings { Axis, DecimalMark }
-import ./phrases { Measure, WrittenSide }
+import ./captions { Caption }
+import ./phrases { Measure, Phrase, WrittenSide }
 import ./tokens { Token }
 
 pub spec fn axis_of(token: Token) -> Axis? {
@@ -58,4 +59,55 @@ pub spec fn adds_nothing(side: WrittenSide, tokens: [Token], from: Int, to: Int)
     and (side.measure is not :stated(_) or any at in from..to { unit_of(tokens[at]) is not none })
     and (side.assumed_mark is none
       or any at in from..to { mark_of(tokens[at]) == side.assumed_mark })
+}
+
+// Says that the phrase has the tokens' labels, and has a unit or an assumed mark if they do.
+pub spec fn accounts_for(phrase: Phrase, tokens: [Token]) -> Bool {
+  phrase.sides.size > 0
+    and phrase.has_no_unit() == (every token in tokens { unit_of(token) is none })
+    and (every token in tokens {
+      (axis_of(token) is none or any side in phrase.sides { side.label == axis_of(token) })
+        and (mark_of(token) is none or any side in phrase.sides { side.assumed_mark is not none })
+    })
+    and every side in phrase.sides {
+      (side.label is none or any token in tokens { axis_of(token) == side.label })
+        and (side.assumed_mark is none
+          or any token in tokens { mark_of(token) == side.assumed_mark })
+    }
+}
+
+// Says the same of a caption and the tokens that it leaves for the sides.
+pub spec fn is_made_of(phrase: Phrase, caption: Caption, body: [Token]) -> Bool {
+  phrase.sides.size > 0
+    and phrase.has_no_unit()
+      == (not caption.has_unit() and every token in body { unit_of(token) is none })
+    and (every axis: Axis {
+      if caption.names(axis) {
+        any side in phrase.sides { side.label == axis }
+      }
+    })
+    and (every token in body {
+      (axis_of(token) is none or any side in phrase.sides { side.label == axis_of(token) })
+        and (mark_of(token) is none or any side in phrase.sides { side.assumed_mark is not none })
+    })
+    and every side in phrase.sides {
+      (if side.label is some(axis) {
+        caption.names(axis) or any token in body { axis_of(token) == axis }
+      } else {
+        true
+      })
+        and (side.assumed_mark is none or any token in body { mark_of(token) == side.assumed_mark })
+    }
+}
+
+pub proof fn caption_and_body_are_all(
+  phrase: Phrase,
+  caption: Caption,
+  body: [Token],
+  tokens: [Token],
+) {
+  require is_made_of(phrase, caption, body), caption.comes_from(tokens)
+  require every token in tokens { caption.holds(token) or body.has(token) }
+  require every token in body { tokens.has(token) }
+  claim accounts_for(phrase, tokens)
 }

@@ -3,6 +3,7 @@
 import ../errors { Error }
 import ../exact/length { Unit }
 import ../readings { Axis }
+import ./accounts { axis_of, is_punctuation, unit_of }
 import ./phrases { Phrase, WrittenSide }
 import ./reader { Reader }
 import ./tokens { Token }
@@ -18,8 +19,37 @@ pub type Caption {
   start: Size,
 }
 
+pub spec fn Caption.names(self, axis: Axis) -> Bool {
+  @legend is some(legend) and legend.axes.has(axis)
+}
+
+pub spec fn Caption.has_unit(self) -> Bool { @unit is not none }
+
+// Says that the caption has all that the token says.
+pub spec fn Caption.holds(self, token: Token) -> Bool {
+  match token.kind {
+    :label(axis) => @names(axis)
+    :unit(unit) => @unit == unit
+    else => is_punctuation(token)
+  }
+}
+
+// Says that the caption has no label or unit that the tokens don't.
+pub spec fn Caption.comes_from(self, tokens: [Token]) -> Bool {
+  (@unit is none or any token in tokens { unit_of(token) == @unit }) and every axis: Axis {
+    if @names(axis) {
+      any token in tokens { axis_of(token) == axis }
+    }
+  }
+}
+
 // Returns the caption, and a reader of the tokens that are left for the sides.
 pub fn split_caption(tokens: [Token], end: Size) -> (Caption, Reader) {
+  // Each token goes to the caption or to the sides.
+  claim result.1.at == 0 and result.0.comes_from(tokens)
+  claim every token in tokens { result.0.holds(token) or result.1.tokens.has(token) }
+  claim every token in result.1.tokens { tokens.has(token) }
+
   var front = Reader { tokens, end }, caption = Caption { start: front.offset() }
   _ = front.eat(:heading)
   caption.read_parts(edit front)
@@ -39,7 +69,15 @@ pub fn split_caption(tokens: [Token], end: Size) -> (Caption, Reader) {
 
 // Reads a legend and a unit, in either order.
 fn Caption.read_parts(edit self, edit reader: Reader) {
+  proved require @comes_from(reader.tokens) and reader.at <= reader.tokens.size
+  claim identical(reader.tokens, old reader.tokens) and reader.at <= reader.tokens.size
+  claim @comes_from(reader.tokens)
+  claim every at in old reader.at..reader.at { @holds(reader.tokens[at]) }
+
   loop {
+    invariant identical(reader.tokens, old reader.tokens) and reader.at <= reader.tokens.size
+    invariant @comes_from(reader.tokens)
+    invariant every at in old reader.at..reader.at { @holds(reader.tokens[at]) }
     decreases max(reader.tokens.size - reader.at, 0)
 
     if @unit is none and reader.peek() is some(:unit(unit)) {
@@ -56,6 +94,20 @@ fn Caption.read_parts(edit self, edit reader: Reader) {
 // Looks for a legend at the end of the tokens that follow the last number, and returns how many of
 // them it takes. It reads backward, so that a unit or a label before it stays with the last side.
 fn Caption.read_ending(edit self, tail: [Token], end: Size) -> Size? {
+  proved require @legend is none
+  claim if result is some(count) {
+    0 < count <= tail.size and every token in tail[tail.size - count..] { @holds(token) }
+  } else {
+    identical(self, old self)
+  }
+
+  claim @unit == old @unit or (old @unit is none and any token in tail { unit_of(token) == @unit })
+  claim every axis: Axis {
+    if @names(axis) {
+      any token in tail { axis_of(token) == axis }
+    }
+  }
+
   backward = tail.reversed()
   var reader = Reader { tokens: backward, end }, unit = @unit
   if unit is none and reader.peek() is some(:unit(written)) {
@@ -73,10 +125,20 @@ fn Caption.read_ending(edit self, tail: [Token], end: Size) -> Size? {
 
 // One label alone isn't a legend, since it belongs to the number next to it.
 fn read_legend(edit reader: Reader) -> Legend? {
+  claim identical(reader.tokens, old reader.tokens)
+  claim if result is some(legend) {
+    old reader.at < reader.at <= reader.tokens.size and spells(reader, old reader.at, legend.axes)
+  } else {
+    reader.at == old reader.at
+  }
+
   :label(first) = try reader.peek() else return none
   var ahead = copy reader, axes: List<Axis> = [first]
   ahead.skip()
   while ahead.peek() is some(:times | :slash) and ahead.peek(1) is some(:label(axis)) {
+    invariant identical(ahead.tokens, reader.tokens) and reader.at < ahead.at <= ahead.tokens.size
+    invariant spells(ahead, reader.at, axes)
+
     axes.push(axis)
     ahead.skip(2)
   }
@@ -87,8 +149,41 @@ fn read_legend(edit reader: Reader) -> Legend? {
   legend
 }
 
+// Says that since `from`, the reader has passed just these labels and punctuation.
+spec fn spells(reader: Reader, from: Size, axes: [Axis]) -> Bool {
+  from <= reader.at <= reader.tokens.size
+    and (every at in from..reader.at {
+      token = reader.tokens[at]
+      if token.kind is :label(axis) { axes.has(axis) } else { is_punctuation(token) }
+    })
+    and every axis in axes {
+      any at in from..reader.at { axis_of(reader.tokens[at]) == axis }
+    }
+}
+
 // Labels the sides by the legend, which has to agree with any labels that they have.
 pub fn Caption.apply(self, take sides: List<WrittenSide>) -> Phrase {
+  claim if succeeds {
+    result.caption_unit == @unit and result.sides.size == (old sides).size
+  }
+
+  claim if succeeds {
+    every index, own in old sides {
+      side = result.sides[index]
+      side == WrittenSide { ..own, label: side.label }
+        and (own.label is none or side.label == own.label)
+        and side.label == if @legend is some(legend) { legend.axes.get(index) } else { own.label }
+    }
+  }
+
+  claim if succeeds {
+    every axis: Axis {
+      if @names(axis) {
+        any side in result.sides { side.label == axis }
+      }
+    }
+  }
+
   if @legend is some(legend) {
     mismatch = Error { problem: :legend_mismatch, offset: legend.offset }
     if legend.axes.size != sides.size { fail mismatch }

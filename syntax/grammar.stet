@@ -2,7 +2,7 @@
 
 import ../errors { Error }
 import ../readings { Axis }
-import ./accounts { adds_nothing, is_punctuation, keeps }
+import ./accounts { accounts_for, adds_nothing, is_made_of, is_punctuation, keeps }
 import ./captions { Caption }
 import ./marks
 import ./measures
@@ -21,14 +21,26 @@ pub fn read_phrases(versions: [List<Token>], end: Size) -> List<Phrase> {
     }
   }
 
-  claim if succeeds { result.size > 0 }
+  claim if succeeds {
+    result.size > 0 and every phrase in result {
+      any tokens in versions { accounts_for(phrase, tokens) }
+    }
+  }
 
   var found = List<Phrase>(), errors = List<Error>()
   for tokens in versions {
+    invariant every phrase in found {
+      any version in versions { accounts_for(phrase, version) }
+    }
+
     (caption, body) = captions.split_caption(tokens, end)
     phrases = read_in_each_style(caption, body) catch error {
       errors.push(error)
       continue
+    }
+
+    prove every phrase in phrases { accounts_for(phrase, tokens) } by {
+      accounts.caption_and_body_are_all(phrase, caption, body.tokens, tokens)
     }
 
     for phrase in take phrases { found.push_unique(phrase) }
@@ -40,7 +52,11 @@ pub fn read_phrases(versions: [List<Token>], end: Size) -> List<Phrase> {
 
 // A style that doesn't fit the whole text isn't the writer's, and makes no phrase.
 fn read_in_each_style(caption: Caption, body: Reader) -> List<Phrase> {
-  claim if succeeds { result.size > 0 }
+  proved require body.at == 0
+  claim if succeeds {
+    result.size > 0 and every phrase in result { is_made_of(phrase, caption, body.tokens) }
+  }
+
   claim every style: Style {
     if could_matter(style, body.tokens) and read_in_style(caption, body, style) returns phrase {
       succeeds and is_offered(phrase, style, result)
@@ -71,6 +87,8 @@ fn read_in_each_style(caption: Caption, body: Reader) -> List<Phrase> {
 }
 
 fn read_in_style(caption: Caption, body: Reader, style: Style) -> Phrase {
+  claim if succeeds and body.at == 0 { is_made_of(result, caption, body.tokens) }
+
   caption.apply(read_sides(body, style))
 }
 
