@@ -11,14 +11,45 @@ pub fn assign_axes(labels: [Axis?], order: [Axis]) -> List<Axis?> {
   }
 
   claim if has_no_repeat(labels) { has_no_repeat(result) }
+  claim follows_order(result, labels, order)
 
   var axes = copy labels
   for index, label in labels {
+    invariant axes.size == labels.size and axes[index..] == labels[index..]
+    invariant every at in 0..index {
+      if labels[at] is not none {
+        axes[at] == labels[at]
+      } else {
+        axes[at] is not none
+          and axes[at]
+            == order.first_where(axis => not labels.has(axis) and not axes[..at].has(axis))
+      }
+    }
+
+    invariant spare_count(axes, order) + labels[..index].count(each => each is none)
+      == spare_count(labels, order)
+
     if label is not none { continue }
     axes[index] = order.first_where(axis => not axes.has(axis)) else return copy labels
   }
 
   axes
+}
+
+// Says that each side with no label has the first axis of the order that was still free, if there
+// are enough for all of them, and otherwise has none.
+pub spec fn follows_order(axes: [Axis?], labels: [Axis?], order: [Axis]) -> Bool {
+  if labels.count(label => label is none) > spare_count(labels, order) { return axes == labels }
+  axes.size == labels.size and every index, label in labels {
+    label is not none
+      or (axes[index] is not none
+        and axes[index]
+          == order.first_where(axis => not labels.has(axis) and not axes[..index].has(axis)))
+  }
+}
+
+spec fn spare_count(taken: [Axis?], order: [Axis]) -> Int {
+  Axis.all.count(axis => order.has(axis) and not taken.has(axis))
 }
 
 spec fn is_spare(axis: Axis?, labels: [Axis?], order: [Axis]) -> Bool {

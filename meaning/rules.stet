@@ -4,11 +4,16 @@ import ../exact/fraction { Fraction }
 import ../readings { Assumption, Reading, Side }
 import ../settings { Settings }
 import ../syntax/phrases { Phrase, WrittenSide }
-import ./axes { has_no_repeat }
+import ./axes { follows_order, has_no_repeat }
 
 pub spec fn is_faithful(reading: Reading, phrase: Phrase, settings: Settings) -> Bool {
   reading.sides.size == phrase.sides.size
     and has_no_repeat(reading.sides.map(side => side.axis))
+    and follows_order(
+      reading.sides.map(side => side.axis),
+      phrase.sides.map(side => side.label),
+      settings.axes,
+    )
     and every index, written in phrase.sides {
       has_right_length(reading.sides[index], written, phrase, settings)
         and has_right_axis(reading.sides[index], written, settings)
