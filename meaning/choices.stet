@@ -22,6 +22,10 @@ pub fn interpret(phrases: [Phrase], settings: Settings) -> Parsed {
     }
   }
 
+  claim if succeeds {
+    every phrase in phrases { rules.has_each_length(result.readings(), phrase, settings) }
+  }
+
   var candidates = List<Reading>()
   for index, phrase in phrases {
     invariant every done in phrases[..index] {

@@ -21,15 +21,9 @@ pub fn all_readings(phrase: Phrase, settings: Settings) -> List<Reading> {
     result.size > 0 and every reading in result { rules.is_faithful(reading, phrase, settings) }
   }
 
-  // Where 1-1/2 may be either, it's read both ways.
-  claim if succeeds and settings.feet_dash_inches and phrase.has_no_unit() {
-    every index, written in phrase.sides {
-      if written.measure is :dashed(_) {
-        (any reading in result { reading.sides[index].assumptions.has(:feet_dash_inches) })
-          and any reading in result { not reading.sides[index].assumptions.has(:feet_dash_inches) }
-      }
-    }
-  }
+  claim if succeeds { rules.has_each_length(result, phrase, settings) }
+
+  claim if succeeds { reads_dashes_both_ways(result, phrase, settings) }
 
   var readings = List<Reading>()
   for dash_is_feet in [false, true] {
@@ -38,7 +32,41 @@ pub fn all_readings(phrase: Phrase, settings: Settings) -> List<Reading> {
     }
   }
 
+  prove tries_each_unit(readings, phrase)
+  prove reads_dashes_both_ways(readings, phrase, settings)
+  proof choices_give_each_length(readings, phrase, settings)
   readings
+}
+
+spec fn tries_each_unit(readings: [Reading], phrase: Phrase) -> Bool {
+  every index, written in phrase.sides {
+    every unit: Unit {
+      if written.measure is :bare(_) | :dashed(_) and phrase.offers(index, unit) {
+        any reading in readings { reading.sides.get(index)?.unit == unit }
+      }
+    }
+  }
+}
+
+// Where 1-1/2 may be either, it's read both ways.
+spec fn reads_dashes_both_ways(readings: [Reading], phrase: Phrase, settings: Settings) -> Bool {
+  every index, written in phrase.sides {
+    if written.measure is :dashed(_) and settings.feet_dash_inches and phrase.has_no_unit() {
+      (any reading in readings {
+        reading.sides.get(index) is some(side) and side.assumptions.has(:feet_dash_inches)
+      })
+        and any reading in readings {
+          reading.sides.get(index) is some(side) and not side.assumptions.has(:feet_dash_inches)
+        }
+    }
+  }
+}
+
+proof fn choices_give_each_length(readings: [Reading], phrase: Phrase, settings: Settings) {
+  require readings.size > 0,
+    every reading in readings { rules.is_faithful(reading, phrase, settings) }
+  require tries_each_unit(readings, phrase), reads_dashes_both_ways(readings, phrase, settings)
+  claim rules.has_each_length(readings, phrase, settings)
 }
 
 fn resolve(phrase: Phrase, settings: Settings, habit: Habit) -> Reading {
@@ -48,6 +76,15 @@ fn resolve(phrase: Phrase, settings: Settings, habit: Habit) -> Reading {
     every index, written in phrase.sides {
       if written.measure is :dashed(_) {
         result.sides[index].assumptions.has(:feet_dash_inches) == habit.dash_is_feet
+      }
+    }
+  }
+
+  claim if succeeds {
+    every index, written in phrase.sides {
+      if written.measure is :bare(_) | :dashed(_)
+          and shared_units(phrase, habit.sharing)[index] is some(unit) {
+        result.sides[index].unit == unit
       }
     }
   }
@@ -65,6 +102,10 @@ fn resolve(phrase: Phrase, settings: Settings, habit: Habit) -> Reading {
     invariant every at in 0..index {
       sides[at].axis == axes[at]
         and rules.has_right_length(sides[at], phrase.sides[at], phrase, settings)
+        and rules.shares_nearest(sides[at], at, phrase)
+        and (phrase.sides[at].measure is :stated(_) | :pair(_)
+          or shared[at] is none
+          or shared[at] == sides[at].unit)
         and rules.has_right_axis(sides[at], phrase.sides[at], settings)
         and rules.reports_mark(sides[at], phrase.sides[at])
     }

@@ -1,6 +1,7 @@
 // What a reading owes to the phrase that it was made from. These are only used in claims.
 
 import ../exact/fraction { Fraction }
+import ../exact/length { Unit }
 import ../readings { Assumption, Reading, Side }
 import ../settings { Settings }
 import ../syntax/phrases { Phrase, WrittenSide }
@@ -16,6 +17,7 @@ pub spec fn is_faithful(reading: Reading, phrase: Phrase, settings: Settings) ->
     )
     and every index, written in phrase.sides {
       has_right_length(reading.sides[index], written, phrase, settings)
+        and shares_nearest(reading.sides[index], index, phrase)
         and has_right_axis(reading.sides[index], written, settings)
         and reports_mark(reading.sides[index], written)
     }
@@ -28,8 +30,10 @@ pub spec fn has_right_length(
   settings: Settings,
 ) -> Bool {
   match written.measure {
-    :stated(stated) =>
-      side.length == stated.length and side.unit_source == :written and reports_unit(side, none)
+    :stated(stated) => side.length == stated.length
+      and side.unit == stated.smallest
+      and side.unit_source == :written
+      and reports_unit(side, none)
     :bare(amount) => has_right_unit(side, amount, phrase, settings)
     :pair(pair) => side.length == pair.length and reports_pair(side, settings)
     :dashed(dashed) => has_right_unit(side, dashed.mixed, phrase, settings)
@@ -50,8 +54,47 @@ spec fn has_right_unit(side: Side, amount: Fraction, phrase: Phrase, settings: S
     }
 }
 
+pub spec fn shares_nearest(side: Side, index: Int, phrase: Phrase) -> Bool {
+  side.unit_source != :shared or phrase.offers(index, side.unit)
+}
+
+// Says that a number is read in each unit that it may share, and 1-1/2 both ways if it may be
+// either.
+pub spec fn has_each_length(readings: [Reading], phrase: Phrase, settings: Settings) -> Bool {
+  every index, written in phrase.sides {
+    match written.measure {
+      :stated(_) | :pair(_) => true
+      :bare(amount) => has_each_unit(readings, index, amount, phrase, settings)
+      :dashed(dashed) => has_each_unit(readings, index, dashed.mixed, phrase, settings)
+        and if settings.feet_dash_inches and phrase.has_no_unit() {
+          any reading in readings { reading.sides.get(index)?.length == dashed.feet_and_inches }
+        } else {
+          true
+        }
+    }
+  }
+}
+
+spec fn has_each_unit(
+  readings: [Reading],
+  index: Int,
+  amount: Fraction,
+  phrase: Phrase,
+  settings: Settings,
+) -> Bool {
+  every unit: Unit {
+    if phrase.offers(index, unit) or (phrase.has_no_unit() and settings.unit == unit) {
+      any reading in readings {
+        reading.sides.get(index) is some(side)
+          and side.length.micrometers.is_ratio(amount.top() * unit.micrometers, amount.bottom())
+      }
+    }
+  }
+}
+
 spec fn reports_pair(side: Side, settings: Settings) -> Bool {
   settings.feet_dash_inches
+    and side.unit == :inch
     and side.unit_source == :assumed
     and reports_unit(side, :feet_dash_inches)
 }

@@ -19,6 +19,22 @@ pub fn shared_units(phrase: Phrase, sharing: Sharing) -> List<Unit?> {
     if shared is some(unit) { phrase.has_unit(unit) } else { phrase.has_no_unit() }
   }
 
+  claim every index, side in phrase.sides {
+    if side.measure is not :stated(_) and result[index] is some(unit) { phrase.offers(index, unit) }
+  }
+
+  claim every index, side in phrase.sides {
+    every other, lender in phrase.sides {
+      if side.measure is not :stated(_)
+          and phrase.caption_unit is none
+          and phrase.is_lender(index, other)
+          and sharing.from_next == (other > index)
+          and lender.measure is :stated(stated) {
+        result[index] == if sharing.takes_largest { stated.largest } else { stated.smallest }
+      }
+    }
+  }
+
   if phrase.caption_unit is not none { return List.filled(phrase.sides.size, phrase.caption_unit) }
   written = phrase.sides.map(side => lent_unit(side, sharing))
   if sharing.from_next {
@@ -36,15 +52,28 @@ fn lent_unit(side: WrittenSide, sharing: Sharing) -> Unit? {
 // Fills each gap with the nearest unit before it. Gaps at the start get the first unit.
 fn fill_forward(written: [Unit?]) -> List<Unit?> {
   claim result.size == written.size
-  claim every shared in result {
-    if shared is none { written.all(unit => unit is none) } else { written.has(shared) }
-  }
+  claim every at in 0..written.size { is_filled(written, at, result[at]) }
 
-  var filled = List<Unit?>(), latest = written.filter_map(unit => unit).first()
-  for unit in written {
+  var filled = List<Unit?>(), latest = written.first_where(unit => unit is not none) else none
+  for index, unit in written {
+    invariant filled.size == index and every at in 0..index { is_filled(written, at, filled[at]) }
+    invariant is_filled(written, index - 1, latest)
+
     if unit is not none { latest = unit }
     filled.push(latest)
   }
 
   filled
+}
+
+spec fn is_filled(written: [Unit?], at: Int, unit: Unit?) -> Bool {
+  if unit is none { return written.all(each => each is none) }
+  any from, source in written {
+    source == unit
+      and if from <= at {
+        every between in from + 1..min(at + 1, written.size) { written[between] is none }
+      } else {
+        every before in 0..from { written[before] is none }
+      }
+  }
 }

@@ -60,3 +60,24 @@ pub spec fn Phrase.has_unit(self, unit: Unit) -> Bool {
 pub spec fn Phrase.has_no_unit(self) -> Bool {
   @caption_unit is none and every side in @sides { side.measure is not :stated(_) }
 }
+
+// Says that the side at `other` states a unit, and that none between the two does.
+pub spec fn Phrase.is_lender(self, index: Int, other: Int) -> Bool {
+  0 <= index < @sides.size
+    and 0 <= other < @sides.size
+    and @sides[other].measure is :stated(_)
+    and every at in min(index, other) + 1..max(index, other) {
+      @sides[at].measure is not :stated(_)
+    }
+}
+
+// Says that the unit is the caption's, or if there's none, that a nearest side on either hand has
+// it.
+pub spec fn Phrase.offers(self, index: Int, unit: Unit) -> Bool {
+  if @caption_unit is not none { return @caption_unit == unit }
+  any other in 0..@sides.size {
+    @is_lender(index, other)
+      and @sides[other].measure is :stated(stated)
+      and (stated.largest == unit or stated.smallest == unit)
+  }
+}
