@@ -12,9 +12,9 @@ import ./meaning/choices
 import ./meaning/rules
 import ./readings
 import ./settings as options
-import ./syntax/grammar
-import ./syntax/marks
-import ./syntax/tokens
+import ./syntax/grammar { read_phrases }
+import ./syntax/marks { settle_marks }
+import ./syntax/tokens as lexer { tokenize }
 
 pub type Fraction = fraction.Fraction
 pub type Length = length.Length
@@ -33,12 +33,33 @@ pub type Problem = errors.Problem
 // Reads a size with any number of sides. The whole text has to be part of the size.
 pub fn parse(text: Str, settings: Settings = Settings {}) -> Parsed fails Error {
   claim terminates
+  claim if succeeds and result is :ambiguous(several) { several.size >= 2 }
   claim if succeeds {
-    every reading in result.readings() { rules.is_harmless(reading, settings) }
+    every reading in result.readings() {
+      rules.is_harmless(reading, settings) and rules.is_true_to(reading, tokenize(text), settings)
+    }
+  }
+
+  // The readings are those of the text's phrases, and a text that says enough is never refused.
+  claim if text.size <= settings.max_bytes
+      and tokenize(text) returns tokens
+      and read_phrases(settle_marks(tokens, settings.decimal_mark), text.size) returns phrases {
+    if succeeds {
+      rules.is_answer(result.readings(), phrases, settings)
+    } else {
+      any phrase in phrases { not rules.is_complete(phrase, settings) }
+    }
+  } else {
+    fails
   }
 
   limit = settings.max_bytes
   if text.size > limit { fail Error { problem: :too_long(limit), offset: limit } }
-  versions = marks.settle_marks(tokens.tokenize(text), settings.decimal_mark)
-  choices.interpret(grammar.read_phrases(versions, text.size), settings)
+  tokens = tokenize(text)
+  spec written = tokens
+  versions = settle_marks(tokens, settings.decimal_mark)
+  phrases = read_phrases(versions, text.size)
+  parsed = choices.interpret(phrases, settings)
+  proof rules.steps_add_up(parsed.readings(), phrases, versions, written, settings)
+  parsed
 }

@@ -4,26 +4,18 @@ import ../readings { Parsed, Reading }
 import ../settings { Settings }
 import ../syntax/phrases { Phrase }
 import ./resolve
-import ./rules
+import ./rules { agree }
 
 pub fn interpret(phrases: [Phrase], settings: Settings) -> Parsed {
   claim if phrases.all(phrase => rules.is_complete(phrase, settings)) { succeeds }
-  claim if succeeds {
-    every reading in result.readings() {
-      any phrase in phrases { rules.is_faithful(reading, phrase, settings) }
-    }
-  }
-
+  claim if succeeds { rules.is_answer(result.readings(), phrases, settings) }
+  claim if succeeds and result is :ambiguous(several) and phrases.size > 0 { several.size >= 2 }
   claim if succeeds {
     every phrase in phrases {
       every reading in resolve.all_readings(phrase, settings) {
         any kept in result.readings() { agree(kept, reading) }
       }
     }
-  }
-
-  claim if succeeds {
-    every phrase in phrases { rules.has_each_length(result.readings(), phrase, settings) }
   }
 
   var candidates = List<Reading>()
@@ -39,7 +31,17 @@ pub fn interpret(phrases: [Phrase], settings: Settings) -> Parsed {
     candidates.append(resolve.all_readings(phrase, settings))
   }
 
-  distinct(candidates)
+  parsed = distinct(candidates)
+  prove every phrase in phrases { rules.covers(parsed.readings(), phrase, settings) } by {
+    rules.agreeing_covers(
+      resolve.all_readings(phrase, settings),
+      parsed.readings(),
+      phrase,
+      settings,
+    )
+  }
+
+  parsed
 }
 
 fn distinct(candidates: [Reading]) -> Parsed {
@@ -51,6 +53,7 @@ fn distinct(candidates: [Reading]) -> Parsed {
   }
 
   claim if result is :ambiguous(kept) and candidates.size > 0 { kept.size >= 2 }
+  claim rules.all_differ(result.readings())
 
   var kept = List<Reading>()
   for index, reading in candidates {
@@ -74,10 +77,4 @@ fn says_same(a: Reading, b: Reading) -> Bool {
   }
 
   true
-}
-
-spec fn agree(a: Reading, b: Reading) -> Bool {
-  a.sides.size == b.sides.size and every index, side in a.sides {
-    side.length == b.sides[index].length and side.axis == b.sides[index].axis
-  }
 }

@@ -1,10 +1,15 @@
-// What a reading owes to the phrase that it was made from. These are only used in claims.
+// What a reading owes to the text that it was made from. These are only used in claims.
+
+part lemmas
 
 import ../exact/fraction { Fraction }
 import ../exact/length { Unit }
-import ../readings { Assumption, Reading, Side }
+import ../readings { Assumption, Axis, Reading, Side }
 import ../settings { Settings }
+import ../syntax/accounts { accounts_for, axis_of, mark_of, unit_of }
+import ../syntax/marks
 import ../syntax/phrases { Phrase, WrittenSide }
+import ../syntax/tokens { Token }
 import ./axes { follows_order, has_no_repeat }
 
 pub spec fn is_faithful(reading: Reading, phrase: Phrase, settings: Settings) -> Bool {
@@ -131,6 +136,46 @@ pub spec fn reports_mark(side: Side, written: WrittenSide) -> Bool {
     }
 }
 
+// Says that each reading is of some phrase, that each phrase has its readings, and that none
+// repeats.
+pub spec fn is_answer(readings: [Reading], phrases: [Phrase], settings: Settings) -> Bool {
+  all_differ(readings)
+    and (every reading in readings {
+      any phrase in phrases { is_faithful(reading, phrase, settings) }
+    })
+    and every phrase in phrases { covers(readings, phrase, settings) }
+}
+
+pub spec fn covers(readings: [Reading], phrase: Phrase, settings: Settings) -> Bool {
+  opaque
+
+  has_each_length(readings, phrase, settings) and any reading in readings { shows(reading, phrase) }
+}
+
+// Says that the reading has the phrase's sides, with the lengths and labels that they state.
+spec fn shows(reading: Reading, phrase: Phrase) -> Bool {
+  reading.sides.size == phrase.sides.size and every index, written in phrase.sides {
+    side = reading.sides[index]
+    (written.label is none or side.axis == written.label) and match written.measure {
+      :stated(stated) => side.length == stated.length
+      :pair(pair) => side.length == pair.length
+      :bare(_) | :dashed(_) => true
+    }
+  }
+}
+
+pub spec fn all_differ(readings: [Reading]) -> Bool {
+  every i in 0..readings.size {
+    every j in 0..i { not agree(readings[j], readings[i]) }
+  }
+}
+
+pub spec fn agree(a: Reading, b: Reading) -> Bool {
+  a.sides.size == b.sides.size and every index, side in a.sides {
+    side.length == b.sides[index].length and side.axis == b.sides[index].axis
+  }
+}
+
 // Says that no side needs anything that the text and the settings don't give it.
 pub spec fn is_complete(phrase: Phrase, settings: Settings) -> Bool {
   has_no_repeat(phrase.sides.map(side => side.label)) and every side in phrase.sides {
@@ -144,14 +189,43 @@ pub spec fn is_complete(phrase: Phrase, settings: Settings) -> Bool {
 
 // What must hold of any reading, whatever the text was taken to say.
 pub spec fn is_harmless(reading: Reading, settings: Settings) -> Bool {
-  has_no_repeat(reading.sides.map(side => side.axis)) and every side in reading.sides {
-    // A unit is never assumed in silence.
-    (side.unit_source != :assumed or side.assumptions.size > 0)
-      and every assumption in side.assumptions {
-        // The default unit is never mixed in with one that was written.
-        if assumption is :unit(unit) {
-          settings.unit == unit and every other in reading.sides { other.unit_source == :assumed }
+  reading.sides.size > 0
+    and has_no_repeat(reading.sides.map(side => side.axis))
+    and every side in reading.sides {
+      // A unit is never assumed in silence.
+      (side.unit_source == :assumed)
+          == (side.assumptions.has(:unit(side.unit)) or side.assumptions.has(:feet_dash_inches))
+        and every assumption in side.assumptions {
+          // What's reported is what the settings say, and what the side got.
+          match assumption {
+            // The default unit is never mixed in with one that was written.
+            :unit(unit) => settings.unit == unit
+              and side.unit == unit
+              and every other in reading.sides { other.unit_source == :assumed }
+            :axis(axis) => settings.axes.has(axis) and side.axis == axis
+            :feet_dash_inches => settings.feet_dash_inches
+            :decimal_mark(mark) => settings.decimal_mark == mark
+          }
         }
+    }
+}
+
+// Says that nothing in the text gave way to a default, and that no default passes for its words.
+pub spec fn is_true_to(reading: Reading, tokens: [Token], settings: Settings) -> Bool {
+  has_unit = any token in tokens { unit_of(token) is not none }
+  needs_mark = settings.decimal_mark is not none and marks.is_in_doubt(tokens)
+  (every axis: Axis {
+    (any token in tokens { axis_of(token) == axis })
+      == any side in reading.sides { side.axis == axis and not side.assumptions.has(:axis(axis)) }
+  })
+    and (every side in reading.sides {
+      if has_unit {
+        every made in side.assumptions { made is not :unit(_) }
+      } else {
+        side.unit_source == :assumed
       }
-  }
+    })
+    and needs_mark == any side in reading.sides {
+      any made in side.assumptions { made is :decimal_mark(_) }
+    }
 }

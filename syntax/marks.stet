@@ -1,13 +1,13 @@
 // Decides whether numbers such as 1,200 and 1.125 have a decimal mark or a thousands separator.
 
 import ../readings { DecimalMark }
-import ./accounts { mark_of }
+import ./accounts { axis_of, mark_of, unit_of }
 import ./tokens { Token }
 
 // Returns the tokens as they'd be under each decimal mark that the text may be using. The text's
 // other numbers are believed before the caller's default.
 pub fn settle_marks(take tokens: List<Token>, default: DecimalMark?) -> List<List<Token>> {
-  claim result.size > 0
+  claim result.size > 0 and every version in result { changes_only_marks(version, tokens, default) }
 
   // Each mark that the text may be using has its version, and no other mark does.
   claim every mark: DecimalMark {
@@ -40,6 +40,23 @@ spec fn is_shown(tokens: [Token], mark: DecimalMark) -> Bool {
 
 // A text that shows both marks, or neither, leaves the choice to the default.
 spec fn is_open(tokens: [Token]) -> Bool { is_shown(tokens, :point) == is_shown(tokens, :comma) }
+
+// Says that some number is unclear, and that the others don't settle it.
+pub spec fn is_in_doubt(tokens: [Token]) -> Bool {
+  is_open(tokens) and any token in tokens {
+    token.kind is :number(number) and number.marking is :unclear(_)
+  }
+}
+
+pub spec fn changes_only_marks(version: [Token], tokens: [Token], default: DecimalMark?) -> Bool {
+  version.size == tokens.size and every index, token in tokens {
+    is_unclear = token.kind is :number(number) and number.marking is :unclear(_)
+    axis_of(version[index]) == axis_of(token)
+      and unit_of(version[index]) == unit_of(token)
+      and mark_of(version[index])
+        == if is_unclear and is_open(tokens) { default } else { mark_of(token) }
+  }
+}
 
 spec fn may_use(tokens: [Token], default: DecimalMark?, mark: DecimalMark) -> Bool {
   if is_open(tokens) { default is none or default == mark } else { is_shown(tokens, mark) }

@@ -25,6 +25,8 @@ pub fn Number.with_mark(self, mark: DecimalMark, is_assumed: Bool) -> Number {
 
 // Reads a number such as 3, 2.5, 1,200 or 1/2, or returns none if it's malformed.
 pub fn read_number(written: Str) -> Number? {
+  claim result?.marking is not some(:assumed(_))
+
   digits = written.bytes.count(byte => byte.is_digit())
   if digits == written.size {
     return Number { value: try ratio(written, "1"), form: :whole, digits }

@@ -5,6 +5,7 @@ import unicode
 import ../errors { Error }
 import ../exact/length { Unit }
 import ../readings { Axis }
+import ./accounts { mark_of }
 import ./numbers { Number }
 import ./words
 
@@ -38,6 +39,10 @@ const digits = ascii_set("0123456789")
 const letters = ascii_set_where(byte => byte.is_letter() and byte is not ('x' | 'X'))
 
 pub fn tokenize(text: Str) -> List<Token> {
+  claim if succeeds {
+    every token in result { mark_of(token) is none }
+  }
+
   var tokens = List<Token>(), scanner = scan.new(text)
   loop {
     decreases scanner.remaining()
@@ -72,6 +77,10 @@ fn is_final_period(rest: Str) -> Bool { rest.strip_prefix(".") is some(after) an
 // Brackets mean nothing unless they set some numbers apart, as in `1 m (100 cm)`. That's a remark
 // and not more of the size, so it's refused.
 fn without_brackets(tokens: [Token]) -> List<Token> {
+  claim if succeeds {
+    result == tokens.filter(token => token.kind is not (:open | :close))
+  }
+
   total = tokens.count(token => token.kind is :number(_))
   var kept = List<Token>(), seen = 0
   var unclosed = List<(Size, Int)>()  // Each bracket's offset, and how many numbers came before it.
@@ -94,6 +103,8 @@ fn without_brackets(tokens: [Token]) -> List<Token> {
 
 // Drops the "in" of `30 cm in width` and of `30 x 40 in cm`, where it can't be the inch.
 fn without_prepositions(tokens: [Token], text: Str) -> List<Token> {
+  claim every token in result { tokens.has(token) }
+
   var kept = List<Token>(), is_dropped = false
   for index, token in tokens {
     // A word is only dropped for its neighbor's sake, so `12 in in width` keeps one of the two.
@@ -165,6 +176,10 @@ fn eat_mark_before_digit(edit scanner: scan.Scanner, start: Size) -> Bool {
 }
 
 fn read_words(edit scanner: scan.Scanner, follows_number: Bool) -> List<Token> {
+  claim if succeeds {
+    every token in result { token.kind is not :number(_) }
+  }
+
   var tokens = List<Token>(), within = copy scanner
   found = words.split_word(scanner.eat_while(letters))
     else fail Error { problem: :unknown_word, offset: within.offset() }

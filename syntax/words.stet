@@ -8,6 +8,10 @@ import ./tokens { Kind }
 // A label's letter may touch a unit, as in 30cmW and 40Hcm. It has to be a capital, or 500 ml would
 // be read as 500 m long.
 pub fn split_word(word: Str) -> List<(Kind, Str)>? {
+  claim if result is some(found) {
+    every part in found { part.0 is not :number(_) }
+  }
+
   if meaning(word.lower_ascii()) is some(kind) { return [(kind, word)] }
   if split_legend(word) is some(labels) { return labels }
 
