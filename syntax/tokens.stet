@@ -105,14 +105,36 @@ fn without_brackets(tokens: [Token]) -> List<Token> {
 fn without_prepositions(tokens: [Token], text: Str) -> List<Token> {
   claim every token in result { tokens.has(token) }
 
+  // Only the word "in" is dropped, and only if a unit next to it is kept.
+  claim every at, token in tokens { result.has(token) or is_beside_unit(tokens, at, result) }
+
   var kept = List<Token>(), is_dropped = false
   for index, token in tokens {
+    invariant every at, done in tokens[..index] {
+      kept.has(done)
+        or is_beside_unit(tokens, at, kept)
+        or (is_dropped
+          and at == index - 1
+          and done.text.equals_no_case_ascii("in")
+          and tokens.get(index)?.kind is some(:unit(_)))
+    }
+
+    invariant is_dropped or index == 0 or kept.has(tokens[index - 1])
+
     // A word is only dropped for its neighbor's sake, so `12 in in width` keeps one of the two.
     is_dropped = not is_dropped and is_preposition(tokens, index, text)
     if not is_dropped { kept.push(token) }
   }
 
   kept
+}
+
+spec fn is_beside_unit(tokens: [Token], at: Int, kept: [Token]) -> Bool {
+  tokens.get(at) is some(word)
+    and word.text.equals_no_case_ascii("in")
+    and any near in [at - 1, at + 1] {
+      tokens.get(near) is some(other) and other.kind is :unit(_) and kept.has(other)
+    }
 }
 
 fn is_preposition(tokens: [Token], index: Size, text: Str) -> Bool {
