@@ -22,7 +22,7 @@ test "a legend labels the sides, and beats the default order" {
 
 test "a caption's unit goes to every side that has none" {
   expect read("Size (cm): 30 x 40 x 5 mm") == "30 cm x 40 cm x 5 mm"
-  expect read("cm 30 x 40") == "30 cm x 40 cm"
+  expect read(each("cm 30 x 40", "in cm: 30 x 40")) == "30 cm x 40 cm"
   expect read("(30 x 40) cm") == "30 cm x 40 cm"
 }
 

@@ -20,6 +20,7 @@ test "feet and inches make one length" {
 test "other units combine too" {
   expect read("1 yd 2 ft 3 in") == "63 in"
   expect read("1 m 20 cm 5 mm") == "1205 mm"
+  expect read("1 km 2 m x 1 m 2 dm") == "1002 m x 12 dm"
   expect read("1m20 x 30cm5") == "120 cm x 305 mm"
   expect read("2 m and 1/2") == "2.5 m"
 }

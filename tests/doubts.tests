@@ -62,6 +62,12 @@ test "a comma between two sides isn't counted as one between feet and inches" {
     == "74 in x 63 in or 74 in x 5 ft x 3 in"
 }
 
+test "a comma or an and that can only separate sides doesn't settle another" {
+  joint = each(", ", " and ")
+  expect read("2 m, 30 cm x 4 in{joint}5 in") == "230 cm x 4 in x 5 in or 2 m x 30 cm x 4 in x 5 in"
+  expect read("2 m, 30 cm x 4 in{joint}5") == "230 cm x 4 in x 5 in or 2 m x 30 cm x 4 in x 5 in"
+}
+
 test "a habit that part of the text can't be read in gives no reading" {
   expect read("1m5 x 5 ft 3/2") == "105 cm x 61 1/2 in"
   expect read("1 m W 2 m x 3 m H 4 m D") == "width 1 m x 2 m x height 3 m x depth 4 m"

@@ -18,6 +18,8 @@ test "6-2 with a mark needs no setting" {
   expect "{reading}" == "74 in" and reading.assumptions().is_empty()
 }
 
+test "equal numbers aren't a range" { expect read("6-6 ft") == "78 in" }
+
 test "what may be a range is refused" {
   text = each(
     "6-12",

@@ -17,6 +17,7 @@ test "a label may come before or after its number" {
     "30 wide and 40 cm tall",
     "30-cm-wide x ht. 40",
     "30 W x H 40 cm",
+    "30 wide. x 40 cm high",
     "30 cm in width, 40 in cm height",
     "30 W H: 40 cm",
     "Width in cm: 30 x 40 H",

@@ -30,6 +30,18 @@ test "with no default mark, both readings are returned if both make sense" {
   expect read("5 ft 1.125 in", unknown) == "61 1/8 in"
 }
 
+test "with no default mark, none is reported" {
+  expect sizes.parse("1,200 mm", unknown).readings().map(reading => reading.assumptions().size)
+    == [0, 0]
+}
+
+test "a thousands separator has one to three digits before it, and three after it" {
+  expect read("1,234 x 12,345 x 123,456 mm") == "1234 mm x 12345 mm x 123456 mm"
+  expect read("1,23 x 1,2345 x 1234,567 mm") == "1.23 mm x 1.2345 mm x 1234.567 mm"
+}
+
+test "a comma doesn't begin a number" { expect read("30 ,5 cm") == "30 cm x 5 cm" }
+
 test "digits that may be a list of sides aren't read as one number" {
   text = each("30,40,50", "100,200,300", "1,2.5", "1,200/3")
   expect read("{text} mm") fails Error { problem: :malformed_number, offset: 0 }

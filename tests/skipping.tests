@@ -12,6 +12,7 @@ test "a unit before a number that has another is refused" {
   }
 
   expect read("W cm 40 in") fails Error { problem: :unused_unit, offset: 2 }
+  expect read("30 x Wcm 40 in") fails Error { problem: :unused_unit, offset: 6 }
   expect read("30 in H cm 50 in") fails Error { problem: :unused_unit, offset: 8 }
 }
 
