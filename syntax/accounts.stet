@@ -79,6 +79,9 @@ pub spec fn accounts_for(phrase: Phrase, tokens: [Token]) -> Bool {
 // Says the same of a caption and the tokens that it leaves for the sides.
 pub spec fn is_made_of(phrase: Phrase, caption: Caption, body: [Token]) -> Bool {
   phrase.sides.size > 0
+    and (every at in 0..body.size {
+      any side in phrase.sides { keeps(side, body, at) }
+    })
     and phrase.has_no_unit()
       == (not caption.has_unit() and every token in body { unit_of(token) is none })
     and (every axis: Axis {

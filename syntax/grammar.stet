@@ -13,6 +13,8 @@ import ./tokens { Token }
 // Returns each different phrase that a version of the tokens makes in some style. If there's none,
 // it fails with what was wrong in the usual style. `end` is the size of the text.
 pub fn read_phrases(versions: [List<Token>], end: Size) -> List<Phrase> {
+  proved require versions.size > 0
+
   // A version is only dropped if it makes no phrase at all.
   claim every tokens in versions {
     (caption, body) = captions.split_caption(tokens, end)
@@ -28,7 +30,8 @@ pub fn read_phrases(versions: [List<Token>], end: Size) -> List<Phrase> {
   }
 
   var found = List<Phrase>(), errors = List<Error>()
-  for tokens in versions {
+  for index, tokens in versions {
+    invariant index == 0 or found.size > 0 or errors.size > 0
     invariant every phrase in found {
       any version in versions { accounts_for(phrase, version) }
     }
@@ -46,7 +49,7 @@ pub fn read_phrases(versions: [List<Token>], end: Size) -> List<Phrase> {
     for phrase in take phrases { found.push_unique(phrase) }
   }
 
-  if found.is_empty() { fail errors.first() else panic("there's always a version") }
+  if found.is_empty() { fail errors.first() else never }
   found
 }
 
@@ -66,6 +69,7 @@ fn read_in_each_style(caption: Caption, body: Reader) -> List<Phrase> {
   var found = List<Phrase>(), errors = List<Error>()
   possible = styles(body.tokens)
   for index, style in possible {
+    invariant index == 0 or found.size > 0 or errors.size > 0
     invariant every done in possible[..index] {
       if read_in_style(caption, body, done) returns phrase { is_offered(phrase, done, found) }
     }
@@ -79,9 +83,7 @@ fn read_in_each_style(caption: Caption, body: Reader) -> List<Phrase> {
     found.push_unique(phrase)
   }
 
-  if found.is_empty() {
-    fail errors.first() else panic("the usual style is always tried")
-  }
+  if found.is_empty() { fail errors.first() else never }
 
   found
 }
@@ -110,6 +112,7 @@ spec fn could_matter(style: Style, tokens: [Token]) -> Bool {
 
 // Returns the styles that the tokens may be written in, with the usual one first.
 fn styles(tokens: [Token]) -> List<Style> {
+  claim result.size > 0
   claim every style: Style { result.has(style) == could_matter(style, tokens) }
 
   var all: List<Style> = [Style {}]
