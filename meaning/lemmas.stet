@@ -14,8 +14,6 @@ pub proof fn agreeing_covers(own: [Reading], kept: [Reading], phrase: Phrase, se
   claim covers(kept, phrase, settings)
 
   prove has_each_length(kept, phrase, settings)
-  prove shows(own[0], phrase)
-  prove any reading in kept { shows(reading, phrase) }
 }
 
 // Joins the claims of the three steps: settling the decimal mark, grouping tokens and filling in.

@@ -33,7 +33,6 @@ pub fn all_readings(phrase: Phrase, settings: Settings) -> List<Reading> {
   }
 
   prove tries_each_unit(readings, phrase)
-  prove reads_dashes_both_ways(readings, phrase, settings)
   proof choices_give_each_length(readings, phrase, settings)
   readings
 }

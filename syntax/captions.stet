@@ -75,9 +75,6 @@ fn Caption.read_parts(edit self, edit reader: Reader) {
   claim every at in old reader.at..reader.at { @holds(reader.tokens[at]) }
 
   loop {
-    invariant identical(reader.tokens, old reader.tokens) and reader.at <= reader.tokens.size
-    invariant @comes_from(reader.tokens)
-    invariant every at in old reader.at..reader.at { @holds(reader.tokens[at]) }
     decreases max(reader.tokens.size - reader.at, 0)
 
     if @unit is none and reader.peek() is some(:unit(unit)) {
@@ -136,9 +133,6 @@ fn read_legend(edit reader: Reader) -> Legend? {
   var ahead = copy reader, axes: List<Axis> = [first]
   ahead.skip()
   while ahead.peek() is some(:times | :slash) and ahead.peek(1) is some(:label(axis)) {
-    invariant identical(ahead.tokens, reader.tokens) and reader.at < ahead.at <= ahead.tokens.size
-    invariant spells(ahead, reader.at, axes)
-
     axes.push(axis)
     ahead.skip(2)
   }

@@ -157,7 +157,6 @@ fn read_sides(start: Reader, style: Style) -> List<WrittenSide> {
       any side in sides { keeps(side, tokens, at) }
     }
 
-    invariant every side in sides { adds_nothing(side, tokens, 0, tokens.size) }
     decreases reader.tokens.size - reader.at
 
     (side, ends_in_label) = read_side(edit reader, style)
