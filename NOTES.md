@@ -6,12 +6,14 @@ SPEC.md is a brief, so these were decided here.
   text has no unit, there's a default unit, and `feet_dash_inches` is on, as it is by default. With
   no default unit it's refused, since only one of its readings could be returned.
 - **What if more than one unit is written?** A side with none takes the nearest. If it stands
-  between two different units, or next to a side like `6 ft 8 in`, each choice is a reading.
+  between two different units, or next to a side like `6 ft 8 in`, each choice is a reading. A side
+  with three units only lends its largest and its smallest.
 - **Is `2 x 4 x 8 ft` lumber?** No. The unit is shared, so all three sides are in feet.
 - **Is `140/200 cm` two sides?** No. A slash between numbers is always a fraction bar.
 - **Is the cm of `Width (cm): 2 m` skipped?** It's a form's prompt, which the number's own unit beats,
   so the text is 2 m wide. A prompt is a label with a colon or a dash, or a caption with a heading, a
   legend or a colon. Any other unit that no side takes is refused, as in `30 x cm 40 in`.
+- **Is `500 mL` a size?** It's read as 500 m long, like the parts of `2mL x 3mW`. `500 ml` is refused.
 - **Should a text's size be limited?** SPEC.md gives no limit. `max_bytes` is one that the caller can
   raise, since a megabyte of ambiguous text takes gigabytes to read.
 
@@ -39,6 +41,7 @@ SPEC.md is a brief, so these were decided here.
   `D.75` and `cm.75` are refused, since theirs may be a decimal point.
 - A comma, an "and" or a new line before a smaller unit gives two readings, as in `2 m, 30 cm`,
   unless every side is written like `5 feet, 3 inches`.
+- A unit before a number may repeat the number's own, as in `W (in) 5 ft 3 in`.
 - A space alone doesn't separate sides or thousands. A label between two sides does.
 - A comma between digits is part of the number. `100,200,300` is refused, since it may be a list.
 - The fraction in a mixed number can't be more than 1. A side may be zero.

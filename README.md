@@ -40,8 +40,8 @@ demo/main.stet is a longer example. Build it with `stet build demo/main.stet -o 
 | Two readings | `1-1/2` with a default unit, `30 cm x 40 x 5 mm`, `30 x 6'8"`, `120 x 60 H 75 cm`, `1m5` |
 
 Anything else fails with an `Error`, which has a `problem` and a byte `offset`, and prints as a
-message. That includes ranges, negative numbers, numbers in words and other words around the size.
-NOTES.md has the finer rules.
+message. That includes ranges, negative numbers, numbers in words, other words around the size, and
+a unit that no side takes, as in `30 x cm 40 in`. NOTES.md has the finer rules.
 
 ## Settings
 | Field | Default | What it does |
@@ -63,20 +63,43 @@ NOTES.md has the finer rules.
   `decimal()` and `to_float()`. Only `to_float()` rounds.
 
 ## What's proved
+These are proved for any input:
 - Adding, multiplying, comparing and converting are exact, and equal values are `==`. Three thirds
   of any unit are one.
 - No reading has two sides with the same axis, or uses the default unit beside a written one.
-- Parsing always ends, and no index or sum goes out of range. Two of the parser's own assumptions are
-  checked as it runs.
+- A side whose unit was assumed reports that, and each assumption is what your settings say.
+- `:ambiguous` has at least two readings, and no two of them have the same lengths and axes.
+- Parsing always ends, and no index or sum goes out of range. That the parser never steps past its
+  last word is checked as it runs.
 
-These are proved of the numbers, units and labels that were found in the text:
-- A side keeps its own unit and its own label, whatever the other sides or the settings say.
-- A plain number gets a unit that's written in the text, or the default if the text has none.
-- A side reports a default exactly when it took that default.
+A text is first split into numbers, units, labels and punctuation. From there to what `parse`
+returns, these are proved:
+- Each label is the axis of a side in every reading, and any other axis is reported as assumed.
+- If there's a unit anywhere, the default unit isn't used. If there's none, each side reports where
+  its unit came from.
+- The default decimal mark is reported exactly when a number is unclear, no other number settles it,
+  and there is a default.
+- No label or unit between the sides is passed over. A side is in the units that are written on it,
+  except for a prompt's, as in `Width (cm): 2 m`.
+- Each decimal mark that the text may use is tried, and so is each way to read a short last part, a
+  comma and a label between two numbers. One that fits the whole text gives a reading, unless it
+  would cut every `5 ft, 3 in` in two.
+
+Once those pieces have been grouped into sides, these are proved:
+- A side keeps the length and the label that it states, whatever the other sides or the settings say.
+- A plain number gets the caption's unit, or else the largest or smallest unit of the nearest side
+  that has one, on either hand. Each of those choices gives a reading.
+- Sides with no label get the default axes in order, or none if too few are left.
 - `1-1/2` is read both ways if the text has no unit, there's a default unit and `feet_dash_inches`
-  is on. A reading is only dropped if another has the same lengths and axes.
+  is on.
+- Sides that lack nothing aren't refused: their labels differ, each has a unit to take, and a `6-2`
+  has `feet_dash_inches` on and no unit in the text.
 
-Finding those numbers, units and labels is only tested. So are the sizes of the units, which
-neighbor's unit is shared, the order of the default axes, which other texts have two readings, when
-a decimal mark is in doubt, and printing. The tests use examples, generated sizes that are checked by
-plain arithmetic, and every jumble of four common pieces.
+## What's only tested
+| Job | Tests |
+|-|-|
+| Splitting a text, what each word means, and the sizes of the units | Every word and symbol, and every other word of up to three small letters |
+| The value of a number, adding up a side's parts, and where a side ends | Examples, and generated sizes that are checked by plain arithmetic |
+| That no number is skipped, nor a unit alone at the start | Samples with up to two words put in, where changing any number, unit or label has to change every reading |
+| Which texts fit more than one way of reading | Every combination of the known doubts |
+| Which texts are refused, the place and the reason, and printing | Examples, and every jumble of four common pieces |
