@@ -10,10 +10,12 @@ SPEC.md is a brief, so these were decided here.
   with three units only lends its largest and its smallest.
 - **Is `2 x 4 x 8 ft` lumber?** No. The unit is shared, so all three sides are in feet.
 - **Is `140/200 cm` two sides?** No. A slash between numbers is always a fraction bar.
-- **Is the cm of `Width (cm): 2 m` skipped?** It's a form's prompt, which the number's own unit beats,
-  so the text is 2 m wide. A prompt is a label with a colon or a dash, or a caption with a heading, a
-  legend or a colon. Any other unit that no side takes is refused, as in `30 x cm 40 in`.
-- **Is `500 mL` a size?** It's read as 500 m long, like the parts of `2mL x 3mW`. `500 ml` is refused.
+- **Is the cm of `Width (cm): 2 m` skipped?** It's a form's prompt, which the number's own unit
+  beats, so the side is 2 m wide. A prompt is a label with a colon or a dash, or a caption with a
+  heading, a legend or a colon. Any other unit that no side takes is refused, as in `30 x cm 40 in`
+  and `Width (cm) 2 m`.
+- **Is `500 mL` a size?** It's read as 500 m long, like the parts of `2mL x 3mW`, though
+  `500 ml` is refused.
 - **Should a text's size be limited?** SPEC.md gives no limit. `max_bytes` is one that the caller can
   raise, since a megabyte of ambiguous text takes gigabytes to read.
 

@@ -79,8 +79,8 @@ returns, these are proved:
   its unit came from.
 - The default decimal mark is reported exactly when a number is unclear, no other number settles it,
   and there is a default.
-- No label or unit between the sides is passed over. A side is in the units that are written on it,
-  except for a prompt's, as in `Width (cm): 2 m`.
+- No unit among the sides is passed over. Its side is stated in that unit, or in a larger and a
+  smaller one, unless it's a prompt's, as in `Width (cm): 2 m`.
 - Each decimal mark that the text may use is tried, and so is each way to read a short last part, a
   comma and a label between two numbers. One that fits the whole text gives a reading, unless it
   would cut every `5 ft, 3 in` in two.
@@ -88,7 +88,7 @@ returns, these are proved:
 Once those pieces have been grouped into sides, these are proved:
 - A side keeps the length and the label that it states, whatever the other sides or the settings say.
 - A plain number gets the caption's unit, or else the largest or smallest unit of the nearest side
-  that has one, on either hand. Each of those choices gives a reading.
+  that has one, on either hand, or else the default. Each of those choices gives a reading.
 - Sides with no label get the default axes in order, or none if too few are left.
 - `1-1/2` is read both ways if the text has no unit, there's a default unit and `feet_dash_inches`
   is on.
@@ -99,7 +99,7 @@ Once those pieces have been grouped into sides, these are proved:
 | Job | Tests |
 |-|-|
 | Splitting a text, what each word means, and the sizes of the units | Every word and symbol, and every other word of up to three small letters |
-| The value of a number, adding up a side's parts, and where a side ends | Examples, and generated sizes that are checked by plain arithmetic |
+| A number's value, whether its mark is unclear, adding up a side's parts, and where a side ends | Examples, and generated sizes that are checked by plain arithmetic |
 | That no number is skipped, nor a unit alone at the start | Samples with up to two words put in, where changing any number, unit or label has to change every reading |
 | Which texts fit more than one way of reading | Every combination of the known doubts |
 | Which texts are refused, the place and the reason, and printing | Examples, and every jumble of four common pieces |
