@@ -18,7 +18,8 @@ fn check(text: Str) {
   for index, readings in results {
     for reading in readings {
       // What's printed means the same thing again, with no help from the unit or the axes.
-      again = readings_of("{reading}", Settings {})
+      printed = "{reading}"
+      again = readings_of(printed, Settings { max_bytes: printed.size })
       expect again.map(lengths) == [lengths(reading)]
       expect again[0].sides.map(side => side.axis) == reading.sides.map(side => side.axis)
     }
@@ -57,5 +58,7 @@ test "every jumble of four pieces" {
 test "longer jumbles" (choices: List<u8>) {
   check(choices.map(choice => pieces[choice % pieces.size]).join(""))
 }
+
+test "a size whose printed form is longer than the default limit" { check("6x".repeat(143) + "6") }
 
 test "any text at all" (text: Text) { check(text) }
