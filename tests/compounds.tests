@@ -88,3 +88,12 @@ test "amounts that aren't parts of one length are never added" {
   expect read("2.5 m 30") fails Error { problem: :expected_separator, offset: 6 }
   expect read("1 m - 50 cm") fails Error { problem: :expected_separator, offset: 4 }
 }
+
+test "a length that's said twice isn't doubled" {
+  expect read("0.5 m 50 cm") fails Error { problem: :not_a_remainder, offset: 6 }
+  expect read("1/2 ft 6 in") fails Error { problem: :not_a_remainder, offset: 7 }
+}
+
+test "feet with a fraction aren't added to the inches of the next side" {
+  expect read("2.5 ft, 6 in") == "2 1/2 ft x 6 in"
+}
