@@ -1,0 +1,44 @@
+// The parts of one length are like the digits of a number, so they can be read back from their sum.
+
+import sizes { Fraction, Length, Settings, Unit }
+
+// Returns the length of each reading that has just one side.
+fn sums(text: Str) -> List<Length> {
+  parsed = sizes.parse(text, Settings {}) catch _ { return [] }
+  parsed.readings().filter_map(reading => if reading.sides is [side] { side.length } else { none })
+}
+
+table Amount | text: Str | halves: u64 {
+  zero       | "0"       | 0
+  two        | "2"       | 4
+  with_point | "2.0"     | 4
+  half       | "1/2"     | 1
+  decimal    | "0.5"     | 1
+  mixed      | "2 1/2"   | 5
+}
+
+fn Amount.of(self, unit: Unit) -> Length { Length(Fraction(@halves, 2), unit) }
+
+test "parts are added only if the first is the sum's whole number of its unit" {
+  front = each("", "3 km ")
+  joint = each(" ", ", ", " and ", "\n")
+  for larger in Unit.all {
+    if front != "" and (not larger.is_metric or larger == :kilometer) { continue }
+    for smaller in Unit.all {
+      for first in Amount.all {
+        for second in Amount.all {
+          sum = first.of(larger).add(second.of(smaller))
+          whole_part = sum.amount_in(larger).to_float()?.floor()
+          is_one_length = larger.is_metric == smaller.is_metric
+            and larger.micrometers > smaller.micrometers
+            and first.halves % 2 == 0
+            and whole_part == F64(first.halves / 2)
+
+          total = sum.add(Length(Fraction(if front == "" { 0 } else { 3 }), :kilometer))
+          expect sums("{front}{first.text} {larger.symbol}{joint}{second.text} {smaller.symbol}")
+            == if is_one_length { [total] } else { [] }
+        }
+      }
+    }
+  }
+}
