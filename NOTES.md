@@ -35,7 +35,8 @@ SPEC.md is a brief, so these were decided here.
   second number can't be the larger, since `6-8 ft` and `10-11 x 12 in` may be ranges.
 - `6-2` has no written unit to share, so the 12 of `12 x 6-2` takes the default.
 - Each further part of a length has to be in a smaller unit of the same system, and less than one of
-  the unit before it. `6 ft 72 in` and `12 in 30 cm` are refused.
+  the unit before it, whose amount has to be whole. `6 ft 72 in`, `12 in 30 cm` and `0.5 m 50 cm`
+  are refused.
 - A last part with no unit is in the next smaller of yd, ft, in or m, cm, mm, and isn't reported as
   an assumption. A lone fraction keeps the unit before it, as in `3" 1/2`, but `5 ft 1/2` has both
   readings.

@@ -46,7 +46,7 @@ pub fn read_measure(edit reader: Reader, style: Style) -> Measure {
 
   var stated = Stated(first.value, unit), last = first
   spec first_unit = reader.at - 1
-  while read_part(edit reader, stated.smallest, style) is some((amount, smaller)) {
+  while read_part(edit reader, last.value, stated.smallest, style) is some((amount, smaller)) {
     invariant identical(reader.tokens, old reader.tokens)
     invariant first_unit < reader.at <= reader.tokens.size
     invariant stated.largest == unit and spans(:stated(stated), unit)
@@ -131,7 +131,7 @@ fn skip_joint(edit reader: Reader, larger: Unit) {
 }
 
 // Reads a further amount that has a smaller unit, such as the 3 in of 5 ft 3 in.
-fn read_part(edit reader: Reader, larger: Unit, style: Style) -> (Number, Unit)? {
+fn read_part(edit reader: Reader, before: Fraction, larger: Unit, style: Style) -> (Number, Unit)? {
   claim identical(reader.tokens, old reader.tokens)
   claim if succeeds {
     if result is some((_, unit)) {
@@ -153,7 +153,9 @@ fn read_part(edit reader: Reader, larger: Unit, style: Style) -> (Number, Unit)?
   offset = ahead.offset()
   amount = read_amount(edit ahead)
   unit = try read_unit(edit ahead)
-  if not is_remainder(amount.value, unit, larger) {
+
+  // A fraction leaves no remainder, so the 50 cm of `0.5 m 50 cm` isn't more of the same length.
+  if not (before.is_whole() and is_remainder(amount.value, unit, larger)) {
     if may_be_next_side { return none }
     fail Error { problem: :not_a_remainder, offset }
   }
