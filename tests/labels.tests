@@ -91,3 +91,8 @@ test "a label between two numbers keeps both readings under a default order" {
   expect read("80 W 40 cm", Settings { axes: [:height] })
     == "width 80 cm x height 40 cm or height 80 cm x width 40 cm"
 }
+
+test "a label with a dash after it isn't forced on the number before it" {
+  expect read(each("120 x 60 H-75 cm", "120 x 60 cm\nHeight - 75 cm"))
+    == "120 cm x height 60 cm x 75 cm or 120 cm x 60 cm x height 75 cm"
+}
