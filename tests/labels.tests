@@ -96,3 +96,20 @@ test "a label with a dash after it isn't forced on the number before it" {
   expect read(each("120 x 60 H-75 cm", "120 x 60 cm\nHeight - 75 cm"))
     == "120 cm x height 60 cm x 75 cm or 120 cm x 60 cm x height 75 cm"
 }
+
+// Returns each run of up to three pieces that can stand between a label and its number.
+fn label_links() -> List<Text> {
+  pieces: List<Text> = ["", " ", "-", " - ", ":", " = ", " cm", " (cm)", "-cm", " in cm", "."]
+  pieces
+    .flat_map(a => pieces.flat_map(b => pieces.map(c => a + b + c)))
+    .filter(link => (read("H{link}75 cm") catch _ { "" }) == "height 75 cm")
+}
+
+test "a label that can lead a number still can when another side comes just before it" {
+  front = each("60 ", "60 cm ", "60 cm\n")
+  links = label_links()
+  expect links.size > 100
+  for link in links {
+    expect read("{front}H{link}75 cm").ends_with("60 cm x height 75 cm")
+  }
+}
