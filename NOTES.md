@@ -49,6 +49,7 @@ SPEC.md is a brief, so these were decided here.
 - A comma between digits is part of the number. `100,200,300` is refused, since it may be a list.
 - The fraction in a mixed number can't be more than 1. A side may be zero.
 - A label between two numbers goes with the one that it touches, or with the next if a colon follows.
+  A dash settles nothing, so `120 x 60 H-75 cm` has two readings.
 - D is depth, and T isn't a label.
 - "in" straight after a number is the inch, even in `30 in width` and `30 in in width`, unless it's
   a word by itself before a unit, as in `30 x 40 in cm`. `40in cm` and `40 in (cm)` are refused.

@@ -252,9 +252,14 @@ fn read_trailing_label(edit reader: Reader, style: Style) -> Axis? {
 
 // A label between two numbers goes with the one that it touches, or else as the style says.
 fn label_leads_next_side(reader: Reader, style: Style) -> Bool {
-  after = if reader.peek(1) is some(:unit(_)) { 2 } else { 1 }
-  if reader.peek(after) == :colon { return true }
-  if reader.peek(after) is not some(:number(_)) { return false }
-  touches_next = reader.touches_previous(after)
+  var ahead = copy reader
+  if read_label(edit ahead) is none { return false }
+  _ = measures.read_unit(edit ahead)
+  if ahead.peek() == :colon { return true }
+  has_dash = ahead.eat(:hyphen)
+  if ahead.peek() is not some(:number(_)) { return false }
+
+  // A dash may be between two sides, as in `30 W-40 H`, so it doesn't tie the label to the next.
+  touches_next = not has_dash and ahead.touches_previous(0)
   if touches_next != reader.touches_previous(0) { touches_next } else { style.label_leads }
 }

@@ -54,7 +54,7 @@ test "a unit next to a number beats one next to its label" {
 }
 
 test "a minus sign isn't skipped as a dash" {
-  expect read(each("W-30 - H-40 cm", "30W-40H cm")) == "width 30 cm x height 40 cm"
+  expect read(each("W-30 - H-40 cm", "30W-40H cm", "30 W-40 H cm")) == "width 30 cm x height 40 cm"
   expect read("W -30 cm") fails Error { problem: :expected_number, offset: 2 }
   expect read("30W -40H cm") fails Error { problem: :expected_number, offset: 4 }
 }
