@@ -97,3 +97,7 @@ test "a length that's said twice isn't doubled" {
 test "feet with a fraction aren't added to the inches of the next side" {
   expect read("2.5 ft, 6 in") == "2 1/2 ft x 6 in"
 }
+
+test "a plain number after feet and a comma or an and may be inches, or another side" {
+  expect read("5 ft{each(", ", " and ", ", and ", "\n")}3") == "63 in or 5 ft x 3 ft"
+}
