@@ -97,11 +97,17 @@ fn read_in_style(caption: Caption, body: Reader, style: Style) -> Phrase {
 // The only phrase that may be left out is one that cuts each `5 ft, 3 in` of another in two.
 spec fn is_offered(phrase: Phrase, style: Style, offered: [Phrase]) -> Bool {
   offered.has(phrase)
-    or (style.commas_split and any whole in offered {
-      phrase.sides.size == 2 * whole.sides.size and every side in whole.sides {
-        side.measure is :stated(stated) and stated.largest == :foot and stated.smallest == :inch
-      }
-    })
+    or (style.commas_split
+      and phrase.sides.all(side => {
+        side.measure is :stated(stated)
+          and stated.largest == stated.smallest
+          and stated.largest is :foot | :inch
+      })
+      and any whole in offered {
+        phrase.sides.size == 2 * whole.sides.size and every side in whole.sides {
+          side.measure is :stated(stated) and stated.largest == :foot and stated.smallest == :inch
+        }
+      })
 }
 
 // A habit about labels or commas isn't tried on a text that has none, which saves time.

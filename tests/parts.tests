@@ -42,3 +42,25 @@ test "parts are added only if the first is the sum's whole number of its unit" {
     }
   }
 }
+
+fn readings_of(text: Str) -> List<Text> {
+  parsed = sizes.parse(text, Settings {}) catch _ { return [] }
+  parsed.readings().map(reading => "{reading}")
+}
+
+test "a comma has the readings of a space and those of an x, but in 5 ft, 3 in" {
+  joint = each(", ", ", and ", " and ", "\n")
+  for larger in Unit.all {
+    for amount in ["3", "30", "2.5", "3 1/2", "1/2"] {
+      for smaller in Unit.all.map(unit => copy unit.symbol) + [""] {
+        // This is a mixed number, like `5 and 1/2 ft`.
+        if joint == " and " and amount == "1/2" and smaller == "" { continue }
+        (first, second) = ("5 {larger.symbol}", "{amount} {smaller}")
+        joined = readings_of("{first} {second}")
+        is_feet_and_inches = larger == :foot and smaller == "in" and not joined.is_empty()
+        expect readings_of("{first}{joint}{second}")
+          == if is_feet_and_inches { joined } else { joined + readings_of("{first} x {second}") }
+      }
+    }
+  }
+}
