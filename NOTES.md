@@ -42,8 +42,10 @@ SPEC.md is a brief, so these were decided here.
   readings.
 - `5.10 ft` is a decimal, and not 5 ft 10 in. The period of `5ft.3in` ends an abbreviation, but
   `D.75` and `cm.75` are refused, since theirs may be a decimal point.
-- A comma, an "and" or a new line before a smaller unit gives two readings, as in `2 m, 30 cm`,
-  unless every side is written like `5 feet, 3 inches`.
+- A comma, an "and" or a new line before what may be a smaller part gives two readings, as in
+  `2 m, 30 cm` and `5 ft, 3`, unless every side is written like `5 feet, 3 inches`.
+- An "and" between a whole number and a fraction makes a mixed number, even in a list such as
+  `30, 40 and 1/2 in`.
 - A unit before a number may repeat the number's own, as in `W (in) 5 ft 3 in`.
 - A space alone doesn't separate sides or thousands. A label between two sides does.
 - A comma between digits is part of the number. `100,200,300` is refused, since it may be a list.

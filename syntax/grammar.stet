@@ -135,11 +135,16 @@ fn styles(tokens: [Token]) -> List<Style> {
 }
 
 // `5 feet, 3 inches` is a common way to write one length. If every side is written so, there's no
-// doubt about it, as there is in `10 x 12 ft, 4 in thick`.
+// doubt about it, as there is in `10 x 12 ft, 4 in thick` and `10 ft and 8`.
 fn parts_feet_from_inches(split: Phrase, whole: Phrase) -> Bool {
-  split.sides.size == 2 * whole.sides.size and whole.sides.all(side => {
-    side.measure is :stated(stated) and stated.largest == :foot and stated.smallest == :inch
-  })
+  split.sides.size == 2 * whole.sides.size
+    and split.sides.all(side => {
+      side.measure is :stated(stated)
+        and (stated.largest, stated.smallest) is (:foot, :foot) | (:inch, :inch)
+    })
+    and whole.sides.all(side => {
+      side.measure is :stated(stated) and stated.largest == :foot and stated.smallest == :inch
+    })
 }
 
 fn read_sides(start: Reader, style: Style) -> List<WrittenSide> {

@@ -177,12 +177,13 @@ fn read_tail(edit reader: Reader, larger: Unit, style: Style) -> (Fraction, Unit
 
   var ahead = reader
   is_after_and = ahead.peek() == :conjunction
+  is_after_comma = ahead.eat(:comma)
   skip_joint(edit ahead, larger)
   if ahead.peek() is not some(:number(_)) { return none }
 
   offset = ahead.offset()
   amount = read_amount(edit ahead)
-  may_be_next_side = is_after_and and amount.form != :fraction
+  may_be_next_side = is_after_comma or (is_after_and and amount.form != :fraction)
   if ahead.peek() is some(:unit(_)) or (may_be_next_side and style.commas_split) { return none }
   tail = interpret_tail(amount, larger, is_after_and, style) else {
     if may_be_next_side { return none }
