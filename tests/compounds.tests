@@ -101,3 +101,8 @@ test "feet with a fraction aren't added to the inches of the next side" {
 test "a plain number after feet and a comma or an and may be inches, or another side" {
   expect read("5 ft{each(", ", " and ", ", and ", "\n")}3") == "63 in or 5 ft x 3 ft"
 }
+
+test "a new line isn't passed over as a space" {
+  expect read(each("2 m\r30 cm", "2 (m)\n30 (cm)")) == "230 cm or 2 m x 30 cm"
+  expect read("48 x 96\n1/2 in thick") fails Error { problem: :expected_separator, offset: 8 }
+}
