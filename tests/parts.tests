@@ -64,3 +64,15 @@ test "a comma has the readings of a space and those of an x, but in 5 ft, 3 in" 
     }
   }
 }
+
+test "two lines that are each a side are read as two sides, or else refused" {
+  line_break = each("\n", "\r", "\r\n", "\u{b}", "\u{c}", "\u{85}", "\u{2028}", "\u{2029}", " \n\t")
+  for first in ["2", "2 m", "2 m.", "2 (m)", "2 [yd] ()", "2\"", "W 2", "2 m W", "1 m 20 cm"] {
+    for second in ["5", "5 mm", "1/2", "½ in", "2 ft", "()5 mm", "H 5 mm", "5 mm H"] {
+      found = readings_of("{first}{line_break}{second}")
+      apart = readings_of("{first} x {second}")
+      expect found.is_empty() or apart.all(reading => found.has(reading))
+      expect found == readings_of("{first}\n{second}")
+    }
+  }
+}
