@@ -47,7 +47,8 @@ SPEC.md is a brief, so these were decided here.
 - An "and" between a whole number and a fraction makes a mixed number, even in a list such as
   `30, 40 and 1/2 in`.
 - A unit before a number may repeat the number's own, as in `W (in) 5 ft 3 in`.
-- A space alone doesn't separate sides or thousands. A label between two sides does.
+- A space alone doesn't separate sides or thousands. A label between two sides does. A tab
+  is a space. A new line between two plain numbers is refused, even before a fraction.
 - A comma between digits is part of the number. `100,200,300` is refused, since it may be a list.
 - The fraction in a mixed number can't be more than 1. A side may be zero.
 - A label between two numbers goes with the one that it touches, or with the next if a colon follows.

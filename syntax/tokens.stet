@@ -32,6 +32,12 @@ pub fn Token.touches(self, previous: Token) -> Bool {
   @start == previous.start + previous.text.size
 }
 
+// Returns the spaces, periods and brackets between the two.
+fn Token.gap_after(self, previous: Token, text: Str) -> Str {
+  text.slice(previous.start + previous.text.size, @start)
+    else panic("tokens are whole characters of the text, in order")
+}
+
 const fraction_slash = "\u{2044}"
 const digits = ascii_set("0123456789")
 
@@ -47,15 +53,10 @@ pub fn tokenize(text: Str) -> List<Token> {
   loop {
     decreases scanner.remaining()
 
-    space = scanner.eat_chars_while(character => character.is_space())
+    _ = scanner.eat_chars_while(character => character.is_space())
     if scanner.is_at_end() or is_final_period(scanner.rest) { break }
     start = scanner.offset()
     if eat_number(edit scanner) is some(written) {
-      // Between two amounts, a new line is as doubtful as a comma.
-      if space.has('\n') and tokens.last()?.kind is some(:unit(_)) {
-        tokens.push(Token { kind: :comma, start, text: "" })
-      }
-
       number = numbers.read_number(written)
         else fail Error { problem: :malformed_number, offset: start }
       tokens.push(Token { kind: :number(number), start, text: scanner.text_since(start) })
@@ -69,7 +70,7 @@ pub fn tokenize(text: Str) -> List<Token> {
     }
   }
 
-  without_prepositions(without_brackets(tokens), text)
+  without_prepositions(with_line_breaks(without_brackets(tokens), text), text)
 }
 
 fn is_final_period(rest: Str) -> Bool { rest.strip_prefix(".") is some(after) and after.is_blank() }
@@ -99,6 +100,33 @@ fn without_brackets(tokens: [Token]) -> List<Token> {
 
   if unclosed.last() is some((offset, _)) { fail Error { problem: :misplaced_bracket, offset } }
   kept
+}
+
+// After a unit, a new line is as doubtful as a comma. After a plain number, it neither starts
+// another side nor joins a fraction to it.
+fn with_line_breaks(tokens: [Token], text: Str) -> List<Token> {
+  claim if succeeds {
+    every token in result { token.kind is :comma or tokens.has(token) }
+  }
+
+  var kept = List<Token>()
+  for index, token in tokens {
+    if token.kind is :number(_)
+        and tokens.get(index - 1) is some(previous)
+        and token.gap_after(previous, text).chars.any(is_line_break) {
+      start = token.start
+      if previous.kind is :number(_) { fail Error { problem: :expected_separator, offset: start } }
+      if previous.kind is :unit(_) { kept.push(Token { kind: :comma, start, text: "" }) }
+    }
+
+    kept.push(token)
+  }
+
+  kept
+}
+
+fn is_line_break(character: Char) -> Bool {
+  character is '\n'..='\r' | '\u{85}' | '\u{2028}' | '\u{2029}'
 }
 
 // Drops the "in" of `30 cm in width` and of `30 x 40 in cm`, where it can't be the inch.
@@ -149,8 +177,8 @@ fn is_preposition(tokens: [Token], index: Size, text: Str) -> Bool {
 
   // `40in cm`, `40 in. cm` and `40 in (cm)` have two units.
   if previous is some(number) and number.kind is :number(_) and unit != :inch {
+    gap = next.gap_after(token, text)
     return not token.touches(number)
-      and text.slice(token.start + token.text.size, next.start) is some(gap)
       and not gap.is_empty()
       and gap.chars.all(character => character.is_space())
   }
