@@ -106,3 +106,8 @@ test "a new line isn't passed over as a space" {
   expect read(each("2 m\r30 cm", "2 (m)\n30 (cm)")) == "230 cm or 2 m x 30 cm"
   expect read("48 x 96\n1/2 in thick") fails Error { problem: :expected_separator, offset: 8 }
 }
+
+test "1m050 isn't a meter and a half" {
+  expect read("1m050") fails Error { problem: :not_a_remainder, offset: 2 }
+  expect read("1'000") fails Error { problem: :not_a_remainder, offset: 2 }
+}
