@@ -76,3 +76,18 @@ test "two lines that are each a side are read as two sides, or else refused" {
     }
   }
 }
+
+test "a metric unit between digits can be read as a decimal point, or else it's refused" {
+  unit = each("km", "m", "dm", "cm", "mm")
+  half = each(".5", " 1/2")
+  for width in 1..=4 {
+    for rest in 0..min(10.pow(width), 120) {
+      digits = rest.zero_pad(width)
+      found = sums("7{unit}{digits}")
+      expect found.is_empty() or found.has(sums("7.{digits} {unit}")[0])
+
+      // A half on the end doesn't make a doubtful last part any clearer.
+      expect sums("7{unit}{digits}{half}").is_empty() == found.is_empty()
+    }
+  }
+}
