@@ -39,7 +39,7 @@ SPEC.md is a brief, so these were decided here.
   are refused.
 - A last part with no unit is in the next smaller of yd, ft, in or m, cm, mm, and isn't reported as
   an assumption. A lone fraction keeps the unit before it, as in `3" 1/2`, but `5 ft 1/2` has both
-  readings.
+  readings. `1m05` and `5'03` are read, but more zeros than that unit needs are refused, as in `1m050`.
 - `5.10 ft` is a decimal, and not 5 ft 10 in. The period of `5ft.3in` ends an abbreviation, but
   `D.75` and `cm.75` are refused, since theirs may be a decimal point.
 - A comma, an "and" or a new line before what may be a smaller part gives two readings, as in

@@ -209,15 +209,21 @@ fn interpret_tail(
     return (value.mul(Fraction(1, 10)), larger)
   }
 
-  unit = try next_smaller(larger)
-  if is_remainder(value, unit, larger) { (value, unit) } else { none }
+  // The 050 of 1m050 is too wide to be centimeters, though its value would fit.
+  (unit, max_digits) = try next_smaller(larger)
+  if amount.digits <= max_digits and is_remainder(value, unit, larger) {
+    (value, unit)
+  } else {
+    none
+  }
 }
 
-table next_smaller(unit: Unit) -> Unit? {
-  :yard       => :foot
-  :foot       => :inch
-  :meter      => :centimeter
-  :centimeter => :millimeter
+// Returns the unit of a last part that has none, and how many digits it may have.
+table next_smaller(unit: Unit) -> (Unit, Size)? {
+  :yard       => (:foot, 1)
+  :foot       => (:inch, 2)
+  :meter      => (:centimeter, 2)
+  :centimeter => (:millimeter, 1)
   :inch or :millimeter or :decimeter or :kilometer => none
 }
 

@@ -14,29 +14,30 @@ pub type Marking =
   | unclear(DecimalMark)  // 1,200 is taken to have one until `with_mark` settles it.
   | assumed(DecimalMark)  // It was unclear, and the caller's default settled it.
 
+// `digits` counts those of its whole part, with any leading zeros.
 pub data Number { value: Fraction, form: Form, digits: Size, marking: Marking = :unmarked }
 
 pub fn Number.with_mark(self, mark: DecimalMark, is_assumed: Bool) -> Number {
   :unclear(written) = @marking else return self
   marking: Marking = if is_assumed { :assumed(mark) } else { :clear(mark) }
   if mark == written { return Number { ..self, marking } }
-  Number { value: @value.mul(Fraction(1000)), form: :whole, digits: @digits, marking }
+  value = @value.mul(Fraction(1000))
+  Number { value, form: :whole, digits: value.numerator.decimal().size, marking }
 }
 
 // Reads a number such as 3, 2.5, 1,200 or 1/2, or returns none if it's malformed.
 pub fn read_number(written: Str) -> Number? {
   claim result?.marking is not some(:assumed(_))
 
-  digits = written.bytes.count(byte => byte.is_digit())
-  if digits == written.size {
-    return Number { value: try ratio(written, "1"), form: :whole, digits }
+  if written.bytes.all(byte => byte.is_digit()) {
+    return Number { value: try ratio(written, "1"), form: :whole, digits: written.size }
   }
 
   if written.cut('/') is (numerator, some(denominator)) {
-    return Number { value: try ratio(numerator, denominator), form: :fraction, digits }
+    return Number { value: try ratio(numerator, denominator), form: :fraction, digits: 0 }
   }
 
-  match (read_with_mark(written, digits, :point), read_with_mark(written, digits, :comma)) {
+  match (read_with_mark(written, :point), read_with_mark(written, :comma)) {
     (some(a), some(_)) if a.form == :decimal => Number { ..a, marking: :unclear(:point) }
     (some(_), some(b)) => Number { ..b, marking: :unclear(:comma) }
     (a, b) => a else b
@@ -44,15 +45,15 @@ pub fn read_number(written: Str) -> Number? {
 }
 
 // Returns none if the number can't be written that way by someone who uses this decimal mark.
-fn read_with_mark(written: Str, digits: Size, mark: DecimalMark) -> Number? {
+fn read_with_mark(written: Str, mark: DecimalMark) -> Number? {
   (grouped, after_mark) = if mark == :point { written.cut('.') } else { written.cut(',') }
   groups = if mark == :point { grouped.split(',').list() } else { grouped.split('.').list() }
   if groups.size > 1 and not are_thousands(groups) { return none }
-  places = after_mark else ""
+  (whole, places) = (groups.join(""), after_mark else "")
   Number {
-    value: try ratio(groups.join("") + places, "1" + "0".repeat(places.size)),
+    value: try ratio(whole + places, "1" + "0".repeat(places.size)),
     form: if after_mark is none { :whole } else { :decimal },
-    digits,
+    digits: whole.size,
     marking: :clear(mark),
   }
 }

@@ -107,6 +107,11 @@ test "a new line isn't passed over as a space" {
   expect read("48 x 96\n1/2 in thick") fails Error { problem: :expected_separator, offset: 8 }
 }
 
+test "a last part's digits are those before its decimal mark" {
+  expect read("5'03.125 x 1m05.125") == "63 1/8 in x 105.125 cm"
+  expect read("1m1,200") fails Error { problem: :not_a_remainder, offset: 2 }
+}
+
 test "1m050 isn't a meter and a half" {
   expect read("1m050") fails Error { problem: :not_a_remainder, offset: 2 }
   expect read("1'000") fails Error { problem: :not_a_remainder, offset: 2 }
