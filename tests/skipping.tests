@@ -167,3 +167,11 @@ test "an unknown word or character is refused at its place, wherever it stands" 
     }
   }
 }
+
+test "an inch in brackets, or with a period, isn't dropped as a preposition" {
+  expect read("Size (in) (cm): 30 x 40") fails Error { problem: :expected_number, offset: 14 }
+  expect read(each("30 cm (in) H", "30 cm  in. H")) fails Error {
+    problem: :expected_separator,
+    offset: 7,
+  }
+}
