@@ -175,3 +175,20 @@ test "an inch in brackets, or with a period, isn't dropped as a preposition" {
     offset: 7,
   }
 }
+
+test "an in that can't be a preposition is read as inch is" {
+  short = each("(in)", "[in]", "in.", "Win", "inW", "(W, in)")
+  long = short.replace("in", "inch")
+  sample = words_of(each(samples))
+  for words in [sample] + with_insertions(sample) {
+    for at in 0..=words.size {
+      // One inch may be dropped for another, which loses nothing.
+      if words[max(at - 1, 0)..min(at + 1, words.size)].any(word => word.starts_with("in")) {
+        continue
+      }
+
+      expect readings_of(words[..at] + [short] + words[at..])
+        == readings_of(words[..at] + [long] + words[at..])
+    }
+  }
+}
