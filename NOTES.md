@@ -56,6 +56,7 @@ SPEC.md is a brief, so these were decided here.
 - D is depth, and T isn't a label.
 - "in" straight after a number is the inch, even in `30 in width` and `30 in in width`, unless it's
   a word by itself before a unit, as in `30 x 40 in cm`. `40in cm` and `40 in (cm)` are refused.
+  `(in)` and `in.` are the inch wherever they stand, so `Size (in) (cm): 30 x 40` is refused too.
 - A caption's unit is shared before a neighbor's. A legend needs one label for each side.
 - Default axes skip those that labels took. If too few are left, none is used.
 - Brackets have to hold all of the numbers or none, so `12 in (30 cm)` is refused.

@@ -172,18 +172,20 @@ fn is_preposition(tokens: [Token], index: Size, text: Str) -> Bool {
   if not token.text.equals_no_case_ascii("in") { return false }
   next = tokens.get(index + 1) else return false
   previous = tokens.get(index - 1)
-  if next.kind is :label(_) { return previous?.kind is some(:unit(_)) }
-  :unit(unit) = next.kind else return false
+  beside = if next.kind is :label(_) { previous?.kind } else { some(next.kind) }
+  some(:unit(unit)) = beside else return false
+  if unit == :inch { return true }
 
-  // `40in cm`, `40 in. cm` and `40 in (cm)` have two units.
-  if previous is some(number) and number.kind is :number(_) and unit != :inch {
-    gap = next.gap_after(token, text)
-    return not token.touches(number)
-      and not gap.is_empty()
-      and gap.chars.all(character => character.is_space())
+  // It has to be a word by itself. `40in cm`, `(in) cm`, `in. cm` and `40 in (cm)` have two units.
+  if previous is some(word) and word.kind is :number(_) | :label(_) and token.touches(word) {
+    return false
   }
 
-  true
+  follows_number = previous?.kind is some(:number(_))
+  gap = next.gap_after(token, text)
+  not gap.is_empty() and gap.chars.all(character => {
+    character.is_space() or (words.symbol(character) == :open and not follows_number)
+  })
 }
 
 // Returns the number that starts here, if one does, spelled in ASCII.

@@ -183,9 +183,9 @@ test "an in that can't be a preposition is read as inch is" {
   for words in [sample] + with_insertions(sample) {
     for at in 0..=words.size {
       // One inch may be dropped for another, which loses nothing.
-      if words[max(at - 1, 0)..min(at + 1, words.size)].any(word => word.starts_with("in")) {
-        continue
-      }
+      before = words[..at].last_where(word => word is not ("(" | ")"))
+      after = words[at..].first_where(word => word is not ("(" | ")"))
+      if before is some("in" | "inch") or after is some("in" | "inch") { continue }
 
       expect readings_of(words[..at] + [short] + words[at..])
         == readings_of(words[..at] + [long] + words[at..])
