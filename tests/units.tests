@@ -50,3 +50,9 @@ test "the longest text has few readings, however many doubts it has" {
   text = "1m5, 1,200 x 2 m, 3 cm x ".repeat(39) + "1 H 2"
   expect 2 <= sizes.parse(text, Settings { decimal_mark: none }).readings().size <= 64
 }
+
+test "a quotation mark isn't a unit" {
+  metric = Settings { unit: :centimeter }
+  text = each("\"30 cm x 40\"", "'12 x 16'", "“12 x 16”")
+  expect read(text, metric) fails Error { problem: :unknown_character, offset: 0 }
+}
