@@ -192,3 +192,20 @@ test "an in that can't be a preposition is read as inch is" {
     }
   }
 }
+
+test "quotes around a size never change what it's read as" {
+  (open, close) = each(("\"", "\""), ("'", "'"), ("“", "”"), ("‘", "’"), ("''", "''"), ("\"", ""))
+  front = each("", "Size: ", "L ", "9 L x ", "9 L\n")
+  for sample in samples + ["(6 x 2)"] {
+    plain = readings_of([front + sample])
+    quoted = readings_of([front + open + sample + close])
+    expect quoted.is_empty() or quoted == plain
+  }
+}
+
+test "a mark that can't open a quotation is a unit" {
+  text = each("30\"W 40\"H", "30 \"W x 40 H", "30W\"40H", "W\" 30 x H 40", "Size (\"): 30W x 40H")
+  expect read(text) == "width 30 in x height 40 in"
+  expect read("(30 x 40)\"WxH") == "width 30 in x height 40 in"
+  expect read("5 '3") == "63 in"
+}
