@@ -60,3 +60,5 @@ SPEC.md is a brief, so these were decided here.
 - A caption's unit is shared before a neighbor's. A legend needs one label for each side.
 - Default axes skip those that labels took. If too few are left, none is used.
 - Brackets have to hold all of the numbers or none, so `12 in (30 cm)` is refused.
+  `(` and `[` are the same bracket, so `(30 x 40] cm` is read.
+- A `'` or `"` that opens a quotation is refused, as in `"30 x 40"`, whose last mark may be an inch.

@@ -66,7 +66,12 @@ pub fn tokenize(text: Str) -> List<Token> {
     } else {
       kind = read_symbol(edit scanner)
         else fail Error { problem: :unknown_character, offset: start }
-      tokens.push(Token { kind, start, text: scanner.text_since(start) })
+      token = Token { kind, start, text: scanner.text_since(start) }
+      if opens_quotation(token, tokens, scanner.peek()) {
+        fail Error { problem: :unknown_character, offset: start }
+      }
+
+      tokens.push(token)
     }
   }
 
@@ -253,6 +258,19 @@ fn read_words(edit scanner: scan.Scanner, follows_number: Bool) -> List<Token> {
   }
 
   tokens
+}
+
+// The first mark of `"30 x 40"` isn't an inch, and then nothing says whether the last one is.
+fn opens_quotation(symbol: Token, before: [Token], next: Char?) -> Bool {
+  if symbol.kind is not :unit(_) { return false }
+  if before.last() is some(previous) {
+    can_take_unit = previous.kind is :unit(_) | :label(_) | :adjective(_) | :close
+    if previous.kind is :number(_) or (can_take_unit and symbol.touches(previous)) { return false }
+  }
+
+  next is some(character)
+    and not character.is_space()
+    and words.symbol(character) is none | some(:open | :label(_))
 }
 
 fn read_symbol(edit scanner: scan.Scanner) -> Kind? {
