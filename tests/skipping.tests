@@ -209,3 +209,8 @@ test "a mark that can't open a quotation is a unit" {
   expect read("(30 x 40)\"WxH") == "width 30 in x height 40 in"
   expect read("5 '3") == "63 in"
 }
+
+test "the period of Dims. isn't a decimal point" {
+  expect read("Dims.30 x 40 cm") fails Error { problem: :malformed_number, offset: 4 }
+  expect read("Dims. 30 x 40 cm") == "30 cm x 40 cm"
+}
