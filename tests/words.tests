@@ -31,6 +31,8 @@ const adjectives: List<(Axis, Text)> = [
   (:thickness, "thick"),
 ]
 
+const headings = "size dimension dimensions dims measurements"
+
 fn spellings(words: Str) -> List<Text> {
   words.words().list().flat_map(word => [copy word, word.upper_ascii()])
 }
@@ -60,9 +62,7 @@ test "each adjective means its axis, and only follows its number" {
 }
 
 test "each heading, joint and bracket does its own job" {
-  for word in spellings("size dimension dimensions dims measurements") {
-    expect read("{word} 2 m") == "2 m"
-  }
+  for word in spellings(headings) { expect read("{word} 2 m") == "2 m" }
 
   for word in spellings("x × ✕ * by ;") { expect read("2 m {word} 3 cm") == "2 m x 3 cm" }
   for word in spellings(", and &") { expect read("2 m {word} 3 cm") == "203 cm or 2 m x 3 cm" }
@@ -72,6 +72,16 @@ test "each heading, joint and bracket does its own job" {
 
   for word in spellings(": =") { expect read("2 W{word} 3 m") == "2 m x width 3 m" }
   for word in spellings("(W) [W]") { expect read("2 m {word}") == "width 2 m" }
+}
+
+test "a period after any word before a number ends that word, and is never a decimal point" {
+  known = units.map(row => row.1) + labels.map(row => row.1) + [copy headings]
+  for word in known.flat_map(spellings) {
+    if not word[0].is_letter() { continue }
+    expect read("{word}. 30 x 4 cm") == read("{word} 30 x 4 cm")
+    expect read("{word}.30 x 4 cm") fails Error { problem: :malformed_number, offset }
+      and offset == word.size
+  }
 }
 
 test "each character for a fraction has its value" {
