@@ -41,7 +41,7 @@ SPEC.md is a brief, so these were decided here.
   an assumption. A lone fraction keeps the unit before it, as in `3" 1/2`, but `5 ft 1/2` has both
   readings. `1m05` and `5'03` are read, but more zeros than that unit needs are refused, as in `1m050`.
 - `5.10 ft` is a decimal, and not 5 ft 10 in. The period of `5ft.3in` ends an abbreviation, but
-  `D.75` and `cm.75` are refused, since theirs may be a decimal point.
+  `D.75`, `cm.75` and `Dims.75` are refused, since theirs may be a decimal point.
 - A comma, an "and" or a new line before what may be a smaller part gives two readings, as in
   `2 m, 30 cm` and `5 ft, 3`, unless every side is written like `5 feet, 3 inches`.
 - An "and" between a whole number and a fraction makes a mixed number, even in a list such as

@@ -250,7 +250,7 @@ fn read_words(edit scanner: scan.Scanner, follows_number: Bool) -> List<Token> {
   // The period of an abbreviation isn't a decimal point, even in 5ft.3in. But nothing says whether
   // D.75 or cm.75 is 75 or 0.75, so that's refused.
   last = tokens.last()?.kind
-  if last is some(:unit(_) | :label(_) | :adjective(_)) and scanner.eat(".") {
+  if last is some(:unit(_) | :label(_) | :adjective(_) | :heading) and scanner.eat(".") {
     ends_amount = follows_number and tokens.size == 1 and last is some(:unit(_))
     if not ends_amount and scanner.peek() is some('0'..='9') {
       fail Error { problem: :malformed_number, offset: end }
