@@ -113,3 +113,7 @@ test "a label that can lead a number still can when another side comes just befo
     expect read("{front}H{link}75 cm").ends_with("60 cm x height 75 cm")
   }
 }
+
+test "a depth in meters isn't read as decimeters" {
+  expect read("2W x 3H x 4Dm") fails Error { problem: :unknown_word, offset: 11 }
+}
