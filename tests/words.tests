@@ -52,6 +52,21 @@ test "each spelling of a label means that axis, on either side of its number" {
   }
 }
 
+test "a label's capital that touches a unit is never read as another word" {
+  for letter in ["L", "W", "H", "D"] {
+    for (_, words) in units {
+      for unit in words.words() {
+        apart = read("5 {unit} {letter}")
+        expect read("5{unit}{letter}") == apart
+
+        // Dm is the only such pair that spells a unit too.
+        joined = read("5{letter}{unit}") catch _ { "refused" }
+        expect joined == if "{letter}{unit}" == "Dm" { "refused" } else { apart }
+      }
+    }
+  }
+}
+
 test "each adjective means its axis, and only follows its number" {
   for (axis, words) in adjectives {
     for word in spellings(words) {
