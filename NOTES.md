@@ -53,7 +53,7 @@ SPEC.md is a brief, so these were decided here.
 - The fraction in a mixed number can't be more than 1. A side may be zero.
 - A label between two numbers goes with the one that it touches, or with the next if a colon follows.
   A dash settles nothing, so `120 x 60 H-75 cm` has two readings.
-- D is depth, and T isn't a label.
+- D is depth, and T isn't a label. `4Dm` is refused, since it may be 4 dm or 4 m deep.
 - "in" straight after a number is the inch, even in `30 in width` and `30 in in width`, unless it's
   a word by itself before a unit, as in `30 x 40 in cm`. `40in cm` and `40 in (cm)` are refused.
   `(in)` and `in.` are the inch wherever they stand, so `Size (in) (cm): 30 x 40` is refused too.

@@ -12,6 +12,8 @@ pub fn split_word(word: Str) -> List<(Kind, Str)>? {
     every part in found { part.0 is not :number(_) }
   }
 
+  // This may be a decimeter, or a depth in meters.
+  if word == "Dm" { return none }
   if meaning(word.lower_ascii()) is some(kind) { return [(kind, word)] }
   if split_legend(word) is some(labels) { return labels }
 
