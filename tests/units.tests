@@ -56,3 +56,10 @@ test "a quotation mark isn't a unit" {
   text = each("\"30 cm x 40\"", "'12 x 16'", "“12 x 16”")
   expect read(text, metric) fails Error { problem: :unknown_character, offset: 0 }
 }
+
+test "a text that's too long is refused between two characters" {
+  expect read("30 × 40 cm", Settings { max_bytes: 4 }) fails Error {
+    problem: :too_long(4),
+    offset: 3,
+  }
+}
