@@ -1,6 +1,6 @@
 // Why a text was refused, and where.
 
-// The offset counts bytes from the start of the text.
+// The offset counts bytes from the start of the text, and is never inside a character.
 pub data Error { problem: Problem, offset: Size }
 
 pub type Problem =

@@ -54,7 +54,10 @@ pub fn parse(text: Str, settings: Settings = Settings {}) -> Parsed fails Error 
   }
 
   limit = settings.max_bytes
-  if text.size > limit { fail Error { problem: :too_long(limit), offset: limit } }
+  if text.size > limit {
+    fail Error { problem: :too_long(limit), offset: text.first_bytes(limit).size }
+  }
+
   tokens = tokenize(text)
   spec written = tokens
   versions = settle_marks(tokens, settings.decimal_mark)

@@ -35,7 +35,7 @@ fn check(text: Str) {
 
 fn readings_of(text: Str, settings: Settings) -> List<Reading> {
   parsed = sizes.parse(text, settings) catch error {
-    expect error.offset <= text.size
+    expect text.slice(0, error.offset) is not none
     return []
   }
 
