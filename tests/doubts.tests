@@ -72,3 +72,8 @@ test "a habit that part of the text can't be read in gives no reading" {
   expect read("1m5 x 5 ft 3/2") == "105 cm x 61 1/2 in"
   expect read("1 m W 2 m x 3 m H 4 m D") == "width 1 m x 2 m x height 3 m x depth 4 m"
 }
+
+test "a plain number after a comma may be a side, though another comma is within a length" {
+  expect read("L 5 ft, 3 in, W 2 ft, 4 high")
+    .starts_with("length 63 in x width 2 ft x height 4 ft or ")
+}
