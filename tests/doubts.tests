@@ -77,3 +77,18 @@ test "a plain number after a comma may be a side, though another comma is within
   expect read("L 5 ft, 3 in, W 2 ft, 4 high")
     .starts_with("length 63 in x width 2 ft x height 4 ft or ")
 }
+
+test "a comma before a plain number has every reading that a semicolon has" {
+  for front in [
+    "2 m, 30 cm",
+    "5 ft, 3 in x 6 ft",
+    "5 ft and 3 x W 2 ft",
+    "1 yd\n2 ft",
+    "1m5 x 2 m",
+  ] {
+    for last in ["4", "1/2", "4 high", "4 H 5", "4 x 1 m, 20 cm"] {
+      with_comma = readings_of("{front}, {last}", :point)
+      expect readings_of("{front}; {last}", :point).all(reading => with_comma.has(reading))
+    }
+  }
+}
