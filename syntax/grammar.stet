@@ -114,6 +114,7 @@ spec fn is_offered(phrase: Phrase, style: Style, offered: [Phrase]) -> Bool {
 spec fn could_matter(style: Style, tokens: [Token]) -> Bool {
   (not style.label_leads or any token in tokens { token.kind is :label(_) })
     and (not style.commas_split or any token in tokens { token.kind is :comma | :conjunction })
+    and (not style.comma_joins_tail or any token in tokens { token.kind is :comma })
 }
 
 // Returns the styles that the tokens may be written in, with the usual one first.
@@ -125,6 +126,10 @@ fn styles(tokens: [Token]) -> List<Style> {
   all.append(all.map(style => Style { ..style, tail_keeps_unit: true }))
   if tokens.any(token => token.kind is :label(_)) {
     all.append(all.map(style => Style { ..style, label_leads: true }))
+  }
+
+  if tokens.any(token => token.kind is :comma) {
+    all.append(all.map(style => Style { ..style, comma_joins_tail: true }))
   }
 
   if tokens.any(token => token.kind is :comma | :conjunction) {

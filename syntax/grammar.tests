@@ -7,11 +7,12 @@ fn expect_no_new_phrase(text: Str) {
   (caption, body) = captions.split_caption(tokens, text.size)
   tried = styles(body.tokens)
   found = tried.filter_map(style => read_in_style(caption, body, style) catch _ { none })
-  for habits in 0..8 {
+  for habits in 0..16 {
     style = Style {
       tail_keeps_unit: habits & 1 != 0,
       commas_split: habits & 2 != 0,
       label_leads: habits & 4 != 0,
+      comma_joins_tail: habits & 8 != 0,
     }
 
     if tried.has(style) { continue }

@@ -177,7 +177,7 @@ fn read_tail(edit reader: Reader, larger: Unit, style: Style) -> (Fraction, Unit
 
   var ahead = reader
   is_after_and = ahead.peek() == :conjunction
-  is_after_comma = ahead.eat(:comma)
+  is_after_comma = style.comma_joins_tail and ahead.eat(:comma)
   skip_joint(edit ahead, larger)
   if ahead.peek() is not some(:number(_)) { return none }
 

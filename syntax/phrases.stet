@@ -31,6 +31,8 @@ pub data Style {
   tail_keeps_unit: Bool = false,
   // `2 m, 30 cm` and `2 m and 30 cm` are two sides each.
   commas_split: Bool = false,
+  // `2 m, 30` is one side.
+  comma_joins_tail: Bool = false,
   // The H of `30 x 40 H 50` is the 50's.
   label_leads: Bool = false,
 }

@@ -99,7 +99,8 @@ test "feet with a fraction aren't added to the inches of the next side" {
 }
 
 test "a plain number after feet and a comma or an and may be inches, or another side" {
-  expect read("5 ft{each(", ", " and ", ", and ", "\n")}3") == "63 in or 5 ft x 3 ft"
+  expect read("5 ft and 3") == "63 in or 5 ft x 3 ft"
+  expect read("5 ft{each(", ", ", and ", "\n")}3") == "5 ft x 3 ft or 63 in"
 }
 
 test "a new line isn't passed over as a space" {

@@ -57,9 +57,16 @@ test "a comma has the readings of a space and those of an x, but in 5 ft, 3 in" 
         if joint == " and " and amount == "1/2" and smaller == "" { continue }
         (first, second) = ("5 {larger.symbol}", "{amount} {smaller}")
         joined = readings_of("{first} {second}")
-        is_feet_and_inches = larger == :foot and smaller == "in" and not joined.is_empty()
-        expect readings_of("{first}{joint}{second}")
-          == if is_feet_and_inches { joined } else { joined + readings_of("{first} x {second}") }
+        apart = readings_of("{first} x {second}")
+        expected = if larger == :foot and smaller == "in" and not joined.is_empty() {
+          joined
+        } else if smaller == "" and joint != " and " {
+          apart + joined
+        } else {
+          joined + apart
+        }
+
+        expect readings_of("{first}{joint}{second}") == expected
       }
     }
   }
