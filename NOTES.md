@@ -14,8 +14,15 @@ SPEC.md is a brief, so these were decided here.
   beats, so the side is 2 m wide. A prompt is a label with a colon or a dash, or a caption with a
   heading, a legend or a colon. Any other unit that no side takes is refused, as in `30 x cm 40 in`
   and `Width (cm) 2 m`.
-- **Is `500 mL` a size?** It's read as 500 m long, like the parts of `2mL x 3mW`, though
-  `500 ml` is refused.
+- **Is the 12 of `Size (cm): 12 x 16 in` in inches?** No. A caption's unit is shared before a
+  neighbor's, so it's 12 cm, as suits `Size (cm): 30 x 40 x 5 mm`. Both readings could be returned.
+- **Should other things that are spelled like a size be refused?** They're read as sizes. `500 mL`
+  is 500 m long, like the parts of `2mL x 3mW`, though `500 ml` is refused. `12 ft2` is 146 in, like
+  `6ft2`. The `DL` of `110 x 220 mm DL` is a legend, like `WH`, and `4DM` is 4 dm.
+- **Is `8 ft, 4 in dia` two sides?** No. It's one length, like `5 feet, 3 inches tall`, even across
+  an "and" or a new line. If it had both readings, so would that.
+- **Can a writer mix habits?** No, which keeps the readings few. So the only reading of
+  `L 5 ft, 3 in, W 2 ft, 4 in high` has four sides, since its last comma can't be within a length.
 - **Should a text's size be limited?** SPEC.md gives no limit. `max_bytes` is one that the caller can
   raise, since a megabyte of ambiguous text takes gigabytes to read.
 
@@ -39,7 +46,8 @@ SPEC.md is a brief, so these were decided here.
   are refused.
 - A last part with no unit is in the next smaller of yd, ft, in or m, cm, mm, and isn't reported as
   an assumption. A lone fraction keeps the unit before it, as in `3" 1/2`, but `5 ft 1/2` has both
-  readings. `1m05` and `5'03` are read, but more zeros than that unit needs are refused, as in `1m050`.
+  readings. `1m05` and `5'03` are read, but a last part with too many digits is refused, as in
+  `1m050`.
 - `5.10 ft` is a decimal, and not 5 ft 10 in. The period of `5ft.3in` ends an abbreviation, but
   `D.75`, `cm.75` and `Dims.75` are refused, since theirs may be a decimal point.
 - A comma, an "and" or a new line before what may be a smaller part gives two readings, as in
@@ -57,7 +65,7 @@ SPEC.md is a brief, so these were decided here.
 - "in" straight after a number is the inch, even in `30 in width` and `30 in in width`, unless it's
   a word by itself before a unit, as in `30 x 40 in cm`. `40in cm` and `40 in (cm)` are refused.
   `(in)` and `in.` are the inch wherever they stand, so `Size (in) (cm): 30 x 40` is refused too.
-- A caption's unit is shared before a neighbor's. A legend needs one label for each side.
+- A legend needs one label for each side.
 - Default axes skip those that labels took. If too few are left, none is used.
 - Brackets have to hold all of the numbers or none, so `12 in (30 cm)` is refused.
   `(` and `[` are the same bracket, so `(30 x 40] cm` is read.

@@ -37,11 +37,11 @@ demo/main.stet is a longer example. Build it with `stet build demo/main.stet -o 
 | Sides | `30 x 40 cm`, `30cm×40`, `8 by 10 in`, `30, 40, 50 cm` |
 | Labels | `W30 x H40 cm`, `24"W x 36"H`, `Depth: 5 cm`, `6 ft tall`, `Ø30 cm` |
 | Captions | `Size (cm): 30 x 40`, `30 x 40 x 50 cm (L x W x H)` |
-| Two readings | `1-1/2` with a default unit, `30 cm x 40 x 5 mm`, `30 x 6'8"`, `120 x 60 H 75 cm`, `1m5` |
+| Two readings | `1-1/2` with a default unit, `30 cm x 40 x 5 mm`, `30 x 6'8"`, `120 x 60 H 75 cm`, `1m5`, `5 ft, 3` |
 
 Anything else fails with an `Error`, which has a `problem` and a byte `offset`, and prints as a
-message. That includes ranges, negative numbers, numbers in words, other words around the size, and
-a unit that no side takes, as in `30 x cm 40 in`. NOTES.md has the finer rules.
+message. That includes ranges, negative numbers, numbers in words, other words or quotes around the
+size, and a unit that no side takes, as in `30 x cm 40 in`. NOTES.md has the finer rules.
 
 ## Settings
 | Field | Default | What it does |
@@ -70,10 +70,10 @@ These are proved for any input:
 - A side whose unit was assumed reports that, and each assumption is what your settings say.
 - `:ambiguous` has at least two readings, and no two of them have the same lengths and axes.
 - Parsing always ends, and no index or sum goes out of range. That the parser never steps past its
-  last word is checked as it runs.
+  last word, and that the words' places in the text are in order, is checked as it runs.
 
-A text is first split into numbers, units, labels and punctuation. From there to what `parse`
-returns, these are proved:
+A text is first split into numbers, units, labels and punctuation, which drops brackets and the
+preposition "in". From there to what `parse` returns, these are proved:
 - Each label is the axis of a side in every reading, and any other axis is reported as assumed.
 - If there's a unit anywhere, the default unit isn't used. If there's none, each side reports where
   its unit came from.
@@ -83,7 +83,7 @@ returns, these are proved:
   smaller one, unless it's a prompt's, as in `Width (cm): 2 m`.
 - Each decimal mark that the text may use is tried, and so is each way to read a short last part, a
   comma and a label between two numbers. One that fits the whole text gives a reading, unless it
-  would cut every `5 ft, 3 in` in two.
+  would cut every `5 ft, 3 in` in two. What each of those ways makes of a text is only tested.
 
 Once those pieces have been grouped into sides, these are proved:
 - A side keeps the length and the label that it states, whatever the other sides or the settings say.
@@ -99,7 +99,8 @@ Once those pieces have been grouped into sides, these are proved:
 | Job | Tests |
 |-|-|
 | Splitting a text, what each word means, and the sizes of the units | Every word and symbol, and every other word of up to three small letters |
-| A number's value, whether its mark is unclear, adding up a side's parts, and where a side ends | Examples, and generated sizes that are checked by plain arithmetic |
+| Line breaks, quotes, periods, and which "in" is a preposition | Each kind, put into samples and compared with a plainer spelling |
+| A number's value, whether its mark is unclear, adding up a side's parts, and where a side ends | Examples, every two units, and generated sizes that are checked by plain arithmetic |
 | That no number is skipped, nor a unit alone at the start | Samples with up to two words put in, where changing any number, unit or label has to change every reading |
-| Which texts fit more than one way of reading | Every combination of the known doubts |
+| Which texts fit more than one way of reading | Combinations of the known doubts, each part after a comma, and each way to join a label to its number |
 | Which texts are refused, the place and the reason, and printing | Examples, and every jumble of four common pieces |
