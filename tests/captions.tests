@@ -1,5 +1,5 @@
 import sizes { Error, Settings }
-import ./helpers { only, read }
+import ./helpers { in_cm, only, read }
 
 test "a legend labels the sides, and beats the default order" {
   text = each(
@@ -42,4 +42,17 @@ test "a number in brackets is never added to the size" {
   expect read("1 m (50 cm)") fails Error { problem: :misplaced_bracket, offset: 4 }
   expect read("1 m (W") fails Error { problem: :misplaced_bracket, offset: 4 }
   expect read("1 m)") fails Error { problem: :misplaced_bracket, offset: 3 }
+}
+
+test "a side's own unit may have been meant to override the caption's" {
+  for (text, expected) in [
+    ("Size (cm): 12 x 16 in", "12 cm x 16 in or 12 in x 16 in"),
+    ("Size (cm): 30 x 40 x 5 mm", "30 cm x 40 cm x 5 mm or 30 mm x 40 mm x 5 mm"),
+    ("Size (cm): 30 x 40 cm", "30 cm x 40 cm"),
+    ("Size (in): 30 x 40", "30 in x 40 in"),
+    ("Width (cm): 12 x Height: 16 in", "width 12 cm x height 16 in"),
+  ] {
+    expect read(text, in_cm) == expected
+    expect sizes.parse(text, in_cm).readings().all(reading => reading.assumptions().is_empty())
+  }
 }

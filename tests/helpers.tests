@@ -1,5 +1,7 @@
 import sizes { Settings }
 
+pub const in_cm = Settings { unit: :centimeter }
+
 // Writes out every reading of a text, so that a test can compare all of them in one line.
 pub fn read(text: Str, settings: Settings = Settings {}) -> Text {
   sizes.parse(text, settings).readings().map(reading => "{reading}").join(" or ")
