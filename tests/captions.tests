@@ -1,5 +1,5 @@
 import sizes { Error, Settings }
-import ./helpers { in_cm, only, read }
+import ./helpers { in_cm, only, read, readings_or_none }
 
 test "a legend labels the sides, and beats the default order" {
   text = each(
@@ -54,5 +54,34 @@ test "a side's own unit may have been meant to override the caption's" {
   ] {
     expect read(text, in_cm) == expected
     expect sizes.parse(text, in_cm).readings().all(reading => reading.assumptions().is_empty())
+  }
+}
+
+test "a caption is read as if filled in, and then as if it had no unit, if a side has its own" {
+  (with_unit, without) = each(
+    ("Size (UNIT): SIDES", "Size: SIDES"),
+    ("Dims UNIT SIDES", "Dims SIDES"),
+    ("UNIT: SIDES", "SIDES"),
+    ("UNIT LxWxH SIDES", "LxWxH SIDES"),
+    ("SIDES (L x W x H, UNIT)", "SIDES (L x W x H)"),
+  )
+  unit = each("cm", "inch")
+
+  // A _ marks where a side's unit is left out.
+  pool: List<Text> = ["12_", "0_", "1-1/2_", "16 in", "5 mm", "6'8\"", "1m5", "2 m, 30 cm"]
+  for a in pool {
+    for b in pool {
+      for c in pool {
+        sides = "{a} x {b} x {c}"
+        (filled, typed) = (sides.replace("_", " {unit}"), sides.replace("_", ""))
+        var expected = readings_or_none(without.replace("SIDES", filled))
+        for other in readings_or_none(without.replace("SIDES", typed)) {
+          expected.push_unique(other)
+        }
+
+        text = with_unit.replace("UNIT", unit).replace("SIDES", typed)
+        expect readings_or_none(text, Settings { unit: :yard }) == expected
+      }
+    }
   }
 }
