@@ -14,8 +14,6 @@ SPEC.md is a brief, so these were decided here.
   beats, so the side is 2 m wide. A prompt is a label with a colon or a dash, or a caption with a
   heading, a legend or a colon. Any other unit that no side takes is refused, as in `30 x cm 40 in`
   and `Width (cm) 2 m`.
-- **Is the 12 of `Size (cm): 12 x 16 in` in inches?** No. A caption's unit is shared before a
-  neighbor's, so it's 12 cm, as suits `Size (cm): 30 x 40 x 5 mm`. Both readings could be returned.
 - **Should other things that are spelled like a size be refused?** They're read as sizes. `500 mL`
   is 500 m long, like the parts of `2mL x 3mW`, though `500 ml` is refused. `12 ft2` is 146 in, like
   `6ft2`. The `DL` of `110 x 220 mm DL` is a legend, like `WH`, and `4DM` is 4 dm.
@@ -54,6 +52,10 @@ SPEC.md is a brief, so these were decided here.
   `2 m, 30 cm` and `5 ft, 3`, unless every side is written like `5 feet, 3 inches`.
 - An "and" between a whole number and a fraction makes a mixed number, even in a list such as
   `30, 40 and 1/2 in`.
+- If a caption is a prompt and a side has a unit of its own, the readings with the caption's unit
+  come first, and then those that the text would have without it. So `Size (cm): 12 x 16 in` has
+  two, and `Size (in): 6-2 x 30 cm` has one, since `6-2 x 30 cm` is refused. The cm of
+  `Width (cm): 12 x 16 in` settles its side, as does that of `cm 12 x 16 in`, which is no prompt.
 - A unit before a number may repeat the number's own, as in `W (in) 5 ft 3 in`.
 - A space alone doesn't separate sides or thousands. A label between two sides does. A tab
   is a space. A new line between two plain numbers is refused, even before a fraction.

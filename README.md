@@ -37,7 +37,7 @@ demo/main.stet is a longer example. Build it with `stet build demo/main.stet -o 
 | Sides | `30 x 40 cm`, `30cm×40`, `8 by 10 in`, `30, 40, 50 cm` |
 | Labels | `W30 x H40 cm`, `24"W x 36"H`, `Depth: 5 cm`, `6 ft tall`, `Ø30 cm` |
 | Captions | `Size (cm): 30 x 40`, `30 x 40 x 50 cm (L x W x H)` |
-| Two readings | `1-1/2` with a default unit, `30 cm x 40 x 5 mm`, `30 x 6'8"`, `120 x 60 H 75 cm`, `1m5`, `5 ft, 3` |
+| Two readings | `1-1/2` with a default unit, `30 cm x 40 x 5 mm`, `30 x 6'8"`, `120 x 60 H 75 cm`, `1m5`, `5 ft, 3`, `Size (cm): 12 x 16 in` |
 
 Anything else fails with an `Error`, which has a `problem` and a byte `offset`, and prints as a
 message. That includes ranges, negative numbers, numbers in words, other words or quotes around the
@@ -89,6 +89,8 @@ Once those pieces have been grouped into sides, these are proved:
 - A side keeps the length and the label that it states, whatever the other sides or the settings say.
 - A plain number gets the caption's unit, or else the largest or smallest unit of the nearest side
   that has one, on either hand, or else the default. Each of those choices gives a reading.
+- If a side has a unit of its own, a form's caption is also read as if it had no unit. That may be
+  left out if the sides lack something. Which captions are a form's is only tested.
 - Sides with no label get the default axes in order, or none if too few are left.
 - `1-1/2` is read both ways if the text has no unit, there's a default unit and `feet_dash_inches`
   is on.

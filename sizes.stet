@@ -9,6 +9,7 @@ import ./errors
 import ./exact/fraction
 import ./exact/length
 import ./meaning/choices
+import ./meaning/overrides { with_overrides }
 import ./meaning/rules
 import ./readings
 import ./settings as options
@@ -45,7 +46,7 @@ pub fn parse(text: Str, settings: Settings = Settings {}) -> Parsed fails Error 
       and tokenize(text) returns tokens
       and read_phrases(settle_marks(tokens, settings.decimal_mark), text.size) returns phrases {
     if succeeds {
-      rules.is_answer(result.readings(), phrases, settings)
+      rules.is_answer(result.readings(), with_overrides(phrases, settings), settings)
     } else {
       any phrase in phrases { not rules.is_complete(phrase, settings) }
     }
@@ -61,7 +62,7 @@ pub fn parse(text: Str, settings: Settings = Settings {}) -> Parsed fails Error 
   tokens = tokenize(text)
   spec written = tokens
   versions = settle_marks(tokens, settings.decimal_mark)
-  phrases = read_phrases(versions, text.size)
+  phrases = with_overrides(read_phrases(versions, text.size), settings)
   parsed = choices.interpret(phrases, settings)
   proof rules.steps_add_up(parsed.readings(), phrases, versions, written, settings)
   parsed

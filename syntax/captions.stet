@@ -192,5 +192,6 @@ pub fn Caption.apply(self, take sides: List<WrittenSide>) -> Phrase {
     }
   }
 
-  Phrase { sides, caption_unit: @unit }
+  is_prompted = @unit is not none and (@has_title or @legend is not none)
+  Phrase { sides, caption_unit: @unit, is_prompted }
 }

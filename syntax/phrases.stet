@@ -4,8 +4,9 @@ import ../exact/fraction { Fraction }
 import ../exact/length { Length, Unit }
 import ../readings { Axis, DecimalMark }
 
-// `caption_unit` is one that's written for the size as a whole, as in `Size (cm): 30 x 40`.
-pub data Phrase { sides: List<WrittenSide>, caption_unit: Unit? }
+// `caption_unit` is one that's written for the size as a whole, as in `Size (cm): 30 x 40`. The
+// phrase is prompted if that unit is a form's, and not just one before a number, as in `cm 30`.
+pub data Phrase { sides: List<WrittenSide>, caption_unit: Unit?, is_prompted: Bool }
 
 pub data WrittenSide { measure: Measure, label: Axis?, assumed_mark: DecimalMark?, offset: Size }
 

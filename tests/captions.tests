@@ -1,5 +1,5 @@
-import sizes { Error, Settings }
-import ./helpers { in_cm, only, read, readings_or_none }
+import sizes { Axis, Error, Length, Settings }
+import ./helpers { in_cm, only, read }
 
 test "a legend labels the sides, and beats the default order" {
   text = each(
@@ -21,7 +21,7 @@ test "a legend labels the sides, and beats the default order" {
 }
 
 test "a caption's unit goes to every side that has none" {
-  expect read("Size (cm): 30 x 40 x 5 mm") == "30 cm x 40 cm x 5 mm"
+  expect read("Size (cm): 30 x 40 x 5 mm") == "30 cm x 40 cm x 5 mm or 30 mm x 40 mm x 5 mm"
   expect read(each("cm 30 x 40", "in cm: 30 x 40")) == "30 cm x 40 cm"
   expect read("(30 x 40) cm") == "30 cm x 40 cm"
 }
@@ -57,6 +57,12 @@ test "a side's own unit may have been meant to override the caption's" {
   }
 }
 
+// Returns the lengths and axes of each reading, since 0 cm and 0 in aren't two readings.
+fn sides_of(text: Str, settings: Settings = Settings {}) -> List<List<(Length, Axis?)>> {
+  parsed = sizes.parse(text, settings) catch _ { return [] }
+  parsed.readings().map(reading => reading.sides.map(side => (side.length, side.axis)))
+}
+
 test "a caption is read as if filled in, and then as if it had no unit, if a side has its own" {
   (with_unit, without) = each(
     ("Size (UNIT): SIDES", "Size: SIDES"),
@@ -74,14 +80,19 @@ test "a caption is read as if filled in, and then as if it had no unit, if a sid
       for c in pool {
         sides = "{a} x {b} x {c}"
         (filled, typed) = (sides.replace("_", " {unit}"), sides.replace("_", ""))
-        var expected = readings_or_none(without.replace("SIDES", filled))
-        for other in readings_or_none(without.replace("SIDES", typed)) {
-          expected.push_unique(other)
-        }
+        var expected = sides_of(without.replace("SIDES", filled))
+
+        // There's no default unit here, so this adds nothing unless a side has a unit of its own.
+        for other in sides_of(without.replace("SIDES", typed)) { expected.push_unique(other) }
 
         text = with_unit.replace("UNIT", unit).replace("SIDES", typed)
-        expect readings_or_none(text, Settings { unit: :yard }) == expected
+        expect sides_of(text, Settings { unit: :yard }) == expected
       }
     }
   }
+}
+
+test "a text that can't do without its caption's unit keeps its reading" {
+  expect read("Size (in): 6-2 x 30 cm") == "74 in x 30 cm"
+  expect read("Size (cm): 6-2 x 30 in") fails Error { problem: :may_be_range, offset: 11 }
 }

@@ -11,9 +11,3 @@ pub fn only(text: Str, settings: Settings = Settings {}) -> sizes.Reading {
   :one(reading) = sizes.parse(text, settings) else panic("the text has several readings")
   reading
 }
-
-// Prints each reading of a text, or returns nothing if it's refused.
-pub fn readings_or_none(text: Str, settings: Settings = Settings {}) -> List<Text> {
-  parsed = sizes.parse(text, settings) catch _ { return [] }
-  parsed.readings().map(reading => "{reading}")
-}
