@@ -1,5 +1,5 @@
 import sizes { Error, Settings }
-import ./helpers { only, read }
+import ./helpers { in_cm, only, read }
 
 test "feet and inches make one length" {
   text = each(
@@ -116,4 +116,12 @@ test "a last part's digits are those before its decimal mark" {
 test "1m050 isn't a meter and a half" {
   expect read("1m050") fails Error { problem: :not_a_remainder, offset: 2 }
   expect read("1'000") fails Error { problem: :not_a_remainder, offset: 2 }
+}
+
+test "a thickness or a diameter after a comma is most likely a side of its own" {
+  expect read("8 ft, 4 in dia", in_cm) == "8 ft x diameter 4 in or diameter 100 in"
+  expect read("10 x 12 ft, 4 in thick", in_cm).split_text(" or ").list()
+    == ["10 ft x 12 ft x thickness 4 in", "10 ft x thickness 148 in", "10 in x thickness 148 in"]
+  expect read("8 ft 4 in dia", in_cm) == "diameter 100 in"
+  expect read("5 feet, 3 inches tall", in_cm) == "height 63 in"
 }
