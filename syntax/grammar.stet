@@ -94,7 +94,8 @@ fn read_in_style(caption: Caption, body: Reader, style: Style) -> Phrase {
   caption.apply(read_sides(body, style))
 }
 
-// The only phrase that may be left out is one that cuts each `5 ft, 3 in` of another in two.
+// The only phrase that may be left out is one that cuts each `5 ft, 3 in` of another in two, and
+// that has no inches of thickness or diameter.
 spec fn is_offered(phrase: Phrase, style: Style, offered: [Phrase]) -> Bool {
   offered.has(phrase)
     or (style.commas_split
@@ -102,6 +103,7 @@ spec fn is_offered(phrase: Phrase, style: Style, offered: [Phrase]) -> Bool {
         side.measure is :stated(stated)
           and stated.largest == stated.smallest
           and stated.largest is :foot | :inch
+          and not (stated.largest == :inch and side.label is some(:thickness | :diameter))
       })
       and any whole in offered {
         phrase.sides.size == 2 * whole.sides.size and every side in whole.sides {

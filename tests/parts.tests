@@ -72,6 +72,36 @@ test "a comma has the readings of a space and those of an x, but in 5 ft, 3 in" 
   }
 }
 
+test "a part after a comma is a side of its own first, if it's a thickness or a diameter" {
+  joint = each(", ", ", and ", " and ", "\n")
+  label = each(" thick", "-thick", " thk", " (thickness)", " dia.", " in diameter", " Ø")
+  for (front, back) in [("", ""), ("10 x ", ""), ("L ", ""), ("", " x 1m5"), ("", " 7 in")] {
+    for larger in Unit.all {
+      for smaller in Unit.all.map(unit => copy unit.symbol) + [""] {
+        for amount in ["3", "30", "3 1/2"] {
+          (first, second) = ("{front}5 {larger.symbol}", "{amount} {smaller}{label}{back}")
+          expect readings_of("{first}{joint}{second}")
+            == readings_of("{first} x {second}") + readings_of("{first} {second}")
+        }
+      }
+    }
+  }
+}
+
+test "any other label, or one that's another number's, leaves the whole length first" {
+  joint = each(", ", " and ", "\n")
+  for label in ["long", "wide", "tall", "deep", "L", "W", "H", "D"] {
+    expect readings_of("8 ft{joint}4 in {label}") == readings_of("8 ft 4 in {label}")
+    expect readings_of("2 m{joint}4 cm {label}")[0] == readings_of("2 m 4 cm {label}")[0]
+  }
+
+  expect readings_of("dia 8 ft{joint}4 in") == ["diameter 100 in"]
+  for next in ["\nDiameter: 2 in", " Ø2 in", " x 2 in dia"] {
+    expect readings_of("8 ft{joint}4 in{next}")
+      == ["100 in x diameter 2 in", "8 ft x 4 in x diameter 2 in"]
+  }
+}
+
 test "two lines that are each a side are read as two sides, or else refused" {
   line_break = each("\n", "\r", "\r\n", "\u{b}", "\u{c}", "\u{85}", "\u{2028}", "\u{2029}", " \n\t")
   for first in ["2", "2 m", "2 m.", "2 (m)", "2 [yd] ()", "2\"", "W 2", "2 m W", "1 m 20 cm"] {
