@@ -17,8 +17,6 @@ SPEC.md is a brief, so these were decided here.
 - **Should other things that are spelled like a size be refused?** They're read as sizes. `500 mL`
   is 500 m long, like the parts of `2mL x 3mW`, though `500 ml` is refused. `12 ft2` is 146 in, like
   `6ft2`. The `DL` of `110 x 220 mm DL` is a legend, like `WH`, and `4DM` is 4 dm.
-- **Is `8 ft, 4 in dia` two sides?** No. It's one length, like `5 feet, 3 inches tall`, even across
-  an "and" or a new line. If it had both readings, so would that.
 - **Can a writer mix habits?** No, which keeps the readings few. So the only reading of
   `L 5 ft, 3 in, W 2 ft, 4 in high` has four sides, since its last comma can't be within a length.
 - **Should a text's size be limited?** SPEC.md gives no limit. `max_bytes` is one that the caller can
@@ -50,6 +48,9 @@ SPEC.md is a brief, so these were decided here.
   `D.75`, `cm.75` and `Dims.75` are refused, since theirs may be a decimal point.
 - A comma, an "and" or a new line before what may be a smaller part gives two readings, as in
   `2 m, 30 cm` and `5 ft, 3`, unless every side is written like `5 feet, 3 inches`.
+- If a thickness or diameter label follows that part and may be its own, as in `8 ft, 4 in dia`, there
+  are always both readings, and those in which the part starts a side come first. Under a caption's
+  unit, that's the order among the readings with the unit, and again among those without it.
 - An "and" between a whole number and a fraction makes a mixed number, even in a list such as
   `30, 40 and 1/2 in`.
 - If a caption is a prompt and a side has a unit of its own, the readings with the caption's unit

@@ -37,7 +37,7 @@ demo/main.stet is a longer example. Build it with `stet build demo/main.stet -o 
 | Sides | `30 x 40 cm`, `30cm×40`, `8 by 10 in`, `30, 40, 50 cm` |
 | Labels | `W30 x H40 cm`, `24"W x 36"H`, `Depth: 5 cm`, `6 ft tall`, `Ø30 cm` |
 | Captions | `Size (cm): 30 x 40`, `30 x 40 x 50 cm (L x W x H)` |
-| Two readings | `1-1/2` with a default unit, `30 cm x 40 x 5 mm`, `30 x 6'8"`, `120 x 60 H 75 cm`, `1m5`, `5 ft, 3`, `Size (cm): 12 x 16 in` |
+| Two readings | `1-1/2` with a default unit, `30 cm x 40 x 5 mm`, `30 x 6'8"`, `120 x 60 H 75 cm`, `1m5`, `5 ft, 3`, `8 ft, 4 in dia`, `Size (cm): 12 x 16 in` |
 
 Anything else fails with an `Error`, which has a `problem` and a byte `offset`, and prints as a
 message. That includes ranges, negative numbers, numbers in words, other words or quotes around the
@@ -83,7 +83,8 @@ preposition "in". From there to what `parse` returns, these are proved:
   smaller one, unless it's a prompt's, as in `Width (cm): 2 m`.
 - Each decimal mark that the text may use is tried, and so is each way to read a short last part, a
   comma and a label between two numbers. One that fits the whole text gives a reading, unless it
-  would cut every `5 ft, 3 in` in two. What each of those ways makes of a text is only tested.
+  would cut every `5 ft, 3 in` in two, and none of those inches is a thickness or a diameter. What
+  each of those ways makes of a text is only tested, as is the order of the readings.
 
 Once those pieces have been grouped into sides, these are proved:
 - A side keeps the length and the label that it states, whatever the other sides or the settings say.

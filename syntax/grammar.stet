@@ -50,8 +50,29 @@ pub fn read_phrases(versions: [List<Token>], end: Size) -> List<Phrase> {
   }
 
   if found.is_empty() { fail errors.first() else never }
-  found
+  cross_sections_first(found)
 }
+
+// The 4 in of `8 ft, 4 in dia` is more likely a side than the end of one, so the phrases that start
+// a side there come first. Otherwise their order is kept.
+fn cross_sections_first(take phrases: List<Phrase>) -> List<Phrase> {
+  claim is_permutation(result, old phrases)
+
+  var starts = Set<Size>()
+  for phrase in phrases {
+    for side in phrase.sides {
+      if is_cross_section(side) { starts.add(side.offset) }
+    }
+  }
+
+  if starts.size > 1 {
+    phrases.sort_by_int(phrase => -phrase.sides.count(side => starts.has(side.offset)))
+  }
+
+  phrases
+}
+
+fn is_cross_section(side: WrittenSide) -> Bool { side.label is some(:thickness | :diameter) }
 
 // A style that doesn't fit the whole text isn't the writer's, and makes no phrase.
 fn read_in_each_style(caption: Caption, body: Reader) -> List<Phrase> {
@@ -142,12 +163,13 @@ fn styles(tokens: [Token]) -> List<Style> {
 }
 
 // `5 feet, 3 inches` is a common way to write one length. If every side is written so, there's no
-// doubt about it, as there is in `10 x 12 ft, 4 in thick` and `10 ft and 8`.
+// doubt about it, as there is in `10 x 12 ft, 4 in`, `10 ft and 8` and `8 ft, 4 in dia`.
 fn parts_feet_from_inches(split: Phrase, whole: Phrase) -> Bool {
   split.sides.size == 2 * whole.sides.size
     and split.sides.all(side => {
       side.measure is :stated(stated)
         and (stated.largest, stated.smallest) is (:foot, :foot) | (:inch, :inch)
+        and not (stated.largest == :inch and is_cross_section(side))
     })
     and whole.sides.all(side => {
       side.measure is :stated(stated) and stated.largest == :foot and stated.smallest == :inch

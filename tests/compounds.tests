@@ -74,7 +74,7 @@ test "a comma separates sides, unless it's within a length" {
 
 test "a third side after a comma isn't just added to the second" {
   gap = each(", ", " and ", ", and ", "\n")
-  expect read("10 x 12 ft{gap}4 in thick").ends_with(" or 10 ft x 12 ft x thickness 4 in")
+  expect read("10 x 12 ft{gap}4 in thick").starts_with("10 ft x 12 ft x thickness 4 in or ")
   expect read("6'8\" x 3 ft{gap}2 in") == "80 in x 38 in or 80 in x 3 ft x 2 in"
   expect read("width 2 m{gap}30 cm high") == "width 2 m x height 30 cm"
   expect read("30 x 40 cm{gap}5 cm deep") == "30 cm x 40 cm x depth 5 cm"
