@@ -1,4 +1,4 @@
-import sizes { Error, Settings }
+import sizes { Error, Settings, Unit }
 import ./helpers { in_cm, only, read }
 
 test "a mixed number has many spellings" {
@@ -43,4 +43,61 @@ test "a fraction that people do write is still read" {
   expect read("1/10 mm", in_cm) == "0.1 mm"
   expect read("2 11/16 cm", in_cm) == "2.6875 cm"
   expect read("2/6 x 6/8", Settings { unit: :inch }) == "1/3 in x 3/4 in"
+}
+
+// Each has a # for a fraction, a default unit, and whether the fraction's unit can only be metric.
+const places: List<(Text, Unit?, Bool)> = [
+  ("# cm", :inch, true),
+  ("# in", :centimeter, false),
+  ("#", :centimeter, true),
+  ("#", :inch, false),
+  ("# x 6-2", :meter, true),
+  ("3 x # H mm", none, true),
+  ("Width (cm): #", :inch, true),
+  ("Width (cm): # in", none, false),
+  ("# x 30 cm", :inch, true),
+  ("2 yd x #", :centimeter, false),
+  ("30 cm x # x 2 in", none, false),
+  ("2 in x # x 30 cm", none, false),
+  ("2 in x 30 cm x #", none, true),
+  ("Size (cm): # x 30", :inch, true),
+  ("Size (cm): # x 30 mm", :inch, true),
+  ("Size (cm): # x 2 in", none, false),
+  ("Size (in): # x 30 cm", none, false),
+  ("cm # x 2 in", none, true),
+  ("5 ft # in", none, false),
+  ("5 ft #", :centimeter, false),
+  ("5'-#\"", none, false),
+  ("2 m # cm", :inch, true),
+  ("2 m, #", :inch, true),
+  ("2 m, # x 3 in", none, false),
+  ("cm 5 ft, #", none, false),
+  ("15/16 in x 2 11/16 cm x # mm", none, true),
+]
+
+test "a top number of 10 or more is refused if its fraction is over 1, or can only be metric" {
+  (template, unit, is_metric) = each(places)
+  for top in [1, 9, 10, 11, 16, 140, 10.pow(18)] {
+    for bottom in [2, 10, 16, 200] {
+      for fraction in ["{top}/{bottom}", "0{top}\u{2044}{bottom}"] {
+        text = template.replace("#", fraction)
+        if top >= 10 and (top > bottom or is_metric) {
+          expect read(text, Settings { unit }) fails Error { offset, .. }
+            and template.find('#') == offset
+        } else {
+          expect read(text, Settings { unit }) succeeds
+        }
+      }
+    }
+  }
+}
+
+test "a fraction in a mixed number may have any top number and any unit" {
+  joint = each(" ", "-", " - ", " and ")
+  for unit in Unit.all {
+    expect read("2{joint}11/16 {unit.symbol}") == read("2.6875 {unit.symbol}")
+  }
+
+  expect read("1 m 2{joint}11/16") == "102.6875 cm"
+  expect read("2{joint}11/16", in_cm).starts_with("2.6875 cm")
 }
