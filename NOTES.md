@@ -9,7 +9,6 @@ SPEC.md is a brief, so these were decided here.
   between two different units, or next to a side like `6 ft 8 in`, each choice is a reading. A side
   with three units only lends its largest and its smallest.
 - **Is `2 x 4 x 8 ft` lumber?** No. The unit is shared, so all three sides are in feet.
-- **Is `140/200 cm` two sides?** No. A slash between numbers is always a fraction bar.
 - **Is the cm of `Width (cm): 2 m` skipped?** It's a form's prompt, which the number's own unit
   beats, so the side is 2 m wide. A prompt is a label with a colon or a dash, or a caption with a
   heading, a legend or a colon. Any other unit that no side takes is refused, as in `30 x cm 40 in`
@@ -61,6 +60,10 @@ SPEC.md is a brief, so these were decided here.
 - A space alone doesn't separate sides or thousands. A label between two sides does. A tab
   is a space. A new line between two plain numbers is refused, even before a fraction.
 - A comma between digits is part of the number. `100,200,300` is refused, since it may be a list.
+- A slash between numbers is always a fraction bar. A fraction whose top number is 10 or more as
+  written, and that isn't part of a mixed number, is refused if it's more than 1 or if no reading has
+  it in inches, feet or yards. So `30 cm x 15/16 x 2 in` keeps both of its readings. A fraction after
+  a unit isn't part of a mixed number, so `2 cm 11/16` and `2 cm and 11/16` are refused.
 - The fraction in a mixed number can't be more than 1. A side may be zero.
 - A label between two numbers goes with the one that it touches, or with the next if a colon follows.
   A dash settles nothing, so `120 x 60 H-75 cm` has two readings.

@@ -43,6 +43,13 @@ Anything else fails with an `Error`, which has a `problem` and a byte `offset`, 
 message. That includes ranges, negative numbers, numbers in words, other words or quotes around the
 size, and a unit that no side takes, as in `30 x cm 40 in`. NOTES.md has the finer rules.
 
+### Where the text can't settle it
+These rules are simple, so each lets some misreadings through, or refuses some real sizes.
+- **Slashes.** Outside a mixed number, a fraction whose top number is 10 or more is refused if it's
+  more than 1, like `11/2"`, or if its unit can only be metric, like `140/200 cm`. So `12/4 in` is
+  refused too, as is `11/12 cm`, though a length may be printed that way. `2/6 x 6/8` is read as two
+  fractions, and `60/80 in` as one.
+
 ## Settings
 | Field | Default | What it does |
 |-|-|-|
@@ -96,7 +103,9 @@ Once those pieces have been grouped into sides, these are proved:
 - `1-1/2` is read both ways if the text has no unit, there's a default unit and `feet_dash_inches`
   is on.
 - Sides that lack nothing aren't refused: their labels differ, each has a unit to take, and a `6-2`
-  has `feet_dash_inches` on and no unit in the text.
+  has `feet_dash_inches` on and no unit in the text. The one exception is a fraction like that of
+  `140/200 cm`, which is always refused if its unit can only be metric. Finding those fractions, and
+  refusing the ones over 1, is only tested.
 
 ## What's only tested
 | Job | Tests |

@@ -18,6 +18,7 @@ pub type Problem =
   | repeated_axis
   | legend_mismatch
   | misplaced_bracket
+  | doubtful_fraction
 
 Problem is Shown {
   fn text(self) -> Text {
@@ -36,6 +37,7 @@ Problem is Shown {
       :repeated_axis => "an earlier side has the same label"
       :legend_mismatch => "these labels don't match the sides"
       :misplaced_bracket => "brackets have to be in pairs, around all of the numbers or none"
+      :doubtful_fraction => "this may be two sides, or a mixed number with its space missing"
     }
   }
 }

@@ -45,10 +45,13 @@ pub fn parse(text: Str, settings: Settings = Settings {}) -> Parsed fails Error 
   claim if text.size <= settings.max_bytes
       and tokenize(text) returns tokens
       and read_phrases(settle_marks(tokens, settings.decimal_mark), text.size) returns phrases {
+    all = with_overrides(phrases, settings)
     if succeeds {
-      rules.is_answer(result.readings(), with_overrides(phrases, settings), settings)
+      rules.is_answer(result.readings(), all, settings)
+        and not rules.has_metric_fraction(all, settings)
     } else {
-      any phrase in phrases { not rules.is_complete(phrase, settings) }
+      rules.has_metric_fraction(all, settings)
+        or any phrase in phrases { not rules.is_complete(phrase, settings) }
     }
   } else {
     fails

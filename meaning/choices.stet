@@ -1,5 +1,6 @@
 // Gathers the readings of every phrase that a text may be, and drops those that repeat another.
 
+import ../errors { Error }
 import ../readings { Parsed, Reading }
 import ../settings { Settings }
 import ../syntax/phrases { Phrase }
@@ -7,7 +8,12 @@ import ./resolve
 import ./rules { agree }
 
 pub fn interpret(phrases: [Phrase], settings: Settings) -> Parsed {
-  claim if phrases.all(phrase => rules.is_complete(phrase, settings)) { succeeds }
+  claim if rules.has_metric_fraction(phrases, settings) {
+    fails
+  } else if phrases.all(phrase => rules.is_complete(phrase, settings)) {
+    succeeds
+  }
+
   claim if succeeds { rules.is_answer(result.readings(), phrases, settings) }
   claim if succeeds and result is :ambiguous(several) and phrases.size > 0 { several.size >= 2 }
   claim if succeeds {
@@ -18,7 +24,7 @@ pub fn interpret(phrases: [Phrase], settings: Settings) -> Parsed {
     }
   }
 
-  var candidates = List<Reading>()
+  var candidates = List<Reading>(), imperial = Set<Size>()
   for index, phrase in phrases {
     invariant every done in phrases[..index] {
       every reading in resolve.all_readings(done, settings) { candidates.has(reading) }
@@ -28,8 +34,17 @@ pub fn interpret(phrases: [Phrase], settings: Settings) -> Parsed {
       any source in phrases { rules.is_faithful(reading, source, settings) }
     }
 
-    candidates.append(resolve.all_readings(phrase, settings))
+    invariant every offset: Size {
+      imperial.has(offset)
+        == any done in phrases[..index] { rules.has_imperial_fraction(done, offset, settings) }
+    }
+
+    readings = resolve.all_readings(phrase, settings)
+    imperial.extend(imperial_fractions(phrase, readings))
+    candidates.append(readings)
   }
+
+  refuse_metric_fractions(phrases, imperial)
 
   parsed = distinct(candidates)
   prove every phrase in phrases { rules.covers(parsed.readings(), phrase, settings) } by {
@@ -42,6 +57,43 @@ pub fn interpret(phrases: [Phrase], settings: Settings) -> Parsed {
   }
 
   parsed
+}
+
+// Returns the offset of each long fraction that one of the readings has in inches, feet or yards.
+fn imperial_fractions(phrase: Phrase, readings: [Reading]) -> List<Size> {
+  proved require every reading in readings { reading.sides.size == phrase.sides.size }
+  claim every offset: Size {
+    result.has(offset) == any index, side in phrase.sides {
+      side.long_fractions.has(offset)
+        and any reading in readings { not reading.sides[index].unit.is_metric }
+    }
+  }
+
+  var offsets = List<Size>()
+  for index, side in phrase.sides {
+    if readings.any(reading => not reading.sides[index].unit.is_metric) {
+      offsets.extend(side.long_fractions)
+    }
+  }
+
+  offsets
+}
+
+// People write 15/16 of an inch, but `140/200 cm` is two sides.
+fn refuse_metric_fractions(phrases: [Phrase], imperial: Set<Size>) {
+  claim succeeds == every phrase in phrases {
+    every side in phrase.sides {
+      every offset in side.long_fractions { imperial.has(offset) }
+    }
+  }
+
+  for phrase in phrases {
+    for side in phrase.sides {
+      if side.long_fractions.first_where(at => not imperial.has(at)) is some(offset) {
+        fail Error { problem: :doubtful_fraction, offset }
+      }
+    }
+  }
 }
 
 fn distinct(candidates: [Reading]) -> Parsed {

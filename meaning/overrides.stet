@@ -14,18 +14,23 @@ pub fn with_overrides(phrases: [Phrase], settings: Settings) -> List<Phrase> {
   }
 
   claim if phrases.all(phrase => is_complete(phrase, settings)) {
-    result.all(found => is_complete(found, settings)) and every phrase in phrases {
-      if may_override(phrase) {
-        any found in result { is_override(found, phrase) }
-      }
-    }
+    result.all(found => is_complete(found, settings))
+      and (rules.has_metric_fraction(all_overrides(phrases), settings) or every phrase in phrases {
+        if may_override(phrase) {
+          any found in result { is_override(found, phrase) }
+        }
+      })
   }
 
-  overrides = phrases.filter_map(phrase => without_prompt(phrase))
+  overrides = all_overrides(phrases)
 
   // A text that would be refused without the unit, such as `Size (in): 6-2 x 30 cm`, needs it.
   _ = choices.interpret(overrides, settings) catch _ { return copy phrases }
   phrases + overrides
+}
+
+fn all_overrides(phrases: [Phrase]) -> List<Phrase> {
+  phrases.filter_map(phrase => without_prompt(phrase))
 }
 
 fn without_prompt(phrase: Phrase) -> Phrase? {

@@ -24,6 +24,12 @@ pub fn all_readings(phrase: Phrase, settings: Settings) -> List<Reading> {
   claim if succeeds { rules.has_each_length(result, phrase, settings) }
 
   claim if succeeds { reads_dashes_both_ways(result, phrase, settings) }
+  claim if succeeds {
+    every index in 0..phrase.sides.size {
+      rules.may_be_imperial(phrase, index, settings)
+        == any reading in result { not reading.sides[index].unit.is_metric }
+    }
+  }
 
   var readings = List<Reading>()
   for dash_is_feet in [false, true] {

@@ -187,6 +187,39 @@ pub spec fn is_complete(phrase: Phrase, settings: Settings) -> Bool {
   }
 }
 
+// Says that the side has, or may share or assume, a unit that isn't metric.
+pub spec fn may_be_imperial(phrase: Phrase, index: Int, settings: Settings) -> Bool {
+  side = phrase.sides.get(index) else return false
+  takes_imperial = any unit: Unit {
+    not unit.is_metric
+      and (phrase.offers(index, unit) or (phrase.has_no_unit() and settings.unit == unit))
+  }
+
+  match side.measure {
+    :stated(stated) => not stated.smallest.is_metric
+    :bare(_) => takes_imperial
+    :pair(_) => true
+    :dashed(_) => takes_imperial or (settings.feet_dash_inches and phrase.has_no_unit())
+  }
+}
+
+pub spec fn has_imperial_fraction(phrase: Phrase, offset: Int, settings: Settings) -> Bool {
+  any index, side in phrase.sides {
+    side.long_fractions.has(offset) and may_be_imperial(phrase, index, settings)
+  }
+}
+
+// Says that the unit of some long fraction can only be metric, whichever phrase the text is.
+pub spec fn has_metric_fraction(phrases: [Phrase], settings: Settings) -> Bool {
+  any phrase in phrases {
+    any side in phrase.sides {
+      any offset in side.long_fractions {
+        every other in phrases { not has_imperial_fraction(other, offset, settings) }
+      }
+    }
+  }
+}
+
 // What must hold of any reading, whatever the text was taken to say.
 pub spec fn is_harmless(reading: Reading, settings: Settings) -> Bool {
   reading.sides.size > 0

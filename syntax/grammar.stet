@@ -254,6 +254,7 @@ fn read_side(edit reader: Reader, style: Style) -> (WrittenSide, Bool) {
   first = reader.at
   var measure = measures.read_measure(edit reader, style)
   assumed_mark = marks.assumed_mark(reader.tokens[first..reader.at])
+  long_fractions = measures.long_fractions(reader.tokens[first..reader.at])
   trailing = if leading is none { read_trailing_label(edit reader, style) } else { none }
   if trailing is not none and measure is not :stated(_) {
     if measures.read_unit(edit reader) is some(unit) {
@@ -269,7 +270,7 @@ fn read_side(edit reader: Reader, style: Style) -> (WrittenSide, Bool) {
   }
 
   (
-    WrittenSide { measure, label: leading else trailing, assumed_mark, offset },
+    WrittenSide { measure, label: leading else trailing, assumed_mark, offset, long_fractions },
     trailing is not none,
   )
 }

@@ -7,6 +7,7 @@ import ./accounts { axis_of, spans, unit_of }
 import ./numbers { Form, Number }
 import ./phrases { Dashed, Measure, Pair, Stated, Style }
 import ./reader { Reader }
+import ./tokens { Token }
 
 pub fn read_measure(edit reader: Reader, style: Style) -> Measure {
   claim identical(reader.tokens, old reader.tokens)
@@ -100,6 +101,12 @@ fn read_amount(edit reader: Reader) -> Number {
   claim if succeeds { passes_only(reader, old reader.at, none) }
 
   :number(first) = reader.peek() else fail reader.error(:expected_number)
+
+  // 11/2 may be 1 1/2 with its space missing, and 200/140 may be two sides.
+  if first.is_long_fraction and first.value.compare(Fraction(1)) > 0 {
+    fail reader.error(:doubtful_fraction)
+  }
+
   reader.skip()
   if first.form != :whole { return first }
   gap = if reader.peek() is some(:hyphen | :conjunction) { 1 } else { 0 }
@@ -110,6 +117,21 @@ fn read_amount(edit reader: Reader) -> Number {
   if fraction.compare(Fraction(1)) > 0 { fail reader.error(:improper_fraction) }
   reader.skip()
   Number { ..first, value: first.value.add(fraction), form: :mixed }
+}
+
+// Returns the offset of each long fraction in a measure's tokens that isn't part of a mixed number.
+pub fn long_fractions(tokens: [Token]) -> List<Size> {
+  var offsets = List<Size>(), follows_number = false
+  for token in tokens {
+    if token.kind is :number(number) {
+      if number.is_long_fraction and not follows_number { offsets.push(token.start) }
+      follows_number = true
+    } else if token.kind is :unit(_) {
+      follows_number = false
+    }
+  }
+
+  offsets
 }
 
 fn number_ahead(reader: Reader, ahead: Size, form: Form) -> Fraction? {

@@ -14,8 +14,15 @@ pub type Marking =
   | unclear(DecimalMark)  // 1,200 is taken to have one until `with_mark` settles it.
   | assumed(DecimalMark)  // It was unclear, and the caller's default settled it.
 
-// `digits` counts those of its whole part, with any leading zeros.
-pub data Number { value: Fraction, form: Form, digits: Size, marking: Marking = :unmarked }
+pub data Number {
+  value: Fraction,
+  form: Form,
+  // The digits of its whole part, with any leading zeros.
+  digits: Size,
+  marking: Marking = :unmarked,
+  // It's a fraction whose top number, as written, is 10 or more.
+  is_long_fraction: Bool = false,
+}
 
 pub fn Number.with_mark(self, mark: DecimalMark, is_assumed: Bool) -> Number {
   :unclear(written) = @marking else return self
@@ -34,7 +41,9 @@ pub fn read_number(written: Str) -> Number? {
   }
 
   if written.cut('/') is (numerator, some(denominator)) {
-    return Number { value: try ratio(numerator, denominator), form: :fraction, digits: 0 }
+    value = try ratio(numerator, denominator)
+    is_long_fraction = numerator.size - numerator.bytes.skip(0, "0") >= 2
+    return Number { value, form: :fraction, digits: 0, is_long_fraction }
   }
 
   match (read_with_mark(written, :point), read_with_mark(written, :comma)) {

@@ -8,7 +8,14 @@ import ../readings { Axis, DecimalMark }
 // phrase is prompted if that unit is a form's, and not just one before a number, as in `cm 30`.
 pub data Phrase { sides: List<WrittenSide>, caption_unit: Unit?, is_prompted: Bool }
 
-pub data WrittenSide { measure: Measure, label: Axis?, assumed_mark: DecimalMark?, offset: Size }
+pub data WrittenSide {
+  measure: Measure,
+  label: Axis?,
+  assumed_mark: DecimalMark?,
+  offset: Size,
+  // The offsets of its fractions that have a top number of 10 or more, and no whole number.
+  long_fractions: List<Size>,
+}
 
 pub type Measure =
   | stated(Stated)

@@ -71,7 +71,8 @@ const places: List<(Text, Unit?, Bool)> = [
   ("2 m # cm", :inch, true),
   ("2 m, #", :inch, true),
   ("2 m, # x 3 in", none, false),
-  ("cm 5 ft, #", none, false),
+  ("cm 5 ft, #", none, true),
+  ("cm 3 x 5 ft, #", none, false),
   ("15/16 in x 2 11/16 cm x # mm", none, true),
 ]
 
@@ -100,4 +101,16 @@ test "a fraction in a mixed number may have any top number and any unit" {
 
   expect read("1 m 2{joint}11/16") == "102.6875 cm"
   expect read("2{joint}11/16", in_cm).starts_with("2.6875 cm")
+}
+
+test "a long fraction keeps every reading if it may be in inches" {
+  expect read("30 cm x 15/16 x 2 in") == "30 cm x 15/16 in x 2 in or 30 cm x 0.9375 cm x 2 in"
+  expect read("Size (cm): 15/16 x 2 in") == "0.9375 cm x 2 in or 15/16 in x 2 in"
+
+  // Without its caption's unit, this text would be refused.
+  expect read("Size (in): 15/16 x 30 cm") == "15/16 in x 30 cm"
+}
+
+test "a metric fraction is printed as one, though it would be refused" {
+  expect read("0 11/12 cm") == "11/12 cm"
 }

@@ -13,6 +13,8 @@ test refusal {
   "3 kg"         => "this word isn't a unit or a label, at byte 2"
   "1/0 in"       => "this isn't a number, at byte 0"
   "5 3/2 in"     => "a fraction after a whole number can't be more than 1, at byte 2"
+  "3 x 11/2 in"  => "this may be two sides, or a mixed number with its space missing, at byte 4"
+  "140/200 cm"   => "this may be two sides, or a mixed number with its space missing, at byte 0"
   "6 ft 72 in"   => "this isn't a smaller part of the length before it, at byte 5"
   "3 x 6-8 ft"   => "this may be a range, and a side has one length, at byte 4"
   "3 cm ×"       => "expected a number, at byte 7"

@@ -103,7 +103,7 @@ test "each character for a fraction has its value" {
   found = "¼½¾⅐⅑⅒⅓⅔⅕⅖⅗⅘⅙⅚⅛⅜⅝⅞".char_list().map(fraction => read("{fraction} in"))
   expect found.join(" ").replace(" in", "")
     == "1/4 1/2 3/4 1/7 1/9 1/10 1/3 2/3 1/5 2/5 3/5 4/5 1/6 5/6 1/8 3/8 5/8 7/8"
-  expect read("¹²³⁴⁵⁶⁷⁸⁹⁰/₁ mm") == "1234567890 mm"
+  expect read("¹²³⁴⁵⁶⁷⁸⁹⁰/1234567891 in") == "1234567890/1234567891 in"
   expect read("¹/₁₂₃₄₅₆₇₈₉₀ in") == "1/1234567890 in"
 }
 
