@@ -125,3 +125,10 @@ test "a thickness or a diameter after a comma is most likely a side of its own" 
   expect read("8 ft 4 in dia", in_cm) == "diameter 100 in"
   expect read("5 feet, 3 inches tall", in_cm) == "height 63 in"
 }
+
+test "an area or a volume isn't a length with a last part" {
+  expect read("120 ft2", in_cm) fails Error { offset: 4, .. }
+  expect read(each("12 m2", "25 m3"), in_cm) fails Error { offset: 3, .. }
+  expect read(each("6ft2", "6 ft 2", "6 ft2in"), in_cm) == "74 in"
+  expect read("12m2", in_cm) == "1202 cm or 12.2 m"
+}
