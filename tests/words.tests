@@ -99,6 +99,39 @@ test "a period after any word before a number ends that word, and is never a dec
   }
 }
 
+fn answer(text: Str) -> Text {
+  read(text) catch error { "refused at {error.offset}: {error.problem}" }
+}
+
+test "a 2 or 3 on the end of a unit's word is an exponent, if the word stands apart" {
+  front = each("12 ", "12.5 ", "1 1/2 ", "12\u{a0}", "W: 12 ", "4 in x 12 ", "4 km, 12 ")
+  for word in units.flat_map(row => spellings(row.1)) {
+    if not word[0].is_letter() { continue }
+    for back in ["2", "3", "2.", "3 x 4 in", "2, 4 in", "2 H 4 in"] {
+      expect answer("{front}{word}{back}")
+        == "refused at {front.size}: this may be an area or a volume"
+    }
+  }
+}
+
+test "any other number on the end of a unit is read as it is after a space" {
+  for word in units.flat_map(row => spellings(row.1)) {
+    for space in ["", "-", " "] {
+      var backs: List<Text> = ["1", "4", "02", "20", "2.5", "2 1/2", "2½", "2in", "3 mm", "2-inch"]
+      if space != " " or not word[0].is_letter() { backs.extend(["2", "3"]) }
+      for back in backs {
+        // This mark would open a quotation.
+        if space == "-" and not word[0].is_letter() { continue }
+
+        // The space in front keeps the offsets equal.
+        expect answer(" 6{space}{word}{back}") == answer("6{space}{word} {back}")
+      }
+    }
+  }
+
+  expect read("30 x cm2") == "30 cm x 2 cm"
+}
+
 test "each character for a fraction has its value" {
   found = "¼½¾⅐⅑⅒⅓⅔⅕⅖⅗⅘⅙⅚⅛⅜⅝⅞".char_list().map(fraction => read("{fraction} in"))
   expect found.join(" ").replace(" in", "")
