@@ -14,8 +14,8 @@ SPEC.md is a brief, so these were decided here.
   heading, a legend or a colon. Any other unit that no side takes is refused, as in `30 x cm 40 in`
   and `Width (cm) 2 m`.
 - **Should other things that are spelled like a size be refused?** They're read as sizes. `500 mL`
-  is 500 m long, like the parts of `2mL x 3mW`, though `500 ml` is refused. `12 ft2` is 146 in, like
-  `6ft2`. The `DL` of `110 x 220 mm DL` is a legend, like `WH`, and `4DM` is 4 dm.
+  is 500 m long, like the parts of `2mL x 3mW`, though `500 ml` is refused.
+  The `DL` of `110 x 220 mm DL` is a legend, like `WH`, and `4DM` is 4 dm.
 - **Can a writer mix habits?** No, which keeps the readings few. So the only reading of
   `L 5 ft, 3 in, W 2 ft, 4 in high` has four sides, since its last comma can't be within a length.
 - **Should a text's size be limited?** SPEC.md gives no limit. `max_bytes` is one that the caller can

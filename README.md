@@ -49,6 +49,9 @@ These rules are simple, so each lets some misreadings through, or refuses some r
   more than 1, like `11/2"`, or if its unit can only be metric, like `140/200 cm`. So `12/4 in` is
   refused too, as is `11/12 cm`, though a length may be printed that way. `2/6 x 6/8` is read as two
   fractions, and `60/80 in` as one.
+- **Areas and volumes.** A unit's word with a space before it and a lone 2 or 3 on its end is
+  refused, as in `120 ft2`, unless that digit has a unit, as in `6 ft2in`. So `5 ft3` is refused even
+  as a height, and `12m2` is read as a length, like `6ft2`.
 
 ## Settings
 | Field | Default | What it does |

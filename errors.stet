@@ -19,6 +19,7 @@ pub type Problem =
   | legend_mismatch
   | misplaced_bracket
   | doubtful_fraction
+  | may_be_area
 
 Problem is Shown {
   fn text(self) -> Text {
@@ -38,6 +39,7 @@ Problem is Shown {
       :legend_mismatch => "these labels don't match the sides"
       :misplaced_bracket => "brackets have to be in pairs, around all of the numbers or none"
       :doubtful_fraction => "this may be two sides, or a mixed number with its space missing"
+      :may_be_area => "this may be an area or a volume"
     }
   }
 }

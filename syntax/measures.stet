@@ -64,6 +64,7 @@ pub fn read_measure(edit reader: Reader, style: Style) -> Measure {
     last = amount
   }
 
+  refuse_exponent(reader)
   if last.form == :whole and read_tail(edit reader, stated.smallest, style) is some((rest, of)) {
     stated = stated.plus(rest, of)
   }
@@ -184,6 +185,20 @@ fn read_part(edit reader: Reader, before: Fraction, larger: Unit, style: Style) 
 
   reader = ahead
   (amount, unit)
+}
+
+// The 2 of `120 ft2` is an exponent, but nothing tells `12m2` from a length such as `6ft2`. The
+// reader has just passed a side's last unit.
+fn refuse_exponent(reader: Reader) {
+  some([before, unit, digit]) = reader.tokens.slice(reader.at - 2, reader.at + 1) else return
+  is_word_apart = unit.text.bytes.all(byte => byte.is_letter()) and not unit.touches(before)
+  if not (is_word_apart and digit.touches(unit) and digit.text is "2" | "3") { return }
+
+  // It isn't alone in `6 ft2 1/2`.
+  var ahead = reader
+  if read_amount(edit ahead).form == :whole {
+    fail Error { problem: :may_be_area, offset: unit.start }
+  }
 }
 
 // Reads a last amount whose unit is left out, as in 5'3, 1m20 or 3" 1/2.
