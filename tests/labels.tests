@@ -1,5 +1,5 @@
 import sizes { Error, Settings }
-import ./helpers { only, read }
+import ./helpers { in_cm, only, read }
 
 test "a label may come before or after its number" {
   text = each(
@@ -116,4 +116,10 @@ test "a label that can lead a number still can when another side comes just befo
 
 test "a depth in meters isn't read as decimeters" {
   expect read("2W x 3H x 4Dm") fails Error { problem: :unknown_word, offset: 11 }
+}
+
+test "milliliters aren't a length in meters" {
+  expect read("500 mL", in_cm) fails Error { offset: 4, .. }
+  expect read("Height: 20 cm, 500 mL", in_cm) fails Error { offset: 19, .. }
+  expect read("2mL x 50cmW", in_cm) == "length 2 m x width 50 cm"
 }
