@@ -123,3 +123,19 @@ test "milliliters aren't a length in meters" {
   expect read("Height: 20 cm, 500 mL", in_cm) fails Error { offset: 19, .. }
   expect read("2mL x 50cmW", in_cm) == "length 2 m x width 50 cm"
 }
+
+test "mL is a length only beside another side whose label touches its unit" {
+  joined: List<Text> = ["50cmW", "50 cmW", "50Wcm", "Wcm 50", "50\"W", "50'high", "50inD", "50mmØ"]
+  apart: List<Text> = ["50", "50cm", "50W", "W50cm", "50cm W", "50W cm", "50cm(W)", "50in.W"]
+  volume = each("2mL", "2 mL", "2.5 mL.", "1/2mL", "2 (mL)", "1 km 2 mL")
+  joint = each(" x ", "x", "; ", ", ")
+  for other in joined + apart {
+    for text in ["{volume}{joint}{other}", "{other}{joint}{volume}"] {
+      if joined.has(other) {
+        expect read(text) == read(text.replace("mL", "m long"))
+      } else {
+        expect read(text) fails Error { offset, .. } and text.find_bytes("mL") == offset
+      }
+    }
+  }
+}
