@@ -13,8 +13,7 @@ SPEC.md is a brief, so these were decided here.
   beats, so the side is 2 m wide. A prompt is a label with a colon or a dash, or a caption with a
   heading, a legend or a colon. Any other unit that no side takes is refused, as in `30 x cm 40 in`
   and `Width (cm) 2 m`.
-- **Should other things that are spelled like a size be refused?** They're read as sizes. `500 mL`
-  is 500 m long, like the parts of `2mL x 3mW`, though `500 ml` is refused.
+- **Should other things that are spelled like a size be refused?** They're read as sizes.
   The `DL` of `110 x 220 mm DL` is a legend, like `WH`, and `4DM` is 4 dm.
 - **Can a writer mix habits?** No, which keeps the readings few. So the only reading of
   `L 5 ft, 3 in, W 2 ft, 4 in high` has four sides, since its last comma can't be within a length.

@@ -20,6 +20,7 @@ pub type Problem =
   | misplaced_bracket
   | doubtful_fraction
   | may_be_area
+  | may_be_milliliters
 
 Problem is Shown {
   fn text(self) -> Text {
@@ -40,6 +41,7 @@ Problem is Shown {
       :misplaced_bracket => "brackets have to be in pairs, around all of the numbers or none"
       :doubtful_fraction => "this may be two sides, or a mixed number with its space missing"
       :may_be_area => "this may be an area or a volume"
+      :may_be_milliliters => "this may be milliliters, and not a length in meters"
     }
   }
 }

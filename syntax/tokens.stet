@@ -75,7 +75,29 @@ pub fn tokenize(text: Str) -> List<Token> {
     }
   }
 
-  without_prepositions(with_line_breaks(without_brackets(tokens), text), text)
+  kept = without_prepositions(with_line_breaks(without_brackets(tokens), text), text)
+  refuse_milliliters(kept)
+  kept
+}
+
+// `500 mL` is a volume, unless the writer joins other labels to units too, as in `2mL x 50cmW`.
+fn refuse_milliliters(tokens: [Token]) {
+  var joined = 0, milliliters: Size? = none
+  for index, token in tokens {
+    if token.kind is not (:label(_) | :adjective(_)) { continue }
+    if tokens.get(index - 1) is some(unit) and unit.kind is :unit(_) and token.touches(unit) {
+      joined += 1
+      if unit.text == "m" and token.text == "L" { milliliters = unit.start }
+    } else if tokens.get(index + 1) is some(unit)
+        and unit.kind is :unit(_)
+        and unit.touches(token) {
+      joined += 1
+    }
+  }
+
+  if joined == 1 and milliliters is some(offset) {
+    fail Error { problem: :may_be_milliliters, offset }
+  }
 }
 
 fn is_final_period(rest: Str) -> Bool { rest.strip_prefix(".") is some(after) and after.is_blank() }

@@ -16,6 +16,7 @@ test refusal {
   "3 x 11/2 in"  => "this may be two sides, or a mixed number with its space missing, at byte 4"
   "140/200 cm"   => "this may be two sides, or a mixed number with its space missing, at byte 0"
   "120 ft2"      => "this may be an area or a volume, at byte 4"
+  "500 mL"       => "this may be milliliters, and not a length in meters, at byte 4"
   "6 ft 72 in"   => "this isn't a smaller part of the length before it, at byte 5"
   "3 x 6-8 ft"   => "this may be a range, and a side has one length, at byte 4"
   "3 cm ×"       => "expected a number, at byte 7"

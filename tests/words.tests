@@ -57,7 +57,9 @@ test "a label's capital that touches a unit is never read as another word" {
     for (_, words) in units {
       for unit in words.words() {
         apart = read("5 {unit} {letter}")
-        expect read("5{unit}{letter}") == apart
+        is_volume = "{unit}{letter}" == "mL"
+        expect (read("5{unit}{letter}") catch _ { "refused" })
+          == if is_volume { "refused" } else { copy apart }
 
         // Dm is the only such pair that spells a unit too.
         joined = read("5{letter}{unit}") catch _ { "refused" }
