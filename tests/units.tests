@@ -1,5 +1,5 @@
 import sizes { Error, Fraction, Length, Settings, Unit }
-import ./helpers { only, read }
+import ./helpers { in_cm, only, read }
 
 test "a number and its unit make an exact length" {
   expect only("2.54 cm").sides[0].length == Length(Fraction(1), Unit.inch)
@@ -55,6 +55,12 @@ test "a quotation mark isn't a unit" {
   metric = Settings { unit: :centimeter }
   text = each("\"30 cm x 40\"", "'12 x 16'", "“12 x 16”")
   expect read(text, metric) fails Error { problem: :unknown_character, offset: 0 }
+}
+
+test "a quotation mark with a space after it isn't a unit either" {
+  text = each("\" 30 x 40 \"", "' 30 x 40 '")
+  expect read(text, in_cm) fails Error { problem: :unknown_character, offset: 0 }
+  expect read("30 x 40 \"", in_cm) == "30 in x 40 in"
 }
 
 test "a text that's too long is refused between two characters" {
