@@ -203,11 +203,25 @@ test "quotes around a size never change what it's read as" {
   }
 }
 
+test "a feet or inch mark that begins a text is refused there, whatever follows it" {
+  mark = each("\"", "\u{2033}", "”", "“", "''", "'", "′", "’", "‘", "´")
+  front = each("", " ", "\n\u{a0}")
+  for gap in ["", " ", "\t", "\n", ": ", ", ", "-", ") "] {
+    for sample in samples + [""] {
+      for close in ["", mark, " {mark}"] {
+        expect read("{front}{mark}{gap}{sample}{close}") fails error
+          and error == Error { problem: :unknown_character, offset: front.size }
+      }
+    }
+  }
+}
+
 test "a mark that can't open a quotation is a unit" {
   text = each("30\"W 40\"H", "30 \"W x 40 H", "30W\"40H", "W\" 30 x H 40", "Size (\"): 30W x 40H")
   expect read(text) == "width 30 in x height 40 in"
   expect read("(30 x 40)\"WxH") == "width 30 in x height 40 in"
   expect read("5 '3") == "63 in"
+  expect read("(\") 30 x 40") == "30 in x 40 in"
 }
 
 test "the period of Dims. isn't a decimal point" {
