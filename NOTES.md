@@ -75,3 +75,4 @@ SPEC.md is a brief, so these were decided here.
 - Brackets have to hold all of the numbers or none, so `12 in (30 cm)` is refused.
   `(` and `[` are the same bracket, so `(30 x 40] cm` is read.
 - A `'` or `"` that opens a quotation is refused, as in `"30 x 40"`, whose last mark may be an inch.
+  One that's the first thing in the text always opens one. A bracket counts, so `(") 30 x 40` is read.

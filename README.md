@@ -54,6 +54,8 @@ These rules are simple, so each lets some misreadings through, or refuses some r
   as a height, and `12m2` is read as a length, like `6ft2`.
 - **Milliliters.** `mL` is refused unless another label touches a unit too, as in `2mL x 50cmW`. So
   `2mL x 50 cm W` is refused, while `20cmH, 500 mL` and `500 ML` each have a side of 500 m.
+- **Quotes.** A feet or inch mark is refused if it's the first thing in the text, as in
+  `" 30 x 40 "`. Later on, one with a space after it is a unit, so `Size: " 30 x 40 "` is in inches.
 
 ## Settings
 | Field | Default | What it does |

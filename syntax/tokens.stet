@@ -285,10 +285,9 @@ fn read_words(edit scanner: scan.Scanner, follows_number: Bool) -> List<Token> {
 // The first mark of `"30 x 40"` isn't an inch, and then nothing says whether the last one is.
 fn opens_quotation(symbol: Token, before: [Token], next: Char?) -> Bool {
   if symbol.kind is not :unit(_) { return false }
-  if before.last() is some(previous) {
-    can_take_unit = previous.kind is :unit(_) | :label(_) | :adjective(_) | :close
-    if previous.kind is :number(_) or (can_take_unit and symbol.touches(previous)) { return false }
-  }
+  previous = before.last() else return true
+  can_take_unit = previous.kind is :unit(_) | :label(_) | :adjective(_) | :close
+  if previous.kind is :number(_) or (can_take_unit and symbol.touches(previous)) { return false }
 
   next is some(character)
     and not character.is_space()
