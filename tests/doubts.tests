@@ -1,6 +1,6 @@
 // Texts with several doubts at once, whose readings are put together from those of their parts.
 
-import sizes { DecimalMark, Settings }
+import sizes { DecimalMark, Error, Problem, Settings }
 import ./helpers { read }
 
 // Each doubt is settled by one habit of the writer's.
@@ -91,4 +91,13 @@ test "a comma before a plain number has every reading that a semicolon has" {
       expect readings_of("{front}; {last}", :point).all(reading => with_comma.has(reading))
     }
   }
+}
+
+test "a fraction or an area is refused at its place, though the usual habit doesn't fit the text" {
+  front = each("L 8 ft, 4 in dia x ", "4 m and 6-2 ft x ", "5 m 1,200 x ")
+  (last, problem, at) = each(("11/2 in", Problem.doubtful_fraction, 0), ("8 m2", :may_be_area, 2))
+  settings = Settings { decimal_mark: none }
+  expect read("{front}8 m", settings) succeeds
+  expect read("{front}{last}", settings) fails error
+    and error == Error { problem, offset: front.size + at }
 }
