@@ -11,7 +11,7 @@ import ./reader { Reader }
 import ./tokens { Token }
 
 // Returns each different phrase that a version of the tokens makes in some style. If there's none,
-// it fails with what was wrong in the usual style. `end` is the size of the text.
+// it fails. `end` is the size of the text.
 pub fn read_phrases(versions: [List<Token>], end: Size) -> List<Phrase> {
   proved require versions.size > 0
 
@@ -49,8 +49,16 @@ pub fn read_phrases(versions: [List<Token>], end: Size) -> List<Phrase> {
     for phrase in take phrases { found.push_unique(phrase) }
   }
 
-  if found.is_empty() { fail errors.first() else never }
+  if found.is_empty() { fail main_error(errors) }
   cross_sections_first(found)
+}
+
+// Picks one of the errors of each way to read a text. It's that of the usual way, unless another
+// got as far as something that's wrong in all of them.
+fn main_error(errors: [Error]) -> Error {
+  proved require errors.size > 0
+
+  errors.first_where(error => error.problem is :doubtful_fraction | :may_be_area) else errors[0]
 }
 
 // The 4 in of `8 ft, 4 in dia` is more likely a side than the end of one, so the phrases that start
@@ -104,7 +112,7 @@ fn read_in_each_style(caption: Caption, body: Reader) -> List<Phrase> {
     found.push_unique(phrase)
   }
 
-  if found.is_empty() { fail errors.first() else never }
+  if found.is_empty() { fail main_error(errors) }
 
   found
 }
