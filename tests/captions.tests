@@ -92,6 +92,11 @@ test "a caption is read as if filled in, and then as if it had no unit, if a sid
   }
 }
 
+test "a unit that's before one side, and is no caption's prompt, settles that side" {
+  expect read("Width (cm): 12 x 16 in") == "width 12 cm x 16 in"
+  expect read("cm 12 x 16 in") == "12 cm x 16 in"
+}
+
 test "a text that can't do without its caption's unit keeps its reading" {
   expect read("Size (in): 6-2 x 30 cm") == "74 in x 30 cm"
   expect read("Size (cm): 6-2 x 30 in") fails Error { problem: :may_be_range, offset: 11 }

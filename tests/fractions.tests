@@ -34,6 +34,8 @@ test "a broken fraction is refused" {
 
 test "two sides with a slash, or a mixed number with no space, aren't read as a fraction" {
   expect read(each("140/200 cm", "90/190", "11/2\""), in_cm) fails Error { offset: 0, .. }
+  expect read(each("12/4 in", "11/12 cm"), in_cm) fails Error { offset: 0, .. }
+  expect read(each("2 cm 11/16", "2 m, 140/200"), in_cm) fails Error { offset: 5, .. }
   expect read("5 ft 11/2 in", in_cm) fails Error { offset: 5, .. }
 }
 

@@ -124,6 +124,11 @@ test "milliliters aren't a length in meters" {
   expect read("2mL x 50cmW", in_cm) == "length 2 m x width 50 cm"
 }
 
+test "a volume that can't be told from a length is read as one" {
+  expect read("500 ML") == "length 500 m"
+  expect read("20cmH, 500 mL") == "height 20 cm x length 500 m"
+}
+
 test "mL is a length only beside another side whose label touches its unit" {
   joined: List<Text> = ["50cmW", "50 cmW", "50Wcm", "Wcm 50", "50\"W", "50'high", "50inD", "50mmØ"]
   apart: List<Text> = ["50", "50cm", "50W", "W50cm", "50cm W", "50W cm", "50cm(W)", "50in.W"]

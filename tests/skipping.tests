@@ -221,7 +221,7 @@ test "a mark that can't open a quotation is a unit" {
   expect read(text) == "width 30 in x height 40 in"
   expect read("(30 x 40)\"WxH") == "width 30 in x height 40 in"
   expect read("5 '3") == "63 in"
-  expect read("(\") 30 x 40") == "30 in x 40 in"
+  expect read(each("(\") 30 x 40", "Size: \" 30 x 40 \"")) == "30 in x 40 in"
 }
 
 test "the period of Dims. isn't a decimal point" {
