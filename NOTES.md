@@ -1,24 +1,11 @@
 # Notes
 
 ## Open questions
-SPEC.md is a brief, so these were decided here.
-- **Which settings give `1-1/2` two readings?** It's 1½ of the default unit, or 1 ft ½ in, when the
-  text has no unit, there's a default unit, and `feet_dash_inches` is on, as it is by default. With
-  no default unit it's refused, since only one of its readings could be returned.
-- **What if more than one unit is written?** A side with none takes the nearest. If it stands
-  between two different units, or next to a side like `6 ft 8 in`, each choice is a reading. A side
-  with three units only lends its largest and its smallest.
-- **Is `2 x 4 x 8 ft` lumber?** No. The unit is shared, so all three sides are in feet.
-- **Is the cm of `Width (cm): 2 m` skipped?** It's a form's prompt, which the number's own unit
-  beats, so the side is 2 m wide. A prompt is a label with a colon or a dash, or a caption with a
-  heading, a legend or a colon. Any other unit that no side takes is refused, as in `30 x cm 40 in`
-  and `Width (cm) 2 m`.
-- **Should other things that are spelled like a size be refused?** They're read as sizes.
-  The `DL` of `110 x 220 mm DL` is a legend, like `WH`, and `4DM` is 4 dm.
-- **Can a writer mix habits?** No, which keeps the readings few. So the only reading of
-  `L 5 ft, 3 in, W 2 ft, 4 in high` has four sides, since its last comma can't be within a length.
-- **Should a text's size be limited?** SPEC.md gives no limit. `max_bytes` is one that the caller can
-  raise, since a megabyte of ambiguous text takes gigabytes to read.
+- **Is the cm of `cm 12 x 16 in` a caption's unit, which the inch may override?** It's taken not to
+  be, since it has no heading, legend or colon, and a reading without it would skip it (rule 7). So
+  the only reading is 12 cm x 16 in.
+- **Is a fraction after a unit part of a mixed number?** It's taken not to be, so that `2 m 140/200`
+  is refused. So are `2 cm 11/16` and `2 cm and 11/16`, though `2 11/16 cm` is read.
 
 ## Rules that must always hold
 1. Nothing is rounded. Three thirds of an inch are one inch, and one inch is 25.4 mm.
@@ -31,7 +18,14 @@ SPEC.md is a brief, so these were decided here.
 
 ## Other rules
 - A text is taken to keep one habit throughout, so `1-1/2 x 3-1/2` has two readings and not four.
-  A habit that part of the text can't be read in gives no reading, so `1m5 x 5 ft 3/2` has one.
+  A habit that part of the text can't be read in gives no reading, so `1m5 x 5 ft 3/2` has one, and
+  the only reading of `L 5 ft, 3 in, W 2 ft, 4 in high` has four sides.
+- `1-1/2` is 1½ of the default unit, or 1 ft ½ in, when the text has no unit, there's a default unit,
+  and `feet_dash_inches` is on. With no default unit it's refused, since only one of its readings
+  could be returned.
+- A side with no unit takes the nearest, so all of `2 x 4 x 8 ft` is in feet. If it stands between
+  two different units, or next to a side like `6 ft 8 in`, each choice is a reading. A side with
+  three units only lends its largest and its smallest.
 - `6-2` needs fewer than 12 inches. If the text has a unit, that has to be feet or inches, and the
   second number can't be the larger, since `6-8 ft` and `10-11 x 12 in` may be ranges.
 - `6-2` has no written unit to share, so the 12 of `12 x 6-2` takes the default.
@@ -46,33 +40,38 @@ SPEC.md is a brief, so these were decided here.
   `D.75`, `cm.75` and `Dims.75` are refused, since theirs may be a decimal point.
 - A comma, an "and" or a new line before what may be a smaller part gives two readings, as in
   `2 m, 30 cm` and `5 ft, 3`, unless every side is written like `5 feet, 3 inches`.
-- If a thickness or diameter label follows that part and may be its own, as in `8 ft, 4 in dia`, there
-  are always both readings, and those in which the part starts a side come first. Under a caption's
-  unit, that's the order among the readings with the unit, and again among those without it.
+- If a thickness or diameter label follows that part and may be its own, even `8 ft, 4 in dia` has
+  both readings, and those in which the part starts a side come first. Under a caption's unit, that's
+  the order among the readings with the unit, and again among those without it.
 - An "and" between a whole number and a fraction makes a mixed number, even in a list such as
   `30, 40 and 1/2 in`.
+- A number's own unit beats a form's prompt, so `Width (cm): 2 m` is 2 m wide. A prompt is a label
+  with a colon or a dash, or a caption with a heading, a legend or a colon. Any other unit that no
+  side takes is refused, as in `30 x cm 40 in` and `Width (cm) 2 m`.
 - If a caption is a prompt and a side has a unit of its own, the readings with the caption's unit
   come first, and then those that the text would have without it. So `Size (cm): 12 x 16 in` has
   two, and `Size (in): 6-2 x 30 cm` has one, since `6-2 x 30 cm` is refused. The cm of
-  `Width (cm): 12 x 16 in` settles its side, as does that of `cm 12 x 16 in`, which is no prompt.
+  `Width (cm): 12 x 16 in` settles its side.
 - A unit before a number may repeat the number's own, as in `W (in) 5 ft 3 in`.
 - A space alone doesn't separate sides or thousands. A label between two sides does. A tab
   is a space. A new line between two plain numbers is refused, even before a fraction.
 - A comma between digits is part of the number. `100,200,300` is refused, since it may be a list.
-- A slash between numbers is always a fraction bar. A fraction whose top number is 10 or more as
-  written, and that isn't part of a mixed number, is refused if it's more than 1 or if no reading has
-  it in inches, feet or yards. So `30 cm x 15/16 x 2 in` keeps both of its readings. A fraction after
-  a unit isn't part of a mixed number, so `2 cm 11/16` and `2 cm and 11/16` are refused.
+- A slash between numbers is always a fraction bar. Its top number counts as written, before it's
+  reduced. Its unit can only be metric if no reading has it in inches, feet or yards, so
+  `30 cm x 15/16 x 2 in` keeps both of its readings.
 - The fraction in a mixed number can't be more than 1. A side may be zero.
 - A label between two numbers goes with the one that it touches, or with the next if a colon follows.
   A dash settles nothing, so `120 x 60 H-75 cm` has two readings.
-- D is depth, and T isn't a label. `4Dm` is refused, since it may be 4 dm or 4 m deep.
+- D is depth, and T isn't a label. `4Dm` is refused, since it may be 4 dm or 4 m deep, but `4DM`
+  is 4 dm.
 - "in" straight after a number is the inch, even in `30 in width` and `30 in in width`, unless it's
   a word by itself before a unit, as in `30 x 40 in cm`. `40in cm` and `40 in (cm)` are refused.
   `(in)` and `in.` are the inch wherever they stand, so `Size (in) (cm): 30 x 40` is refused too.
-- A legend needs one label for each side.
+- A legend needs one label for each side. The `DL` of `110 x 220 mm DL` is one, like `WH`.
 - Default axes skip those that labels took. If too few are left, none is used.
 - Brackets have to hold all of the numbers or none, so `12 in (30 cm)` is refused.
   `(` and `[` are the same bracket, so `(30 x 40] cm` is read.
 - A `'` or `"` that opens a quotation is refused, as in `"30 x 40"`, whose last mark may be an inch.
   One that's the first thing in the text always opens one. A bracket counts, so `(") 30 x 40` is read.
+- The only limit on a text's size is `max_bytes`, which the caller can raise. A megabyte of ambiguous
+  text takes gigabytes to read.

@@ -104,8 +104,9 @@ Once those pieces have been grouped into sides, these are proved:
 - A side keeps the length and the label that it states, whatever the other sides or the settings say.
 - A plain number gets the caption's unit, or else the largest or smallest unit of the nearest side
   that has one, on either hand, or else the default. Each of those choices gives a reading.
-- If a side has a unit of its own, a form's caption is also read as if it had no unit. That may be
-  left out if the sides lack something. Which captions are a form's is only tested.
+- The exception is that a form's caption is also read as if it had no unit, when a side has its own.
+  The proof leaves out a text with a `6-2`, and one with a fraction that would then be refused.
+  Which captions are a form's is only tested.
 - Sides with no label get the default axes in order, or none if too few are left.
 - `1-1/2` is read both ways if the text has no unit, there's a default unit and `feet_dash_inches`
   is on.
@@ -122,4 +123,6 @@ Once those pieces have been grouped into sides, these are proved:
 | A number's value, whether its mark is unclear, adding up a side's parts, and where a side ends | Examples, every two units, and generated sizes that are checked by plain arithmetic |
 | That no number is skipped, nor a unit alone at the start | Samples with up to two words put in, where changing any number, unit or label has to change every reading |
 | Which texts fit more than one way of reading | Combinations of the known doubts, each part after a comma, and each way to join a label to its number |
+| The order of the readings | Captions compared with the same text filled in and without its unit, and each thickness or diameter after a comma |
+| Doubtful fractions, areas, `mL` and opening quotes | Fractions in each place that gives them a unit, each unit's word with a digit on it, `mL` beside each way to label a side, and each mark before each sample |
 | Which texts are refused, the place and the reason, and printing | Examples, and every jumble of four common pieces |

@@ -14,7 +14,7 @@ pub data Settings {
   // The decimal mark for a number such as 1,200 or 1.125, if no other number in the text shows it.
   // With none, such a text has two readings. 2,5 and 2.5 are always read.
   decimal_mark: DecimalMark? = :point,
-  // A longer text is refused. It can take 20 KB of memory for each byte if it has many readings,
+  // A longer text is refused. It can take 40 KB of memory for each byte if it has many readings,
   // and the time to reduce a fraction grows with the square of its digits.
   max_bytes: Size = 1_000,
 }
