@@ -36,6 +36,13 @@ pub fn read_phrases(versions: [List<Token>], end: Size) -> List<Phrase> {
       any version in versions { accounts_for(phrase, version) }
     }
 
+    invariant every done in versions[..index] {
+      (done_caption, done_body) = captions.split_caption(done, end)
+      if read_in_each_style(done_caption, done_body) returns made {
+        every phrase in made { found.has(phrase) }
+      }
+    }
+
     (caption, body) = captions.split_caption(tokens, end)
     phrases = read_in_each_style(caption, body) catch error {
       errors.push(error)
@@ -46,11 +53,19 @@ pub fn read_phrases(versions: [List<Token>], end: Size) -> List<Phrase> {
       accounts.caption_and_body_are_all(phrase, caption, body.tokens, tokens)
     }
 
-    for phrase in take phrases { found.push_unique(phrase) }
+    add_new(edit found, phrases)
   }
 
   if found.is_empty() { fail main_error(errors) }
   cross_sections_first(found)
+}
+
+fn add_new(edit found: List<Phrase>, take phrases: List<Phrase>) {
+  claim every phrase in old found { found.has(phrase) }
+  claim every phrase in old phrases { found.has(phrase) }
+  claim every phrase in found { (old found).has(phrase) or (old phrases).has(phrase) }
+
+  for phrase in take phrases { found.push_unique(phrase) }
 }
 
 // Picks one of the errors of each way to read a text. It's that of the usual way, unless another
@@ -64,7 +79,9 @@ fn main_error(errors: [Error]) -> Error {
 // The 4 in of `8 ft, 4 in dia` is more likely a side than the end of one, so the phrases that start
 // a side there come first. Otherwise their order is kept.
 fn cross_sections_first(take phrases: List<Phrase>) -> List<Phrase> {
-  claim is_permutation(result, old phrases)
+  claim result.size == (old phrases).size
+  claim every phrase in old phrases { result.has(phrase) }
+  claim every phrase in result { (old phrases).has(phrase) }
 
   var starts = Set<Size>()
   for phrase in phrases {

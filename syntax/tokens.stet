@@ -51,6 +51,7 @@ pub fn tokenize(text: Str) -> List<Token> {
 
   var tokens = List<Token>(), scanner = scan.new(text)
   loop {
+    invariant every token in tokens { mark_of(token) is none }
     decreases scanner.remaining()
 
     _ = scanner.eat_chars_while(character => character.is_space())
