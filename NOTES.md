@@ -20,9 +20,9 @@
 - A text is taken to keep one habit throughout, so `1-1/2 x 3-1/2` has two readings and not four.
   A habit that part of the text can't be read in gives no reading, so `1m5 x 5 ft 3/2` has one, and
   the only reading of `L 5 ft, 3 in, W 2 ft, 4 in high` has four sides.
-- `1-1/2` is 1½ of the default unit, or 1 ft ½ in, when the text has no unit, there's a default unit,
-  and `feet_dash_inches` is on. With no default unit it's refused, since only one of its readings
-  could be returned.
+- `1-1/2` is 1½ of the default unit, or 1 ft ½ in, when the text has no unit, there's a default
+  unit, and `feet_dash_inches` is on. With no default unit it's refused, since only one of its
+  readings could be returned.
 - A side with no unit takes the nearest, so all of `2 x 4 x 8 ft` is in feet. If it stands between
   two different units, or next to a side like `6 ft 8 in`, each choice is a reading. A side with
   three units only lends its largest and its smallest.
@@ -41,8 +41,8 @@
 - A comma, an "and" or a new line before what may be a smaller part gives two readings, as in
   `2 m, 30 cm` and `5 ft, 3`, unless every side is written like `5 feet, 3 inches`.
 - If a thickness or diameter label follows that part and may be its own, even `8 ft, 4 in dia` has
-  both readings, and those in which the part starts a side come first. Under a caption's unit, that's
-  the order among the readings with the unit, and again among those without it.
+  both readings, and those in which the part starts a side come first. Under a caption's unit,
+  that's the order among the readings with the unit, and again among those without it.
 - An "and" between a whole number and a fraction makes a mixed number, even in a list such as
   `30, 40 and 1/2 in`.
 - A number's own unit beats a form's prompt, so `Width (cm): 2 m` is 2 m wide. A prompt is a label
@@ -72,6 +72,7 @@
 - Brackets have to hold all of the numbers or none, so `12 in (30 cm)` is refused.
   `(` and `[` are the same bracket, so `(30 x 40] cm` is read.
 - A `'` or `"` that opens a quotation is refused, as in `"30 x 40"`, whose last mark may be an inch.
-  One that's the first thing in the text always opens one. A bracket counts, so `(") 30 x 40` is read.
-- The only limit on a text's size is `max_bytes`, which the caller can raise. A megabyte of ambiguous
-  text takes gigabytes to read.
+  One that's the first thing in the text always opens one. A bracket counts, so `(") 30 x 40` is
+  read.
+- The only limit on a text's size is `max_bytes`, which the caller can raise. A megabyte of
+  ambiguous text takes gigabytes to read.

@@ -50,8 +50,8 @@ These rules are simple, so each lets some misreadings through, or refuses some r
   refused too, as is `11/12 cm`, though a length may be printed that way. `2/6 x 6/8` is read as two
   fractions, and `60/80 in` as one.
 - **Areas and volumes.** A unit's word with a space before it and a lone 2 or 3 on its end is
-  refused, as in `120 ft2`, unless that digit has a unit, as in `6 ft2in`. So `5 ft3` is refused even
-  as a height, and `12m2` is read as a length, like `6ft2`.
+  refused, as in `120 ft2`, unless that digit has a unit, as in `6 ft2in`. So `5 ft3` is refused
+  even as a height, and `12m2` is read as a length, like `6ft2`.
 - **Milliliters.** `mL` is refused unless another label touches a unit too, as in `2mL x 50cmW`. So
   `2mL x 50 cm W` is refused, while `20cmH, 500 mL` and `500 ML` each have a side of 500 m.
 - **Quotes.** A feet or inch mark is refused if it's the first thing in the text, as in
