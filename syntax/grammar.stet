@@ -50,6 +50,7 @@ pub fn read_phrases(versions: [List<Token>], end: Size) -> List<Phrase> {
     }
 
     prove every phrase in phrases { accounts_for(phrase, tokens) } by {
+      // Each token went to the caption or to the body, and the phrase accounts for both.
       accounts.caption_and_body_are_all(phrase, caption, body.tokens, tokens)
     }
 
