@@ -1,11 +1,13 @@
 # Notes
 
 ## Open questions
-- **Is the cm of `cm 12 x 16 in` a caption's unit, which the inch may override?** It's taken not to
-  be, since it has no heading, legend or colon, and a reading without it would skip it (rule 7). So
-  the only reading is 12 cm x 16 in.
-- **Is a fraction after a unit part of a mixed number?** It's taken not to be, so that `2 m 140/200`
-  is refused. So are `2 cm 11/16` and `2 cm and 11/16`, though `2 11/16 cm` is read.
+- **Should `W 80 cm / H 31.5 in` be refused?** It used to be read as two sides. The ticket on two
+  systems says that every such text keeps its answer, but lists this one as refused. The listed case
+  is taken to be an exception, and as narrow a one as will do: just two sides with a slash between
+  them, each with its own label and unit, one in each system, and at most 2% apart. So
+  `W 80 cm / H 40 in` and `L 2 m / W 6 ft` are still two sides.
+- **Is `80 cm W / 31.5 in` a size that's stated twice?** It's taken not to be, since it was already
+  read as two sides, as was `30W x 40H cm / 12 x 16 in` as four. Nothing checks their halves.
 
 ## Rules that must always hold
 1. Nothing is rounded. Three thirds of an inch are one inch, and one inch is 25.4 mm.
@@ -15,6 +17,9 @@
 5. I'm told of everything that was taken from the defaults, and of nothing that wasn't.
 6. If my text has two sensible readings, I get both, and neither is passed off as the only one.
 7. Text that isn't a size is refused, with the place and the reason. No part of it is skipped.
+8. If I state a size twice, I never get a reading in which the two disagree.
+9. Both lengths come back exactly as I wrote them. Neither is rounded, averaged or worked out from
+   the other.
 
 ## Other rules
 - A text is taken to keep one habit throughout, so `1-1/2 x 3-1/2` has two readings and not four.
@@ -52,6 +57,7 @@
   come first, and then those that the text would have without it. So `Size (cm): 12 x 16 in` has
   two, and `Size (in): 6-2 x 30 cm` has one, since `6-2 x 30 cm` is refused. The cm of
   `Width (cm): 12 x 16 in` settles its side.
+- The cm of `cm 12 x 16 in` is no prompt, so the only reading is 12 cm x 16 in.
 - A unit before a number may repeat the number's own, as in `W (in) 5 ft 3 in`.
 - A space alone doesn't separate sides or thousands. A label between two sides does. A tab
   is a space. A new line between two plain numbers is refused, even before a fraction.
@@ -59,6 +65,8 @@
 - A slash between numbers is always a fraction bar. Its top number counts as written, before it's
   reduced. Its unit can only be metric if no reading has it in inches, feet or yards, so
   `30 cm x 15/16 x 2 in` keeps both of its readings.
+- A fraction after a unit isn't part of a mixed number. So `2 m 140/200`, `2 cm 11/16` and
+  `2 cm and 11/16` are refused, though `2 11/16 cm` is read.
 - The fraction in a mixed number can't be more than 1. A side may be zero.
 - A label between two numbers goes with the one that it touches, or with the next if a colon follows.
   A dash settles nothing, so `120 x 60 H-75 cm` has two readings.
@@ -69,10 +77,25 @@
   `(in)` and `in.` are the inch wherever they stand, so `Size (in) (cm): 30 x 40` is refused too.
 - A legend needs one label for each side. The `DL` of `110 x 220 mm DL` is one, like `WH`.
 - Default axes skip those that labels took. If too few are left, none is used.
-- Brackets have to hold all of the numbers or none, so `12 in (30 cm)` is refused.
-  `(` and `[` are the same bracket, so `(30 x 40] cm` is read.
+- Brackets have to hold a second length, all of a statement's numbers or none, so `(30) x 40 cm` is
+  refused. `(` and `[` are the same bracket, so `(30 x 40] cm` is read.
 - A `'` or `"` that opens a quotation is refused, as in `"30 x 40"`, whose last mark may be an inch.
   One that's the first thing in the text always opens one. A bracket counts, so `(") 30 x 40` is
   read.
 - The only limit on a text's size is `max_bytes`, which the caller can raise. A megabyte of
   ambiguous text takes gigabytes to read.
+
+### A size that's stated twice
+- Each statement keeps its own habit, and both have the same decimal mark. A text whose numbers show
+  both marks is tried with each, like one that shows neither.
+- A fraction's bottom number counts as written, so the step of `8/16 in` is 1/16 in. `1m5` has a
+  step of 0.1 m as 1.5 m, and of 1 cm as 105 cm.
+- A second length ends its side, so `5 ft (152 cm), 3 in (8 cm)` has two sides, and
+  `5 ft (152 cm) 3 in` and `80 (31.5") cm` are refused. A space alone still doesn't separate sides.
+- Side by side, one second length may be in brackets and the next after a slash.
+- A legend at the very end is the first statement's caption, unless that has a legend already. So
+  its unit is the first's, and `30 x 40 cm / 12 x 16 (W x H, in)` is refused.
+- A side reports an assumption once, whichever of its lengths needed it. So `188 cm (6-2)` reports
+  the hyphen, though its unit source is `:written`.
+- If a refused text's slashes may all be between labeled sides, it keeps the reason that it has as
+  one statement, unless it repeats a label or its halves pair up.
