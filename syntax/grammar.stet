@@ -278,7 +278,7 @@ fn read_side(edit reader: Reader, style: Style) -> (WrittenSide, Bool) {
 
   offset = reader.offset()
   first = reader.at
-  var measure = measures.read_measure(edit reader, style)
+  var (measure, precision) = measures.read_measure(edit reader, style)
   assumed_mark = marks.assumed_mark(reader.tokens[first..reader.at])
   long_fractions = measures.long_fractions(reader.tokens[first..reader.at])
   trailing = if leading is none { read_trailing_label(edit reader, style) } else { none }
@@ -296,7 +296,14 @@ fn read_side(edit reader: Reader, style: Style) -> (WrittenSide, Bool) {
   }
 
   (
-    WrittenSide { measure, label: leading else trailing, assumed_mark, offset, long_fractions },
+    WrittenSide {
+      measure,
+      precision,
+      label: leading else trailing,
+      assumed_mark,
+      offset,
+      long_fractions,
+    },
     trailing is not none,
   )
 }

@@ -29,3 +29,30 @@ test "a style that isn't tried would have made no new phrase" {
     }
   }
 }
+
+// Returns how many steps make the smallest unit, in each way to read a text that has one side.
+fn steps_per_unit(text: Str) -> Text {
+  read_phrases(marks.settle_marks(lexer.tokenize(text), none), text.size)
+    .map(phrase => "{phrase.sides[0].precision.steps_per_unit()}")
+    .join(" or ")
+}
+
+test steps_per_unit {
+  "80 cm"        => "1"
+  "4.50m"        => "100"
+  "1.200,5"      => "10"
+  "1,200"        => "1 or 1000"
+  "14'9\""       => "1"
+  "14'9.5"       => "10"
+  "5 ft 3.25 in" => "100"
+  "1m5"          => "1 or 10"
+  "1/2"          => "8"
+  "3½"           => "8"
+  "1/9 in"       => "9"
+  "3 8/16 in"    => "16"
+  "3\" 1/32"     => "32"
+  "1-1/16"       => "16"
+  "6-2"          => "1"
+  "6-2 1/2"      => "8"
+  "6-2.5 in"     => "10"
+}

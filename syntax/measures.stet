@@ -3,13 +3,15 @@
 import ../errors { Error }
 import ../exact/fraction { Fraction }
 import ../exact/length { Length, Unit }
+import ../exact/steps { Precision }
 import ./accounts { axis_of, spans, unit_of }
 import ./numbers { Form, Number }
 import ./phrases { Dashed, Measure, Pair, Stated, Style }
 import ./reader { Reader }
 import ./tokens { Token }
 
-pub fn read_measure(edit reader: Reader, style: Style) -> Measure {
+// Returns the measure, and the precision of its last number.
+pub fn read_measure(edit reader: Reader, style: Style) -> (Measure, Precision) {
   claim identical(reader.tokens, old reader.tokens)
   claim if succeeds { old reader.at < reader.at <= reader.tokens.size }
 
@@ -17,12 +19,12 @@ pub fn read_measure(edit reader: Reader, style: Style) -> Measure {
   claim if succeeds {
     every at in old reader.at..reader.at {
       axis_of(reader.tokens[at]) is none
-        and if unit_of(reader.tokens[at]) is some(unit) { spans(result, unit) } else { true }
+        and if unit_of(reader.tokens[at]) is some(unit) { spans(result.0, unit) } else { true }
     }
   }
 
-  claim if succeeds and result is :stated(stated) {
-    spans(result, stated.largest)
+  claim if succeeds and result.0 is :stated(stated) {
+    spans(result.0, stated.largest)
       and any at in old reader.at..reader.at { unit_of(reader.tokens[at]) is not none }
   }
 
@@ -30,19 +32,22 @@ pub fn read_measure(edit reader: Reader, style: Style) -> Measure {
   dashed = feet_dash_number(reader)
   if dashed is some((feet, next)) and next.form != :fraction {
     reader.skip(2)
-    inches = read_amount(edit reader).value
+    Number { value: inches, precision, .. } = read_amount(edit reader)
     if not is_remainder(inches, :inch, :foot) { fail Error { problem: :may_be_range, offset } }
     stated = Stated(feet, :foot).plus(inches, :inch)
     pair = Measure.pair(Pair { length: stated.length, rises: feet.compare(inches) < 0 })
-    unit = read_unit(edit reader) else return pair
-    return with_unit(pair, unit, offset)
+    unit = read_unit(edit reader) else return (pair, precision)
+    return (with_unit(pair, unit, offset), precision)
   }
 
   first = read_amount(edit reader)
   unit = read_unit(edit reader) else {
-    (feet, inches) = dashed else return :bare(first.value)
+    (feet, inches) = dashed else return (:bare(first.value), first.precision)
     as_pair = Stated(feet, :foot).plus(inches.value, :inch)
-    return :dashed(Dashed { mixed: first.value, feet_and_inches: as_pair.length })
+    return (
+      :dashed(Dashed { mixed: first.value, feet_and_inches: as_pair.length }),
+      first.precision,
+    )
   }
 
   var stated = Stated(first.value, unit), last = first
@@ -66,17 +71,18 @@ pub fn read_measure(edit reader: Reader, style: Style) -> Measure {
 
   refuse_exponent(reader)
   if last.form == :whole and read_tail(edit reader, stated.smallest, style) is some((rest, of)) {
-    stated = stated.plus(rest, of)
+    stated = stated.plus(rest.value, of)
+    last = rest
   }
 
-  :stated(stated)
+  (:stated(stated), last.precision)
 }
 
 // Returns the numbers on each side of the hyphen, if something like 6-2 or 1-1/2 comes next.
 fn feet_dash_number(reader: Reader) -> (Fraction, Number)? {
   feet = try number_ahead(reader, 0, :whole)
   if reader.peek(1) == :hyphen and reader.peek(2) is some(:number(next)) {
-    (feet, next)
+    (feet.value, next)
   } else {
     none
   }
@@ -115,9 +121,14 @@ fn read_amount(edit reader: Reader) -> Number {
   reader.skip(gap)
 
   // 5 11/2 is more likely 5 1 1/2 with a space missing than a way to write 10 1/2.
-  if fraction.compare(Fraction(1)) > 0 { fail reader.error(:improper_fraction) }
+  if fraction.value.compare(Fraction(1)) > 0 { fail reader.error(:improper_fraction) }
   reader.skip()
-  Number { ..first, value: first.value.add(fraction), form: :mixed }
+  Number {
+    ..first,
+    value: first.value.add(fraction.value),
+    form: :mixed,
+    precision: fraction.precision,
+  }
 }
 
 // Returns the offset of each long fraction in a measure's tokens that isn't part of a mixed number.
@@ -135,9 +146,9 @@ pub fn long_fractions(tokens: [Token]) -> List<Size> {
   offsets
 }
 
-fn number_ahead(reader: Reader, ahead: Size, form: Form) -> Fraction? {
+fn number_ahead(reader: Reader, ahead: Size, form: Form) -> Number? {
   :number(number) = try reader.peek(ahead) else return none
-  if number.form == form { number.value } else { none }
+  if number.form == form { number } else { none }
 }
 
 // A hyphen may come first, as in 30-inch.
@@ -202,7 +213,7 @@ fn refuse_exponent(reader: Reader) {
 }
 
 // Reads a last amount whose unit is left out, as in 5'3, 1m20 or 3" 1/2.
-fn read_tail(edit reader: Reader, larger: Unit, style: Style) -> (Fraction, Unit)? {
+fn read_tail(edit reader: Reader, larger: Unit, style: Style) -> (Number, Unit)? {
   claim identical(reader.tokens, old reader.tokens)
   claim if succeeds {
     if result is some((_, unit)) {
@@ -236,20 +247,20 @@ fn interpret_tail(
   larger: Unit,
   is_after_and: Bool,
   style: Style,
-) -> (Fraction, Unit)? {
+) -> (Number, Unit)? {
   value = amount.value
   if amount.form == :fraction and (larger != :foot or is_after_and or style.tail_keeps_unit) {
-    return if value.compare(Fraction(1)) < 0 { (value, larger) } else { none }
+    return if value.compare(Fraction(1)) < 0 { (amount, larger) } else { none }
   }
 
   if larger == :meter and amount.form == :whole and amount.digits == 1 and style.tail_keeps_unit {
-    return (value.mul(Fraction(1, 10)), larger)
+    return (Number { ..amount, value: value.mul(Fraction(1, 10)), precision: :places(1) }, larger)
   }
 
   // The 050 of 1m050 is too wide to be centimeters, though its value would fit.
   (unit, max_digits) = try next_smaller(larger)
   if amount.digits <= max_digits and is_remainder(value, unit, larger) {
-    (value, unit)
+    (amount, unit)
   } else {
     none
   }

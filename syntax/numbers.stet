@@ -2,6 +2,7 @@
 
 import big { Nat }
 import ../exact/fraction { Fraction }
+import ../exact/steps { Precision }
 import ../readings { DecimalMark }
 
 // The form says what a number may be combined with: 3 1/2 is a mixed number, and 3.0 0.5 isn't.
@@ -19,6 +20,7 @@ pub data Number {
   form: Form,
   // The digits of its whole part, with any leading zeros.
   digits: Size,
+  precision: Precision = :places(0),
   marking: Marking = :unmarked,
   // It's a fraction whose top number, as written, is 10 or more.
   is_long_fraction: Bool = false,
@@ -43,7 +45,8 @@ pub fn read_number(written: Str) -> Number? {
   if written.cut('/') is (numerator, some(denominator)) {
     value = try ratio(numerator, denominator)
     is_long_fraction = numerator.size - numerator.bytes.skip(0, "0") >= 2
-    return Number { value, form: :fraction, digits: 0, is_long_fraction }
+    precision = Precision.over(try Nat.parse_decimal(denominator, denominator.size))
+    return Number { value, form: :fraction, digits: 0, precision, is_long_fraction }
   }
 
   match (read_with_mark(written, :point), read_with_mark(written, :comma)) {
@@ -63,6 +66,7 @@ fn read_with_mark(written: Str, mark: DecimalMark) -> Number? {
     value: try ratio(whole + places, "1" + "0".repeat(places.size)),
     form: if after_mark is none { :whole } else { :decimal },
     digits: whole.size,
+    precision: :places(places.size),
     marking: :clear(mark),
   }
 }

@@ -2,6 +2,7 @@
 
 import ../exact/fraction { Fraction }
 import ../exact/length { Length, Unit }
+import ../exact/steps { Precision }
 import ../readings { Axis, DecimalMark }
 
 // `caption_unit` is one that's written for the size as a whole, as in `Size (cm): 30 x 40`. The
@@ -10,6 +11,8 @@ pub data Phrase { sides: List<WrittenSide>, caption_unit: Unit?, is_prompted: Bo
 
 pub data WrittenSide {
   measure: Measure,
+  // That of its last number, which is in its smallest unit.
+  precision: Precision,
   label: Axis?,
   assumed_mark: DecimalMark?,
   offset: Size,
