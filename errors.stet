@@ -21,6 +21,12 @@ pub type Problem =
   | doubtful_fraction
   | may_be_area
   | may_be_milliliters
+  | statements_disagree
+  | unequal_sides
+  | unpaired_side
+  | wrong_systems
+  | different_labels
+  | third_statement
 
 Problem is Shown {
   fn text(self) -> Text {
@@ -42,10 +48,34 @@ Problem is Shown {
       :doubtful_fraction => "this may be two sides, or a mixed number with its space missing"
       :may_be_area => "this may be an area or a volume"
       :may_be_milliliters => "this may be milliliters, and not a length in meters"
+      :statements_disagree => "the two statements disagree about this length"
+      :unequal_sides => "the two statements have different numbers of sides"
+      :unpaired_side => "each side has to have its own second length, or none may"
+      :wrong_systems => "one statement has to be all metric, and the other in inches, feet or yards"
+      :different_labels => "the two lengths of this side have different labels"
+      :third_statement => "a size can be stated twice, and this is a third statement"
     }
   }
 }
 
 Error is Shown {
   fn text(self) -> Text { "{@problem}, at byte {@offset}" }
+}
+
+// Picks one of the errors of each way to read a size as stated twice. It's the first of those that
+// came nearest to a reading.
+pub fn most_telling(errors: [Error]) -> Error {
+  proved require errors.size > 0
+
+  errors.min_by(error => -progress(error.problem)) else never
+}
+
+// Cutting a text in the wrong place gives the first three, so any other problem says more.
+table progress(problem: Problem) -> Int {
+  :third_statement or :unpaired_side => 0
+  :unequal_sides                     => 1
+  :wrong_systems                     => 3
+  :different_labels                  => 4
+  :statements_disagree               => 5
+  else                               => 2
 }

@@ -16,7 +16,12 @@ pub data Side {
   unit: Unit,
   unit_source: UnitSource,
   assumptions: List<Assumption> = [],
+  // This is none unless the size is stated twice. The length and its unit above are the first's.
+  second: SecondLength? = none,
 }
+
+// A side as it's stated in the other system. The unit is the smallest, if it has several.
+pub data SecondLength { length: Length, unit: Unit }
 
 pub type Axis = length | width | height | depth | thickness | diameter
 
@@ -57,7 +62,8 @@ Reading is Shown {
 
 Side is Shown {
   fn text(self) -> Text {
-    amount = @length.text_in(@unit)
+    var amount = @length.text_in(@unit)
+    if @second is some(second) { amount.add(" ({second.length.text_in(second.unit)})") }
     if @axis is some(axis) { "{axis.name} {amount}" } else { amount }
   }
 }

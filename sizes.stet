@@ -12,10 +12,12 @@ import ./meaning/choices
 import ./meaning/overrides { with_overrides }
 import ./meaning/rules
 import ./readings
+import ./restated
 import ./settings as options
+import ./syntax/accounts { mark_of }
 import ./syntax/grammar { read_phrases }
 import ./syntax/marks { settle_marks }
-import ./syntax/tokens as lexer { tokenize }
+import ./syntax/tokens as lexer { Token, tidy, tokenize }
 
 pub type Fraction = fraction.Fraction
 pub type Length = length.Length
@@ -24,6 +26,7 @@ pub type Settings = options.Settings
 pub type Parsed = readings.Parsed
 pub type Reading = readings.Reading
 pub type Side = readings.Side
+pub type SecondLength = readings.SecondLength
 pub type Axis = readings.Axis
 pub type UnitSource = readings.UnitSource
 pub type Assumption = readings.Assumption
@@ -31,19 +34,36 @@ pub type DecimalMark = readings.DecimalMark
 pub type Error = errors.Error
 pub type Problem = errors.Problem
 
-// Reads a size with any number of sides. The whole text has to be part of the size.
+// Reads a size with any number of sides, which may be stated in two systems. The whole text has to
+// be part of the size.
 pub fn parse(text: Str, settings: Settings = Settings {}) -> Parsed fails Error {
   claim terminates
   claim if succeeds and result is :ambiguous(several) { several.size >= 2 }
+
+  limit = settings.max_bytes
+  if text.size > limit {
+    fail Error { problem: :too_long(limit), offset: text.first_bytes(limit).size }
+  }
+
+  tokens = tokenize(text)
+  read_once(tokens, text, settings) catch error {
+    restated.read_twice(tokens, text, settings, error)
+  }
+}
+
+// Reads the text as one statement.
+fn read_once(written: [Token], text: Str, settings: Settings) -> Parsed fails Error {
+  proved require every token in written { mark_of(token) is none }
+  claim if succeeds and result is :ambiguous(several) { several.size >= 2 }
   claim if succeeds {
     every reading in result.readings() {
-      rules.is_harmless(reading, settings) and rules.is_true_to(reading, tokenize(text), settings)
+      rules.is_harmless(reading, settings)
+        and rules.is_true_to(reading, tidy(written, text), settings)
     }
   }
 
   // The readings are those of the text's phrases, and a text that says enough is never refused.
-  claim if text.size <= settings.max_bytes
-      and tokenize(text) returns tokens
+  claim if tidy(written, text) returns tokens
       and read_phrases(settle_marks(tokens, settings.decimal_mark), text.size) returns phrases {
     all = with_overrides(phrases, settings)
     if succeeds {
@@ -57,16 +77,11 @@ pub fn parse(text: Str, settings: Settings = Settings {}) -> Parsed fails Error 
     fails
   }
 
-  limit = settings.max_bytes
-  if text.size > limit {
-    fail Error { problem: :too_long(limit), offset: text.first_bytes(limit).size }
-  }
-
-  tokens = tokenize(text)
-  spec written = tokens
+  tokens = tidy(written, text)
+  spec tidied = tokens
   versions = settle_marks(tokens, settings.decimal_mark)
   phrases = with_overrides(read_phrases(versions, text.size), settings)
   parsed = choices.interpret(phrases, settings)
-  proof rules.steps_add_up(parsed.readings(), phrases, versions, written, settings)
+  proof rules.steps_add_up(parsed.readings(), phrases, versions, tidied, settings)
   parsed
 }

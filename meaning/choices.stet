@@ -96,7 +96,7 @@ fn refuse_metric_fractions(phrases: [Phrase], imperial: Set<Size>) {
   }
 }
 
-fn distinct(candidates: [Reading]) -> Parsed {
+pub fn distinct(candidates: [Reading]) -> Parsed {
   claim every reading in result.readings() { candidates.has(reading) }
 
   // No reading is lost, so one is only returned alone if all the others agree with it.
@@ -125,7 +125,9 @@ fn says_same(a: Reading, b: Reading) -> Bool {
 
   if a.sides.size != b.sides.size { return false }
   for index, side in a.sides {
-    if side.length != b.sides[index].length or side.axis != b.sides[index].axis { return false }
+    other = b.sides[index]
+    if side.length != other.length or side.axis != other.axis { return false }
+    if side.second?.length != other.second?.length { return false }
   }
 
   true

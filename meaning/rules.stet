@@ -172,7 +172,9 @@ pub spec fn all_differ(readings: [Reading]) -> Bool {
 
 pub spec fn agree(a: Reading, b: Reading) -> Bool {
   a.sides.size == b.sides.size and every index, side in a.sides {
-    side.length == b.sides[index].length and side.axis == b.sides[index].axis
+    side.length == b.sides[index].length
+      and side.axis == b.sides[index].axis
+      and side.second?.length == b.sides[index].second?.length
   }
 }
 

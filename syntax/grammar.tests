@@ -3,7 +3,7 @@ import ./tokens as lexer
 const pieces: List<Text> = ["6 ", "1/2 ", "ft ", "in ", "x ", ", ", "and ", "W ", "tall ", "- "]
 
 fn expect_no_new_phrase(text: Str) {
-  tokens = lexer.tokenize(text)
+  tokens = lexer.tidy(lexer.tokenize(text), text)
   (caption, body) = captions.split_caption(tokens, text.size)
   tried = styles(body.tokens)
   found = tried.filter_map(style => read_in_style(caption, body, style) catch _ { none })

@@ -9,6 +9,9 @@ import ../readings { Axis, DecimalMark }
 // phrase is prompted if that unit is a form's, and not just one before a number, as in `cm 30`.
 pub data Phrase { sides: List<WrittenSide>, caption_unit: Unit?, is_prompted: Bool }
 
+// The phrases that each statement may be, in a size that's stated twice.
+pub data Restatement { firsts: List<Phrase>, seconds: List<Phrase> }
+
 pub data WrittenSide {
   measure: Measure,
   // That of its last number, which is in its smallest unit.

@@ -44,6 +44,7 @@ const digits = ascii_set("0123456789")
 // People leave out the spaces around an x, as in 30cmx40cm, and no known word has one.
 const letters = ascii_set_where(byte => byte.is_letter() and byte is not ('x' | 'X'))
 
+// Returns all of the tokens, as they're written. They have to be tidied before they're read.
 pub fn tokenize(text: Str) -> List<Token> {
   claim if succeeds {
     every token in result { mark_of(token) is none }
@@ -76,6 +77,15 @@ pub fn tokenize(text: Str) -> List<Token> {
     }
   }
 
+  tokens
+}
+
+// Drops a statement's brackets and prepositions, and puts a comma where a line break may be one.
+pub fn tidy(tokens: [Token], text: Str) -> List<Token> {
+  claim if succeeds and tokens.all(token => mark_of(token) is none) {
+    every token in result { mark_of(token) is none }
+  }
+
   kept = without_prepositions(with_line_breaks(without_brackets(tokens), text), text)
   refuse_milliliters(kept)
   kept
@@ -103,8 +113,8 @@ fn refuse_milliliters(tokens: [Token]) {
 
 fn is_final_period(rest: Str) -> Bool { rest.strip_prefix(".") is some(after) and after.is_blank() }
 
-// Brackets mean nothing unless they set some numbers apart, as in `1 m (100 cm)`. That's a remark
-// and not more of the size, so it's refused.
+// Brackets mean nothing unless they set some numbers apart, as in `1 m (100 cm)`. That isn't more
+// of the same statement, so it's refused.
 fn without_brackets(tokens: [Token]) -> List<Token> {
   claim if succeeds {
     result == tokens.filter(token => token.kind is not (:open | :close))

@@ -39,7 +39,8 @@ test "a legend that doesn't fit is refused" {
 }
 
 test "a number in brackets is never added to the size" {
-  expect read("1 m (50 cm)") fails Error { problem: :misplaced_bracket, offset: 4 }
+  expect read("1 m (50 cm)") fails Error { problem: :wrong_systems, offset: 5 }
+  expect read("(1 m) 50 cm") fails Error { problem: :misplaced_bracket, offset: 0 }
   expect read("1 m (W") fails Error { problem: :misplaced_bracket, offset: 4 }
   expect read("1 m)") fails Error { problem: :misplaced_bracket, offset: 3 }
 }

@@ -25,7 +25,23 @@ test refusal {
   "3 x cm 4 in"  => "this unit comes before a number that has a different one, at byte 4"
   "3W x 4W cm"   => "an earlier side has the same label, at byte 5"
   "3 cm (W x H)" => "these labels don't match the sides, at byte 6"
-  "1 m (3 ft)"   => "brackets have to be in pairs, around all of the numbers or none, at byte 4"
+  "1 m (3 ft"    => "brackets have to be in pairs, around all of the numbers or none, at byte 4"
+}
+
+test "a size that's stated twice is refused with what's wrong" {
+  for (text, message) in [
+    ("1 m (9 ft)", "the two statements disagree about this length, at byte 5"),
+    ("1 x 2 m (3 ft)", "the two statements have different numbers of sides, at byte 4"),
+    ("1 m (3 ft) x 2 m", "each side has to have its own second length, or none may, at byte 13"),
+    (
+      "1 m (1 m)",
+      "one statement has to be all metric, and the other in inches, feet or yards, at byte 5",
+    ),
+    ("W 1 m (H 3 ft)", "the two lengths of this side have different labels, at byte 9"),
+    ("1 m (3 ft) (1 yd)", "a size can be stated twice, and this is a third statement, at byte 11"),
+  ] {
+    expect refusal(text) == message
+  }
 }
 
 test "each assumption says what was assumed" {

@@ -1,0 +1,61 @@
+// Finds the brackets and slashes at which a second statement may begin.
+
+import ./tokens { Token }
+
+// The tokens aren't tidied yet, but have lost the brackets that set no numbers apart. Each divider
+// is an index of one.
+pub data Divided { text: Str, tokens: List<Token>, dividers: List<Size> }
+
+pub fn Divided.new(written: [Token], text: Str) -> Divided {
+  tokens = without_idle_brackets(written)
+  var dividers = List<Size>()
+  if tokens.find_where(is_number) is some(first)
+      and tokens.find_last_where(is_number) is some(last) {
+    // A slash after `(30 cm)` still follows a unit.
+    var previous = tokens[first].kind
+    for index in first..last {
+      kind = tokens[index].kind
+      follows_word = previous is :unit(_) | :label(_) | :adjective(_)
+      if (kind is :slash and follows_word)
+          or (kind is :open and (follows_word or previous is :number(_))) {
+        dividers.push(index)
+      }
+
+      if kind is not :close { previous = kind }
+    }
+  }
+
+  Divided { text, tokens, dividers }
+}
+
+pub fn is_number(token: Token) -> Bool { token.kind is :number(_) }
+
+// Drops each pair of brackets that holds all of the numbers, or none.
+fn without_idle_brackets(tokens: [Token]) -> List<Token> {
+  total = tokens.count(is_number)
+  var idle = Set<Size>(), seen = 0
+  var unclosed = List<(Size, Int)>()  // Each bracket's offset, and how many numbers came before it.
+  for token in tokens {
+    if is_number(token) {
+      seen += 1
+    } else if token.kind is :open {
+      unclosed.push((token.start, seen))
+    } else if token.kind is :close and unclosed.pop() is some((start, before)) {
+      if seen - before == 0 or seen - before == total { idle.extend([start, token.start]) }
+    }
+  }
+
+  tokens.filter(token => token.kind is not (:open | :close) or not idle.has(token.start))
+}
+
+pub fn Divided.is_divider_at(self, offset: Size) -> Bool {
+  @dividers.any(index => @tokens[index].start == offset)
+}
+
+pub fn Divided.has_bracket(self) -> Bool { @dividers.any(index => @tokens[index].kind is :open) }
+
+pub fn Divided.has_both_systems(self) -> Bool {
+  [true, false].all(is_metric => {
+    @tokens.any(token => token.kind is :unit(unit) and unit.is_metric == is_metric)
+  })
+}

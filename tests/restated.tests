@@ -1,0 +1,175 @@
+// A size that's stated in two systems.
+
+import sizes { Error, Fraction, Length, Problem, SecondLength, Settings }
+import ./helpers { in_cm, only, read }
+
+// Returns the text's one reading, which mustn't assume anything.
+fn plain(text: Str) -> Text {
+  reading = only(text, in_cm)
+  expect reading.assumptions().is_empty()
+  "{reading}"
+}
+
+fn refusal(text: Str) -> (Problem, Size)? {
+  _ = sizes.parse(text, in_cm) catch error { return (error.problem, error.offset) }
+  none
+}
+
+test "the second statement may follow the whole size" {
+  expect plain("80x28x202 cm (31 1/2x11x79 1/2 \")")
+    == "80 cm (31 1/2 in) x 28 cm (11 in) x 202 cm (79 1/2 in)"
+  expect plain("8x10\" / 20x25cm") == "8 in (20 cm) x 10 in (25 cm)"
+  expect plain("14'9 x 10'6 (4.50m x 3.20m)") == "177 in (4.5 m) x 126 in (3.2 m)"
+}
+
+test "each statement may have the brackets, slashes and line breaks that it could have alone" {
+  text = each(
+    "Size (cm): 30 x 40 (12 x 16 in)",
+    "Size (cm): 30 x 40\n[12 x 16 in].",
+    "30 x 40 (cm) / 12 x 16 (in)",
+    "(30 x 40) cm / (12 x 16) in",
+    "(30 x 40 cm) (12 x 16 in)",
+    "(30 x 40 cm)/(12 x 16 in)",
+    "(30 x 40 cm ((12 x 16) in))",
+    "30 cm\n40 cm /\n12 in\n16 in",
+    "30 x 40 in cm (in inches: 12 x 16)",
+  )
+  expect plain(text) == "30 cm (12 in) x 40 cm (16 in)"
+}
+
+test "a side is its first length, and has the second beside it" {
+  sides = only("80 x 202 cm (31.5\" x 6 ft 7 1/2 in)", in_cm).sides
+  expect sides[0].length == Length(Fraction(80), :centimeter) and sides[0].unit == :centimeter
+  expect sides.map(side => side.unit_source) == [:shared, :written]
+  expect sides.map(side => side.second) == [
+    SecondLength { length: Length(Fraction(63, 2), :inch), unit: :inch },
+    SecondLength { length: Length(Fraction(159, 2), :inch), unit: :inch },
+  ]
+}
+
+test "a size that's stated once has no second length" {
+  for (text, expected) in [
+    ("12 in x 30 cm", "12 in x 30 cm"),
+    ("(8 x 10 in)", "8 in x 10 in"),
+    ("15/16 in", "15/16 in"),
+    ("80 cm W / 31.5 in", "width 80 cm x 31 1/2 in"),
+  ] {
+    expect plain(text) == expected and only(text).sides.all(side => side.second is none)
+  }
+}
+
+test "two lengths agree within their rounding, or within 2%" {
+  expect plain("1 in (4 cm)") == "1 in (4 cm)"
+  expect plain("1/2\" (12 mm)") == "1/2 in (12 mm)"
+  expect plain("60 x 80 in (150 x 200 cm)") == "60 in (150 cm) x 80 in (200 cm)"
+  expect plain("50.0 in (124.46 cm)") == "50 in (124.46 cm)"
+}
+
+test "a disagreement is refused at the earliest second length that has one" {
+  for (text, offset) in [
+    ("1 in (4.0 cm)", 6),
+    ("1/2\" (19 mm)", 6),
+    ("50.0 in (124.45 cm)", 9),
+    ("30 x 40 cm (16 x 12 in)", 12),
+    ("30 x 40 cm (12 x 61 in)", 17),
+    ("8 in (184 mm)", 6),
+    ("H 160 cm / H 6 ft 3 in", 13),
+    // The first pairing has two sides against one, and the next disagrees.
+    ("2 m, 30 cm (79 x 21 in)", 17),
+  ] {
+    expect refusal(text) == (:statements_disagree, offset)
+  }
+}
+
+test "one statement settles the other's doubts" {
+  expect plain("30 x 6'8\" (76 x 203 cm)") == "30 in (76 cm) x 80 in (203 cm)"
+  expect plain("1m5 (59\")") == "1.5 m (59 in)"
+  expect plain("Size (cm): 12 x 16 in (30 x 40 cm)") == "12 in (30 cm) x 16 in (40 cm)"
+}
+
+test "each pairing that agrees is a reading, in the first's order and then the second's" {
+  expect read("1 m (3 ft 1/2)", in_cm) == "1 m (36 1/2 in) or 1 m (3 1/2 ft)"
+  expect read("3 ft 1/2 x 1 yd (1 m x 1m1)")
+    == [
+      "36 1/2 in (1 m) x 1 yd (101 cm)",
+      "36 1/2 in (1 m) x 1 yd (1.1 m)",
+      "3 1/2 ft (1 m) x 1 yd (101 cm)",
+      "3 1/2 ft (1 m) x 1 yd (1.1 m)",
+    ].join(" or ")
+}
+
+test "a hyphen between feet and inches is reported in either statement" {
+  text = each("6-2 (188 cm)", "188 cm (6-2)")
+  expect only(text, in_cm).assumptions() == [(0, :feet_dash_inches)]
+  expect read(text, Settings { feet_dash_inches: false }) fails Error { problem: :may_be_range, .. }
+}
+
+test "a label in either statement is the pair's" {
+  text = each(
+    "80 x 202 cm (31.5\"W x 79.5\"H)",
+    "W 80 x 202 cm / 31.5 x H 79.5 in",
+    "W x H: 80 x 202 cm (31.5 x 79.5 in)",
+    "80 x 202 cm (W x H) / 31.5 x 79.5 in",
+    "80 x 202 cm W/H / 31.5 x 79.5 in W/H",
+    "80 x 202 cm (W x H: 31.5 x 79.5 in)",
+    "W 80 cm / H 202 cm (31.5 x 79.5 in)",
+    "W 80 cm / H 202 cm / W 31.5 in / H 79.5 in",
+  )
+  expect plain(text) == "width 80 cm (31 1/2 in) x height 202 cm (79 1/2 in)"
+}
+
+test "each default axis is reported once" {
+  reading =
+    only("80 x 28 x 202 cm (31.5 x 11 W x 79.5 in)", Settings { axes: [:width, :depth, :height] })
+  expect reading.sides.map(side => side.axis) == [:depth, :width, :height]
+  expect reading.assumptions() == [(0, :axis(:depth)), (2, :axis(:height))]
+}
+
+test "two statements that don't make a pair are refused" {
+  for (text, problem, offset) in [
+    ("30 x 40 (12 x 16 in)", Problem.missing_unit, 0),
+    ("30 x 40 cm (12 x 16)", :missing_unit, 12),
+    ("Size (in): 12 (30)", :missing_unit, 15),
+    ("1-1/2 (4 cm)", :missing_unit, 0),
+    ("W 80 cm / W 31.5", :missing_unit, 12),
+    ("12 in (1 ft)", :wrong_systems, 7),
+    ("30 cm / 30 cm", :wrong_systems, 8),
+    ("W 30 cm / W 30 cm", :wrong_systems, 12),
+    ("30 cm x 16 in (12 in x 40 cm)", :wrong_systems, 8),
+    ("30 x 40 cm (12 in x 40 cm)", :wrong_systems, 20),
+    ("30 x 40 cm (16 in)", :unequal_sides, 5),
+    ("30 cm / 12 x 16 in", :unequal_sides, 13),
+    ("W 80 cm / H 202 cm (31.5 in)", :unequal_sides, 12),
+    ("30 cm (12 in) x 40 cm", :unpaired_side, 16),
+    ("W 80 cm (H 31.5 in)", :different_labels, 11),
+    ("W 30 x 40 cm (12 x 16 in W)", :repeated_axis, 19),
+    ("12 in (30 cm) (300 mm)", :third_statement, 14),
+    ("12 in (30 cm) / 300 mm", :third_statement, 14),
+    ("12 in / 30 cm (300 mm)", :third_statement, 14),
+    ("12 in / 30 cm / 300 mm", :third_statement, 14),
+    ("12 in (30 cm / 300 mm)", :third_statement, 13),
+    ("12 in (30 cm (300 mm))", :third_statement, 13),
+    ("8 x 10 in (20 x 25 cm) (200 x 250 mm)", :third_statement, 23),
+  ] {
+    expect refusal(text) == (problem, offset)
+  }
+}
+
+test "a statement that would be refused alone is refused" {
+  for (text, problem, offset) in [
+    ("1 in (11/12 cm)", Problem.doubtful_fraction, 6),
+    ("120 ft2 (11 m2)", :may_be_area, 4),
+    ("79\"L (2mL)", :may_be_milliliters, 7),
+    ("30 cm (12 in x)", :expected_number, 14),
+    ("30 cm (12 in", :misplaced_bracket, 6),
+    ("30 cm (12) in", :misplaced_bracket, 6),
+    ("6'2 / 188 cm", :expected_separator, 4),
+  ] {
+    expect refusal(text) == (problem, offset)
+  }
+}
+
+test "sides with slashes between them are refused as before" {
+  expect refusal("W 80 cm / D 20 cm / W 3 cm") == (:repeated_axis, 22)
+  expect refusal("W 80 cm / H 140/200") == (:doubtful_fraction, 12)
+}
