@@ -27,6 +27,7 @@ pub type Problem =
   | wrong_systems
   | different_labels
   | third_statement
+  | different_marks
 
 Problem is Shown {
   fn text(self) -> Text {
@@ -54,6 +55,7 @@ Problem is Shown {
       :wrong_systems => "one statement has to be all metric, and the other in inches, feet or yards"
       :different_labels => "the two lengths of this side have different labels"
       :third_statement => "a size can be stated twice, and this is a third statement"
+      :different_marks => "the two statements need different decimal marks"
     }
   }
 }
@@ -70,12 +72,13 @@ pub fn most_telling(errors: [Error]) -> Error {
   errors.min_by(error => -progress(error.problem)) else never
 }
 
-// Cutting a text in the wrong place gives the first three, so any other problem says more.
+// Cutting a text in the wrong place or trying the wrong marks gives the first four, so any other
+// problem says more.
 table progress(problem: Problem) -> Int {
-  :third_statement or :unpaired_side => 0
-  :unequal_sides                     => 1
-  :wrong_systems                     => 3
-  :different_labels                  => 4
-  :statements_disagree               => 5
-  else                               => 2
+  :third_statement or :unpaired_side or :different_marks => 0
+  :unequal_sides       => 1
+  :wrong_systems       => 3
+  :different_labels    => 4
+  :statements_disagree => 5
+  else                 => 2
 }

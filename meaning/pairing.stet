@@ -2,7 +2,7 @@
 
 import ../errors { Error, Problem, most_telling }
 import ../exact/steps { Rounded }
-import ../readings { Assumption, Axis, Parsed, Reading, SecondLength, Side }
+import ../readings { Assumption, Axis, DecimalMark, Parsed, Reading, SecondLength, Side }
 import ../settings { Settings }
 import ../syntax/phrases { Phrase, Restatement, WrittenSide }
 import ./axes { assign_axes, find_repeat }
@@ -17,6 +17,7 @@ pub fn interpret(restatements: [Restatement], settings: Settings) -> Parsed {
   proved require restatements.size > 0
 
   var found = List<Reading>(), errors = List<Error>()
+  var later_errors = List<Error>()  // Those under the mark that isn't the default.
   for restatement in restatements {
     (firsts, seconds) = (
       read_alone(restatement.firsts, settings),
@@ -29,7 +30,9 @@ pub fn interpret(restatements: [Restatement], settings: Settings) -> Parsed {
     for first in firsts {
       for second in seconds {
         reading = pair(first, second, settings) catch error {
-          errors.push(error)
+          mark = tried_mark(first) else tried_mark(second)
+          is_later = settings.decimal_mark is not none and mark != settings.decimal_mark
+          if is_later { later_errors.push(error) } else { errors.push(error) }
           continue
         }
 
@@ -38,8 +41,31 @@ pub fn interpret(restatements: [Restatement], settings: Settings) -> Parsed {
     }
   }
 
-  if found.is_empty() { fail most_telling(errors) }
-  choices.distinct(found)
+  if found.is_empty() { fail most_telling(errors + later_errors) }
+  choices.distinct(choose_mark(found, settings.decimal_mark))
+}
+
+fn tried_mark(statement: [Half]) -> DecimalMark? {
+  statement.first_where(half => half.written.assumed_mark is not none)?.written.assumed_mark
+}
+
+// Each reading reports the mark that it was tried with. The default is only needed, and only
+// reported, if both marks gave one.
+fn choose_mark(take readings: List<Reading>, default: DecimalMark?) -> List<Reading> {
+  if default is some(mark)
+      and DecimalMark.all.all(tried => readings.any(reading => has_mark(reading, tried))) {
+    return readings.filter(reading => has_mark(reading, mark))
+  }
+
+  readings.map(reading => Reading { sides: reading.sides.map(without_mark) })
+}
+
+fn has_mark(reading: Reading, mark: DecimalMark) -> Bool {
+  reading.sides.any(side => side.assumptions.has(:decimal_mark(mark)))
+}
+
+fn without_mark(side: Side) -> Side {
+  Side { ..side, assumptions: side.assumptions.filter(made => made is not :decimal_mark(_)) }
 }
 
 // Returns each reading of a statement, with no help from the default unit or axes. Two that have
@@ -62,6 +88,12 @@ fn read_alone(phrases: [Phrase], settings: Settings) -> List<List<Half>> {
 }
 
 fn pair(first: [Half], second: [Half], settings: Settings) -> Reading {
+  if tried_mark(first) is some(mark)
+      and second.first_where(half => half.written.assumed_mark is some(other) and other != mark)
+        is some(half) {
+    fail half.error(:different_marks)
+  }
+
   if (first.get(second.size) else second.get(first.size)) is some(extra) {
     fail extra.error(:unequal_sides)
   }

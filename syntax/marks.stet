@@ -22,14 +22,28 @@ pub fn settle_marks(take tokens: List<Token>, default: DecimalMark?) -> List<Lis
     }
   }
 
-  if not tokens.any(token => token.kind is :number(number) and number.marking is :unclear(_)) {
-    return [tokens]
-  }
+  if not tokens.any(needs_mark) { return [tokens] }
 
   shown = DecimalMark.all.filter(mark => shows(tokens, mark))
   if shown is [mark] { return [with_mark(tokens, mark, is_assumed: false)] }
   if default is some(mark) { return [with_mark(tokens, mark, is_assumed: true)] }
   DecimalMark.all.map(mark => with_mark(tokens, mark, is_assumed: false))
+}
+
+// Returns one statement's tokens under each decimal mark that its whole text may be using. If the
+// text doesn't settle that, both are tried, starting with the default, and each counts as assumed.
+pub fn try_marks(statement: [Token], whole: [Token], default: DecimalMark?) -> List<List<Token>> {
+  claim result.size > 0
+
+  if not statement.any(needs_mark) { return [copy statement] }
+  shown = DecimalMark.all.filter(mark => shows(whole, mark))
+  if shown is [mark] { return [with_mark(statement, mark, is_assumed: false)] }
+  tried: List<DecimalMark> = if default == :comma { [:comma, :point] } else { [:point, :comma] }
+  tried.map(mark => with_mark(statement, mark, is_assumed: true))
+}
+
+fn needs_mark(token: Token) -> Bool {
+  token.kind is :number(number) and number.marking is :unclear(_)
 }
 
 spec fn is_shown(tokens: [Token], mark: DecimalMark) -> Bool {

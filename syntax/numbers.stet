@@ -13,7 +13,7 @@ pub type Marking =
   | unmarked
   | clear(DecimalMark)    // 2,5 and 1.200,5 can only have a decimal comma.
   | unclear(DecimalMark)  // 1,200 is taken to have one until `with_mark` settles it.
-  | assumed(DecimalMark)  // It was unclear, and the caller's default settled it.
+  | assumed(DecimalMark)  // It was unclear, and the text didn't settle it.
 
 pub data Number {
   value: Fraction,

@@ -20,7 +20,7 @@ pub fn read_restatements(
 ) -> (List<Restatement>, List<Error>) {
   var found = List<Restatement>(), errors = List<Error>()
   for divider in whole_dividers(divided) {
-    restatement = read_split(split_whole(divided, divider), default) catch error {
+    restatement = read_split(split_whole(divided, divider), divided, default) catch error {
       errors.push(as_third_statement(error, divided, divider))
       continue
     }
@@ -89,13 +89,13 @@ fn find_close(tokens: [Token]) -> Size? {
   none
 }
 
-fn read_split(split: Split, default: DecimalMark?) -> Restatement {
+fn read_split(split: Split, divided: Divided, default: DecimalMark?) -> Restatement {
   Restatement {
-    firsts: read_statement(split.first, default),
-    seconds: read_statement(split.second, default),
+    firsts: read_statement(split.first, divided, default),
+    seconds: read_statement(split.second, divided, default),
   }
 }
 
-fn read_statement(statement: Statement, default: DecimalMark?) -> List<Phrase> {
-  read_phrases(marks.settle_marks(statement.tokens, default), statement.end)
+fn read_statement(statement: Statement, divided: Divided, default: DecimalMark?) -> List<Phrase> {
+  read_phrases(marks.try_marks(statement.tokens, divided.tokens, default), statement.end)
 }

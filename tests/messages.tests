@@ -38,6 +38,10 @@ test "a size that's stated twice is refused with what's wrong" {
       "one statement has to be all metric, and the other in inches, feet or yards, at byte 5",
     ),
     ("W 1 m (H 3 ft)", "the two lengths of this side have different labels, at byte 9"),
+    (
+      "3 ft 1.125 in (0 m 94,300 cm)",
+      "the two statements need different decimal marks, at byte 15",
+    ),
     ("1 m (3 ft) (1 yd)", "a size can be stated twice, and this is a third statement, at byte 11"),
   ] {
     expect refusal(text) == message

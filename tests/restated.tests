@@ -173,3 +173,51 @@ test "sides with slashes between them are refused as before" {
   expect refusal("W 80 cm / D 20 cm / W 3 cm") == (:repeated_axis, 22)
   expect refusal("W 80 cm / H 140/200") == (:doubtful_fraction, 12)
 }
+
+const european = Settings { decimal_mark: :comma }
+const unknown = Settings { decimal_mark: none }
+
+test "no decimal mark is assumed if only one makes the statements agree" {
+  for (text, expected) in [
+    ("1.200 x 800 mm (47 1/4 x 31 1/2 in)", "1200 mm (47 1/4 in) x 800 mm (31 1/2 in)"),
+    ("47 1/4 in (1,200 m)", "47 1/4 in (1.2 m)"),
+    ("1,200 mm (47.2 in)", "1200 mm (47 1/5 in)"),
+    ("1 m (3 ft 1,125 in)", "1 m (37 1/8 in)"),
+  ] {
+    reading = only(text, each(in_cm, european, unknown))
+    expect "{reading}" == expected and reading.assumptions().is_empty()
+  }
+}
+
+test "the default mark is used, and reported once a side, if both marks agree" {
+  text = "2 x 1,000 in (51 x 25,400 mm)"
+  (point, comma) = ("2 in (51 mm) x 1000 in (25400 mm)", "2 in (51 mm) x 1 in (25.4 mm)")
+  expect read(text, in_cm) == point and only(text).assumptions() == [(1, :decimal_mark(:point))]
+  expect read(text, european) == comma
+  expect only(text, european).assumptions() == [(1, :decimal_mark(:comma))]
+  expect read(text, unknown) == "{point} or {comma}"
+  expect sizes.parse(text, unknown).readings().all(reading => reading.assumptions().is_empty())
+
+  expect read("1,000 in (25,400 mm)", in_cm) == "1000 in (25400 mm)"
+  expect only("1,000 in (25,400 mm)", in_cm).assumptions() == [(0, :decimal_mark(:point))]
+}
+
+test "both statements have the same decimal mark" {
+  expect refusal("1,200 m (47.2 in)") == (:statements_disagree, 9)
+  expect refusal("1.000 in (25,400 mm)") == (:statements_disagree, 10)
+}
+
+test "a disagreement is placed with the default mark tried first" {
+  text = "1,200 x 800 mm (47 x 13 in)"
+  expect read(text, each(in_cm, unknown)) fails Error { problem: :statements_disagree, offset: 21 }
+  expect read(text, european) fails Error { problem: :statements_disagree, offset: 16 }
+}
+
+test "with no default mark, the first statement's order still comes first" {
+  expect read("1 m x 25 x 5 mm (39 x 1,000 x 1/4 in)", unknown)
+    == "1 m (39 in) x 25 mm (1 in) x 5 mm (1/4 in) or 1 m (39 in) x 25 m (1000 in) x 5 mm (1/4 in)"
+}
+
+test "two statements that can only be read with different marks are refused" {
+  expect refusal("3 ft 1.125 in (0 m 94,300 cm)") == (:different_marks, 15)
+}
