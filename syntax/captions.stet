@@ -67,6 +67,18 @@ pub fn split_caption(tokens: [Token], end: Size) -> (Caption, Reader) {
   (caption, Reader { tokens: body, end })
 }
 
+pub fn has_legend(tokens: [Token], end: Size) -> Bool {
+  split_caption(tokens, end).0.legend is not none
+}
+
+// Returns how many tokens come before the legend that ends them, or all if there's none.
+pub fn size_before_ending(tokens: [Token], end: Size) -> Size {
+  claim result <= tokens.size
+
+  var caption = Caption { start: end }
+  tokens.size - (caption.read_ending(tokens, end) else 0)
+}
+
 // Reads a legend and a unit, in either order.
 fn Caption.read_parts(edit self, edit reader: Reader) {
   proved require @comes_from(reader.tokens) and reader.at <= reader.tokens.size

@@ -314,7 +314,7 @@ fn read_label(edit reader: Reader) -> Axis? {
   axis
 }
 
-fn read_trailing_label(edit reader: Reader, style: Style) -> Axis? {
+pub fn read_trailing_label(edit reader: Reader, style: Style) -> Axis? {
   gap = if reader.peek() == :hyphen { 1 } else { 0 }
   if reader.peek(gap) is some(:adjective(axis)) {
     reader.skip(gap + 1)

@@ -2,16 +2,21 @@
 
 import ../errors { Error }
 import ../readings { Axis, DecimalMark }
+import ./captions
 import ./dividers { Divided, is_number }
 import ./grammar { read_phrases }
 import ./marks
-import ./phrases { Phrase, Restatement }
-import ./tokens { Token, tidy }
+import ./phrases { Phrase, Restatement, Style }
+import ./reader { Reader }
+import ./tokens { Token, tidy, tidy_gaps }
 
 // A statement's tidied tokens, and where one that's missing from its end is reported.
 data Statement { tokens: List<Token>, end: Size }
 
-data Split { first: Statement, second: Statement }
+// `labels_after` are those that follow a second length's brackets, as in `80 cm (31.5") wide`.
+data Split { first: Statement, second: Statement, labels_after: List<Label> = [] }
+
+data Label { axis: Axis, offset: Size }
 
 // Returns what each way to cut the text makes of it, and the errors of those that make nothing.
 pub fn read_restatements(
@@ -55,24 +60,54 @@ fn split_whole(divided: Divided, divider: Size) -> Split {
   first = Statement { tokens: tidy(tokens[..divider], text), end: start }
   rest = tokens[divider + 1..]
   if tokens[divider].kind is :slash {
-    return Split { first, second: Statement { tokens: tidy(rest, text), end: text.size } }
+    (second, ending) = cut_ending(tidy(rest, text), text.size)
+    return Split { first, second }.with_ending(ending)
   }
 
   misplaced = Error { problem: :misplaced_bracket, offset: start }
   close = find_close(rest) else fail misplaced
   second = Statement { tokens: tidy(rest[..close], text), end: rest[close].start }
-  after = rest[close + 1..]
-  if after.first_where(token => is_number(token) or token.kind is :open) is some(next) {
-    is_third = after.first_where(token => token.kind is not (:label(_) | :adjective(_)))
-    if is_third is some(token) and token.kind is :open | :slash {
-      fail Error { problem: :third_statement, offset: token.start }
-    }
+  refuse_more_numbers(rest[close + 1..])
+  (after, ending) = cut_ending(tidy_gaps(rest[close..], text), text.size)
+  var reader = Reader { tokens: after.tokens, end: after.end }
+  _ = reader.eat(:close)
+  label = read_label_after(edit reader, Style {})
+  if reader.peek() is not none { fail misplaced }
+  Split { first, second, labels_after: [label].filter_map(found => found) }.with_ending(ending)
+}
 
-    fail Error { problem: :unpaired_side, offset: next.start }
+// The tokens are those after the brackets of a second statement.
+fn refuse_more_numbers(after: [Token]) {
+  number = after.first_where(is_number) else return
+  if after.first_where(token => token.kind is not (:label(_) | :adjective(_))) is some(next)
+      and next.kind is :open | :slash {
+    fail Error { problem: :third_statement, offset: next.start }
   }
 
-  if not after.is_empty() { fail misplaced }
-  Split { first, second }
+  fail Error { problem: :unpaired_side, offset: number.start }
+}
+
+// Returns the tokens before the legend that ends the text, and that legend's if there is one.
+fn cut_ending(tokens: [Token], end: Size) -> (Statement, List<Token>) {
+  size = captions.size_before_ending(tokens, end)
+  (Statement { tokens: tokens[..size], end: tokens.get(size)?.start else end }, tokens[size..])
+}
+
+// A legend after both statements is a caption, so its unit is the first's. A statement can only
+// have one legend, so a further one is the second's.
+fn Split.with_ending(take self, ending: [Token]) -> Split {
+  if captions.has_legend(@first.tokens, @first.end) {
+    @second.tokens.extend(ending)
+  } else {
+    @first.tokens.extend(ending)
+  }
+
+  self
+}
+
+fn read_label_after(edit reader: Reader, style: Style) -> Label? {
+  offset = reader.offset()
+  Label { axis: try grammar.read_trailing_label(edit reader, style), offset }
 }
 
 // Returns the index of the bracket that closes one just before these tokens.
@@ -90,10 +125,33 @@ fn find_close(tokens: [Token]) -> Size? {
 }
 
 fn read_split(split: Split, divided: Divided, default: DecimalMark?) -> Restatement {
-  Restatement {
-    firsts: read_statement(split.first, divided, default),
-    seconds: read_statement(split.second, divided, default),
+  firsts = read_statement(split.first, divided, default)
+  seconds = read_statement(split.second, divided, default)
+  Restatement { firsts, seconds: with_labels(seconds, split.labels_after) }
+}
+
+// Gives each label to the side before it. A phrase in which that side has another isn't what was
+// meant.
+fn with_labels(take phrases: List<Phrase>, labels: [Label]) -> List<Phrase> {
+  var kept = List<Phrase>(), clash: Size? = none
+  for phrase in take phrases {
+    var labeled = phrase, fits = true
+    for label in labels {
+      index = labeled.sides.partition_point(side => side.offset < label.offset) - 1
+      edit side = labeled.sides.get(index) else panic("a side comes before each of these labels")
+      if side.label is some(own) and own != label.axis {
+        clash = clash else side.offset
+        fits = false
+      }
+
+      side.label = label.axis
+    }
+
+    if fits { kept.push(labeled) }
   }
+
+  if kept.is_empty() and clash is some(offset) { fail Error { problem: :different_labels, offset } }
+  kept
 }
 
 fn read_statement(statement: Statement, divided: Divided, default: DecimalMark?) -> List<Phrase> {

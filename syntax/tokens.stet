@@ -86,9 +86,14 @@ pub fn tidy(tokens: [Token], text: Str) -> List<Token> {
     every token in result { mark_of(token) is none }
   }
 
-  kept = without_prepositions(with_line_breaks(without_brackets(tokens), text), text)
+  kept = tidy_gaps(without_brackets(tokens), text)
   refuse_milliliters(kept)
   kept
+}
+
+// Deals with the line breaks and the prepositions. Any brackets are those of second lengths.
+pub fn tidy_gaps(tokens: [Token], text: Str) -> List<Token> {
+  without_prepositions(with_line_breaks(tokens, text), text)
 }
 
 // `500 mL` is a volume, unless the writer joins other labels to units too, as in `2mL x 50cmW`.
@@ -167,11 +172,12 @@ fn is_line_break(character: Char) -> Bool {
   character is '\n'..='\r' | '\u{85}' | '\u{2028}' | '\u{2029}'
 }
 
-// Drops the "in" of `30 cm in width` and of `30 x 40 in cm`, where it can't be the inch.
+// Drops the "in" of `30 cm in width`, `12" (30 cm) in width` and `30 x 40 in cm`, where it can't be
+// the inch.
 fn without_prepositions(tokens: [Token], text: Str) -> List<Token> {
   claim every token in result { tokens.has(token) }
 
-  // Only the word "in" is dropped, and only if a unit next to it is kept.
+  // Only the word "in" is dropped, and only if a unit or a closing bracket next to it is kept.
   claim every at, token in tokens { result.has(token) or is_beside_unit(tokens, at, result) }
 
   var kept = List<Token>(), is_dropped = false
@@ -199,7 +205,7 @@ spec fn is_beside_unit(tokens: [Token], at: Int, kept: [Token]) -> Bool {
   tokens.get(at) is some(word)
     and word.text.equals_no_case_ascii("in")
     and any near in [at - 1, at + 1] {
-      tokens.get(near) is some(other) and other.kind is :unit(_) and kept.has(other)
+      tokens.get(near) is some(other) and other.kind is :unit(_) | :close and kept.has(other)
     }
 }
 
@@ -211,8 +217,9 @@ fn is_preposition(tokens: [Token], index: Size, text: Str) -> Bool {
   next = tokens.get(index + 1) else return false
   previous = tokens.get(index - 1)
   beside = if next.kind is :label(_) { previous?.kind } else { some(next.kind) }
-  some(:unit(unit)) = beside else return false
-  if unit == :inch { return true }
+  follows_second_length = next.kind is :label(_) and beside == :close
+  if not (beside is some(:unit(_)) or follows_second_length) { return false }
+  if beside == :unit(:inch) { return true }
 
   // It has to be a word by itself. `40in cm`, `(in) cm`, `in. cm` and `40 in (cm)` have two units.
   if previous is some(word) and word.kind is :number(_) | :label(_) and token.touches(word) {

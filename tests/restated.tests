@@ -221,3 +221,36 @@ test "with no default mark, the first statement's order still comes first" {
 test "two statements that can only be read with different marks are refused" {
   expect refusal("3 ft 1.125 in (0 m 94,300 cm)") == (:different_marks, 15)
 }
+
+test "a legend after both statements labels the pairs, and its unit is the first's" {
+  text = each(
+    "80 x 202 cm (31.5 x 79.5 in) (W x H)",
+    "80 x 202 cm / 31.5 x 79.5 in, WxH",
+    "80 x 202 (31.5 x 79.5 in) (W x H, in cm)",
+    "80W x 202H cm (31.5W x 79.5 in) H (W x H)",
+    "W x H: 80 x 202 cm (31.5 x 79.5 in) (W x H)",
+    "80 x 202 (W x H, cm) / 31.5 x 79.5 (W x H, in)",
+  )
+  expect plain(text) == "width 80 cm (31 1/2 in) x height 202 cm (79 1/2 in)"
+  expect refusal("30 x 40 cm (12 x 16) (W x H, in)") == (:missing_unit, 12)
+  expect refusal("30 x 40 cm / 12 x 16 (W x H, in)") == (:missing_unit, 13)
+  expect refusal("30 x 40 cm (12 x 16 in) (L x W x H)") == (:legend_mismatch, 25)
+  expect refusal("30 x 40 cm (12H x 16 in) (W x H)") == (:different_labels, 12)
+}
+
+test "a label after both statements is the last pair's" {
+  after = each(" W", " (W)", " wide", "-wide", " in width")
+  for both in ["12 in (30 cm)", "W 12 in (30 cm)", "12 in W (30 cm W)", "12 in / 30 cm"] {
+    expect plain(both + after) == "width 12 in (30 cm)"
+  }
+
+  expect plain("4 x 12 in (10 x 30 cm){after}") == "4 in (10 cm) x width 12 in (30 cm)"
+  expect refusal("H 12 in (30 cm){after}") == (:different_labels, 9)
+  expect refusal("12 in (H 30 cm){after}") == (:different_labels, 9)
+}
+
+test "an in after the brackets is a preposition or is refused, and is never a length's unit" {
+  expect only("188 cm (6-2) in height").assumptions() == [(0, :feet_dash_inches)]
+  expect refusal("30 cm (12) in width") == (:missing_unit, 7)
+  expect refusal(each("12 in (30 cm) (in) W", "12 in (30 cm) in. W")) == (:misplaced_bracket, 6)
+}
