@@ -71,6 +71,14 @@ pub fn has_legend(tokens: [Token], end: Size) -> Bool {
   split_caption(tokens, end).0.legend is not none
 }
 
+// Returns how many tokens make up the caption that they start with.
+pub fn opening_size(tokens: [Token]) -> Size {
+  var front = Reader { tokens, end: 0 }, caption = Caption { start: 0 }
+  _ = front.eat(:heading)
+  caption.read_parts(edit front)
+  front.at
+}
+
 // Returns how many tokens come before the legend that ends them, or all if there's none.
 pub fn size_before_ending(tokens: [Token], end: Size) -> Size {
   claim result <= tokens.size

@@ -167,7 +167,7 @@ spec fn could_matter(style: Style, tokens: [Token]) -> Bool {
 }
 
 // Returns the styles that the tokens may be written in, with the usual one first.
-fn styles(tokens: [Token]) -> List<Style> {
+pub fn styles(tokens: [Token]) -> List<Style> {
   claim result.size > 0
   claim every style: Style { result.has(style) == could_matter(style, tokens) }
 
@@ -232,7 +232,7 @@ fn read_sides(start: Reader, style: Style) -> List<WrittenSide> {
   }
 }
 
-fn read_separator(edit reader: Reader, is_after_label: Bool) {
+pub fn read_separator(edit reader: Reader, is_after_label: Bool) {
   claim every at in old reader.at..reader.at { is_punctuation(reader.tokens[at]) }
 
   if reader.eat(:times) or reader.eat(:conjunction) { return }
@@ -256,7 +256,7 @@ fn is_dash(reader: Reader) -> Bool {
 }
 
 // Returns the side, and whether its label came after its number.
-fn read_side(edit reader: Reader, style: Style) -> (WrittenSide, Bool) {
+pub fn read_side(edit reader: Reader, style: Style) -> (WrittenSide, Bool) {
   claim identical(reader.tokens, old reader.tokens)
   claim if succeeds { old reader.at < reader.at <= reader.tokens.size }
 

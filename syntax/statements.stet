@@ -1,6 +1,8 @@
 // Cuts a size that's stated twice into its two statements, and reads each as if it stood alone.
 
-import ../errors { Error }
+part side_by_side
+
+import ../errors { Error, Problem }
 import ../readings { Axis, DecimalMark }
 import ./captions
 import ./dividers { Divided, is_number }
@@ -8,13 +10,19 @@ import ./grammar { read_phrases }
 import ./marks
 import ./phrases { Phrase, Restatement, Style }
 import ./reader { Reader }
-import ./tokens { Token, tidy, tidy_gaps }
+import ./tokens { Token, refuse_milliliters, tidy, tidy_gaps }
 
 // A statement's tidied tokens, and where one that's missing from its end is reported.
 data Statement { tokens: List<Token>, end: Size }
 
-// `labels_after` are those that follow a second length's brackets, as in `80 cm (31.5") wide`.
-data Split { first: Statement, second: Statement, labels_after: List<Label> = [] }
+data Split {
+  first: Statement,
+  second: Statement,
+  // The labels that follow a second length's brackets, as in `80 cm (31.5") wide`.
+  labels_after: List<Label> = [],
+  // This is known if each side has its second length beside it.
+  side_count: Size? = none,
+}
 
 data Label { axis: Axis, offset: Size }
 
@@ -24,6 +32,20 @@ pub fn read_restatements(
   default: DecimalMark?,
 ) -> (List<Restatement>, List<Error>) {
   var found = List<Restatement>(), errors = List<Error>()
+  splits = split_side_by_side(divided, default) catch error {
+    errors.push(error)
+    []
+  }
+
+  for split in splits {
+    restatement = read_split(split, divided, default) catch error {
+      errors.push(error)
+      continue
+    }
+
+    found.push(restatement)
+  }
+
   for divider in whole_dividers(divided) {
     restatement = read_split(split_whole(divided, divider), divided, default) catch error {
       errors.push(as_third_statement(error, divided, divider))
@@ -125,8 +147,8 @@ fn find_close(tokens: [Token]) -> Size? {
 }
 
 fn read_split(split: Split, divided: Divided, default: DecimalMark?) -> Restatement {
-  firsts = read_statement(split.first, divided, default)
-  seconds = read_statement(split.second, divided, default)
+  firsts = read_statement(split.first, split.side_count, divided, default)
+  seconds = read_statement(split.second, split.side_count, divided, default)
   Restatement { firsts, seconds: with_labels(seconds, split.labels_after) }
 }
 
@@ -154,6 +176,20 @@ fn with_labels(take phrases: List<Phrase>, labels: [Label]) -> List<Phrase> {
   kept
 }
 
-fn read_statement(statement: Statement, divided: Divided, default: DecimalMark?) -> List<Phrase> {
-  read_phrases(marks.try_marks(statement.tokens, divided.tokens, default), statement.end)
+fn read_statement(
+  statement: Statement,
+  side_count: Size?,
+  divided: Divided,
+  default: DecimalMark?,
+) -> List<Phrase> {
+  phrases = read_phrases(marks.try_marks(statement.tokens, divided.tokens, default), statement.end)
+  count = side_count else return phrases
+
+  // The `2 m, 30 cm` before a second length can only be one side.
+  kept = phrases.filter(phrase => phrase.sides.size == count)
+  if kept.is_empty() {
+    fail Error { problem: :unpaired_side, offset: statement.end }
+  }
+
+  kept
 }

@@ -97,7 +97,7 @@ pub fn tidy_gaps(tokens: [Token], text: Str) -> List<Token> {
 }
 
 // `500 mL` is a volume, unless the writer joins other labels to units too, as in `2mL x 50cmW`.
-fn refuse_milliliters(tokens: [Token]) {
+pub fn refuse_milliliters(tokens: [Token]) {
   var joined = 0, milliliters: Size? = none
   for index, token in tokens {
     if token.kind is not (:label(_) | :adjective(_)) { continue }
@@ -145,8 +145,8 @@ fn without_brackets(tokens: [Token]) -> List<Token> {
   kept
 }
 
-// After a unit, a new line is as doubtful as a comma. After a plain number, it neither starts
-// another side nor joins a fraction to it.
+// After a unit or a second length, a new line counts as a comma. After a plain number, it neither
+// starts another side nor joins a fraction to it.
 fn with_line_breaks(tokens: [Token], text: Str) -> List<Token> {
   claim if succeeds {
     every token in result { token.kind is :comma or tokens.has(token) }
@@ -159,7 +159,7 @@ fn with_line_breaks(tokens: [Token], text: Str) -> List<Token> {
         and token.gap_after(previous, text).chars.any(is_line_break) {
       start = token.start
       if previous.kind is :number(_) { fail Error { problem: :expected_separator, offset: start } }
-      if previous.kind is :unit(_) { kept.push(Token { kind: :comma, start, text: "" }) }
+      if previous.kind is :unit(_) | :close { kept.push(Token { kind: :comma, start, text: "" }) }
     }
 
     kept.push(token)

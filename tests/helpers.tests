@@ -1,4 +1,4 @@
-import sizes { Settings }
+import sizes { Problem, Settings }
 
 pub const in_cm = Settings { unit: :centimeter }
 
@@ -10,4 +10,16 @@ pub fn read(text: Str, settings: Settings = Settings {}) -> Text {
 pub fn only(text: Str, settings: Settings = Settings {}) -> sizes.Reading {
   :one(reading) = sizes.parse(text, settings) else panic("the text has several readings")
   reading
+}
+
+// Returns the text's one reading, which mustn't assume anything.
+pub fn plain(text: Str) -> Text {
+  reading = only(text, in_cm)
+  expect reading.assumptions().is_empty()
+  "{reading}"
+}
+
+pub fn refusal(text: Str) -> (Problem, Size)? {
+  _ = sizes.parse(text, in_cm) catch error { return (error.problem, error.offset) }
+  none
 }

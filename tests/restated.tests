@@ -1,19 +1,7 @@
 // A size that's stated in two systems.
 
 import sizes { Error, Fraction, Length, Problem, SecondLength, Settings }
-import ./helpers { in_cm, only, read }
-
-// Returns the text's one reading, which mustn't assume anything.
-fn plain(text: Str) -> Text {
-  reading = only(text, in_cm)
-  expect reading.assumptions().is_empty()
-  "{reading}"
-}
-
-fn refusal(text: Str) -> (Problem, Size)? {
-  _ = sizes.parse(text, in_cm) catch error { return (error.problem, error.offset) }
-  none
-}
+import ./helpers { in_cm, only, plain, read, refusal }
 
 test "the second statement may follow the whole size" {
   expect plain("80x28x202 cm (31 1/2x11x79 1/2 \")")
@@ -171,6 +159,7 @@ test "a statement that would be refused alone is refused" {
 
 test "sides with slashes between them are refused as before" {
   expect refusal("W 80 cm / D 20 cm / W 3 cm") == (:repeated_axis, 22)
+  expect refusal("W 8 m / D 2 m / H 3 m / W 4 m") == (:repeated_axis, 26)
   expect refusal("W 80 cm / H 140/200") == (:doubtful_fraction, 12)
 }
 
