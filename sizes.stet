@@ -46,9 +46,12 @@ pub fn parse(text: Str, settings: Settings = Settings {}) -> Parsed fails Error 
   }
 
   tokens = tokenize(text)
-  read_once(tokens, text, settings) catch error {
-    restated.read_twice(tokens, text, settings, error)
+  parsed = read_once(tokens, text, settings) catch error {
+    return restated.read_twice(tokens, text, settings, error)
   }
+
+  restated.refuse_mislabeled(parsed, tokens, text)
+  parsed
 }
 
 // Reads the text as one statement.
