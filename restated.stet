@@ -25,7 +25,7 @@ pub fn read_twice(tokens: [Token], text: Str, settings: Settings, refusal: Error
 // one statement says more. A repeated label is a sign of two, unless it's a slip in a longer list.
 fn better_error(twice: Error, once: Error, divided: Divided) -> Error {
   is_restated = divided.has_bracket()
-    or divided.is_divider_at(once.offset)
+    or divided.divider_offsets().has(once.offset)
     or twice.problem is :different_labels | :statements_disagree
     or (once.problem == :repeated_axis
       and (divided.dividers.size == 1 or divided.has_both_systems()))

@@ -48,9 +48,7 @@ fn without_idle_brackets(tokens: [Token]) -> List<Token> {
   tokens.filter(token => token.kind is not (:open | :close) or not idle.has(token.start))
 }
 
-pub fn Divided.is_divider_at(self, offset: Size) -> Bool {
-  @dividers.any(index => @tokens[index].start == offset)
-}
+pub fn Divided.divider_offsets(self) -> List<Size> { @dividers.map(index => @tokens[index].start) }
 
 pub fn Divided.has_bracket(self) -> Bool { @dividers.any(index => @tokens[index].kind is :open) }
 

@@ -55,6 +55,7 @@ fn gather(body: Statement, caption_size: Size, spans: [Span]) -> Statement {
 
 fn read_pairs(start: Reader, style: Style) -> List<SidePair> {
   var reader = copy start, pairs = List<SidePair>()
+  var slash: (Size, Axis?)? = none  // A slash after the last pair, and that pair's first label.
   loop {
     decreases reader.tokens.size - reader.at
 
@@ -63,12 +64,18 @@ fn read_pairs(start: Reader, style: Style) -> List<SidePair> {
     first = Span { from, to: reader.at }
     if not is_at_divider(reader) {
       if pairs.is_empty() { return pairs }
+      if slash is some((offset, axis)) and (side.label is none or side.label == axis) {
+        fail Error { problem: :third_statement, offset }
+      }
+
       fail Error { problem: :unpaired_side, offset: side.offset }
     }
 
     (second, label_after, ends_in_label) = read_second(edit reader, side.label, style)
     pairs.push(SidePair { first, second, label_after })
     if reader.peek() is none { return pairs }
+    if reader.peek() == :open { fail reader.error(:third_statement) }
+    slash = if reader.peek() == :slash { (reader.offset(), side.label) } else { none }
     problem: Problem = if is_at_divider(reader) { :third_statement } else { :expected_separator }
     grammar.read_separator(edit reader, first_ends_in_label or ends_in_label) catch error {
       fail Error { ..error, problem }

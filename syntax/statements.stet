@@ -52,7 +52,12 @@ pub fn read_restatements(
       continue
     }
 
-    found.push(restatement)
+    if (find_restated(restatement.firsts, divided) else find_restated(restatement.seconds, divided))
+        is some(offset) {
+      errors.push(Error { problem: :third_statement, offset })
+    } else {
+      found.push(restatement)
+    }
   }
 
   (found, errors)
@@ -72,8 +77,22 @@ fn whole_dividers(divided: Divided) -> List<Size> {
 
 // A statement that can't be read past another divider has one more statement in it.
 fn as_third_statement(error: Error, divided: Divided, divider: Size) -> Error {
-  is_other = error.offset != divided.tokens[divider].start and divided.is_divider_at(error.offset)
+  is_other =
+    error.offset != divided.tokens[divider].start and divided.divider_offsets().has(error.offset)
   if is_other { Error { ..error, problem: :third_statement } } else { error }
+}
+
+// Returns the offset of a slash that's between two of a statement's sides with the same label, as
+// in `W 30 cm / W 300 mm`. Such a statement is two.
+fn find_restated(phrases: [Phrase], divided: Divided) -> Size? {
+  sides = (try phrases.first()).sides
+  for index in 1..sides.size {
+    (before, side) = (sides[index - 1], sides[index])
+    if side.label is none or side.label != before.label { continue }
+    return divided.divider_offsets().first_where(offset => before.offset < offset < side.offset)
+  }
+
+  none
 }
 
 fn split_whole(divided: Divided, divider: Size) -> Split {

@@ -137,6 +137,8 @@ test "two statements that don't make a pair are refused" {
     ("12 in / 30 cm / 300 mm", :third_statement, 14),
     ("12 in (30 cm / 300 mm)", :third_statement, 13),
     ("12 in (30 cm (300 mm))", :third_statement, 13),
+    ("W 12 in / W 30 cm / W 300 mm", :third_statement, 18),
+    ("12 in W / 30 cm W (300 mm)", :third_statement, 18),
     ("8 x 10 in (20 x 25 cm) (200 x 250 mm)", :third_statement, 23),
   ] {
     expect refusal(text) == (problem, offset)
