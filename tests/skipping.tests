@@ -106,18 +106,26 @@ fn may_be_prompt(words: [Text], at: Size) -> Bool {
   (is_outside and has_caption) or (follows_label and words.get(at + 1) is some(":" | "-"))
 }
 
+// Each statement may have a caption of its own.
+fn may_be_statements_prompt(words: [Text], at: Size) -> Bool {
+  from = words[..at].find_last_where(word => word is "(" | "/") else 0
+  to = at + (words[at..].find_where(word => word is "(" | "/" | ")") else words.size - at)
+  may_be_prompt(words[from..to], at - from)
+}
+
 fn readings_of(words: [Text]) -> List<Reading> {
   parsed = sizes.parse(words.join(" "), Settings { unit: :yard }) catch _ { return [] }
   parsed.readings()
 }
 
 // Returns the words that could be replaced and leave some reading as it was.
-fn idle_words(words: [Text]) -> List<Text> {
+fn idle_words(words: [Text], is_restated: Bool = false) -> List<Text> {
   before = readings_of(words).map(reading => "{reading}")
   var idle = List<Text>()
   if before.is_empty() { return idle }
   for at, word in words {
     if is_unit(word) and may_be_prompt(words, at) { continue }
+    if is_unit(word) and is_restated and may_be_statements_prompt(words, at) { continue }
     var changed = copy words
     changed[at] = stand_in(word) else continue
     if readings_of(changed).any(reading => before.has("{reading}")) {
@@ -227,4 +235,23 @@ test "a mark that can't open a quotation is a unit" {
 test "the period of Dims. isn't a decimal point" {
   expect read("Dims.30 x 40 cm") fails Error { problem: :malformed_number, offset: 4 }
   expect read("Dims. 30 x 40 cm") == "30 cm x 40 cm"
+}
+
+const restated_samples: List<Text> = [
+  "6 ft ( 2 m )",
+  "6 ft / 2 m W",
+  "6 x 6 ft ( 2 x 2 m ) W x H",
+  "W 6 ft ( 2 m ) H 6 ft / 2 m",
+  "2 m ( 6 ft ) in W , 2 m ( 6 ft ) tall",
+]
+
+test "every number, unit and label of a size that's stated twice has an effect too" {
+  set_time_limit(120s)
+  sample = words_of(each(restated_samples))
+  expect not readings_of(sample).is_empty()
+  for once in with_insertions(sample) {
+    for words in [sample, once] + with_insertions(once) {
+      expect idle_words(words, is_restated: true) == []
+    }
+  }
 }
