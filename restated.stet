@@ -2,6 +2,7 @@
 
 import ./errors { Error, most_telling }
 import ./exact/steps { are_within_two_percent }
+import ./meaning/pair_rules
 import ./meaning/pairing
 import ./readings { Parsed }
 import ./settings { Settings }
@@ -11,6 +12,16 @@ import ./syntax/tokens { Token }
 
 // `refusal` is why the text can't be one statement. That stands unless it looks like two.
 pub fn read_twice(tokens: [Token], text: Str, settings: Settings, refusal: Error) -> Parsed {
+  claim if succeeds and result is :ambiguous(several) { several.size >= 2 }
+  claim if succeeds {
+    every reading in result.readings() { pair_rules.is_harmless(reading, settings) }
+  }
+
+  claim if succeeds {
+    (made, _) = statements.read_restatements(Divided(tokens, text), settings.decimal_mark)
+    result == pairing.interpret(made, settings)
+  }
+
   if not tokens.any(token => token.kind is :open | :slash) { fail refusal }
   divided = Divided(tokens, text)
   (found, errors) = statements.read_restatements(divided, settings.decimal_mark)
@@ -35,6 +46,8 @@ fn better_error(twice: Error, once: Error, divided: Divided) -> Error {
 // `W 80 cm / H 31.5 in` can be read as two sides, but it's one that's restated with the wrong
 // label. Steps are left out of it, since by those even the sides of `L 2 m / W 5 ft` would agree.
 pub fn refuse_mislabeled(parsed: Parsed, tokens: [Token], text: Str) {
+  claim if fails { pair_rules.is_one_length_twice(parsed) }
+
   :one(reading) = parsed else return
   [first, second] = reading.sides else return
   is_same_length = first.unit.is_metric != second.unit.is_metric

@@ -10,6 +10,7 @@ import ./exact/fraction
 import ./exact/length
 import ./meaning/choices
 import ./meaning/overrides { with_overrides }
+import ./meaning/pair_rules
 import ./meaning/rules
 import ./readings
 import ./restated
@@ -39,6 +40,24 @@ pub type Problem = errors.Problem
 pub fn parse(text: Str, settings: Settings = Settings {}) -> Parsed fails Error {
   claim terminates
   claim if succeeds and result is :ambiguous(several) { several.size >= 2 }
+  claim if succeeds {
+    every reading in result.readings() {
+      pair_rules.is_harmless(reading, settings)
+        or (rules.is_harmless(reading, settings)
+          and rules.is_true_to(reading, tidy(tokenize(text), text), settings))
+    }
+  }
+
+  // A text that can be one statement is read as one, unless it's like `W 80 cm / H 31.5 in`.
+  claim if text.size <= settings.max_bytes and tokenize(text) returns tokens {
+    if read_once(tokens, text, settings) returns once {
+      if succeeds { result == once } else { pair_rules.is_one_length_twice(once) }
+    } else if succeeds {
+      every reading in result.readings() { pair_rules.is_harmless(reading, settings) }
+    }
+  } else {
+    fails
+  }
 
   limit = settings.max_bytes
   if text.size > limit {

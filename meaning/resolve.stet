@@ -106,6 +106,7 @@ fn resolve(phrase: Phrase, settings: Settings, habit: Habit) -> Reading {
     invariant sides.size == index
     invariant every at in 0..index {
       sides[at].axis == axes[at]
+        and sides[at].second is none
         and rules.has_right_length(sides[at], phrase.sides[at], phrase, settings)
         and rules.shares_nearest(sides[at], at, phrase)
         and (phrase.sides[at].measure is :stated(_) | :pair(_)

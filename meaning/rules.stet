@@ -21,7 +21,8 @@ pub spec fn is_faithful(reading: Reading, phrase: Phrase, settings: Settings) ->
       settings.axes,
     )
     and every index, written in phrase.sides {
-      has_right_length(reading.sides[index], written, phrase, settings)
+      reading.sides[index].second is none
+        and has_right_length(reading.sides[index], written, phrase, settings)
         and shares_nearest(reading.sides[index], index, phrase)
         and has_right_axis(reading.sides[index], written, settings)
         and reports_mark(reading.sides[index], written)
@@ -228,7 +229,8 @@ pub spec fn is_harmless(reading: Reading, settings: Settings) -> Bool {
     and has_no_repeat(reading.sides.map(side => side.axis))
     and every side in reading.sides {
       // A unit is never assumed in silence.
-      (side.unit_source == :assumed)
+      side.second is none
+        and (side.unit_source == :assumed)
           == (side.assumptions.has(:unit(side.unit)) or side.assumptions.has(:feet_dash_inches))
         and every assumption in side.assumptions {
           // What's reported is what the settings say, and what the side got.

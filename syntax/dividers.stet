@@ -4,7 +4,12 @@ import ./tokens { Token }
 
 // The tokens aren't tidied yet, but have lost the brackets that set no numbers apart. Each divider
 // is an index of one.
-pub data Divided { text: Str, tokens: List<Token>, dividers: List<Size> }
+pub type Divided {
+  pub readonly text: Str,
+  pub readonly tokens: List<Token>,
+  pub readonly dividers: List<Size>,
+}
+  claim every index in @dividers { index < @tokens.size }
 
 pub fn Divided.new(written: [Token], text: Str) -> Divided {
   tokens = without_idle_brackets(written)

@@ -12,6 +12,13 @@ pub data Phrase { sides: List<WrittenSide>, caption_unit: Unit?, is_prompted: Bo
 // The phrases that each statement may be, in a size that's stated twice.
 pub data Restatement { firsts: List<Phrase>, seconds: List<Phrase> }
 
+pub spec fn Restatement.has_sides(self) -> Bool {
+  @firsts.size > 0
+    and @seconds.size > 0
+    and (every phrase in @firsts { phrase.sides.size > 0 })
+    and every phrase in @seconds { phrase.sides.size > 0 }
+}
+
 pub data WrittenSide {
   measure: Measure,
   // That of its last number, which is in its smallest unit.

@@ -31,6 +31,8 @@ pub fn read_restatements(
   divided: Divided,
   default: DecimalMark?,
 ) -> (List<Restatement>, List<Error>) {
+  claim every restatement in result.0 { restatement.has_sides() }
+
   var found = List<Restatement>(), errors = List<Error>()
   splits = split_side_by_side(divided, default) catch error {
     errors.push(error)
@@ -77,6 +79,8 @@ fn whole_dividers(divided: Divided) -> List<Size> {
 
 // A statement that can't be read past another divider has one more statement in it.
 fn as_third_statement(error: Error, divided: Divided, divider: Size) -> Error {
+  proved require divider < divided.tokens.size
+
   is_other =
     error.offset != divided.tokens[divider].start and divided.divider_offsets().has(error.offset)
   if is_other { Error { ..error, problem: :third_statement } } else { error }
@@ -96,6 +100,8 @@ fn find_restated(phrases: [Phrase], divided: Divided) -> Size? {
 }
 
 fn split_whole(divided: Divided, divider: Size) -> Split {
+  proved require divider < divided.tokens.size
+
   Divided { text, tokens, .. } = divided
   start = tokens[divider].start
   first = Statement { tokens: tidy(tokens[..divider], text), end: start }
@@ -166,6 +172,8 @@ fn find_close(tokens: [Token]) -> Size? {
 }
 
 fn read_split(split: Split, divided: Divided, default: DecimalMark?) -> Restatement {
+  claim if succeeds { result.has_sides() }
+
   firsts = read_statement(split.first, split.side_count, divided, default)
   seconds = read_statement(split.second, split.side_count, divided, default)
   Restatement { firsts, seconds: with_labels(seconds, split.labels_after) }
@@ -173,9 +181,14 @@ fn read_split(split: Split, divided: Divided, default: DecimalMark?) -> Restatem
 
 // Gives each label to the side before it. A phrase in which that side has another isn't what was
 // meant.
-fn with_labels(take phrases: List<Phrase>, labels: [Label]) -> List<Phrase> {
+fn with_labels(phrases: [Phrase], labels: [Label]) -> List<Phrase> {
+  proved require phrases.size > 0 and every phrase in phrases { phrase.sides.size > 0 }
+  claim if succeeds {
+    result.size > 0 and every phrase in result { phrase.sides.size > 0 }
+  }
+
   var kept = List<Phrase>(), clash: Size? = none
-  for phrase in take phrases {
+  for phrase in phrases {
     var labeled = phrase, fits = true
     for label in labels {
       index = labeled.sides.partition_point(side => side.offset < label.offset) - 1
@@ -201,6 +214,10 @@ fn read_statement(
   divided: Divided,
   default: DecimalMark?,
 ) -> List<Phrase> {
+  claim if succeeds {
+    result.size > 0 and every phrase in result { phrase.sides.size > 0 }
+  }
+
   phrases = read_phrases(marks.try_marks(statement.tokens, divided.tokens, default), statement.end)
   count = side_count else return phrases
 
