@@ -13,6 +13,7 @@
 1. Nothing is rounded. Three thirds of an inch are one inch, and one inch is 25.4 mm.
 2. A unit that I wrote on a side is the one it gets, whatever the other sides or the defaults say.
 3. A unit that I wrote once goes to the sides that lack one. The default is only for text with none.
+   A size that's stated twice has two statements, and neither shares a unit with the other.
 4. A side that I labeled keeps its label, and no two sides get the same axis.
 5. I'm told of everything that was taken from the defaults, and of nothing that wasn't.
 6. If my text has two sensible readings, I get both, and neither is passed off as the only one.
@@ -68,8 +69,8 @@
 - A fraction after a unit isn't part of a mixed number. So `2 m 140/200`, `2 cm 11/16` and
   `2 cm and 11/16` are refused, though `2 11/16 cm` is read.
 - The fraction in a mixed number can't be more than 1. A side may be zero.
-- A label between two numbers goes with the one that it touches, or with the next if a colon follows.
-  A dash settles nothing, so `120 x 60 H-75 cm` has two readings.
+- A label between two numbers goes with the one that it touches, or with the next if a colon
+  follows. A dash settles nothing, so `120 x 60 H-75 cm` has two readings.
 - D is depth, and T isn't a label. `4Dm` is refused, since it may be 4 dm or 4 m deep, but `4DM`
   is 4 dm.
 - "in" straight after a number is the inch, even in `30 in width` and `30 in in width`, unless it's
@@ -98,4 +99,5 @@
 - A side reports an assumption once, whichever of its lengths needed it. So `188 cm (6-2)` reports
   the hyphen, though its unit source is `:written`.
 - If a refused text's slashes may all be between labeled sides, it keeps the reason that it has as
-  one statement, unless it repeats a label or its halves pair up.
+  one statement, unless its halves pair up in two systems, or it repeats a label and has only one
+  slash or both systems.

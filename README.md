@@ -1,7 +1,8 @@
 # sizes
 Reads sizes as people type them, such as `5 ft 3 1/2 in` and `30 x 40 x 2.5 cm`, into exact lengths.
 It works out omitted units and which number is which side, and reports all that it took from your
-defaults. If a text has two sensible readings, you get both.
+defaults. If a text has two sensible readings, you get both. If it states its size in two systems,
+as in `8x10" / 20x25cm`, the two are checked against each other.
 
 Add it to a Stet program with `stet add PATH_TO_THIS_FOLDER local/sizes`.
 
@@ -37,11 +38,39 @@ demo/main.stet is a longer example. Build it with `stet build demo/main.stet -o 
 | Sides | `30 x 40 cm`, `30cm×40`, `8 by 10 in`, `30, 40, 50 cm` |
 | Labels | `W30 x H40 cm`, `24"W x 36"H`, `Depth: 5 cm`, `6 ft tall`, `Ø30 cm` |
 | Captions | `Size (cm): 30 x 40`, `30 x 40 x 50 cm (L x W x H)` |
+| Two systems | `30 x 40 cm (12 x 16 in)`, `8x10" / 20x25cm`, `W 80 cm (31.5") x H 202 cm (79.5")`, `W 80cm/31.5" x H 202cm/79.5"` |
 | Two readings | `1-1/2` with a default unit, `30 cm x 40 x 5 mm`, `30 x 6'8"`, `120 x 60 H 75 cm`, `1m5`, `5 ft, 3`, `8 ft, 4 in dia`, `Size (cm): 12 x 16 in` |
 
 Anything else fails with an `Error`, which has a `problem` and a byte `offset`, and prints as a
 message. That includes ranges, negative numbers, numbers in words, other words or quotes around the
 size, and a unit that no side takes, as in `30 x cm 40 in`. NOTES.md has the finer rules.
+
+### A size that's stated twice
+The second statement comes in brackets, or after a slash that follows a unit or a label. It follows
+the whole size, or each side has its second length beside it. One statement has to be all metric,
+and the other all in inches, feet or yards.
+- **Units.** Each statement is read as if it stood alone with no default unit, so
+  `30 x 40 (12 x 16 in)` is refused. A caption's unit is the first's:
+  `Size (cm): 30 x 40 (12 x 16 in)`.
+- **Axes.** The sides pair up in order. A label or a legend in either statement, or before or after
+  both, labels the pair, as in `80 cm (31.5") wide`. Two different labels on one pair are refused.
+- **Agreement.** Two lengths agree if they differ by at most half of their two steps added together,
+  or by at most 2% of the larger. A step is one in the last place written, so 1 cm for `80 cm` and
+  0.01 m for `4.50m`. A fraction's is an eighth of its unit, or one over its bottom number if that's
+  less. If two lengths disagree, the error is `:statements_disagree`, at the second of them.
+- **Doubts.** Each pairing of readings that agrees is a reading, so `1m5 (59")` is only 1.5 m, and
+  `1 m (3 ft 1/2)` has two. If no number shows the decimal mark, both are tried, and your default is
+  only used if both give a reading.
+
+The check has limits:
+- A nominal size is refused, as in `8 in (184 mm)`.
+- A small typo can pass as rounding, as in `81 cm (31.5 in)`. With coarse steps a large one can, as
+  in `1 m (20 in)`.
+- A slash between two numbers is a fraction bar, so `6'2/188 cm` is refused. Write `6'2"/188 cm`.
+- A slash next to a label can also be between two sides. If the text can be read that way, it is,
+  and nothing is checked, so `80 cm W / 31.5 in` has two sides. Brackets have no such doubt. The one
+  exception is a text like `W 80 cm / H 31.5 in`, whose two labeled sides are in different systems
+  and at most 2% apart. That's refused.
 
 ### Where the text can't settle it
 These rules are simple, so each lets some misreadings through, or refuses some real sizes.
@@ -60,7 +89,7 @@ These rules are simple, so each lets some misreadings through, or refuses some r
 ## Settings
 | Field | Default | What it does |
 |-|-|-|
-| `unit` | none | The unit for a text that has none. Without it, such a text is refused. |
+| `unit` | none | The unit for a text that has none. Without it, such a text is refused. It's never used for a size that's stated twice. |
 | `axes` | `[]` | The axes for sides with no label, in order. Without them, those sides' axes are none. |
 | `feet_dash_inches` | true | Reads `6-2` as 6 ft 2 in. Turn it off to refuse that, and to give `1-1/2` one reading. |
 | `decimal_mark` | `:point` | Settles `1,200` and `1.125` if no other number in the text does. With none, you get both readings. |
@@ -70,7 +99,9 @@ These rules are simple, so each lets some misreadings through, or refuses some r
 - `parse` returns `:one(reading)` or `:ambiguous(readings)`. `readings()` lists them in either case.
 - A `Reading` has its `sides` in the order written, `along(axis)` and `assumptions()`.
 - A `Side` has a `length`, an `axis` if it's known, its `assumptions`, the `unit` that it was read
-  in, and a `unit_source`, which is `:written`, `:shared` or `:assumed`.
+  in, and a `unit_source`, which is `:written`, `:shared` or `:assumed`. If the size is stated
+  twice, the length, unit and source are the first statement's, and `second` has the other `length`
+  and its `unit`. The side then prints as `width 80 cm (31 1/2 in)`. Otherwise `second` is none.
 - A `Length` has `==`, `compare`, `add`, `text_in(unit)` and `amount_in(unit)`, which returns a
   `Fraction`. Make one with `Length(Fraction(1, 3), :inch)`.
 - A `Fraction` has a `numerator` and a `denominator` of any size, `add`, `mul`, `compare`,
@@ -82,12 +113,18 @@ These are proved for any input:
   of any unit are one.
 - No reading has two sides with the same axis, or uses the default unit beside a written one.
 - A side whose unit was assumed reports that, and each assumption is what your settings say.
-- `:ambiguous` has at least two readings, and no two of them have the same lengths and axes.
+- `:ambiguous` has at least two readings, and no two of them have the same lengths, second lengths
+  and axes.
+- Either every side of a reading has a second length or none has. If they have, the first lengths
+  are all in one system and the second in the other, and the default unit isn't used. The two
+  lengths of a side are at most 2% apart, or half of their two units added together.
+- A text that can be read as one statement is, unless its only reading is two sides in different
+  systems that are at most 2% apart. Which of those are refused is only tested.
 - Parsing always ends, and no index or sum goes out of range. That the parser never steps past its
   last word, and that the words' places in the text are in order, is checked as it runs.
 
 A text is first split into numbers, units, labels and punctuation, which drops brackets and the
-preposition "in". From there to what `parse` returns, these are proved:
+preposition "in". From there on, these are proved of reading it as one statement:
 - Each label is the axis of a side in every reading, and any other axis is reported as assumed.
 - If there's a unit anywhere, the default unit isn't used. If there's none, each side reports where
   its unit came from.
@@ -100,8 +137,9 @@ preposition "in". From there to what `parse` returns, these are proved:
   would cut every `5 ft, 3 in` in two, and none of those inches is a thickness or a diameter. What
   each of those ways makes of a text is only tested, as is the order of the readings.
 
-Once those pieces have been grouped into sides, these are proved:
-- A side keeps the length and the label that it states, whatever the other sides or the settings say.
+Once those pieces have been grouped into the sides of one statement, these are proved:
+- A side keeps the length and the label that it states, whatever the other sides or the settings
+  say.
 - A plain number gets the caption's unit, or else the largest or smallest unit of the nearest side
   that has one, on either hand, or else the default. Each of those choices gives a reading.
 - The exception is that a form's caption is also read as if it had no unit, when a side has its own.
@@ -115,6 +153,20 @@ Once those pieces have been grouped into sides, these are proved:
   `140/200 cm`, which is always refused if its unit can only be metric. Finding those fractions, and
   refusing the ones over 1, is only tested.
 
+Once a size that's stated twice has been cut into its statements, and each grouped into sides, these
+are proved:
+- In every reading, the two lengths of each side agree by the rule above. Finding the last place
+  that a length is written to is only tested.
+- Each of the two is the length that its own statement gives, in a unit that's written in that
+  statement or its caption. A `6-2` is feet and inches, and is reported exactly where it's read so.
+- A label on either length is the side's axis. Any other axis is one of your defaults, and is
+  reported. Their order is only tested.
+- A pairing gives a reading exactly when it has one decimal mark, one system each, equal numbers of
+  sides, labels that fit and lengths that agree. It's only left out for another that says the same,
+  or because it has the mark that isn't your default.
+- The default mark is used and reported only if pairings with both marks agree. Which marks are
+  tried is only tested, and so is that each statement has all of the readings that it would alone.
+
 ## What's only tested
 | Job | Tests |
 |-|-|
@@ -125,4 +177,6 @@ Once those pieces have been grouped into sides, these are proved:
 | Which texts fit more than one way of reading | Combinations of the known doubts, each part after a comma, and each way to join a label to its number |
 | The order of the readings | Captions compared with the same text filled in and without its unit, and each thickness or diameter after a comma |
 | Doubtful fractions, areas, `mL` and opening quotes | Fractions in each place that gives them a unit, each unit's word with a digit on it, `mL` beside each way to label a side, and each mark before each sample |
+| Cutting a text into two statements, and giving out the labels around them | Each form with generated sizes and labels, and samples with up to two words put in |
+| Steps, and the readings of two statements and their order | Each way to write two lengths, across the edges of agreement and checked by plain arithmetic, and statements compared with themselves alone |
 | Which texts are refused, the place and the reason, and printing | Examples, and every jumble of four common pieces |

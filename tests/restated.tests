@@ -264,3 +264,10 @@ test "any other labeled sides with a slash between them are read as before" {
     expect plain(text) == expected
   }
 }
+
+test "the limits that README.md gives" {
+  expect plain("81 cm (31.5 in)") == "81 cm (31 1/2 in)"
+  expect plain("1 m (20 in)") == "1 m (20 in)"
+  expect refusal("6'2/188 cm") == (:not_a_remainder, 2)
+  expect plain("6'2\"/188 cm") == "74 in (188 cm)"
+}
