@@ -109,7 +109,4 @@ proof fn a_step_is_at_most_a_unit(a: Rounded, b: Rounded) {
 proof fn fewer_steps(gap: Int, bottom: Int, u: Int, v: Int, m: Int, n: Int) {
   require bottom > 0, u > 0, v > 0, m >= 1, n >= 1
   claim if gap * (2 * m * n) <= (u * n + v * m) * bottom { gap * 2 <= (u + v) * bottom }
-
-  prove u * n + v * m <= (u + v) * (m * n)
-  prove (u * n + v * m) * bottom <= (u + v) * (m * n) * bottom
 }

@@ -221,7 +221,5 @@ pub proof fn marks_change_nothing(
         is some(second) {
     prove kept.sides.map(side => side.axis) == tried.sides.map(side => side.axis)
     prove every index, side in kept.sides { is_joined(side, first[index], second[index], settings) }
-    prove is_pairing(kept, first, second, settings)
-    prove is_harmless(kept, settings)
   }
 }

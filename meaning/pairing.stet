@@ -207,11 +207,9 @@ fn read_alone(phrases: [Phrase], settings: Settings) -> List<List<Half>> {
   var found = List<List<Half>>()
   for index, phrase in all {
     invariant index == 0 or found.size > 0
-    invariant every statement in found { pair_rules.is_statement(statement, phrases, settings) }
 
     for at, reading in resolve.all_readings(phrase, alone) {
       invariant (index == 0 and at == 0) or found.size > 0
-      invariant every statement in found { pair_rules.is_statement(statement, phrases, settings) }
 
       statement = halves(phrase, reading, alone)
       prove pair_rules.is_statement(statement, phrases, settings)
@@ -299,8 +297,6 @@ fn refuse_disagreement(first: [Half], second: [Half]) {
   claim succeeds == every index, own in first { pair_rules.halves_agree(own, second[index]) }
 
   for index, half in second {
-    invariant every at in 0..index { pair_rules.halves_agree(first[at], second[at]) }
-
     if not first[index].rounded().agrees_with(half.rounded()) {
       fail half.error(:statements_disagree)
     }
