@@ -1,13 +1,12 @@
 # Notes
 
 ## Open questions
-- **Should `W 80 cm / H 31.5 in` be refused?** It used to be read as two sides. The ticket on two
-  systems says that every such text keeps its answer, but lists this one as refused. The listed case
-  is taken to be an exception, and as narrow a one as will do: just two sides with a slash between
-  them, each with its own label and unit, one in each system, and at most 2% apart. So
-  `W 80 cm / H 40 in` and `L 2 m / W 6 ft` are still two sides.
-- **Is `80 cm W / 31.5 in` a size that's stated twice?** It's taken not to be, since it was already
-  read as two sides, as was `30W x 40H cm / 12 x 16 in` as four. Nothing checks their halves.
+- **Is `2 m, 1 in thick` a size that's stated twice?** It used to be two sides, but nothing tells it
+  from a typo. A comma is taken to follow the ticket's rule for slashes, so it's refused because the
+  statements disagree. `L 2 m, 1 in thick` and `2 m x 1 in thick` still have two sides.
+- **Should `30 x 40 cm / 12 x 16 (W x H, in)` be read?** It is with a comma for the slash, since
+  brackets could go around all that follows the comma. With the slash it's still refused, by the
+  rule that a legend at the very end is the first statement's.
 
 ## Rules that must always hold
 1. Nothing is rounded. Three thirds of an inch are one inch, and one inch is 25.4 mm.
@@ -21,6 +20,8 @@
 8. If I state a size twice, I never get a reading in which the two disagree.
 9. Both lengths come back exactly as I wrote them. Neither is rounded, averaged or worked out from
    the other.
+10. If I put a comma, a semicolon or a new line before my second statement, I get every reading that
+    I'd get with brackets around it.
 
 ## Other rules
 - A text is taken to keep one habit throughout, so `1-1/2 x 3-1/2` has two readings and not four.
@@ -61,7 +62,8 @@
 - The cm of `cm 12 x 16 in` is no prompt, so the only reading is 12 cm x 16 in.
 - A unit before a number may repeat the number's own, as in `W (in) 5 ft 3 in`.
 - A space alone doesn't separate sides or thousands. A label between two sides does. A tab
-  is a space. A new line between two plain numbers is refused, even before a fraction.
+  is a space. In one statement, a new line between two plain numbers is refused, even before a
+  fraction.
 - A comma between digits is part of the number. `100,200,300` is refused, since it may be a list.
 - A slash between numbers is always a fraction bar. Its top number counts as written, before it's
   reduced. Its unit can only be metric if no reading has it in inches, feet or yards, so
@@ -87,6 +89,15 @@
   ambiguous text takes gigabytes to read.
 
 ### A size that's stated twice
+- If a text's slashes, or one comma, semicolon or new line, can divide it into two statements that
+  keep every rule but agreement, it's stated twice, and is never read as more sides. So
+  `80 cm W / 31.5 in` has one side, and `80 cm W / 40 in` is refused.
+- Otherwise it's one statement if it can be. So `W 80 cm / H 31.5 in` has two sides, since its
+  labels differ.
+- If more than one comma, semicolon or new line can divide a text, each gives the readings that it
+  would with brackets, with the earliest first. The default decimal mark doesn't choose among them.
+- If a comma, a semicolon or a new line divides a refused text into statements that break some rule
+  other than agreement, the text keeps the reason that it would have had without that division.
 - Each statement keeps its own habit, and both have the same decimal mark. A text whose numbers show
   both marks is tried with each, like one that shows neither.
 - A fraction's bottom number counts as written, so the step of `8/16 in` is 1/16 in. `1m5` has a
@@ -95,7 +106,8 @@
   `5 ft (152 cm) 3 in` and `80 (31.5") cm` are refused. A space alone still doesn't separate sides.
 - Side by side, one second length may be in brackets and the next after a slash.
 - A legend at the very end is the first statement's caption, unless that has a legend already. So
-  its unit is the first's, and `30 x 40 cm / 12 x 16 (W x H, in)` is refused.
+  its unit is the first's, and `30 x 40 cm / 12 x 16 (W x H, in)` is refused. After a comma, a
+  semicolon or a new line, it's also tried as the second statement's own.
 - A side reports an assumption once, whichever of its lengths needed it. So `188 cm (6-2)` reports
   the hyphen, though its unit source is `:written`.
 - If a refused text's slashes may all be between labeled sides, it keeps the reason that it has as
