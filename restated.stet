@@ -1,12 +1,11 @@
 // Reads a size that's stated twice, such as `8x10" / 20x25cm`.
 
 import ./errors { Error, most_telling }
-import ./exact/steps { are_within_two_percent }
 import ./meaning/pair_rules
 import ./meaning/pairing
 import ./readings { Parsed }
 import ./settings { Settings }
-import ./syntax/dividers { Divided, is_number }
+import ./syntax/dividers { Divided }
 import ./syntax/statements
 import ./syntax/tokens { Token }
 
@@ -41,25 +40,4 @@ fn better_error(twice: Error, once: Error, divided: Divided) -> Error {
     or (once.problem == :repeated_axis
       and (divided.dividers.size == 1 or divided.has_both_systems()))
   if is_restated { twice } else { once }
-}
-
-// `W 80 cm / H 31.5 in` can be read as two sides, but it's one that's restated with the wrong
-// label. Steps are left out of it, since by those even the sides of `L 2 m / W 5 ft` would agree.
-pub fn refuse_mislabeled(parsed: Parsed, tokens: [Token], text: Str) {
-  claim if fails { pair_rules.is_one_length_twice(parsed) }
-
-  :one(reading) = parsed else return
-  [first, second] = reading.sides else return
-  is_same_length = first.unit.is_metric != second.unit.is_metric
-    and first.unit_source == :written
-    and second.unit_source == :written
-    and are_within_two_percent(first.length, second.length)
-  if not is_same_length { return }
-  if tokens.count(token => token.kind is :label(_) | :adjective(_)) != 2 { return }
-
-  divided = Divided(tokens, text)
-  slash = divided.dividers.first() else return
-  if divided.tokens[slash..].first_where(is_number) is some(number) {
-    fail Error { problem: :different_labels, offset: number.start }
-  }
 }

@@ -48,10 +48,10 @@ pub fn parse(text: Str, settings: Settings = Settings {}) -> Parsed fails Error 
     }
   }
 
-  // A text that can be one statement is read as one, unless it's like `W 80 cm / H 31.5 in`.
+  // A text that can be one statement is read as one.
   claim if text.size <= settings.max_bytes and tokenize(text) returns tokens {
     if read_once(tokens, text, settings) returns once {
-      if succeeds { result == once } else { pair_rules.is_one_length_twice(once) }
+      succeeds and result == once
     } else if succeeds {
       every reading in result.readings() { pair_rules.is_harmless(reading, settings) }
     }
@@ -65,12 +65,9 @@ pub fn parse(text: Str, settings: Settings = Settings {}) -> Parsed fails Error 
   }
 
   tokens = tokenize(text)
-  parsed = read_once(tokens, text, settings) catch error {
-    return restated.read_twice(tokens, text, settings, error)
+  read_once(tokens, text, settings) catch error {
+    restated.read_twice(tokens, text, settings, error)
   }
-
-  restated.refuse_mislabeled(parsed, tokens, text)
-  parsed
 }
 
 // Reads the text as one statement.

@@ -52,7 +52,7 @@ fn differ_by_at_most(a: Length, b: Length, top: Nat, bottom: Nat) -> Bool {
   gap.mul(bottom).compare(limit) <= 0
 }
 
-pub fn are_within_two_percent(a: Length, b: Length) -> Bool {
+fn are_within_two_percent(a: Length, b: Length) -> Bool {
   claim result == differ_by_two_percent(a, b)
 
   (gap, larger) = gap_and_larger(a, b)
@@ -75,7 +75,7 @@ spec fn differ_by(a: Length, b: Length, top: Int, bottom: Int) -> Bool {
   (x.top() * y.bottom() - y.top() * x.bottom()).abs() * bottom <= top * x.bottom() * y.bottom()
 }
 
-pub spec fn differ_by_two_percent(a: Length, b: Length) -> Bool {
+spec fn differ_by_two_percent(a: Length, b: Length) -> Bool {
   differ_by(a, b, 2 * a.micrometers.top(), 100 * a.micrometers.bottom())
     or differ_by(a, b, 2 * b.micrometers.top(), 100 * b.micrometers.bottom())
 }

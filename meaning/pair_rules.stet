@@ -1,8 +1,8 @@
 // What a reading owes to the two statements that it was made from. These are only used in claims.
 
 import ../exact/fraction { Fraction }
-import ../exact/steps { Rounded, are_near, differ_by_two_percent, may_be_same }
-import ../readings { Assumption, Axis, DecimalMark, Parsed, Reading, Side }
+import ../exact/steps { Rounded, are_near, may_be_same }
+import ../readings { Assumption, Axis, DecimalMark, Reading, Side }
 import ../settings { Settings }
 import ../syntax/phrases { Phrase }
 import ./axes { has_no_repeat }
@@ -191,14 +191,6 @@ pub spec fn is_harmless(reading: Reading, settings: Settings) -> Bool {
           }
         }
     }
-}
-
-// Says that the only reading has two sides, one in each system, which are at most 2% apart.
-pub spec fn is_one_length_twice(parsed: Parsed) -> Bool {
-  parsed is :one(reading)
-    and reading.sides is [first, second]
-    and first.unit.is_metric != second.unit.is_metric
-    and differ_by_two_percent(first.length, second.length)
 }
 
 // A pairing is still one when its marks have been settled, and then it's harmless.

@@ -246,13 +246,10 @@ test "an in after the brackets is a preposition or is refused, and is never a le
   expect refusal(each("12 in (30 cm) (in) W", "12 in (30 cm) in. W")) == (:misplaced_bracket, 6)
 }
 
-test "one length in two systems isn't read as two sides for the sake of its labels" {
-  expect refusal("W 80 cm / H 31.5 in") == (:different_labels, 12)
-  expect refusal("12 in wide / 30 cm high") == (:different_labels, 13)
-}
-
-test "any other labeled sides with a slash between them are read as before" {
+test "labeled sides with a slash between them are one statement if they don't pair up" {
   for (text, expected) in [
+    ("W 80 cm / H 31.5 in", "width 80 cm x height 31 1/2 in"),
+    ("12 in wide / 30 cm high", "width 12 in x height 30 cm"),
     ("W 80 cm / H 40 in", "width 80 cm x height 40 in"),
     ("L 2 m / W 6 ft", "length 2 m x width 6 ft"),
     ("W 80 cm / H 80 cm", "width 80 cm x height 80 cm"),
