@@ -16,19 +16,46 @@ pub fn read_twice(tokens: [Token], text: Str, settings: Settings, refusal: Error
     every reading in result.readings() { pair_rules.is_harmless(reading, settings) }
   }
 
-  claim if succeeds {
-    (made, _) = statements.read_restatements(Divided(tokens, text), settings.decimal_mark)
-    result == pairing.interpret(made, settings)
+  if not may_be_restated(tokens) and not tokens.any(token => token.kind is :open | :slash) {
+    fail refusal
   }
 
-  if not tokens.any(token => token.kind is :open | :slash) { fail refusal }
   divided = Divided(tokens, text)
-  (found, errors) = statements.read_restatements(divided, settings.decimal_mark)
-  if found.is_empty() and errors.is_empty() { fail refusal }
-  if found.is_empty() { fail better_error(most_telling(errors), refusal, divided) }
-  pairing.interpret(found, settings) catch error {
-    fail better_error(most_telling([error] + errors), refusal, divided)
+  twice = read_cuts(divided, settings) catch error { fail better_error(error, refusal, divided) }
+  twice else fail refusal
+}
+
+// `once` is what the text says as one statement. That stands unless it can be cut into two that
+// keep every rule but agreement.
+pub fn prefer_twice(tokens: [Token], text: Str, settings: Settings, take once: Parsed) -> Parsed {
+  if not may_be_restated(tokens) { return once }
+  twice = read_cuts(Divided(tokens, text), settings) catch error {
+    if error.problem == :statements_disagree { fail error }
+    none
   }
+
+  twice else once
+}
+
+// This spares most texts the search. A statement such as `6-2` is in feet and inches with no unit.
+fn may_be_restated(tokens: [Token]) -> Bool {
+  tokens.any(token => token.kind is :unit(unit) and unit.is_metric)
+    and tokens.any(
+      token => token.kind is :hyphen or (token.kind is :unit(unit) and not unit.is_metric)
+    )
+}
+
+// Returns none if there's nowhere to cut the text.
+fn read_cuts(divided: Divided, settings: Settings) -> Parsed? {
+  claim if succeeds and result is some(twice) {
+    (made, _) = statements.read_restatements(divided, settings.decimal_mark)
+    twice == pairing.interpret(made, settings)
+  }
+
+  (found, errors) = statements.read_restatements(divided, settings.decimal_mark)
+  if found.is_empty() and errors.is_empty() { return none }
+  if found.is_empty() { fail most_telling(errors) }
+  pairing.interpret(found, settings) catch error { fail most_telling([error] + errors) }
 }
 
 // A slash may only be between two labeled sides, as in `W 80 cm / H 6-8 cm`, and then the error of

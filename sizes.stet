@@ -48,10 +48,15 @@ pub fn parse(text: Str, settings: Settings = Settings {}) -> Parsed fails Error 
     }
   }
 
-  // A text that can be one statement is read as one.
+  // A text that can be one statement is read as one, unless it can be two.
   claim if text.size <= settings.max_bytes and tokenize(text) returns tokens {
-    if read_once(tokens, text, settings) returns once {
-      succeeds and result == once
+    if read_once(tokens, text, settings) returns single {
+      if succeeds {
+        result == single
+          or every reading in result.readings() { pair_rules.is_harmless(reading, settings) }
+      } else {
+        fails Error { problem: :statements_disagree, .. }
+      }
     } else if succeeds {
       every reading in result.readings() { pair_rules.is_harmless(reading, settings) }
     }
@@ -65,9 +70,11 @@ pub fn parse(text: Str, settings: Settings = Settings {}) -> Parsed fails Error 
   }
 
   tokens = tokenize(text)
-  read_once(tokens, text, settings) catch error {
-    restated.read_twice(tokens, text, settings, error)
+  once = read_once(tokens, text, settings) catch error {
+    return restated.read_twice(tokens, text, settings, error)
   }
+
+  restated.prefer_twice(tokens, text, settings, once)
 }
 
 // Reads the text as one statement.

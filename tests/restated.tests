@@ -40,7 +40,6 @@ test "a size that's stated once has no second length" {
     ("12 in x 30 cm", "12 in x 30 cm"),
     ("(8 x 10 in)", "8 in x 10 in"),
     ("15/16 in", "15/16 in"),
-    ("80 cm W / 31.5 in", "width 80 cm x 31 1/2 in"),
   ] {
     expect plain(text) == expected and only(text).sides.all(side => side.second is none)
   }
@@ -246,10 +245,24 @@ test "an in after the brackets is a preposition or is refused, and is never a le
   expect refusal(each("12 in (30 cm) (in) W", "12 in (30 cm) in. W")) == (:misplaced_bracket, 6)
 }
 
+test "slashes that can divide a text into two statements are read as brackets are" {
+  expect plain(each("80 cm wide / 31.5 in", "80 cm W / 31.5 in", "80 cm / W 31.5 in"))
+    == "width 80 cm (31 1/2 in)"
+  expect plain("30W x 40H cm / 12 x 16 in") == "width 30 cm (12 in) x height 40 cm (16 in)"
+  expect plain("80 cm wide / 31.5 in x 202 cm high / 79.5 in")
+    == "width 80 cm (31 1/2 in) x height 202 cm (79 1/2 in)"
+  expect plain("Size (cm): 80 W / 31.5 in") == "width 80 cm (31 1/2 in)"
+  expect refusal("80 cm wide / 40 in") == (:statements_disagree, 13)
+  expect refusal("80 cm wide / 31.5 in x 202 cm high / 97.5 in") == (:statements_disagree, 37)
+}
+
 test "labeled sides with a slash between them are one statement if they don't pair up" {
   for (text, expected) in [
     ("W 80 cm / H 31.5 in", "width 80 cm x height 31 1/2 in"),
     ("12 in wide / 30 cm high", "width 12 in x height 30 cm"),
+    ("80 cm W / 31.5 cm", "width 80 cm x 31.5 cm"),
+    ("30 x 40 cm H / 2 in", "30 cm x height 40 cm x 2 in"),
+    ("80 W / 31.5 in", "width 80 in x 31 1/2 in"),
     ("W 80 cm / H 40 in", "width 80 cm x height 40 in"),
     ("L 2 m / W 6 ft", "length 2 m x width 6 ft"),
     ("W 80 cm / H 80 cm", "width 80 cm x height 80 cm"),
