@@ -1,9 +1,10 @@
 // Reads a size that's stated twice, such as `8x10" / 20x25cm`.
 
 import ./errors { Error, most_telling }
+import ./meaning/choices
 import ./meaning/pair_rules
 import ./meaning/pairing
-import ./readings { Parsed }
+import ./readings { Parsed, Reading }
 import ./settings { Settings }
 import ./syntax/dividers { Divided }
 import ./syntax/statements
@@ -45,17 +46,34 @@ fn may_be_restated(tokens: [Token]) -> Bool {
     )
 }
 
-// Returns none if there's nowhere to cut the text.
+// Returns the readings of every way to cut the text, or none if it doesn't look like two
+// statements.
 fn read_cuts(divided: Divided, settings: Settings) -> Parsed? {
-  claim if succeeds and result is some(twice) {
-    (made, _) = statements.read_restatements(divided, settings.decimal_mark)
-    twice == pairing.interpret(made, settings)
+  var readings = List<Reading>()
+  var (found, errors) = statements.read_restatements(divided, settings.decimal_mark)
+  if not found.is_empty() {
+    readings = pairing.interpret(found, settings).readings() catch error {
+      errors.insert(0, error)
+      []
+    }
   }
 
-  (found, errors) = statements.read_restatements(divided, settings.decimal_mark)
-  if found.is_empty() and errors.is_empty() { return none }
-  if found.is_empty() { fail most_telling(errors) }
-  pairing.interpret(found, settings) catch error { fail most_telling([error] + errors) }
+  // Each break is paired by itself, so that the default mark can't drop one for another.
+  for cut in statements.find_breaks(divided) {
+    for restatement in statements.read_at_break(divided, cut, settings.decimal_mark) {
+      parsed = pairing.interpret([restatement], settings) catch error {
+        // If any other rule is broken, there's no sign that this is more than a list of sides.
+        if error.problem == :statements_disagree { errors.push(error) }
+        continue
+      }
+
+      readings.append(parsed.readings())
+    }
+  }
+
+  if not readings.is_empty() { return choices.distinct(readings) }
+  if not errors.is_empty() { fail most_telling(errors) }
+  none
 }
 
 // A slash may only be between two labeled sides, as in `W 80 cm / H 6-8 cm`, and then the error of

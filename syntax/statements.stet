@@ -1,6 +1,6 @@
 // Cuts a size that's stated twice into its two statements, and reads each as if it stood alone.
 
-part side_by_side
+part breaks, side_by_side
 
 import ../errors { Error, Problem }
 import ../readings { Axis, DecimalMark }

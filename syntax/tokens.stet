@@ -32,6 +32,11 @@ pub fn Token.touches(self, previous: Token) -> Bool {
   @start == previous.start + previous.text.size
 }
 
+// Says whether there's a line break between the two.
+pub fn Token.starts_line(self, previous: Token, text: Str) -> Bool {
+  @gap_after(previous, text).chars.any(is_line_break)
+}
+
 // Returns the spaces, periods and brackets between the two.
 fn Token.gap_after(self, previous: Token, text: Str) -> Str {
   text.slice(previous.start + previous.text.size, @start)
@@ -156,7 +161,7 @@ fn with_line_breaks(tokens: [Token], text: Str) -> List<Token> {
   for index, token in tokens {
     if token.kind is :number(_)
         and tokens.get(index - 1) is some(previous)
-        and token.gap_after(previous, text).chars.any(is_line_break) {
+        and token.starts_line(previous, text) {
       start = token.start
       if previous.kind is :number(_) { fail Error { problem: :expected_separator, offset: start } }
       if previous.kind is :unit(_) | :close { kept.push(Token { kind: :comma, start, text: "" }) }

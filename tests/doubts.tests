@@ -87,6 +87,16 @@ test "a comma before a plain number has every reading that a semicolon has" {
     "1m5 x 2 m",
   ] {
     for last in ["4", "1/2", "4 high", "4 H 5", "4 x 1 m, 20 cm"] {
+      // After feet and inches alone, either joint makes these metric sides a second statement.
+      if not front.contains(" m") and last == "4 x 1 m, 20 cm" {
+        for joint in [", ", "; "] {
+          expect read(front + joint + last) fails error
+            and error == Error { problem: :statements_disagree, offset: front.size + 2 }
+        }
+
+        continue
+      }
+
       with_comma = readings_of("{front}, {last}", :point)
       expect readings_of("{front}; {last}", :point).all(reading => with_comma.has(reading))
     }

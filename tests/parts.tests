@@ -2,10 +2,14 @@
 
 import sizes { Fraction, Length, Settings, Unit }
 
-// Returns the length of each reading that has just one side.
+// Returns the length of each reading that has just one side, and is stated once.
 fn sums(text: Str) -> List<Length> {
   parsed = sizes.parse(text, Settings {}) catch _ { return [] }
-  parsed.readings().filter_map(reading => if reading.sides is [side] { side.length } else { none })
+  parsed.readings().filter_map(reading => if reading.sides is [side] and side.second is none {
+    side.length
+  } else {
+    none
+  })
 }
 
 table Amount | text: Str | halves: u64 {
@@ -48,6 +52,16 @@ fn readings_of(text: Str) -> List<Text> {
   parsed.readings().map(reading => "{reading}")
 }
 
+// Returns the readings that brackets would give, if the joint makes the text two statements.
+fn as_restated(first: Str, joint: Str, second: Str) -> List<Text>? {
+  if joint is not (", " | "\n") { return none }
+  parsed = sizes.parse("{first} ({second})", Settings {}) catch error {
+    return if error.problem == :statements_disagree { some([]) } else { none }
+  }
+
+  parsed.readings().map(reading => "{reading}")
+}
+
 test "a comma has the readings of a space and those of an x, but in 5 ft, 3 in" {
   joint = each(", ", ", and ", " and ", "\n")
   for larger in Unit.all {
@@ -66,7 +80,8 @@ test "a comma has the readings of a space and those of an x, but in 5 ft, 3 in" 
           joined + apart
         }
 
-        expect readings_of("{first}{joint}{second}") == expected
+        expect readings_of("{first}{joint}{second}")
+          == (as_restated(first, joint, second) else expected)
       }
     }
   }
@@ -80,8 +95,9 @@ test "a part after a comma is a side of its own first, if it's a thickness or a 
       for smaller in Unit.all.map(unit => copy unit.symbol) + [""] {
         for amount in ["3", "30", "3 1/2"] {
           (first, second) = ("{front}5 {larger.symbol}", "{amount} {smaller}{label}{back}")
-          expect readings_of("{first}{joint}{second}")
-            == readings_of("{first} x {second}") + readings_of("{first} {second}")
+          expected = as_restated(first, joint, second)
+            else (readings_of("{first} x {second}") + readings_of("{first} {second}"))
+          expect readings_of("{first}{joint}{second}") == expected
         }
       }
     }

@@ -111,6 +111,8 @@ fn may_be_statements_prompt(words: [Text], at: Size) -> Bool {
   from = words[..at].find_last_where(word => word is "(" | "/") else 0
   to = at + (words[at..].find_where(word => word is "(" | "/" | ")") else words.size - at)
   may_be_prompt(words[from..to], at - from)
+    or (words[..at].find_last_where(word => word == ",") is some(comma)
+      and may_be_prompt(words[comma..], at - comma))
 }
 
 fn readings_of(words: [Text]) -> List<Reading> {
