@@ -59,7 +59,7 @@ fn read_cuts(divided: Divided, settings: Settings) -> Parsed? {
   }
 
   // Each break is paired by itself, so that the default mark can't drop one for another.
-  for cut in statements.find_breaks(divided) {
+  for cut in statements.find_breaks(divided, settings.decimal_mark) {
     for restatement in statements.read_at_break(divided, cut, settings.decimal_mark) {
       parsed = pairing.interpret([restatement], settings) catch error {
         // If any other rule is broken, there's no sign that this is more than a list of sides.

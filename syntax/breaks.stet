@@ -7,17 +7,46 @@ pub data Break { before: Size, after: Size }
 
 pub spec fn Break.is_in(self, divided: Divided) -> Bool { @before <= @after < divided.tokens.size }
 
-// Returns the breaks that may follow the whole of the first statement, in order.
-pub fn find_breaks(divided: Divided) -> List<Break> {
+// A statement's last number can only be followed by a few units, a label, a legend that names each
+// axis once and their punctuation. That's fewer tokens than this, not counting brackets.
+const longest_ending = 2 * Axis.all.size + 20
+
+// Sides are counted without cutting the text, so the number on each hand of a break may be taken
+// for a side when it isn't one, or the other way round.
+const miscount = 2
+
+// Returns the breaks that may follow the whole of the first statement, in order. Trying all of a
+// long list's would take too long, so these are the few with about as many sides before as after.
+pub fn find_breaks(divided: Divided, default: DecimalMark?) -> List<Break> {
+  claim every cut in result { cut.is_in(divided) }
+
+  all = all_breaks(divided)
+  if all.is_empty() { return all }
+  tidied = tidy_gaps(divided.tokens, divided.text) catch error {
+    // No statement has a new line between two plain numbers, so that has to be the break.
+    return all.filter(cut => divided.tokens[cut.before].start == error.offset)
+  }
+
+  var groupings = List<List<Size>>()
+  for tokens in marks.try_marks(tidied, divided.tokens, default) {
+    for style in grammar.styles(tokens) { groupings.push_unique(side_offsets(tokens, style)) }
+  }
+
+  all.filter(cut => may_halve(divided.tokens[cut.before].start, groupings))
+}
+
+fn all_breaks(divided: Divided) -> List<Break> {
   claim every cut in result { cut.is_in(divided) }
 
   Divided { text, tokens, .. } = divided
   first = tokens.find_where(is_number) else return []
   last = tokens.find_last_where(is_number) else return []
-  var found = List<Break>()
+  var found = List<Break>(), ending = 0
   for index in first..last {
     (token, next) = (tokens[index], tokens[index + 1])
-    if token.kind is not (:number(_) | :unit(_) | :label(_) | :adjective(_) | :close) { continue }
+    if is_number(token) { ending = 0 } else if token.kind is not :close { ending += 1 }
+    may_end = token.kind is :number(_) | :unit(_) | :label(_) | :adjective(_) | :close
+    if not may_end or next.kind is :close or ending > longest_ending { continue }
     if next.kind is :comma | :semicolon {
       found.push(Break { before: index + 1, after: index + 2 })
     } else if next.starts_line(token, text) {
@@ -28,6 +57,29 @@ pub fn find_breaks(divided: Divided) -> List<Break> {
   found
 }
 
+// Returns the offset of each side's first number. What's wrong with the text is left for later.
+fn side_offsets(tokens: [Token], style: Style) -> List<Size> {
+  var reader = Reader { tokens, end: 0 }, offsets = List<Size>()
+  for at, token in tokens {
+    if at < reader.at or not is_number(token) { continue }
+    offsets.push(token.start)
+    reader.at = at
+    _ = measures.read_measure(edit reader, style) catch _ {}
+  }
+
+  offsets
+}
+
+// Each statement keeps its own habit, so the two may be grouped into sides in different ways.
+fn may_halve(offset: Size, groupings: [List<Size>]) -> Bool {
+  counts = groupings.map(sides => {
+    before = sides.partition_point(start => start < offset)
+    (before, sides.size - before)
+  })
+
+  counts.any(((before, _)) => counts.any(((_, after)) => (before - after).abs() <= miscount))
+}
+
 // Returns what the text makes with brackets around all that follows the break. A legend at its end
 // may also be outside them.
 pub fn read_at_break(divided: Divided, cut: Break, default: DecimalMark?) -> List<Restatement> {
@@ -35,7 +87,14 @@ pub fn read_at_break(divided: Divided, cut: Break, default: DecimalMark?) -> Lis
   claim every restatement in result { restatement.has_sides() }
 
   splits = split_at_break(divided, cut) catch _ { return [] }
-  splits.filter_map(split => some(read_split(split, divided, default)) catch _ { none })
+  splits
+    .filter_map(split => some(read_split(split, divided, default)) catch _ { none })
+    .filter(may_have_equal_sides)
+}
+
+// Pairing would find this out too, but only after it had worked out every reading.
+fn may_have_equal_sides(both: Restatement) -> Bool {
+  both.firsts.any(first => both.seconds.any(second => first.sides.size == second.sides.size))
 }
 
 fn split_at_break(divided: Divided, cut: Break) -> List<Split> {

@@ -8,6 +8,7 @@ import ./captions
 import ./dividers { Divided, is_number }
 import ./grammar { read_phrases }
 import ./marks
+import ./measures
 import ./phrases { Phrase, Restatement, Style }
 import ./reader { Reader }
 import ./tokens { Token, refuse_milliliters, tidy, tidy_gaps }

@@ -99,3 +99,27 @@ test "a refused text whose halves break any other rule keeps its reason" {
     expect refusal(text) == (problem, offset)
   }
 }
+
+test "each break has its readings, though they need different decimal marks" {
+  settings = Settings { decimal_mark: each(:point, :comma, none) }
+  expect read("1 yd, 35 2/5 in, 1.000, 0 km, 900 mm", settings)
+    == "1 yd (1000 mm) x 35 2/5 in (900 mm) or 71 2/5 in (0 km) x 1 yd (900 mm)"
+}
+
+test "the break is found in a long list, without trying each of its commas" {
+  count = 1_000
+  text = "30 cm, " + "30, ".repeat(count - 1) + "12, ".repeat(count - 1) + "12 in"
+  expect read(text, Settings { max_bytes: text.size })
+    == List.filled(count, "30 cm (12 in)").join(" x ")
+}
+
+test "the break is found beside a unit that may be on either line" {
+  expect plain("1 yd 2 ft 3 in\ncm 160") == "63 in (160 cm)"
+  expect plain("Size (m): 1 x 2\nft 3 x 7") == "1 m (3 ft) x 2 m (7 ft)"
+}
+
+test "the break is found after the longest ending that a statement can have" {
+  ending = "- cm in diameter , L x W x H x D x thk x dia , in cm".replace(" ", "\n")
+  expect only("5x5x5x5x5x5 {ending}\n2x2x2x2x2x2 in").sides.map(side => "{side}").last()
+    == "diameter 5 cm (2 in)"
+}
