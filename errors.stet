@@ -68,8 +68,14 @@ Error is Shown {
 // came nearest to a reading.
 pub fn most_telling(errors: [Error]) -> Error {
   proved require errors.size > 0
+  claim errors.has(result)
+  claim (result.problem == :statements_disagree) == has_disagreement(errors)
 
   errors.min_by(error => -progress(error.problem)) else never
+}
+
+pub spec fn has_disagreement(errors: [Error]) -> Bool {
+  any error in errors { error.problem == :statements_disagree }
 }
 
 // Cutting a text in the wrong place or trying the wrong marks gives the first four, so any other

@@ -8,6 +8,7 @@ import ./resolve
 import ./rules { agree }
 
 pub fn interpret(phrases: [Phrase], settings: Settings) -> Parsed {
+  claim never fails Error { problem: :statements_disagree, .. }
   claim if rules.has_metric_fraction(phrases, settings) {
     fails
   } else if phrases.all(phrase => rules.is_complete(phrase, settings)) {

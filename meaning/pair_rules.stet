@@ -101,6 +101,25 @@ pub spec fn make_a_pair(first: [Half], second: [Half]) -> Bool {
     and every index, own in first { halves_agree(own, second[index]) }
 }
 
+// Says that the two keep every rule, except that their lengths needn't agree.
+pub spec fn line_up(first: [Half], second: [Half]) -> Bool {
+  opaque
+
+  not need_two_marks(first, second)
+    and first.size == second.size
+    and are_one_of_each(first, second)
+    and labels_match(first, second)
+    and has_no_repeat(labels_of(first, second))
+}
+
+pub spec fn lines_up_with_any(first: [Half], seconds: [List<Half>]) -> Bool {
+  any second in seconds { line_up(first, second) }
+}
+
+pub spec fn any_line_up(both: Statements) -> Bool {
+  any first in both.firsts { lines_up_with_any(first, both.seconds) }
+}
+
 // Says that the side has both lengths and their label, and reports just what they left open. The
 // decimal mark is left out, since that depends on the other readings.
 pub spec fn is_joined(side: Side, first: Half, second: Half, settings: Settings) -> Bool {

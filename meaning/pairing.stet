@@ -1,6 +1,6 @@
 // Pairs the readings of a size's two statements, and checks them against each other.
 
-import ../errors { Error, Problem, most_telling }
+import ../errors { Error, Problem, has_disagreement, most_telling }
 import ../exact/steps { Rounded }
 import ../readings { Assumption, Axis, DecimalMark, Parsed, Reading, SecondLength, Side }
 import ../settings { Settings }
@@ -23,7 +23,10 @@ pub fn interpret(restatements: [Restatement], settings: Settings) -> Parsed {
   proved require restatements.size > 0
     and every restatement in restatements { restatement.has_sides() }
   claim if succeeds and result is :ambiguous(several) { several.size >= 2 }
-  claim if succeeds { rules.all_differ(result.readings()) }
+  claim if succeeds {
+    result.readings().size > 0 and rules.all_differ(result.readings())
+  }
+
   claim if succeeds {
     every reading in result.readings() {
       pair_rules.is_harmless(reading, settings) and any restatement in restatements {
@@ -42,6 +45,12 @@ pub fn interpret(restatements: [Restatement], settings: Settings) -> Parsed {
     }
   }
 
+  // A text has a reading or a disagreement just if some cut keeps every other rule.
+  claim (succeeds or fails Error { problem: :statements_disagree, .. })
+    == any restatement in restatements {
+      read_both(restatement, settings) returns both and pair_rules.any_line_up(both)
+    }
+
   var found = List<Reading>(), errors = List<Error>()
   for index, restatement in restatements {
     invariant every done in restatements[..index] {
@@ -51,6 +60,10 @@ pub fn interpret(restatements: [Restatement], settings: Settings) -> Parsed {
     }
 
     invariant index == 0 or found.size > 0 or errors.size > 0
+    invariant (found.size > 0 or has_disagreement(errors)) == any done in restatements[..index] {
+      read_both(done, settings) returns both and pair_rules.any_line_up(both)
+    }
+
     invariant every reading in found {
       any source in restatements {
         read_both(source, settings) returns both and is_from(reading, both, settings)
@@ -102,10 +115,20 @@ fn pair_all(both: Statements, settings: Settings) -> List<Reading> {
     }
   }
 
+  claim (succeeds or fails Error { problem: :statements_disagree, .. })
+    == pair_rules.any_line_up(both)
+
   var found = List<Reading>(), errors = List<Error>()
   var later_errors = List<Error>()  // Those under the mark that isn't the default.
-  for first in both.firsts {
-    for second in both.seconds {
+  for index, first in both.firsts {
+    invariant (found.size > 0 or has_disagreement(errors) or has_disagreement(later_errors))
+      == any done in both.firsts[..index] { pair_rules.lines_up_with_any(done, both.seconds) }
+
+    spec was_lined_up = found.size > 0 or has_disagreement(errors) or has_disagreement(later_errors)
+    for at, second in both.seconds {
+      invariant (found.size > 0 or has_disagreement(errors) or has_disagreement(later_errors))
+        == (was_lined_up or pair_rules.lines_up_with_any(first, both.seconds[..at]))
+
       reading = pair(first, second, settings) catch error {
         mark = tried_mark(first) else tried_mark(second)
         is_later = settings.decimal_mark is not none and mark != settings.decimal_mark
@@ -175,6 +198,7 @@ fn without_marks(reading: Reading) -> Reading {
 
 pub fn read_both(restatement: Restatement, settings: Settings) -> Statements {
   proved require restatement.has_sides()
+  claim never fails Error { problem: :statements_disagree, .. }
   claim if succeeds {
     pair_rules.can_pair(result, settings)
       and (every first in result.firsts {
@@ -195,6 +219,7 @@ pub fn read_both(restatement: Restatement, settings: Settings) -> Statements {
 // the same lengths are both kept, since their steps may differ.
 fn read_alone(phrases: [Phrase], settings: Settings) -> List<List<Half>> {
   proved require phrases.size > 0 and phrases.all(phrase => phrase.sides.size > 0)
+  claim never fails Error { problem: :statements_disagree, .. }
   claim if succeeds {
     result.size > 0
       and every statement in result { pair_rules.is_statement(statement, phrases, settings) }
@@ -244,6 +269,9 @@ fn pair(first: [Half], second: [Half], settings: Settings) -> Reading {
     == (not pair_rules.need_two_marks(first, second)
       and pair_rules.make_a_pair(first, second)
       and has_no_repeat(pair_rules.labels_of(first, second)))
+
+  claim (succeeds or fails Error { problem: :statements_disagree, .. })
+    == pair_rules.line_up(first, second)
 
   refuse_other_mark(first, second)
   if (first.get(second.size) else second.get(first.size)) is some(extra) {

@@ -16,6 +16,7 @@ data Habit { sharing: Sharing, dash_is_feet: Bool }
 // Returns each way to read the phrase. Some of them may say the same thing. If one of them can't be
 // finished, this fails, since the others would be passed off as all that the text can mean.
 pub fn all_readings(phrase: Phrase, settings: Settings) -> List<Reading> {
+  claim never fails Error { problem: :statements_disagree, .. }
   claim if rules.is_complete(phrase, settings) { succeeds }
   claim if succeeds {
     result.size > 0 and every reading in result { rules.is_faithful(reading, phrase, settings) }
@@ -75,6 +76,7 @@ proof fn choices_give_each_length(readings: [Reading], phrase: Phrase, settings:
 }
 
 fn resolve(phrase: Phrase, settings: Settings, habit: Habit) -> Reading {
+  claim never fails Error { problem: :statements_disagree, .. }
   claim if rules.is_complete(phrase, settings) { succeeds }
   claim if succeeds { rules.is_faithful(result, phrase, settings) }
   claim if succeeds and settings.feet_dash_inches and phrase.has_no_unit() {

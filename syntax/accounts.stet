@@ -24,6 +24,11 @@ pub spec fn is_punctuation(token: Token) -> Bool {
   token.kind is not (:number(_) | :unit(_) | :label(_) | :adjective(_))
 }
 
+pub spec fn is_in_one_system(tokens: [Token]) -> Bool {
+  (every token in tokens { unit_of(token)?.is_metric != true })
+    or every token in tokens { unit_of(token)?.is_metric != false and token.kind != :hyphen }
+}
+
 // Says that the measure is stated in this unit, or in two that it lies between.
 pub spec fn spans(measure: Measure, unit: Unit) -> Bool {
   measure is :stated(stated)

@@ -3,9 +3,9 @@
 part of statements
 
 // The first statement's tokens end at index `before`, and the second's start at `after`.
-pub data Break { before: Size, after: Size }
+data Break { before: Size, after: Size }
 
-pub spec fn Break.is_in(self, divided: Divided) -> Bool { @before <= @after < divided.tokens.size }
+spec fn Break.is_in(self, divided: Divided) -> Bool { @before <= @after < divided.tokens.size }
 
 // A statement's last number can only be followed by a few units, a label, a legend that names each
 // axis once and their punctuation. That's fewer tokens than this, not counting brackets.
@@ -15,9 +15,16 @@ const longest_ending = 2 * Axis.all.size + 20
 // for a side when it isn't one, or the other way round.
 const miscount = 2
 
+// Returns what each break makes of the text, if that's two statements.
+pub fn read_breaks(divided: Divided, default: DecimalMark?) -> List<Restatement> {
+  claim every restatement in result { restatement.has_sides() }
+
+  find_breaks(divided, default).flat_map(cut => read_at_break(divided, cut, default))
+}
+
 // Returns the breaks that may follow the whole of the first statement, in order. Trying all of a
 // long list's would take too long, so these are the few with about as many sides before as after.
-pub fn find_breaks(divided: Divided, default: DecimalMark?) -> List<Break> {
+fn find_breaks(divided: Divided, default: DecimalMark?) -> List<Break> {
   claim every cut in result { cut.is_in(divided) }
 
   all = all_breaks(divided)
@@ -82,7 +89,7 @@ fn may_halve(offset: Size, groupings: [List<Size>]) -> Bool {
 
 // Returns what the text makes with brackets around all that follows the break. A legend at its end
 // may also be outside them.
-pub fn read_at_break(divided: Divided, cut: Break, default: DecimalMark?) -> List<Restatement> {
+fn read_at_break(divided: Divided, cut: Break, default: DecimalMark?) -> List<Restatement> {
   proved require cut.is_in(divided)
   claim every restatement in result { restatement.has_sides() }
 
