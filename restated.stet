@@ -7,6 +7,7 @@ import ./meaning/pairing
 import ./meaning/rules
 import ./readings { Parsed, Reading }
 import ./settings { Settings }
+import ./syntax/accounts { is_in_one_system }
 import ./syntax/dividers { Divided }
 import ./syntax/phrases { Restatement }
 import ./syntax/statements
@@ -58,12 +59,18 @@ pub fn prefer_twice(tokens: [Token], text: Str, settings: Settings, take once: P
   twice else once
 }
 
-// This spares most texts the search. A statement such as `6-2` is in feet and inches with no unit.
+// This spares most texts the search. `6-2` is in feet and inches with no unit, but the hyphen of
+// `W-30` is only a dash.
 fn may_be_restated(tokens: [Token]) -> Bool {
-  tokens.any(token => token.kind is :unit(unit) and unit.is_metric)
-    and tokens.any(
-      token => token.kind is :hyphen or (token.kind is :unit(unit) and not unit.is_metric)
-    )
+  claim not (result and is_in_one_system(tokens))
+
+  if not tokens.any(token => token.kind is :unit(unit) and unit.is_metric) { return false }
+  for index, token in tokens {
+    if token.kind is :unit(unit) and not unit.is_metric { return true }
+    if token.kind is :hyphen and tokens.get(index - 1)?.kind is not some(:label(_)) { return true }
+  }
+
+  false
 }
 
 // Returns the readings of every way to cut the text, or none if it doesn't look like two
