@@ -93,9 +93,10 @@
   keep every rule but agreement, it's stated twice, and is never read as more sides. So
   `80 cm W / 31.5 in` has one side, and `80 cm W / 40 in` is refused.
 - Otherwise it's one statement if it can be. So `W 80 cm / H 31.5 in` has two sides, since its
-  labels differ.
+  labels differ, and so has `6'2 / H 188 cm`, since a slash after a number divides nothing.
 - If more than one comma, semicolon or new line can divide a text, each gives the readings that it
   would with brackets, with the earliest first. The default decimal mark doesn't choose among them.
+  If none gives a reading, the error is that of the earliest whose statements disagree.
 - If a comma, a semicolon or a new line divides a refused text into statements that break some rule
   other than agreement, the text keeps the reason that it would have had without that division.
 - Each statement keeps its own habit, and both have the same decimal mark. A text whose numbers show

@@ -39,6 +39,7 @@ demo/main.stet is a longer example. Build it with `stet build demo/main.stet -o 
 | Labels | `W30 x H40 cm`, `24"W x 36"H`, `Depth: 5 cm`, `6 ft tall`, `Ø30 cm` |
 | Captions | `Size (cm): 30 x 40`, `30 x 40 x 50 cm (L x W x H)` |
 | Two systems | `30 x 40 cm (12 x 16 in)`, `8x10" / 20x25cm`, `W 80 cm (31.5") x H 202 cm (79.5")`, `W 80cm/31.5" x H 202cm/79.5"` |
+| Two systems, with no brackets | `8 x 10 in, 20 x 25 cm`, `29 × 36 1/4 in.; 73.7 × 92.1 cm`, `14'9 x 10'6, 4.50m x 3.20m`, `80 cm wide / 31.5 in`, or each system on its own line |
 | Two readings | `1-1/2` with a default unit, `30 cm x 40 x 5 mm`, `30 x 6'8"`, `120 x 60 H 75 cm`, `1m5`, `5 ft, 3`, `8 ft, 4 in dia`, `Size (cm): 12 x 16 in` |
 
 Anything else fails with an `Error`, which has a `problem` and a byte `offset`, and prints as a
@@ -47,8 +48,15 @@ size, and a unit that no side takes, as in `30 x cm 40 in`. NOTES.md has the fin
 
 ### A size that's stated twice
 The second statement comes in brackets, or after a slash that follows a unit or a label. It follows
-the whole size, or each side has its second length beside it. One statement has to be all metric,
-and the other all in inches, feet or yards.
+the whole size, or each side has its second length beside it. If it follows the whole size, it may
+also come after a comma, a semicolon or a new line, and has each reading that it would in brackets:
+
+```
+Size (cm): 30 x 40
+Size (in): 12 x 16
+```
+
+One statement has to be all metric, and the other all in inches, feet or yards.
 - **Units.** Each statement is read as if it stood alone with no default unit, so
   `30 x 40 (12 x 16 in)` is refused. A caption's unit is the first's:
   `Size (cm): 30 x 40 (12 x 16 in)`.
@@ -67,10 +75,17 @@ The check has limits:
 - A small typo can pass as rounding, as in `81 cm (31.5 in)`. With coarse steps a large one can, as
   in `1 m (20 in)`.
 - A slash between two numbers is a fraction bar, so `6'2/188 cm` is refused. Write `6'2"/188 cm`.
-- A slash next to a label can also be between two sides. If the text can be read that way, it is,
-  and nothing is checked, so `80 cm W / 31.5 in` has two sides. Brackets have no such doubt. The one
-  exception is a text like `W 80 cm / H 31.5 in`, whose two labeled sides are in different systems
-  and at most 2% apart. That's refused.
+- A comma between digits is part of the number, so `14'9 x 10'6,4.50m x 3.20m` is refused. Put a
+  space after it.
+- Second lengths that come side by side need brackets or a slash, so `8 in, 20 cm x 10 in, 25 cm`
+  has four sides.
+- A comma, a semicolon, a new line or a slash next to a label can also be between two sides. It's
+  taken to begin a second statement if the two would keep every rule but agreement. So
+  `80 cm wide / 40 in` and `2 m, 1 in thick` are refused, even if two sides were meant. Write an x
+  between them, or label both.
+- If the two would break any other rule, the text is read as one statement, and nothing is checked.
+  So `W 80 cm / H 31.5 in` has two sides, `30 x 40 cm, 12 in` and `12 in, 30 cm, 300 mm` have three,
+  and `30 x 40, 12 x 16 in` has four. Brackets have no such doubt.
 
 ### Where the text can't settle it
 These rules are simple, so each lets some misreadings through, or refuses some real sizes.
@@ -118,8 +133,8 @@ These are proved for any input:
 - Either every side of a reading has a second length or none has. If they have, the first lengths
   are all in one system and the second in the other, and the default unit isn't used. The two
   lengths of a side are at most 2% apart, or half of their two units added together.
-- A text that can be read as one statement is, unless its only reading is two sides in different
-  systems that are at most 2% apart. Which of those are refused is only tested.
+- A text that can be read as one statement is, unless it's read with second lengths or refused
+  because they disagree. Neither happens if it has no metric unit, or only those and no hyphen.
 - Parsing always ends, and no index or sum goes out of range. That the parser never steps past its
   last word, and that the words' places in the text are in order, is checked as it runs.
 
@@ -166,6 +181,10 @@ are proved:
   or because it has the mark that isn't your default.
 - The default mark is used and reported only if pairings with both marks agree. Which marks are
   tried is only tested, and so is that each statement has all of the readings that it would alone.
+- A cut gives a reading or a disagreement exactly when some pairing keeps every rule but agreement.
+- The readings are those of the brackets and slashes, and those of each comma, semicolon or new line
+  by itself, and none is lost for another's sake. If there's none and a cut disagrees, that's the
+  error. Finding those cuts, and that they give what brackets would, is only tested.
 
 ## What's only tested
 | Job | Tests |
@@ -178,5 +197,6 @@ are proved:
 | The order of the readings | Captions compared with the same text filled in and without its unit, and each thickness or diameter after a comma |
 | Doubtful fractions, areas, `mL` and opening quotes | Fractions in each place that gives them a unit, each unit's word with a digit on it, `mL` beside each way to label a side, and each mark before each sample |
 | Cutting a text into two statements, and giving out the labels around them | Each form with generated sizes and labels, and samples with up to two words put in |
+| Which commas, semicolons and new lines begin a second statement | Pairs of statements and generated lists, compared with brackets at each of those places in turn |
 | Steps, and the readings of two statements and their order | Each way to write two lengths, across the edges of agreement and checked by plain arithmetic, and statements compared with themselves alone |
 | Which texts are refused, the place and the reason, and printing | Examples, and every jumble of four common pieces |

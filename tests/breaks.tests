@@ -78,6 +78,8 @@ test "a text whose halves break any other rule is one statement" {
     ("30 x 40 cm, 2 in deep", "30 cm x 40 cm x depth 2 in"),
     ("30 x 40 cm, 50 x 70 cm", "30 cm x 40 cm x 50 cm x 70 cm"),
     ("W 12 in, H 50 cm", "width 12 in x height 50 cm"),
+    ("30 x 40 cm, 12 in", "30 cm x 40 cm x 12 in"),
+    ("2 m x 1 in thick", "2 m x thickness 1 in"),
     ("L 2 m, 1 in thick", "length 2 m x thickness 1 in"),
     ("30 x 40, 12 x 16 in", "30 in x 40 in x 12 in x 16 in"),
     ("12 in, 30 cm, 300 mm", "12 in x 30 cm x 300 mm"),

@@ -262,6 +262,7 @@ test "labeled sides with a slash between them are one statement if they don't pa
     ("12 in wide / 30 cm high", "width 12 in x height 30 cm"),
     ("80 cm W / 31.5 cm", "width 80 cm x 31.5 cm"),
     ("30 x 40 cm H / 2 in", "30 cm x height 40 cm x 2 in"),
+    ("6'2 / H 188 cm", "74 in x height 188 cm"),
     ("80 W / 31.5 in", "width 80 in x 31 1/2 in"),
     ("W 80 cm / H 40 in", "width 80 cm x height 40 in"),
     ("L 2 m / W 6 ft", "length 2 m x width 6 ft"),
