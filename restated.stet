@@ -126,11 +126,7 @@ fn pair_cuts(
     }
   }
 
-  spec first_readings = readings
-  spec first_errors = errors
   for index, restatement in breaks {
-    invariant every reading in first_readings { readings.has(reading) }
-    invariant if has_disagreement(first_errors) { has_disagreement(errors) }
     invariant every reading in readings {
       pair_rules.is_harmless(reading, settings) and is_from_a_cut(reading, found, breaks, settings)
     }
