@@ -21,8 +21,15 @@ pub fn read_twice(tokens: [Token], text: Str, settings: Settings, refusal: Error
   }
 
   claim if succeeds { read_cuts(Divided(tokens, text), settings) == result }
-  claim if may_be_restated(tokens) and read_cuts(Divided(tokens, text), settings) returns some(_) {
-    succeeds
+  claim if may_be_restated(tokens) {
+    if read_cuts(Divided(tokens, text), settings) returns some(_) {
+      succeeds
+    } else if read_cuts(Divided(tokens, text), settings) fails Error {
+      problem: :statements_disagree,
+      ..,
+    } {
+      fails Error { problem: :statements_disagree, .. }
+    }
   }
 
   if not may_be_restated(tokens) and not tokens.any(token => token.kind is :open | :slash) {
