@@ -88,6 +88,12 @@ fn read_cuts(divided: Divided, settings: Settings) -> Parsed? {
     every reading in twice.readings() { pair_rules.is_harmless(reading, settings) }
   }
 
+  claim if succeeds {
+    (made, refusals) = statements.read_restatements(divided, settings.decimal_mark)
+    breaks = statements.read_breaks(divided, settings.decimal_mark)
+    result == pair_cuts(made, refusals, breaks, settings)
+  }
+
   (found, errors) = statements.read_restatements(divided, settings.decimal_mark)
   pair_cuts(found, errors, statements.read_breaks(divided, settings.decimal_mark), settings)
 }
