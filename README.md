@@ -133,14 +133,20 @@ These are proved for any input:
 - Either every side of a reading has a second length or none has. If they have, the first lengths
   are all in one system and the second in the other, and the default unit isn't used. The two
   lengths of a side are at most 2% apart, or half of their two units added together.
-- A text that can be read as one statement is, unless it's read with second lengths or refused
-  because they disagree. Neither happens if it has no metric unit, or only those and no hyphen.
-- Parsing always ends, and no index or sum goes out of range. That the parser never steps past its
-  last word, and that the words' places in the text are in order, is checked as it runs.
+- If a text can be read as one statement, you get that answer, or readings with second lengths, or
+  the error `:statements_disagree`. You always get that answer if the text has no metric unit, or
+  if all of its units are metric and it has no hyphen.
+- Parsing always ends, and no index or sum goes out of range. That the parser keeps its place among
+  the words and the sides is checked as it runs, and a slip there would panic.
+
+### One statement
+These rules are about reading a text as one statement. That answer is set aside if the text can be
+taken for two, so `2 m, 1 in thick` is refused though it has two good sides.
 
 A text is first split into numbers, units, labels and punctuation, which drops brackets and the
-preposition "in". From there on, these are proved of reading it as one statement:
-- Each label is the axis of a side in every reading, and any other axis is reported as assumed.
+preposition "in". From there on, these are proved:
+- Each label is the axis of some side in every reading, and any other axis is reported as assumed.
+  That it's the right side is only tested.
 - If there's a unit anywhere, the default unit isn't used. If there's none, each side reports where
   its unit came from.
 - The default decimal mark is reported exactly when a number is unclear, no other number settles it,
@@ -152,7 +158,7 @@ preposition "in". From there on, these are proved of reading it as one statement
   would cut every `5 ft, 3 in` in two, and none of those inches is a thickness or a diameter. What
   each of those ways makes of a text is only tested, as is the order of the readings.
 
-Once those pieces have been grouped into the sides of one statement, these are proved:
+Once those pieces have been grouped into sides, these are proved:
 - A side keeps the length and the label that it states, whatever the other sides or the settings
   say.
 - A plain number gets the caption's unit, or else the largest or smallest unit of the nearest side
@@ -168,23 +174,28 @@ Once those pieces have been grouped into the sides of one statement, these are p
   `140/200 cm`, which is always refused if its unit can only be metric. Finding those fractions, and
   refusing the ones over 1, is only tested.
 
-Once a size that's stated twice has been cut into its statements, and each grouped into sides, these
-are proved:
+### Two statements
+Noticing that a size is stated twice, cutting it in the right place, and giving each statement its
+own words and labels are only tested. So it isn't proved that a typo is caught, or that a comma, a
+semicolon or a new line gives what brackets would.
+
+Once a text has been cut into two statements, and each grouped into sides, these are proved:
 - In every reading, the two lengths of each side agree by the rule above. Finding the last place
   that a length is written to is only tested.
-- Each of the two is the length that its own statement gives, in a unit that's written in that
-  statement or its caption. A `6-2` is feet and inches, and is reported exactly where it's read so.
+- Each of the two is the length that its own statement gives, with no unit taken from the other or
+  from your default. A `6-2` is feet and inches, and is reported exactly where it's read so.
 - A label on either length is the side's axis. Any other axis is one of your defaults, and is
   reported. Their order is only tested.
-- A pairing gives a reading exactly when it has one decimal mark, one system each, equal numbers of
-  sides, labels that fit and lengths that agree. It's only left out for another that says the same,
-  or because it has the mark that isn't your default.
-- The default mark is used and reported only if pairings with both marks agree. Which marks are
-  tried is only tested, and so is that each statement has all of the readings that it would alone.
-- A cut gives a reading or a disagreement exactly when some pairing keeps every rule but agreement.
-- The readings are those of the brackets and slashes, and those of each comma, semicolon or new line
-  by itself, and none is lost for another's sake. If there's none and a cut disagrees, that's the
-  error. Finding those cuts, and that they give what brackets would, is only tested.
+- Each reading of the first statement is tried with each of the second. The two give a reading
+  exactly when they have the same decimal mark, one system each, equal numbers of sides, labels that
+  fit and lengths that agree. That each statement has all of the readings that it would alone is
+  only tested.
+- Such a reading is only left out if another says the same, or for the sake of your default decimal
+  mark. That default is only used and reported if both marks give a reading. Which marks are tried
+  is only tested.
+- If the text was cut in several places, you get the readings of every cut, and no others.
+- If there's no reading, the error is `:statements_disagree` when some cut keeps every rule but
+  agreement.
 
 ## What's only tested
 | Job | Tests |
