@@ -45,7 +45,7 @@ fn find_breaks(divided: Divided, default: DecimalMark?) -> List<Break> {
 fn all_breaks(divided: Divided) -> List<Break> {
   claim every cut in result { cut.is_in(divided) }
 
-  Divided { text, tokens, .. } = divided
+  tokens = divided.tokens
   first = tokens.find_where(is_number) else return []
   last = tokens.find_last_where(is_number) else return []
   var found = List<Break>(), ending = 0
@@ -56,7 +56,7 @@ fn all_breaks(divided: Divided) -> List<Break> {
     if not may_end or next.kind is :close or ending > longest_ending { continue }
     if next.kind is :comma | :semicolon {
       found.push(Break { before: index + 1, after: index + 2 })
-    } else if next.starts_line(token, text) {
+    } else if next.is_below(token) {
       found.push(Break { before: index + 1, after: index + 1 })
     }
   }

@@ -42,9 +42,7 @@ fn gather(body: Statement, caption_size: Size, spans: [Span]) -> Statement {
   var tokens = copy body.tokens.first_items(caption_size)
   for index, span in spans {
     length = body.tokens.slice(span.from, span.to) else panic("a span is of tokens that were read")
-    if index > 0 and length.first() is some(token) {
-      tokens.push(Token { kind: :semicolon, start: token.start, text: "" })
-    }
+    if index > 0 and length.first() is some(token) { tokens.push(token.implied(:semicolon)) }
 
     tokens.extend(length)
   }

@@ -25,7 +25,8 @@ pub type Kind =
   | open
   | close
 
-pub data Token { kind: Kind, start: Size, text: Str }
+// `line` is an offset that the tokens on one line share.
+pub data Token { kind: Kind, start: Size, text: Str, line: Size }
 
 // Says whether there's no space between the two.
 pub fn Token.touches(self, previous: Token) -> Bool {
@@ -33,9 +34,10 @@ pub fn Token.touches(self, previous: Token) -> Bool {
 }
 
 // Says whether there's a line break between the two.
-pub fn Token.starts_line(self, previous: Token, text: Str) -> Bool {
-  @gap_after(previous, text).chars.any(is_line_break)
-}
+pub fn Token.is_below(self, earlier: Token) -> Bool { @line != earlier.line }
+
+// Returns punctuation that isn't written, and that's read as if it came just before this token.
+pub fn Token.implied(self, kind: Kind) -> Token { Token { ..self, kind, text: "" } }
 
 // Returns the spaces, periods and brackets between the two.
 fn Token.gap_after(self, previous: Token, text: Str) -> Str {
@@ -55,25 +57,26 @@ pub fn tokenize(text: Str) -> List<Token> {
     every token in result { mark_of(token) is none }
   }
 
-  var tokens = List<Token>(), scanner = scan.new(text)
+  var tokens = List<Token>(), scanner = scan.new(text), line: Size = 0
   loop {
     invariant every token in tokens { mark_of(token) is none }
     decreases scanner.remaining()
 
-    _ = scanner.eat_chars_while(character => character.is_space())
+    space = scanner.eat_chars_while(character => character.is_space())
     if scanner.is_at_end() or is_final_period(scanner.rest) { break }
     start = scanner.offset()
+    if space.chars.any(is_line_break) { line = start }
     if eat_number(edit scanner) is some(written) {
       number = numbers.read_number(written)
         else fail Error { problem: :malformed_number, offset: start }
-      tokens.push(Token { kind: :number(number), start, text: scanner.text_since(start) })
+      tokens.push(Token { kind: :number(number), start, text: scanner.text_since(start), line })
     } else if scanner.peek_byte() is some(byte) and letters.has(byte) {
       follows_number = tokens.last_where(token => token.kind != :hyphen)?.kind is some(:number(_))
-      tokens.append(read_words(edit scanner, follows_number))
+      tokens.append(read_words(edit scanner, follows_number, line))
     } else {
       kind = read_symbol(edit scanner)
         else fail Error { problem: :unknown_character, offset: start }
-      token = Token { kind, start, text: scanner.text_since(start) }
+      token = Token { kind, start, text: scanner.text_since(start), line }
       if opens_quotation(token, tokens, scanner.peek()) {
         fail Error { problem: :unknown_character, offset: start }
       }
@@ -98,7 +101,7 @@ pub fn tidy(tokens: [Token], text: Str) -> List<Token> {
 
 // Deals with the line breaks and the prepositions. Any brackets are those of second lengths.
 pub fn tidy_gaps(tokens: [Token], text: Str) -> List<Token> {
-  without_prepositions(with_line_breaks(tokens, text), text)
+  without_prepositions(with_line_breaks(tokens), text)
 }
 
 // `500 mL` is a volume, unless the writer joins other labels to units too, as in `2mL x 50cmW`.
@@ -152,7 +155,7 @@ fn without_brackets(tokens: [Token]) -> List<Token> {
 
 // After a unit or a second length, a new line counts as a comma. After a plain number, it neither
 // starts another side nor joins a fraction to it.
-fn with_line_breaks(tokens: [Token], text: Str) -> List<Token> {
+fn with_line_breaks(tokens: [Token]) -> List<Token> {
   claim if succeeds {
     every token in result { token.kind is :comma or tokens.has(token) }
   }
@@ -161,10 +164,12 @@ fn with_line_breaks(tokens: [Token], text: Str) -> List<Token> {
   for index, token in tokens {
     if token.kind is :number(_)
         and tokens.get(index - 1) is some(previous)
-        and token.starts_line(previous, text) {
-      start = token.start
-      if previous.kind is :number(_) { fail Error { problem: :expected_separator, offset: start } }
-      if previous.kind is :unit(_) | :close { kept.push(Token { kind: :comma, start, text: "" }) }
+        and token.is_below(previous) {
+      if previous.kind is :number(_) {
+        fail Error { problem: :expected_separator, offset: token.start }
+      }
+
+      if previous.kind is :unit(_) | :close { kept.push(token.implied(:comma)) }
     }
 
     kept.push(token)
@@ -277,7 +282,7 @@ fn eat_mark_before_digit(edit scanner: scan.Scanner, start: Size) -> Bool {
   true
 }
 
-fn read_words(edit scanner: scan.Scanner, follows_number: Bool) -> List<Token> {
+fn read_words(edit scanner: scan.Scanner, follows_number: Bool, line: Size) -> List<Token> {
   claim if succeeds {
     every token in result { token.kind is not :number(_) }
   }
@@ -286,7 +291,7 @@ fn read_words(edit scanner: scan.Scanner, follows_number: Bool) -> List<Token> {
   found = words.split_word(scanner.eat_while(letters))
     else fail Error { problem: :unknown_word, offset: within.offset() }
   for (kind, text) in take found {
-    tokens.push(Token { kind, start: within.offset(), text })
+    tokens.push(Token { kind, start: within.offset(), text, line })
     _ = within.eat(text)
   }
 
