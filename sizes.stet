@@ -15,7 +15,7 @@ import ./meaning/rules
 import ./readings
 import ./restated
 import ./settings as options
-import ./syntax/accounts { is_in_one_system, mark_of }
+import ./syntax/accounts { is_in_one_system, is_list, mark_of }
 import ./syntax/grammar { read_phrases }
 import ./syntax/marks { settle_marks }
 import ./syntax/tokens as lexer { Token, tidy, tokenize }
@@ -62,6 +62,14 @@ pub fn parse(text: Str, settings: Settings = Settings {}) -> Parsed fails Error 
     }
   } else {
     fails
+  }
+
+  // A list keeps all of its readings, and only those as two statements can come before them.
+  claim if text.size <= settings.max_bytes
+      and tokenize(text) returns tokens
+      and read_once(tokens, text, settings) returns single
+      and is_list(tokens) {
+    succeeds and pair_rules.only_adds_pairs(result.readings(), single.readings(), settings)
   }
 
   // A text in one system is never taken for two statements. A hyphen may be that of `6-2`.

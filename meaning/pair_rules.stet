@@ -212,6 +212,15 @@ pub spec fn is_harmless(reading: Reading, settings: Settings) -> Bool {
     }
 }
 
+// Says that the readings end with all of those in `single`, and that any before them are stated
+// twice.
+pub spec fn only_adds_pairs(readings: [Reading], single: [Reading], settings: Settings) -> Bool {
+  added = readings.size - single.size
+  added >= 0
+    and readings[added..] == single
+    and every reading in readings[..added] { is_harmless(reading, settings) }
+}
+
 // A pairing is still one when its marks have been settled, and then it's harmless.
 pub proof fn marks_change_nothing(
   kept: Reading,

@@ -29,6 +29,32 @@ pub spec fn is_in_one_system(tokens: [Token]) -> Bool {
     or every token in tokens { unit_of(token)?.is_metric != false and token.kind != :hyphen }
 }
 
+// Says that there's no x or slash between two numbers, and that a label or an "and" there has a
+// comma, a semicolon or a new line beside it.
+pub spec fn is_list(tokens: [Token]) -> Bool {
+  every to in 0..tokens.size {
+    every from in 0..to {
+      if are_neighbors(tokens, from, to) {
+        gap = tokens[from + 1..to]
+        has_break = tokens[from].line != tokens[to].line
+          or any token in gap { token.kind is :comma | :semicolon }
+        every token in gap {
+          token.kind is not (:times | :slash)
+            and (has_break or (axis_of(token) is none and token.kind is not :conjunction))
+        }
+      }
+    }
+  }
+}
+
+// Says that these are the indexes of two numbers with no other between them.
+spec fn are_neighbors(tokens: [Token], from: Int, to: Int) -> Bool {
+  0 <= from < to < tokens.size
+    and tokens[from].kind is :number(_)
+    and tokens[to].kind is :number(_)
+    and every at in from + 1..to { tokens[at].kind is not :number(_) }
+}
+
 // Says that the measure is stated in this unit, or in two that it lies between.
 pub spec fn spans(measure: Measure, unit: Unit) -> Bool {
   measure is :stated(stated)

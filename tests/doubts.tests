@@ -82,13 +82,15 @@ test "a comma before a plain number has every reading that a semicolon has" {
   for front in [
     "2 m, 30 cm",
     "5 ft, 3 in x 6 ft",
+    "5 ft, 3 in, 6 ft",
     "5 ft and 3 x W 2 ft",
+    "5 ft and 3, W 2 ft",
     "1 yd\n2 ft",
     "1m5 x 2 m",
   ] {
-    for last in ["4", "1/2", "4 high", "4 H 5", "4 x 1 m, 20 cm"] {
-      // After feet and inches alone, either joint makes these metric sides a second statement.
-      if not front.contains(" m") and last == "4 x 1 m, 20 cm" {
+    for last in ["4", "1/2", "4 high", "4 H 5", "4 x 1 m, 20 cm", "4, 1 m, 20 cm"] {
+      // With an x it's no list, so metric sides after feet and inches are only a second statement.
+      if (front + last).contains(" x ") and not front.contains(" m") and last.contains(" m") {
         for joint in [", ", "; "] {
           expect read(front + joint + last) fails error
             and error == Error { problem: :statements_disagree, offset: front.size + 2 }

@@ -1,5 +1,6 @@
 // A list of sides in two systems, which may also be a size that's stated twice.
 
+import sizes
 import ./helpers { in_cm, plain, read, refusal }
 
 test "a list whose halves disagree has its sides" {
@@ -37,5 +38,34 @@ test "a text that's no list, or has no reading as one, is only two statements" {
     ("8 in wide 10 in, 20 cm, 52 cm", 24),
   ] {
     expect refusal(text) == (:statements_disagree, offset)
+  }
+}
+
+const metric: List<Text> = ["1 m", "50 m", "1m5cm", "1 m and 5 cm", "W 30 cm", "18 mm thick"]
+
+const imperial: List<Text> = [
+  "3 ft", "20 in wide", "3'3\"", "3 and 1/4 ft", "L: 39 in", "1/2 in dia",
+]
+
+fn stated_once(text: Str) -> Set<Text> {
+  parsed = sizes.parse(text, in_cm) catch _ { return Set() }
+  once = parsed.readings().filter(reading => reading.sides[0].second is none)
+  Set.of(once.map(reading => "{reading}"))
+}
+
+test "a list in two systems has each reading that it has with an x between its sides" {
+  joint = each(", ", "; ", "\n", ",\n", ", and ")
+  for (more, other_more) in [("", ""), ("{joint}2 m", "{joint}7 ft")] {
+    for one in metric {
+      for other in imperial {
+        for text in [
+          one + more + joint + other + other_more,
+          other + other_more + joint + one + more,
+        ] {
+          expect (text, stated_once(text).has_all(stated_once(text.replace(joint, " x "))))
+            == (text, true)
+        }
+      }
+    }
   }
 }

@@ -52,14 +52,9 @@ fn readings_of(text: Str) -> List<Text> {
   parsed.readings().map(reading => "{reading}")
 }
 
-// Returns the readings that brackets would give, if the joint makes the text two statements.
-fn as_restated(first: Str, joint: Str, second: Str) -> List<Text>? {
-  if joint is not (", " | "\n") { return none }
-  parsed = sizes.parse("{first} ({second})", Settings {}) catch error {
-    return if error.problem == :statements_disagree { some([]) } else { none }
-  }
-
-  parsed.readings().map(reading => "{reading}")
+// Returns the readings that brackets would give, if the joint may come before a second statement.
+fn as_restated(first: Str, joint: Str, second: Str) -> List<Text> {
+  if joint is ", " | "\n" { readings_of("{first} ({second})") } else { [] }
 }
 
 test "a comma has the readings of a space and those of an x, but in 5 ft, 3 in" {
@@ -80,8 +75,7 @@ test "a comma has the readings of a space and those of an x, but in 5 ft, 3 in" 
           joined + apart
         }
 
-        expect readings_of("{first}{joint}{second}")
-          == (as_restated(first, joint, second) else expected)
+        expect readings_of("{first}{joint}{second}") == as_restated(first, joint, second) + expected
       }
     }
   }
@@ -95,9 +89,9 @@ test "a part after a comma is a side of its own first, if it's a thickness or a 
       for smaller in Unit.all.map(unit => copy unit.symbol) + [""] {
         for amount in ["3", "30", "3 1/2"] {
           (first, second) = ("{front}5 {larger.symbol}", "{amount} {smaller}{label}{back}")
-          expected = as_restated(first, joint, second)
-            else (readings_of("{first} x {second}") + readings_of("{first} {second}"))
-          expect readings_of("{first}{joint}{second}") == expected
+          expected = readings_of("{first} x {second}") + readings_of("{first} {second}")
+          expect readings_of("{first}{joint}{second}")
+            == as_restated(first, joint, second) + expected
         }
       }
     }
