@@ -1,12 +1,7 @@
 # Notes
 
 ## Open questions
-- **Is `2 m, 1 in thick` a size that's stated twice?** It used to be two sides, but nothing tells it
-  from a typo. A comma is taken to follow the ticket's rule for slashes, so it's refused because the
-  statements disagree. `L 2 m, 1 in thick` and `2 m x 1 in thick` still have two sides.
-- **Should `30 x 40 cm / 12 x 16 (W x H, in)` be read?** It is with a comma for the slash, since
-  brackets could go around all that follows the comma. With the slash it's still refused, by the
-  rule that a legend at the very end is the first statement's.
+None.
 
 ## Rules that must always hold
 1. Nothing is rounded. Three thirds of an inch are one inch, and one inch is 25.4 mm.
@@ -17,11 +12,13 @@
 5. I'm told of everything that was taken from the defaults, and of nothing that wasn't.
 6. If my text has two sensible readings, I get both, and neither is passed off as the only one.
 7. Text that isn't a size is refused, with the place and the reason. No part of it is skipped.
-8. If I state a size twice, I never get a reading in which the two disagree.
+8. If I state a size twice, I never get a side whose two lengths disagree.
 9. Both lengths come back exactly as I wrote them. Neither is rounded, averaged or worked out from
    the other.
 10. If I put a comma, a semicolon or a new line before my second statement, I get every reading that
     I'd get with brackets around it.
+11. If commas, semicolons and new lines are all that part my sides, I get every reading that my text
+    has as a list, and it isn't refused if it has one.
 
 ## Other rules
 - A text is taken to keep one habit throughout, so `1-1/2 x 3-1/2` has two readings and not four.
@@ -90,8 +87,11 @@
 
 ### A size that's stated twice
 - If a text's slashes, or one comma, semicolon or new line, can divide it into two statements that
-  keep every rule but agreement, it's stated twice, and is never read as more sides. So
-  `80 cm W / 31.5 in` has one side, and `80 cm W / 40 in` is refused.
+  keep every rule but agreement, it's stated twice, and isn't read as more sides unless it's a list.
+  So `80 cm W / 31.5 in` has one side, and `80 cm W / 40 in` is refused.
+- A list may have an "and" after a comma, at a new line or within a length, as in
+  `5 ft and 3 in, 160 cm`. It then keeps all of its readings as one statement, even one in which
+  that "and" parts two sides.
 - Otherwise it's one statement if it can be. So `W 80 cm / H 31.5 in` has two sides, since its
   labels differ, and so has `6'2 / H 188 cm`, since a slash after a number divides nothing.
 - If more than one comma, semicolon or new line can divide a text, each gives the readings that it

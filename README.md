@@ -40,7 +40,7 @@ demo/main.stet is a longer example. Build it with `stet build demo/main.stet -o 
 | Captions | `Size (cm): 30 x 40`, `30 x 40 x 50 cm (L x W x H)` |
 | Two systems | `30 x 40 cm (12 x 16 in)`, `8x10" / 20x25cm`, `W 80 cm (31.5") x H 202 cm (79.5")`, `W 80cm/31.5" x H 202cm/79.5"` |
 | Two systems, with no brackets | `8 x 10 in, 20 x 25 cm`, `29 × 36 1/4 in.; 73.7 × 92.1 cm`, `14'9 x 10'6, 4.50m x 3.20m`, `80 cm wide / 31.5 in`, or each system on its own line |
-| Two readings | `1-1/2` with a default unit, `30 cm x 40 x 5 mm`, `30 x 6'8"`, `120 x 60 H 75 cm`, `1m5`, `5 ft, 3`, `8 ft, 4 in dia`, `Size (cm): 12 x 16 in` |
+| Two readings | `1-1/2` with a default unit, `30 cm x 40 x 5 mm`, `30 x 6'8"`, `120 x 60 H 75 cm`, `1m5`, `5 ft, 3`, `8 ft, 4 in dia`, `Size (cm): 12 x 16 in`, `2 m, 5 ft` |
 
 Anything else fails with an `Error`, which has a `problem` and a byte `offset`, and prints as a
 message. That includes ranges, negative numbers, numbers in words, other words or quotes around the
@@ -81,8 +81,12 @@ The check has limits:
   has four sides.
 - A comma, a semicolon, a new line or a slash next to a label can also be between two sides. It's
   taken to begin a second statement if the two would keep every rule but agreement. So
-  `80 cm wide / 40 in` and `2 m, 1 in thick` are refused, even if two sides were meant. Write an x
-  between them, or label both.
+  `80 cm wide / 40 in` and `8 x 10 in, 20 x 52 cm` are refused, even if more sides were meant. Write
+  an x between them, or label each.
+- The exception is a list, in which commas, semicolons and new lines are all that part the sides. It
+  keeps its readings as a list, after any as two statements that agree. So `50 m, 2 in wide` has two
+  sides, and `2 m, 5 ft` is `2 m (5 ft)` or `2 m x 5 ft`. **A typo in such a list passes as more
+  sides,** as in `8 in, 10 in, 20 cm, 52 cm`, which has four.
 - If the two would break any other rule, the text is read as one statement, and nothing is checked.
   So `W 80 cm / H 31.5 in` has two sides, `30 x 40 cm, 12 in` and `12 in, 30 cm, 300 mm` have three,
   and `30 x 40, 12 x 16 in` has four. Brackets have no such doubt.
@@ -133,15 +137,19 @@ These are proved for any input:
 - Either every side of a reading has a second length or none has. If they have, the first lengths
   are all in one system and the second in the other, and the default unit isn't used. The two
   lengths of a side are at most 2% apart, or half of their two units added together.
-- If a text can be read as one statement, you get that answer, or readings with second lengths, or
-  the error `:statements_disagree`. You always get that answer if the text has no metric unit, or
-  if all of its units are metric and it has no hyphen.
+- A list is never refused if it can be read as one statement. It has all of those readings, in their
+  order, and any before them have second lengths. Here a list has no x or slash between its numbers,
+  and no label or "and" there without a comma, a semicolon or a new line. That an "and" within a
+  length leaves it a list, and that no other text is taken for one, is only tested.
+- If any other text can be read as one statement, you get that answer, or readings with second
+  lengths, or the error `:statements_disagree`. You always get that answer if the text has no metric
+  unit, or if all of its units are metric and it has no hyphen.
 - Parsing always ends, and no index or sum goes out of range. That the parser keeps its place among
   the words and the sides is checked as it runs, and a slip there would panic.
 
 ### One statement
 These rules are about reading a text as one statement. That answer is set aside if the text can be
-taken for two, so `2 m, 1 in thick` is refused though it has two good sides.
+taken for two and isn't a list, so `80 cm wide / 40 in` is refused though it has two good sides.
 
 A text is first split into numbers, units, labels and punctuation, which drops brackets and the
 preposition "in". From there on, these are proved:
@@ -194,7 +202,7 @@ Once a text has been cut into two statements, and each grouped into sides, these
   mark. That default is only used and reported if both marks give a reading. Which marks are tried
   is only tested.
 - If the text was cut in several places, you get the readings of every cut, and no others.
-- If there's no reading, the error is `:statements_disagree` when some cut keeps every rule but
+- If there's no reading, not even as a list, the error is `:statements_disagree` when some cut keeps every rule but
   agreement.
 
 ## What's only tested

@@ -10,7 +10,7 @@ import ./settings { Settings }
 import ./syntax/accounts { is_in_one_system }
 import ./syntax/dividers { Divided }
 import ./syntax/phrases { Restatement }
-import ./syntax/statements
+import ./syntax/statements { may_be_list }
 import ./syntax/tokens { Token }
 
 // `refusal` is why the text can't be one statement. That stands unless it looks like two.
@@ -42,28 +42,42 @@ pub fn read_twice(tokens: [Token], text: Str, settings: Settings, refusal: Error
 }
 
 // `once` is what the text says as one statement. That stands unless it can be cut into two that
-// keep every rule but agreement.
+// keep every rule but agreement. Even then a list keeps it, after any readings as two.
 pub fn prefer_twice(tokens: [Token], text: Str, settings: Settings, take once: Parsed) -> Parsed {
   claim if not may_be_restated(tokens) {
     succeeds and result == old once
   } else if read_cuts(Divided(tokens, text), settings) returns some(twice) {
-    succeeds and result == twice
-  } else if read_cuts(Divided(tokens, text), settings) fails Error {
-    problem: :statements_disagree,
-    ..,
-  } {
+    succeeds
+      and if may_be_list(tokens, settings.decimal_mark) {
+        result is :ambiguous(both) and both == twice.readings() + (old once).readings()
+      } else {
+        result == twice
+      }
+  } else if not may_be_list(tokens, settings.decimal_mark)
+      and read_cuts(Divided(tokens, text), settings) fails Error {
+        problem: :statements_disagree,
+        ..,
+      } {
     fails Error { problem: :statements_disagree, .. }
   } else {
     succeeds and result == old once
   }
 
   if not may_be_restated(tokens) { return once }
-  twice = read_cuts(Divided(tokens, text), settings) catch error {
-    if error.problem == :statements_disagree { fail error }
+  found = read_cuts(Divided(tokens, text), settings) catch error {
+    if error.problem == :statements_disagree and not may_be_list(tokens, settings.decimal_mark) {
+      fail error
+    }
+
     none
   }
 
-  twice else once
+  twice = found else return once
+  if may_be_list(tokens, settings.decimal_mark) {
+    :ambiguous(twice.readings() + once.readings())
+  } else {
+    twice
+  }
 }
 
 // This spares most texts the search. `6-2` is in feet and inches with no unit, but the hyphen of
@@ -85,7 +99,8 @@ fn may_be_restated(tokens: [Token]) -> Bool {
 fn read_cuts(divided: Divided, settings: Settings) -> Parsed? {
   claim if succeeds and result is some(:ambiguous(several)) { several.size >= 2 }
   claim if succeeds and result is some(twice) {
-    every reading in twice.readings() { pair_rules.is_harmless(reading, settings) }
+    rules.all_differ(twice.readings())
+      and every reading in twice.readings() { pair_rules.is_harmless(reading, settings) }
   }
 
   claim if succeeds {

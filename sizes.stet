@@ -18,6 +18,7 @@ import ./settings as options
 import ./syntax/accounts { is_in_one_system, is_list, mark_of }
 import ./syntax/grammar { read_phrases }
 import ./syntax/marks { settle_marks }
+import ./syntax/statements { may_be_list }
 import ./syntax/tokens as lexer { Token, tidy, tokenize }
 
 pub type Fraction = fraction.Fraction
@@ -39,7 +40,10 @@ pub type Problem = errors.Problem
 // be part of the size.
 pub fn parse(text: Str, settings: Settings = Settings {}) -> Parsed fails Error {
   claim terminates
-  claim if succeeds and result is :ambiguous(several) { several.size >= 2 }
+  claim if succeeds and result is :ambiguous(several) {
+    several.size >= 2 and rules.all_differ(several)
+  }
+
   claim if succeeds {
     every reading in result.readings() {
       pair_rules.is_harmless(reading, settings)
@@ -51,7 +55,9 @@ pub fn parse(text: Str, settings: Settings = Settings {}) -> Parsed fails Error 
   // A text that can be one statement is read as one, unless it can be two.
   claim if text.size <= settings.max_bytes and tokenize(text) returns tokens {
     if read_once(tokens, text, settings) returns single {
-      if succeeds {
+      if may_be_list(tokens, settings.decimal_mark) {
+        succeeds and pair_rules.only_adds_pairs(result.readings(), single.readings(), settings)
+      } else if succeeds {
         result == single
           or every reading in result.readings() { pair_rules.is_harmless(reading, settings) }
       } else {
@@ -98,7 +104,7 @@ fn read_once(written: [Token], text: Str, settings: Settings) -> Parsed fails Er
   proved require every token in written { mark_of(token) is none }
   claim if succeeds and result is :ambiguous(several) { several.size >= 2 }
   claim if succeeds {
-    every reading in result.readings() {
+    rules.all_differ(result.readings()) and every reading in result.readings() {
       rules.is_harmless(reading, settings)
         and rules.is_true_to(reading, tidy(written, text), settings)
     }

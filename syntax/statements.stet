@@ -1,9 +1,10 @@
 // Cuts a size that's stated twice into its two statements, and reads each as if it stood alone.
 
-part breaks, side_by_side
+part breaks, lists, side_by_side
 
 import ../errors { Error, Problem }
 import ../readings { Axis, DecimalMark }
+import ./accounts { is_list }
 import ./captions
 import ./dividers { Divided, is_number }
 import ./grammar { read_phrases }

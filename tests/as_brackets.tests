@@ -27,6 +27,14 @@ fn meaning(reading: Reading) -> List<(Length, Length?, Axis?)> {
   reading.sides.map(side => (side.length, side.second?.length, side.axis))
 }
 
+// An "and" that a space can replace is within a length, and the ending rules out a second
+// statement.
+fn reads_as_list(text: Str, settings: Settings) -> Bool {
+  if [" x ", " / ", "1 H 2"].any(other => text.contains(other)) { return false }
+  _ = sizes.parse("{text.replace(" and ", " ")}; 0 in x 0 km", settings) catch _ { return false }
+  true
+}
+
 // Each joint is two bytes long, like the ` (` that's put in its place, so offsets stay the same.
 fn check(text: Str, settings: Settings) {
   var expected = Outcome {}
@@ -42,7 +50,10 @@ fn check(text: Str, settings: Settings) {
     expected.disagreement = expected.disagreement else cut.disagreement
   }
 
-  if not expected.readings.is_empty() { expected.disagreement = none }
+  if not expected.readings.is_empty() or reads_as_list(text, settings) {
+    expected.disagreement = none
+  }
+
   expect (text, outcome(text, settings)) == (text, expected)
 }
 

@@ -3,6 +3,14 @@
 import sizes { Problem, Settings }
 import ./helpers { in_cm, only, plain, read, refusal }
 
+// Leaves out the readings that the text has as a list of sides, which lists.tests is about.
+fn stated_twice(text: Str, settings: Settings) -> Text {
+  twice =
+    sizes.parse(text, settings).readings().filter(reading => reading.sides[0].second is not none)
+  expect twice.all(reading => reading.assumptions().is_empty())
+  twice.map(reading => "{reading}").join(" or ")
+}
+
 test "a comma, a semicolon or a new line may come before the second statement" {
   joint = each(", ", ",", " , ", "; ", ";", "\n", "\r\n", "\u{2028}", ",\n", "\n;", ".\n\n")
   text = "8 x 10 in{joint}20 x 25 cm"
@@ -33,12 +41,14 @@ test "labels, legends and captions are as they are with brackets" {
     "W 80 x H 202 cm\nW 31.5 x H 79.5 in",
     "80 x 202 cm (W x H), 31.5 x 79.5 in",
     "W 80 cm / H 202 cm, W 31.5 in / H 79.5 in",
-    "80 cm wide, 202 cm, 31.5 in, 79.5 in high",
     "80 x 202, 31.5 x 79.5 in (W x H, cm)",
     "80 x 202 (W x H, cm)\n31.5 x 79.5 (W x H, in)",
   )
   expect plain(text) == "width 80 cm (31 1/2 in) x height 202 cm (79 1/2 in)"
   expect plain("Size (cm): 30 x 40\nSize (in): 12 x 16") == "30 cm (12 in) x 40 cm (16 in)"
+  expect read("80 cm wide, 202 cm, 31.5 in, 79.5 in high")
+    == "width 80 cm (31 1/2 in) x height 202 cm (79 1/2 in)"
+      + " or width 80 cm x 202 cm x 31 1/2 in x height 79 1/2 in"
 }
 
 test "a legend at the very end may be the second statement's own" {
@@ -46,17 +56,18 @@ test "a legend at the very end may be the second statement's own" {
 }
 
 test "each statement may have breaks and brackets of its own" {
-  text = each(
-    "30, 40 cm, 12, 16 in",
-    "30 cm; 40; 12; 16 in",
-    "30 cm\n40 cm\n12 in\n16 in",
-    "(30 x 40) cm, (12 x 16) in",
-    "(30 x 40 cm)\n(12 x 16) in",
-    "(30 x 40 cm, 12 x 16 in)",
-  )
+  text =
+    each("(30 x 40) cm, (12 x 16) in", "(30 x 40 cm)\n(12 x 16) in", "(30 x 40 cm, 12 x 16 in)")
   expect plain(text) == "30 cm (12 in) x 40 cm (16 in)"
-  expect plain("1 m, 60 cm, 5 ft, 3 in") == "160 cm (63 in)"
-  expect read("1 m, 3 ft 1/2") == "1 m (36 1/2 in) or 1 m (3 1/2 ft)"
+  for (list, twice) in [
+    ("30, 40 cm, 12, 16 in", "30 cm (12 in) x 40 cm (16 in)"),
+    ("30 cm; 40; 12; 16 in", "30 cm (12 in) x 40 cm (16 in)"),
+    ("30 cm\n40 cm\n12 in\n16 in", "30 cm (12 in) x 40 cm (16 in)"),
+    ("1 m, 60 cm, 5 ft, 3 in", "160 cm (63 in)"),
+    ("1 m, 3 ft 1/2", "1 m (36 1/2 in) or 1 m (3 1/2 ft)"),
+  ] {
+    expect stated_twice(list, in_cm) == twice
+  }
 }
 
 test "statements that disagree are refused at the second length" {
@@ -65,7 +76,6 @@ test "statements that disagree are refused at the second length" {
     ("30 x 40 cm; 16 x 12 in", 12),
     ("Size (cm): 30 x 40\nSize (in): 12 x 61", 35),
     ("30 x 40 cm; 12 x 61 in (W x H)", 17),
-    ("2 m, 1 in thick", 5),
   ] {
     expect refusal(text) == (:statements_disagree, offset)
   }
@@ -104,19 +114,19 @@ test "a refused text whose halves break any other rule keeps its reason" {
 
 test "each break has its readings, though they need different decimal marks" {
   settings = Settings { decimal_mark: each(:point, :comma, none) }
-  expect read("1 yd, 35 2/5 in, 1.000, 0 km, 900 mm", settings)
+  expect stated_twice("1 yd, 35 2/5 in, 1.000, 0 km, 900 mm", settings)
     == "1 yd (1000 mm) x 35 2/5 in (900 mm) or 71 2/5 in (0 km) x 1 yd (900 mm)"
 }
 
 test "the break is found in a long list, without trying each of its commas" {
   count = 1_000
   text = "30 cm, " + "30, ".repeat(count - 1) + "12, ".repeat(count - 1) + "12 in"
-  expect read(text, Settings { max_bytes: text.size })
+  expect stated_twice(text, Settings { max_bytes: text.size })
     == List.filled(count, "30 cm (12 in)").join(" x ")
 }
 
 test "the break is found beside a unit that may be on either line" {
-  expect plain("1 yd 2 ft 3 in\ncm 160") == "63 in (160 cm)"
+  expect stated_twice("1 yd 2 ft 3 in\ncm 160", in_cm) == "63 in (160 cm)"
   expect plain("Size (m): 1 x 2\nft 3 x 7") == "1 m (3 ft) x 2 m (7 ft)"
 }
 

@@ -8,7 +8,7 @@ test "a list whose halves disagree has its sides" {
   expect plain("50 m{joint}2 in wide") == "50 m x width 2 in"
   expect plain("8 ft{joint}18 mm thick") == "8 ft x thickness 18 mm"
   expect plain("12 in{joint}50 cm") == "12 in x 50 cm"
-  expect plain("1/2 in dia{joint}3 m") == "diameter 1/2 in x 3 m"
+  expect plain("1/2 in dia, 3 m") == "diameter 1/2 in x 3 m"
   expect plain("2 m{joint}1 in thick") == "2 m x thickness 1 in"
 }
 
@@ -41,7 +41,7 @@ test "a text that's no list, or has no reading as one, is only two statements" {
   }
 }
 
-const metric: List<Text> = ["1 m", "50 m", "1m5cm", "1 m and 5 cm", "W 30 cm", "18 mm thick"]
+const metric: List<Text> = ["1 m", "50 m", "1m5cm", "1 m and 5 cm", "W: 30 cm", "18 mm thick"]
 
 const imperial: List<Text> = [
   "3 ft", "20 in wide", "3'3\"", "3 and 1/4 ft", "L: 39 in", "1/2 in dia",
