@@ -1,0 +1,40 @@
+// A thickness or a diameter that has no comma before it.
+
+import sizes { Problem }
+import ./helpers { in_cm, plain, read, refusal }
+
+test "a thickness after a later side is first a side of its own" {
+  expect read("4' x 8'{each(" ", " - ")}3/4\" thick", in_cm)
+    == "4 ft x 8 ft x thickness 3/4 in or 4 ft x thickness 96 3/4 in"
+  expect read("2 m x 1 m 5 cm thick", in_cm)
+    == "2 m x 1 m x thickness 5 cm or 2 m x thickness 105 cm"
+}
+
+test "anywhere else, a space alone doesn't separate sides" {
+  for (text, expected) in [
+    ("1 ft 6 in thick", "thickness 18 in"),
+    ("Size: 1 ft - 6 in thick x 8 ft", "thickness 18 in x 8 ft"),
+    ("20 ft x 1'-6\" thick", "20 ft x thickness 18 in"),
+    ("20 ft x 1'- 6\" thick", "20 ft x thickness 18 in"),
+    ("20 ft x 1'6\" thick", "20 ft x thickness 18 in"),
+    ("20 ft x 1ft.6in thick", "20 ft x thickness 18 in"),
+    ("20 ft x 1 ft 6 thick", "20 ft x thickness 18 in"),
+    ("8 x 1 1/2 in thick", "8 in x thickness 1 1/2 in"),
+    ("4' x 8' 3\" high", "4 ft x height 99 in"),
+    ("4' x 8' 3\" Dia: 2\"", "4 ft x 99 in x diameter 2 in"),
+    ("4' x 8' 3\" (dia x L)", "diameter 4 ft x length 99 in"),
+  ] {
+    expect plain(text) == expected
+  }
+
+  for (text, problem, offset) in [
+    ("4' x 8' 13\" thick", Problem.not_a_remainder, 8),
+    ("4' x 8' 18 mm thick", :not_a_remainder, 8),
+    ("4' x 8.5' 3\" thick", :not_a_remainder, 10),
+    ("4 m x 2 m 1,200 mm thick", :not_a_remainder, 10),
+    ("1 m - 5 cm thick", :expected_separator, 4),
+    ("4' x 8' 3\" (dia x L x W)", :legend_mismatch, 12),
+  ] {
+    expect refusal(text) == (problem, offset)
+  }
+}
