@@ -1,6 +1,6 @@
 // A thickness or a diameter that has no comma before it.
 
-import sizes { Problem }
+import sizes { Problem, Reading }
 import ./helpers { in_cm, plain, read, refusal }
 
 test "a thickness after a later side is first a side of its own" {
@@ -37,4 +37,50 @@ test "anywhere else, a space alone doesn't separate sides" {
   ] {
     expect refusal(text) == (problem, offset)
   }
+}
+
+fn readings_of(text: Str) -> List<Reading> {
+  parsed = sizes.parse(text, in_cm) catch _ { return [] }
+  parsed.readings()
+}
+
+// Each is the start of a length, and a smaller part that may end it.
+const lengths: List<(Text, Text)> = [
+  ("8'", "3/4\""),
+  ("8 ft.", "3 1/2 in."),
+  ("1 yd 2 ft", "6-inch"),
+  ("2 yd", "1 ft"),
+  ("1 m", "5 cm"),
+  ("1,200 m", "2.5 (mm)"),
+  ("1 m 5 cm", "3mm"),
+  ("W 8 ft", "1.125 in"),
+]
+
+test "a space or a spaced dash before a later side's thickness or diameter is read as a comma" {
+  gap = each(" ", "\t", " - ", " – ")
+  label = each(" thick", "-thick", " thk", " (thickness)", " dia.", " in diameter", "Ø")
+  for front in [
+    "4' x ", "10 x ", "2 m, ", "L 4 ft; ", "5 ft, 3 in by ", "9 long ", "Size (in): 2\"\n",
+  ] {
+    for back in ["", " x 1m5", " 7 in", ", 2 m, 30 cm"] {
+      for (larger, part) in lengths {
+        (before, after) = (front + larger, part + label + back)
+
+        expect (before + gap + after, readings_of(before + gap + after))
+          == (before + gap + after, readings_of("{before}, {after}"))
+      }
+    }
+  }
+}
+
+test "each statement has its own first side, and its own thickness" {
+  (sheet, metric) = ("4' x 8' 3/4\" thick", "122 x 244 x 2 cm")
+  for (open, close) in [(" (", ")"), (" / ", ""), (", ", ""), ("\n", "")] {
+    expect plain(sheet + open + metric + close)
+      == "4 ft (122 cm) x 8 ft (244 cm) x thickness 3/4 in (2 cm)"
+    expect plain(metric + open + sheet + close)
+      == "122 cm (4 ft) x 244 cm (8 ft) x thickness 2 cm (3/4 in)"
+  }
+
+  expect refusal("30 x 15 cm (1 ft 6 in thick)") == (:unequal_sides, 5)
 }
