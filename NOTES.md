@@ -47,6 +47,9 @@ None.
 - If a thickness or diameter label follows that part and may be its own, even `8 ft, 4 in dia` has
   both readings, and those in which the part starts a side come first. Under a caption's unit,
   that's the order among the readings with the unit, and again among those without it.
+- In any side after its statement's first, a space or a spaced dash before such a part counts as a
+  comma, if the part has its own unit. That's so if the side is the second in any reading, so
+  `2 m, 5 cm 3 mm thick` is read as `2 m, 5 cm, 3 mm thick` is, with one habit for both commas.
 - An "and" between a whole number and a fraction makes a mixed number, even in a list such as
   `30, 40 and 1/2 in`.
 - A number's own unit beats a form's prompt, so `Width (cm): 2 m` is 2 m wide. A prompt is a label
@@ -58,9 +61,9 @@ None.
   `Width (cm): 12 x 16 in` settles its side.
 - The cm of `cm 12 x 16 in` is no prompt, so the only reading is 12 cm x 16 in.
 - A unit before a number may repeat the number's own, as in `W (in) 5 ft 3 in`.
-- A space alone doesn't separate sides or thousands. A label between two sides does. A tab
-  is a space. In one statement, a new line between two plain numbers is refused, even before a
-  fraction.
+- A space alone doesn't separate thousands, or sides unless a thickness or diameter follows, as
+  above. A label between two sides does. A tab is a space.
+- In one statement, a new line between two plain numbers is refused, even before a fraction.
 - A comma between digits is part of the number. `100,200,300` is refused, since it may be a list.
 - A slash between numbers is always a fraction bar. Its top number counts as written, before it's
   reduced. Its unit can only be metric if no reading has it in inches, feet or yards, so

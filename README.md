@@ -93,6 +93,12 @@ The check has limits:
 
 ### Where the text can't settle it
 These rules are simple, so each lets some misreadings through, or refuses some real sizes.
+- **Spaces.** A space alone doesn't separate sides, with one exception. If a side after the first
+  ends in a smaller part with its own unit, and then a thickness or diameter label, a space or a
+  spaced dash before that part is read as a comma. So `4' x 8' 3/4" thick` is first
+  `4 ft x 8 ft x thickness 3/4 in`, and then `4 ft x thickness 96 3/4 in`. But `4' x 8' 3" high` is
+  only 99 in high, `1 ft 6 in thick` is one side, and `4' x 8' 18 mm thick` is refused, since 18 mm
+  is no part of 8 ft.
 - **Slashes.** Outside a mixed number, a fraction whose top number is 10 or more is refused if it's
   more than 1, like `11/2"`, or if its unit can only be metric, like `140/200 cm`. So `12/4 in` is
   refused too, as is `11/12 cm`, though a length may be printed that way. `2/6 x 6/8` is read as two
@@ -214,6 +220,7 @@ Once a text has been cut into two statements, and each grouped into sides, these
 | That no number is skipped, nor a unit alone at the start | Samples with up to two words put in, where changing any number, unit or label has to change every reading |
 | Which texts fit more than one way of reading | Combinations of the known doubts, each part after a comma, and each way to join a label to its number |
 | The order of the readings | Captions compared with the same text filled in and without its unit, and each thickness or diameter after a comma |
+| Which spaces and dashes count as commas | Each label, length and place, compared with a comma there |
 | Doubtful fractions, areas, `mL` and opening quotes | Fractions in each place that gives them a unit, each unit's word with a digit on it, `mL` beside each way to label a side, and each mark before each sample |
 | Cutting a text into two statements, and giving out the labels around them | Each form with generated sizes and labels, and samples with up to two words put in |
 | Which commas, semicolons and new lines begin a second statement | Pairs of statements and generated lists, compared with brackets at each of those places in turn |

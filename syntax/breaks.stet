@@ -35,7 +35,8 @@ fn find_breaks(divided: Divided, default: DecimalMark?) -> List<Break> {
   }
 
   var groupings = List<List<Size>>()
-  for tokens in marks.try_marks(tidied, divided.tokens, default) {
+  for version in marks.try_marks(tidied, divided.tokens, default) {
+    tokens = with_implied_commas(version)
     for style in grammar.styles(tokens) { groupings.push_unique(side_offsets(tokens, style)) }
   }
 

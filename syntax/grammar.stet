@@ -4,6 +4,7 @@ import ../errors { Error }
 import ../readings { Axis }
 import ./accounts { accounts_for, adds_nothing, is_made_of, is_punctuation, keeps }
 import ./captions { Caption }
+import ./commas { with_implied_commas }
 import ./marks
 import ./measures
 import ./phrases { Phrase, Style, WrittenSide }
@@ -16,7 +17,8 @@ pub fn read_phrases(versions: [List<Token>], end: Size) -> List<Phrase> {
   proved require versions.size > 0
 
   // A version is only dropped if it makes no phrase at all.
-  claim every tokens in versions {
+  claim every version in versions {
+    tokens = with_implied_commas(version)
     (caption, body) = captions.split_caption(tokens, end)
     if read_in_each_style(caption, body) returns phrases {
       succeeds and every phrase in phrases { result.has(phrase) }
@@ -30,19 +32,21 @@ pub fn read_phrases(versions: [List<Token>], end: Size) -> List<Phrase> {
   }
 
   var found = List<Phrase>(), errors = List<Error>()
-  for index, tokens in versions {
+  for index, version in versions {
     invariant index == 0 or found.size > 0 or errors.size > 0
     invariant every phrase in found {
-      any version in versions { accounts_for(phrase, version) }
+      any source in versions { accounts_for(phrase, source) }
     }
 
     invariant every done in versions[..index] {
-      (done_caption, done_body) = captions.split_caption(done, end)
+      done_tokens = with_implied_commas(done)
+      (done_caption, done_body) = captions.split_caption(done_tokens, end)
       if read_in_each_style(done_caption, done_body) returns made {
         every phrase in made { found.has(phrase) }
       }
     }
 
+    tokens = with_implied_commas(version)
     (caption, body) = captions.split_caption(tokens, end)
     phrases = read_in_each_style(caption, body) catch error {
       errors.push(error)

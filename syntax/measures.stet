@@ -165,7 +165,12 @@ fn skip_joint(edit reader: Reader, larger: Unit) {
 }
 
 // Reads a further amount that has a smaller unit, such as the 3 in of 5 ft 3 in.
-fn read_part(edit reader: Reader, before: Fraction, larger: Unit, style: Style) -> (Number, Unit)? {
+pub fn read_part(
+  edit reader: Reader,
+  before: Fraction,
+  larger: Unit,
+  style: Style,
+) -> (Number, Unit)? {
   claim identical(reader.tokens, old reader.tokens)
   claim if succeeds {
     if result is some((_, unit)) {

@@ -14,6 +14,9 @@ pub fn Reader.touches_previous(self, ahead: Size) -> Bool {
   @tokens.get(@at + ahead) is some(token) and token.touches(previous)
 }
 
+// A period or a bracket keeps two tokens from touching, but isn't a space.
+pub fn Reader.follows_space(self) -> Bool { @tokens.get(@at)?.follows_space == true }
+
 pub fn Reader.skip(edit self, count: Size = 1) {
   if count > @tokens.size - @at { panic("a token is only skipped after it's been seen") }
   @at += count

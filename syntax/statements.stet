@@ -6,6 +6,7 @@ import ../errors { Error, Problem }
 import ../readings { Axis, DecimalMark }
 import ./accounts { is_list }
 import ./captions
+import ./commas { with_implied_commas }
 import ./dividers { Divided, is_number }
 import ./grammar { read_phrases }
 import ./marks

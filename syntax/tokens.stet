@@ -26,7 +26,7 @@ pub type Kind =
   | close
 
 // `line` is an offset that the tokens on one line share.
-pub data Token { kind: Kind, start: Size, text: Str, line: Size }
+pub data Token { kind: Kind, start: Size, text: Str, line: Size, follows_space: Bool }
 
 // Says whether there's no space between the two.
 pub fn Token.touches(self, previous: Token) -> Bool {
@@ -66,17 +66,24 @@ pub fn tokenize(text: Str) -> List<Token> {
     if scanner.is_at_end() or is_final_period(scanner.rest) { break }
     start = scanner.offset()
     if space.chars.any(is_line_break) { line = start }
+    follows_space = not space.is_empty()
     if eat_number(edit scanner) is some(written) {
       number = numbers.read_number(written)
         else fail Error { problem: :malformed_number, offset: start }
-      tokens.push(Token { kind: :number(number), start, text: scanner.text_since(start), line })
+      tokens.push(Token {
+        kind: :number(number),
+        start,
+        text: scanner.text_since(start),
+        line,
+        follows_space,
+      })
     } else if scanner.peek_byte() is some(byte) and letters.has(byte) {
       follows_number = tokens.last_where(token => token.kind != :hyphen)?.kind is some(:number(_))
-      tokens.append(read_words(edit scanner, follows_number, line))
+      tokens.append(read_words(edit scanner, follows_number, line, follows_space))
     } else {
       kind = read_symbol(edit scanner)
         else fail Error { problem: :unknown_character, offset: start }
-      token = Token { kind, start, text: scanner.text_since(start), line }
+      token = Token { kind, start, text: scanner.text_since(start), line, follows_space }
       if opens_quotation(token, tokens, scanner.peek()) {
         fail Error { problem: :unknown_character, offset: start }
       }
@@ -282,7 +289,12 @@ fn eat_mark_before_digit(edit scanner: scan.Scanner, start: Size) -> Bool {
   true
 }
 
-fn read_words(edit scanner: scan.Scanner, follows_number: Bool, line: Size) -> List<Token> {
+fn read_words(
+  edit scanner: scan.Scanner,
+  follows_number: Bool,
+  line: Size,
+  is_spaced: Bool,
+) -> List<Token> {
   claim if succeeds {
     every token in result { token.kind is not :number(_) }
   }
@@ -291,7 +303,8 @@ fn read_words(edit scanner: scan.Scanner, follows_number: Bool, line: Size) -> L
   found = words.split_word(scanner.eat_while(letters))
     else fail Error { problem: :unknown_word, offset: within.offset() }
   for (kind, text) in take found {
-    tokens.push(Token { kind, start: within.offset(), text, line })
+    follows_space = is_spaced and tokens.is_empty()
+    tokens.push(Token { kind, start: within.offset(), text, line, follows_space })
     _ = within.eat(text)
   }
 

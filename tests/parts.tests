@@ -89,7 +89,9 @@ test "a part after a comma is a side of its own first, if it's a thickness or a 
       for smaller in Unit.all.map(unit => copy unit.symbol) + [""] {
         for amount in ["3", "30", "3 1/2"] {
           (first, second) = ("{front}5 {larger.symbol}", "{amount} {smaller}{label}{back}")
-          expected = readings_of("{first} x {second}") + readings_of("{first} {second}")
+
+          // A space may count as a comma here, but the period of an abbreviation only joins.
+          expected = readings_of("{first} x {second}") + readings_of("{first}.{second}")
           expect readings_of("{first}{joint}{second}")
             == as_restated(first, joint, second) + expected
         }

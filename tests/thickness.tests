@@ -39,9 +39,10 @@ test "anywhere else, a space alone doesn't separate sides" {
   }
 }
 
+// Returns the readings as one statement, since a side of a list may be the first of a second one.
 fn readings_of(text: Str) -> List<Reading> {
   parsed = sizes.parse(text, in_cm) catch _ { return [] }
-  parsed.readings()
+  parsed.readings().filter(reading => reading.sides[0].second is none)
 }
 
 // Each is the start of a length, and a smaller part that may end it.

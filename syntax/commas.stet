@@ -1,0 +1,64 @@
+// Finds the spaces and dashes that count as commas, as in `4' x 8' 3/4" thick`. That depends on the
+// numbers' values, so their decimal marks have to be settled first.
+
+import ../exact/length { Unit }
+import ./captions
+import ./dividers { is_number }
+import ./grammar
+import ./measures
+import ./numbers { Number }
+import ./phrases { Style }
+import ./reader { Reader }
+import ./tokens { Token }
+
+// Returns one statement's tokens, with a comma in the place of each such space or dash.
+pub fn with_implied_commas(tokens: [Token]) -> List<Token> {
+  claim every token in result { token.kind is :comma or tokens.has(token) }
+  claim every token in tokens { token.kind is :hyphen or result.has(token) }
+
+  body = tokens[..captions.size_before_ending(tokens, 0)]
+  first_end = end_of_first_side(tokens)
+  var kept = List<Token>()
+  for at, token in tokens {
+    reader = Reader { tokens: body, at, end: 0 }
+    if at > first_end and starts_cross_section(reader) {
+      kept.push(token.implied(:comma))
+      if token.kind is :hyphen { continue }
+    }
+
+    kept.push(token)
+  }
+
+  kept
+}
+
+// Returns the index of the first separator or label that follows a number.
+fn end_of_first_side(tokens: [Token]) -> Int {
+  start = tokens.find_where(is_number) else tokens.size
+  rest = tokens[start..]
+  start
+    + (rest.find_where(token => token.kind is not (:number(_) | :unit(_) | :hyphen)) else rest.size)
+}
+
+// Says whether a space or a spaced dash comes next, then a smaller part of the length before it,
+// and then a thickness or diameter label that may be that part's.
+fn starts_cross_section(reader: Reader) -> Bool {
+  (before, larger) = part_behind(reader) else return false
+  var ahead = reader
+  if not ahead.follows_space() or (ahead.eat(:hyphen) and not ahead.follows_space()) {
+    return false
+  }
+
+  if ahead.peek() is not some(:number(_)) { return false }
+  part = measures.read_part(edit ahead, before.value, larger, Style {}) catch _ { none }
+  part is not none
+    and grammar.read_trailing_label(edit ahead, Style {}) is some(:thickness | :diameter)
+}
+
+// Returns the number and its unit, if those are what the reader has just passed.
+fn part_behind(reader: Reader) -> (Number, Unit)? {
+  :unit(unit) = try reader.tokens.get(reader.at - 1)?.kind else return none
+  gap = if reader.tokens.get(reader.at - 2)?.kind == :hyphen { 1 } else { 0 }
+  :number(number) = try reader.tokens.get(reader.at - 2 - gap)?.kind else return none
+  (number, unit)
+}
