@@ -1,5 +1,6 @@
 // A line's length isn't just added to the one above, whatever the line starts with.
 
+import sizes { Reading }
 import ./helpers { in_cm, plain, read, refusal }
 
 test "a unit that starts a line is that line's" {
@@ -33,4 +34,41 @@ test "a length may still run over two lines" {
 test "a dash that can't join two lines may be a range's or a minus sign" {
   expect refusal(each("30 cm\n- 40 cm", "30 cm\n-40 cm")) == (:expected_separator, 6)
   expect refusal("6 ft\n- 8 ft") == (:not_a_remainder, 7)
+}
+
+fn readings_of(text: Str) -> List<Reading> {
+  parsed = sizes.parse(text, in_cm) catch _ { return [] }
+  parsed.readings()
+}
+
+const pieces: List<Text> = [
+  "", "- ", "-", "and ", ", ", "; ", "x ", "/ ", ": ", "() ", "ft ", "in ", "m ", "(cm) ", "W ",
+  "\n",
+]
+
+// The first side keeps these from being the exception, in which every side is like `5 ft, 3 in`.
+test "whatever is around a line break, some reading keeps the two lengths apart or there's none" {
+  above = each("5", "5 ft", "5 m", "ft 5", "5 ft 2")
+  for below in ["3", "1/2", "3 in", "1/2 in", "3 cm"] {
+    for end in pieces {
+      for start in pieces {
+        for next in pieces {
+          text = "9 yd x {above} {end}\n{start}{next}{below}"
+          found = readings_of(text)
+          expect (text, found.is_empty() or found.any(reading => reading.sides.size >= 3))
+            == (text, true)
+        }
+      }
+    }
+  }
+}
+
+test "a line that starts with a unit is read as it is after a comma" {
+  start = each("ft ", "in ", "(cm) ", "cm", "in mm ", "' ", "m W ", "cm W: ")
+  for above in ["12", "m 2", "8 x 10 in", "5 ft 3", "1 m 20 cm", "30-inch", "L 2 m"] {
+    for below in ["3", "1/2", "3 in", "3 deep", "3 x 4", "3\nmm 5"] {
+      expect (above, below, readings_of("{above}\n{start}{below}"))
+        == (above, below, readings_of("{above}, {start}{below}"))
+    }
+  }
 }
