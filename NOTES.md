@@ -1,7 +1,10 @@
 # Notes
+`\n` is a new line.
 
 ## Open questions
-None.
+- **May a legend or a second statement settle that two lines are one side?** They do, as for a
+  comma, so `1 m\n60 cm (63 in)` and `2 m\n30 cm x 4 m (W x H)` have only the joined reading. Rule
+  12 to the letter would refuse them.
 
 ## Rules that must always hold
 1. Nothing is rounded. Three thirds of an inch are one inch, and one inch is 25.4 mm.
@@ -19,6 +22,8 @@ None.
     I'd get with brackets around it.
 11. If commas, semicolons and new lines are all that part my sides, I get every reading that my text
     has as a list, and it isn't refused if it has one.
+12. Whatever a line starts with, some reading keeps its length apart from the one above, or my text
+    is refused. The exception is a text in which every side is written like `5 ft\n3 in`.
 
 ## Other rules
 - A text is taken to keep one habit throughout, so `1-1/2 x 3-1/2` has two readings and not four.
@@ -63,7 +68,12 @@ None.
 - A unit before a number may repeat the number's own, as in `W (in) 5 ft 3 in`.
 - A space alone doesn't separate thousands, or sides unless a thickness or diameter follows, as
   above. A label between two sides does. A tab is a space.
-- In one statement, a new line between two plain numbers is refused, even before a fraction.
+- In one statement, a new line between two plain numbers is refused, even before a fraction. A dash
+  or an "and" that would join them on one line doesn't help, so `6\n-2` is refused too.
+- A unit that starts a line is that line's if a number follows it, with at most a label between
+  them. The new line then counts as a comma, so `5\nft 3 in` is refused. `30\ncm x 40` is read.
+- A dash between two lines counts as a comma if it would join a part to feet on one line, so
+  `5 ft\n- 3 in` is 63 in. `30 cm\n- 40 cm` is refused, since it may be a range.
 - A comma between digits is part of the number. `100,200,300` is refused, since it may be a list.
 - A slash between numbers is always a fraction bar. Its top number counts as written, before it's
   reduced. Its unit can only be metric if no reading has it in inches, feet or yards, so

@@ -21,8 +21,8 @@ pub fn with_implied_commas(tokens: [Token]) -> List<Token> {
   var kept = List<Token>()
   for at, token in tokens {
     reader = Reader { tokens: body, at, end: 0 }
-    if at > first_end and starts_cross_section(reader) {
-      kept.push(token.implied(:comma))
+    if (at > first_end and starts_cross_section(reader)) or joins_lines(reader) {
+      if kept.last()?.kind != :comma { kept.push(token.implied(:comma)) }
       if token.kind is :hyphen { continue }
     }
 
@@ -43,7 +43,7 @@ fn end_of_first_side(tokens: [Token]) -> Int {
 // Says whether a space or a spaced dash comes next, then a smaller part of the length before it,
 // and then a thickness or diameter label that may be that part's.
 fn starts_cross_section(reader: Reader) -> Bool {
-  (before, larger) = part_behind(reader) else return false
+  (before, larger) = part_before(reader.tokens, reader.at) else return false
   var ahead = reader
   if not ahead.follows_space() or (ahead.eat(:hyphen) and not ahead.follows_space()) {
     return false
@@ -55,10 +55,26 @@ fn starts_cross_section(reader: Reader) -> Bool {
     and grammar.read_trailing_label(edit ahead, Style {}) is some(:thickness | :diameter)
 }
 
-// Returns the number and its unit, if those are what the reader has just passed.
-fn part_behind(reader: Reader) -> (Number, Unit)? {
-  :unit(unit) = try reader.tokens.get(reader.at - 1)?.kind else return none
-  gap = if reader.tokens.get(reader.at - 2)?.kind == :hyphen { 1 } else { 0 }
-  :number(number) = try reader.tokens.get(reader.at - 2 - gap)?.kind else return none
+// Says whether a dash comes next that would join a part on one line to the length on another, as it
+// does in `5'-3"`. Any other dash there may be a range's or a minus sign.
+fn joins_lines(reader: Reader) -> Bool {
+  gap = if reader.tokens.get(reader.at - 1)?.kind == :comma { 1 } else { 0 }
+  (before, larger) = part_before(reader.tokens, reader.at - gap) else return false
+  var ahead = reader
+  if not (ahead.eat(:hyphen) and ahead.is_below_number()) { return false }
+  ahead = reader
+  {
+    measures.read_part(edit ahead, before.value, larger, Style {}) is not none
+      or (before.form == :whole and measures.read_tail(edit ahead, larger, Style {}) is not none)
+  } catch _ {
+    false
+  }
+}
+
+// Returns the number and its unit, if those are what comes just before this index.
+fn part_before(tokens: [Token], at: Int) -> (Number, Unit)? {
+  :unit(unit) = try tokens.get(at - 1)?.kind else return none
+  gap = if tokens.get(at - 2)?.kind == :hyphen { 1 } else { 0 }
+  :number(number) = try tokens.get(at - 2 - gap)?.kind else return none
   (number, unit)
 }

@@ -31,7 +31,8 @@ pub fn read_measure(edit reader: Reader, style: Style) -> (Measure, Precision) {
   offset = reader.offset()
   dashed = feet_dash_number(reader)
   if dashed is some((feet, next)) and next.form != :fraction {
-    reader.skip(2)
+    reader.skip()
+    skip_joint_in_line(edit reader)
     Number { value: inches, precision, .. } = read_amount(edit reader)
     if not is_remainder(inches, :inch, :foot) { fail Error { problem: :may_be_range, offset } }
     stated = Stated(feet, :foot).plus(inches, :inch)
@@ -118,7 +119,7 @@ fn read_amount(edit reader: Reader) -> Number {
   if first.form != :whole { return first }
   gap = if reader.peek() is some(:hyphen | :conjunction) { 1 } else { 0 }
   fraction = number_ahead(reader, gap, :fraction) else return first
-  reader.skip(gap)
+  skip_joint_in_line(edit reader)
 
   // 5 11/2 is more likely 5 1 1/2 with a space missing than a way to write 10 1/2.
   if fraction.value.compare(Fraction(1)) > 0 { fail reader.error(:improper_fraction) }
@@ -129,6 +130,12 @@ fn read_amount(edit reader: Reader) -> Number {
     form: :mixed,
     precision: fraction.precision,
   }
+}
+
+// Passes a hyphen or an "and" between two plain numbers, which can't join one line to another.
+fn skip_joint_in_line(edit reader: Reader) {
+  if not reader.is_below_number() { _ = reader.eat(:hyphen) or reader.eat(:conjunction) }
+  if reader.is_below_number() { fail reader.error(:expected_separator) }
 }
 
 // Returns the offset of each long fraction in a measure's tokens that isn't part of a mixed number.
@@ -218,7 +225,7 @@ fn refuse_exponent(reader: Reader) {
 }
 
 // Reads a last amount whose unit is left out, as in 5'3, 1m20 or 3" 1/2.
-fn read_tail(edit reader: Reader, larger: Unit, style: Style) -> (Number, Unit)? {
+pub fn read_tail(edit reader: Reader, larger: Unit, style: Style) -> (Number, Unit)? {
   claim identical(reader.tokens, old reader.tokens)
   claim if succeeds {
     if result is some((_, unit)) {
@@ -235,8 +242,10 @@ fn read_tail(edit reader: Reader, larger: Unit, style: Style) -> (Number, Unit)?
   if ahead.peek() is not some(:number(_)) { return none }
 
   offset = ahead.offset()
+  is_on_new_line = ahead.is_below_number()
   amount = read_amount(edit ahead)
-  may_be_next_side = is_after_comma or (is_after_and and amount.form != :fraction)
+  may_be_next_side =
+    is_after_comma or (is_after_and and (is_on_new_line or amount.form != :fraction))
   if ahead.peek() is some(:unit(_)) or (may_be_next_side and style.commas_split) { return none }
   tail = interpret_tail(amount, larger, is_after_and, style) else {
     if may_be_next_side { return none }

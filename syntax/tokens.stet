@@ -161,14 +161,17 @@ fn without_brackets(tokens: [Token]) -> List<Token> {
 }
 
 // After a unit or a second length, a new line counts as a comma. After a plain number, it neither
-// starts another side nor joins a fraction to it.
+// starts another side nor joins a fraction to it, unless the new line starts with its own unit.
 fn with_line_breaks(tokens: [Token]) -> List<Token> {
   claim if succeeds {
     every token in result { token.kind is :comma or tokens.has(token) }
   }
 
-  var kept = List<Token>()
+  var kept = List<Token>(), follows_length = false
   for index, token in tokens {
+    if follows_length and opens_line_with_unit(tokens, index) { kept.push(token.implied(:comma)) }
+    if token.kind is not (:unit(_) | :hyphen | :close) { follows_length = token.kind is :number(_) }
+
     if token.kind is :number(_)
         and tokens.get(index - 1) is some(previous)
         and token.is_below(previous) {
@@ -183,6 +186,22 @@ fn with_line_breaks(tokens: [Token]) -> List<Token> {
   }
 
   kept
+}
+
+// Says whether a line starts here with a unit that leads to a number on that line, as in `cm 80`,
+// `- cm 80` and `cm W: 80`.
+pub fn opens_line_with_unit(tokens: [Token], index: Size) -> Bool {
+  some([above, first]) = tokens.slice(index - 1, index + 1) else return false
+  unit_at = if first.kind is :hyphen { index + 1 } else { index }
+  if not first.is_below(above) or tokens.get(unit_at)?.kind is not some(:unit(_)) { return false }
+  for token in tokens[index..] {
+    if token.is_below(first) { return false }
+    if token.kind is not (:unit(_) | :label(_) | :hyphen | :colon) {
+      return token.kind is :number(_)
+    }
+  }
+
+  false
 }
 
 fn is_line_break(character: Char) -> Bool {

@@ -9,10 +9,12 @@ test "a unit that starts a line is that line's" {
     ("m 4\nm 3", "4 m x 3 m"),
     ("cm 120 x 60\ncm 5", "120 cm x 60 cm x 5 cm"),
     ("8 x 10 in\ncm 2 deep", "8 in x 10 in x depth 2 cm"),
-    ("Size:\nm 2\ncm 5", "2 m x 5 cm"),
   ] {
     expect plain(text) == expected
   }
+
+  // The heading makes the m a form's prompt, which the cm may override.
+  expect read("Size:\nm 2\ncm 5", in_cm) == "2 m x 5 cm or 2 cm x 5 cm"
 }
 
 test "a dash or an and doesn't join two lines for certain" {
