@@ -1,6 +1,7 @@
 // A legend that's in brackets, or that starts a line and has a colon, with numbers on each hand.
 
-import ./helpers { plain, refusal }
+import sizes { Axis }
+import ./helpers { in_cm, plain, refusal }
 
 test "a legend between two statements names their sides in order" {
   text = each(
@@ -34,4 +35,51 @@ test "two labels that aren't set apart together are their own numbers'" {
     "120 cm\nL x W 75 cm",
   )
   expect plain(text) == "length 120 cm x width 75 cm"
+}
+
+const legends: List<(Text, List<Axis>)> = [
+  ("W x H", [:width, :height]),
+  ("H/W", [:height, :width]),
+  ("WH", [:width, :height]),
+  ("length by width", [:length, :width]),
+  ("L / W / H", [:length, :width, :height]),
+  ("L/W x H/D", [:length, :width, :height, :depth]),
+]
+
+const forms: List<Text> = [
+  " (@)", "[@]", " ((@))", " (@, cm)", " (cm @)", "\n(@):", ", (@)", "\n@:", "\n@ (in) =", " x\n@:",
+  "\n(in) @:",
+]
+
+const befores: List<Text> = [
+  "30",
+  "30 cm",
+  "30 x 40 cm",
+  "30 x 40 x 5 cm",
+  "30 cm (12 in) x 40 cm (16 in)",
+]
+
+const afters: List<Text> = [
+  "12", "12 in", "12 x 16 in", "50 x 70 cm", "12 x 16 x 2 in", "5 cm/2 in", "12 in, 16 in",
+]
+
+test "wherever such a legend stands, every reading has just its axes, in its order" {
+  (legend, axes) = each(legends)
+  for form in forms {
+    for before in befores {
+      for after in afters {
+        for joint in [" _", "_", "\n_", ", _", " x _", " - _", " / _", " (_)"] {
+          text = before + form.replace("@", legend) + joint.replace("_", after)
+          parsed = sizes.parse(text, in_cm) catch _ { continue }
+          for reading in parsed.readings() {
+            expect (text, reading.sides.map(side => side.axis))
+              == (text, axes.map(axis => some(axis)))
+
+            // With one number on each hand, the labels can only be in order by being handed out.
+            expect reading.sides[0].second is not none
+          }
+        }
+      }
+    }
+  }
 }
