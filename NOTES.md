@@ -89,6 +89,9 @@
   a word by itself before a unit, as in `30 x 40 in cm`. `40in cm` and `40 in (cm)` are refused.
   `(in)` and `in.` are the inch wherever they stand, so `Size (in) (cm): 30 x 40` is refused too.
 - A legend needs one label for each side. The `DL` of `110 x 220 mm DL` is one, like `WH`.
+- A legend that's in brackets, or that starts a line and has a colon, names the sides in order or
+  the text is refused. So `30 cm (W x H) 40 cm` is refused, and the slash of `(W/H)` divides nothing.
+  One starts a line if there's no number before it on that line.
 - Default axes skip those that labels took. If too few are left, none is used.
 - Brackets have to hold a second length, all of a statement's numbers or none, so `(30) x 40 cm` is
   refused. `(` and `[` are the same bracket, so `(30 x 40] cm` is read.

@@ -221,6 +221,7 @@ Once a text has been cut into two statements, and each grouped into sides, these
 | Which texts fit more than one way of reading | Combinations of the known doubts, each part after a comma, and each way to join a label to its number |
 | The order of the readings | Captions compared with the same text filled in and without its unit, and each thickness or diameter after a comma |
 | Which spaces and dashes count as commas | Each label, length and place, compared with a comma there |
+| That a legend in brackets, or with a colon on a new line, names the sides in order | Each form of one between each kind of size, with each joint after it |
 | That two lines aren't just added together | Each word or symbol before a line break, with each two after it |
 | Doubtful fractions, areas, `mL` and opening quotes | Fractions in each place that gives them a unit, each unit's word with a digit on it, `mL` beside each way to label a side, and each mark before each sample |
 | Cutting a text into two statements, and giving out the labels around them | Each form with generated sizes and labels, and samples with up to two words put in |

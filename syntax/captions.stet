@@ -152,7 +152,8 @@ fn read_legend(edit reader: Reader) -> Legend? {
   :label(first) = try reader.peek() else return none
   var ahead = copy reader, axes: List<Axis> = [first]
   ahead.skip()
-  while ahead.peek() is some(:times | :slash) and ahead.peek(1) is some(:label(axis)) {
+  while ahead.peek() is some(:times | :slash | :legend_joint)
+      and ahead.peek(1) is some(:label(axis)) {
     axes.push(axis)
     ahead.skip(2)
   }

@@ -239,6 +239,11 @@ fn read_sides(start: Reader, style: Style) -> List<WrittenSide> {
 pub fn read_separator(edit reader: Reader, is_after_label: Bool) {
   claim every at in old reader.at..reader.at { is_punctuation(reader.tokens[at]) }
 
+  // A legend is the caption of a whole statement, and can't stand among its sides.
+  if reader.peek() == :legend_joint and reader.tokens.get(reader.at - 1) is some(label) {
+    fail Error { problem: :legend_mismatch, offset: label.start }
+  }
+
   if reader.eat(:times) or reader.eat(:conjunction) { return }
   if reader.eat(:comma) or reader.eat(:semicolon) {
     _ = reader.eat(:conjunction)

@@ -6,6 +6,7 @@ import ../errors { Error }
 import ../exact/length { Unit }
 import ../readings { Axis }
 import ./accounts { mark_of }
+import ./legends { bind_legends }
 import ./numbers { Number }
 import ./words
 
@@ -21,7 +22,8 @@ pub type Kind =
   | semicolon
   | colon
   | slash
-  | heading  // Size or Dimensions
+  | legend_joint  // the x or the slash of `(W x H)`, which is never between two sides
+  | heading       // Size or Dimensions
   | open
   | close
 
@@ -92,6 +94,7 @@ pub fn tokenize(text: Str) -> List<Token> {
     }
   }
 
+  bind_legends(edit tokens)
   tokens
 }
 
