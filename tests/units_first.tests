@@ -1,5 +1,6 @@
 // Sides that have their units before their numbers, and their labels after.
 
+import sizes { Axis, Fraction, Length, Unit }
 import ./helpers { in_cm, plain, read }
 
 test "a unit between a label and a number is that number's, if the side before has its own" {
@@ -14,4 +15,54 @@ test "a unit after a label is still its side's, if that has none" {
   expect plain(text) == "length 2 m x width 80 cm"
   expect read("Size (cm): 2 long (m) 80 wide", in_cm)
     == "length 2 m x width 80 cm or length 2 m x width 80 m"
+}
+
+type Place = before_number | after_number | after_label
+type Label = adjective | letter | bracketed
+data Typed { amount: u8, unit: Unit, label: Label }
+
+const axes: List<(Axis, Text, Text)> = [
+  (:length, "long", "L"),
+  (:width, "wide", "W"),
+  (:depth, "deep", "D"),
+]
+
+fn spell(side: Typed, index: Size, place: Place) -> Text {
+  (_, adjective, letter) = axes[index]
+  label = match side.label {
+    :adjective => adjective
+    :letter => letter
+    :bracketed => "({letter})"
+  }
+
+  match place {
+    :before_number => "{side.unit.symbol} {side.amount} {label}"
+    :after_number => "{side.amount} {side.unit.symbol} {label}"
+    :after_label => "{side.amount} {label} ({side.unit.symbol})"
+  }
+}
+
+test "each side gets the unit and the label that are written on it" (sides: [Typed; 3]) {
+  var expected = List<(Length, Axis?)>()
+  for index, side in sides {
+    expected.push((Length(Fraction(side.amount), side.unit), axes[index].0))
+  }
+
+  for first in Place.all {
+    for rest in Place.all {
+      for joint in [" ", "\n", " - ", "\n- ", " -\n", ", ", " x "] {
+        text = [spell(sides[0], 0, first), spell(sides[1], 1, rest), spell(sides[2], 2, rest)].join(
+          joint
+        )
+        found = sizes.parse(text, in_cm).readings()
+        expect (text, found.map(reading => reading.sides.map(side => (side.length, side.axis))))
+          == (text, [expected])
+      }
+    }
+  }
+}
+
+test "a line's unit isn't taken by the label above it, though that side has none" {
+  text = "2 {each("long", "(L)")}\n{each("", "- ")}cm 80 wide\nmm 18 thick"
+  expect plain(text) == "length 2 cm x width 80 cm x thickness 18 mm"
 }
