@@ -8,7 +8,8 @@
 
 ## Rules that must always hold
 1. Nothing is rounded. Three thirds of an inch are one inch, and one inch is 25.4 mm.
-2. A unit that I wrote on a side is the one it gets, whatever the other sides or the defaults say.
+2. A unit that I wrote on a side is the one it gets, before its number or after it, whatever the
+   other sides or the defaults say.
 3. A unit that I wrote once goes to the sides that lack one. The default is only for text with none.
    A size that's stated twice has two statements, and neither shares a unit with the other.
 4. A side that I labeled keeps its label, and no two sides get the same axis.
@@ -65,6 +66,9 @@
   two, and `Size (in): 6-2 x 30 cm` has one, since `6-2 x 30 cm` is refused. The cm of
   `Width (cm): 12 x 16 in` settles its side.
 - The cm of `cm 12 x 16 in` is no prompt, so the only reading is 12 cm x 16 in.
+- A unit between a side's label and the next number is that number's if it starts a line, or if the
+  side has a unit of its own. Otherwise it's the side's, so `2 long cm 80 wide mm 18 thick` is 80 mm
+  wide. The m of `Size: m 2` counts as the side's own, and that of `Size (m): 2` doesn't.
 - A unit before a number may repeat the number's own, as in `W (in) 5 ft 3 in`.
 - A space alone doesn't separate thousands, or sides unless a thickness or diameter follows, as
   above. A label between two sides does. A tab is a space.

@@ -174,7 +174,7 @@ preposition "in". From there on, these are proved:
 
 Once those pieces have been grouped into sides, these are proved:
 - A side keeps the length and the label that it states, whatever the other sides or the settings
-  say.
+  say. Which side a unit or a label is grouped with is only tested.
 - A plain number gets the caption's unit, or else the largest or smallest unit of the nearest side
   that has one, on either hand, or else the default. Each of those choices gives a reading.
 - The exception is that a form's caption is also read as if it had no unit, when a side has its own.
@@ -222,6 +222,7 @@ Once a text has been cut into two statements, and each grouped into sides, these
 | The order of the readings | Captions compared with the same text filled in and without its unit, and each thickness or diameter after a comma |
 | Which spaces and dashes count as commas | Each label, length and place, compared with a comma there |
 | That a legend in brackets, or with a colon on a new line, names the sides in order | Each form of one between each kind of size, with each joint after it |
+| Which side a unit is written on | Generated sizes with their units before the numbers, after them and after the labels |
 | That two lines aren't just added together | Each word or symbol before a line break, with each two after it |
 | Doubtful fractions, areas, `mL` and opening quotes | Fractions in each place that gives them a unit, each unit's word with a digit on it, `mL` beside each way to label a side, and each mark before each sample |
 | Cutting a text into two statements, and giving out the labels around them | Each form with generated sizes and labels, and samples with up to two words put in |

@@ -16,6 +16,8 @@ pub type Caption {
   legend: Legend? = none,
   unit: Unit? = none,
   has_title: Bool = false,
+  // Its unit comes just before the first side, as in `m 2`.
+  pub readonly ends_in_unit: Bool = false,
   start: Size,
 }
 
@@ -54,6 +56,7 @@ pub fn split_caption(tokens: [Token], end: Size) -> (Caption, Reader) {
   _ = front.eat(:heading)
   caption.read_parts(edit front)
   caption.has_title = tokens[..front.at].any(token => token.kind is :heading | :colon)
+  caption.ends_in_unit = tokens.get(front.at - 1)?.kind is some(:unit(_))
   body = tokens[front.at..]
 
   last_number = body.find_last_where(token => token.kind is :number(_))

@@ -9,7 +9,7 @@ import ./marks
 import ./measures
 import ./phrases { Phrase, Style, WrittenSide }
 import ./reader { Reader }
-import ./tokens { Token }
+import ./tokens { Token, opens_line_with_unit }
 
 // Returns each different phrase that a version of the tokens makes in some style. If there's none,
 // it fails. `end` is the size of the text.
@@ -142,7 +142,7 @@ fn read_in_each_style(caption: Caption, body: Reader) -> List<Phrase> {
 fn read_in_style(caption: Caption, body: Reader, style: Style) -> Phrase {
   claim if succeeds and body.at == 0 { is_made_of(result, caption, body.tokens) }
 
-  caption.apply(read_sides(body, style))
+  caption.apply(read_sides(body, style, caption.ends_in_unit))
 }
 
 // The only phrase that may be left out is one that cuts each `5 ft, 3 in` of another in two, and
@@ -206,7 +206,7 @@ fn parts_feet_from_inches(split: Phrase, whole: Phrase) -> Bool {
     })
 }
 
-fn read_sides(start: Reader, style: Style) -> List<WrittenSide> {
+fn read_sides(start: Reader, style: Style, follows_unit: Bool) -> List<WrittenSide> {
   spec tokens = start.tokens
 
   // No label or unit is left over, between the sides or after them.
@@ -229,7 +229,7 @@ fn read_sides(start: Reader, style: Style) -> List<WrittenSide> {
 
     decreases reader.tokens.size - reader.at
 
-    (side, ends_in_label) = read_side(edit reader, style)
+    (side, ends_in_label) = read_side(edit reader, style, follows_unit and sides.is_empty())
     sides.push(side)
     if reader.peek() is none { return sides }
     read_separator(edit reader, ends_in_label)
@@ -264,8 +264,9 @@ fn is_dash(reader: Reader) -> Bool {
   reader.peek() == :hyphen and (reader.touches_previous(0) or not reader.touches_previous(1))
 }
 
-// Returns the side, and whether its label came after its number.
-pub fn read_side(edit reader: Reader, style: Style) -> (WrittenSide, Bool) {
+// Returns the side, and whether its label came after its number. `follows_unit` says that the caption
+// has taken a unit from just before it.
+pub fn read_side(edit reader: Reader, style: Style, follows_unit: Bool = false) -> (WrittenSide, Bool) {
   claim identical(reader.tokens, old reader.tokens)
   claim if succeeds { old reader.at < reader.at <= reader.tokens.size }
 
@@ -291,7 +292,8 @@ pub fn read_side(edit reader: Reader, style: Style) -> (WrittenSide, Bool) {
   assumed_mark = marks.assumed_mark(reader.tokens[first..reader.at])
   long_fractions = measures.long_fractions(reader.tokens[first..reader.at])
   trailing = if leading is none { read_trailing_label(edit reader, style) } else { none }
-  if trailing is not none and measure is not :stated(_) {
+  has_unit = follows_unit or before is not none
+  if trailing is not none and measure is not :stated(_) and not unit_leads_next_side(reader, has_unit) {
     if measures.read_unit(edit reader) is some(unit) {
       measure = measures.with_unit(measure, unit, offset)
     }
@@ -315,6 +317,14 @@ pub fn read_side(edit reader: Reader, style: Style) -> (WrittenSide, Bool) {
     },
     trailing is not none,
   )
+}
+
+// A unit between a label and a number is the number's if it starts that line, or if the label's side
+// has one already, as in `m 2 long cm 80 wide`.
+fn unit_leads_next_side(reader: Reader, has_unit: Bool) -> Bool {
+  if opens_line_with_unit(reader.tokens, reader.at) { return true }
+  var ahead = reader
+  has_unit and measures.read_unit(edit ahead) is not none and ahead.peek() is some(:number(_))
 }
 
 fn read_label(edit reader: Reader) -> Axis? {

@@ -258,7 +258,14 @@ fn is_preposition(tokens: [Token], index: Size, text: Str) -> Bool {
   beside = if next.kind is :label(_) { previous?.kind } else { some(next.kind) }
   follows_second_length = next.kind is :label(_) and beside == :close
   if not (beside is some(:unit(_)) or follows_second_length) { return false }
-  if beside == :unit(:inch) { return true }
+
+  // In `8 L (in) in 6 W`, or with a new line for the brackets, each of two sides has a unit.
+  is_between_sides = tokens.slice(index - 2, index + 3) is some([above, label, _, _, below])
+    and above.kind is :number(_)
+    and label.kind is :label(_) | :adjective(_)
+    and below.kind is :number(_)
+  if is_between_sides and next.is_below(token) { return false }
+  if beside == :unit(:inch) and not is_between_sides { return true }
 
   // It has to be a word by itself. `40in cm`, `(in) cm`, `in. cm` and `40 in (cm)` have two units.
   if previous is some(word) and word.kind is :number(_) | :label(_) and token.touches(word) {

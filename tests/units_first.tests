@@ -66,3 +66,8 @@ test "a line's unit isn't taken by the label above it, though that side has none
   text = "2 {each("long", "(L)")}\n{each("", "- ")}cm 80 wide\nmm 18 thick"
   expect plain(text) == "length 2 cm x width 80 cm x thickness 18 mm"
 }
+
+test "an inch after a label isn't dropped for the next side's unit" {
+  expect plain("8 L (in) in 1 W m 2 D") == "length 8 in x width 1 in x depth 2 m"
+  expect plain("8 long in\ncm 2 wide") == "length 8 in x width 2 cm"
+}
