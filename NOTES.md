@@ -74,8 +74,8 @@
   above. A label between two sides does. A tab is a space.
 - In one statement, a new line between two plain numbers is refused, even before a fraction. A dash
   or an "and" that would join them on one line doesn't help, so `6\n-2` is refused too.
-- A unit that starts a line is that line's if a number follows it, with at most a label between
-  them. The new line then counts as a comma, so `5\nft 3 in` is refused. `30\ncm x 40` is read.
+- A unit that starts a line is that line's if a number follows it, or a label and a number with no
+  unit. The new line then counts as a comma, so `5\nft 3 in` is refused. `30\ncm x 40` is read.
 - A dash between two lines counts as a comma if it would join a part to feet on one line, so
   `5 ft\n- 3 in` is 63 in. `30 cm\n- 40 cm` is refused, since it may be a range.
 - A comma between digits is part of the number. `100,200,300` is refused, since it may be a list.

@@ -72,7 +72,7 @@ fn joins_lines(reader: Reader) -> Bool {
 }
 
 // Returns the number and its unit, if those are what comes just before this index.
-fn part_before(tokens: [Token], at: Int) -> (Number, Unit)? {
+fn part_before(tokens: [Token], at: Size) -> (Number, Unit)? {
   :unit(unit) = try tokens.get(at - 1)?.kind else return none
   gap = if tokens.get(at - 2)?.kind == :hyphen { 1 } else { 0 }
   :number(number) = try tokens.get(at - 2 - gap)?.kind else return none

@@ -264,9 +264,13 @@ fn is_dash(reader: Reader) -> Bool {
   reader.peek() == :hyphen and (reader.touches_previous(0) or not reader.touches_previous(1))
 }
 
-// Returns the side, and whether its label came after its number. `follows_unit` says that the caption
-// has taken a unit from just before it.
-pub fn read_side(edit reader: Reader, style: Style, follows_unit: Bool = false) -> (WrittenSide, Bool) {
+// Returns the side, and whether its label came after its number. `follows_unit` says that the
+// caption has taken a unit from just before it.
+pub fn read_side(
+  edit reader: Reader,
+  style: Style,
+  follows_unit: Bool = false,
+) -> (WrittenSide, Bool) {
   claim identical(reader.tokens, old reader.tokens)
   claim if succeeds { old reader.at < reader.at <= reader.tokens.size }
 
@@ -293,7 +297,9 @@ pub fn read_side(edit reader: Reader, style: Style, follows_unit: Bool = false) 
   long_fractions = measures.long_fractions(reader.tokens[first..reader.at])
   trailing = if leading is none { read_trailing_label(edit reader, style) } else { none }
   has_unit = follows_unit or before is not none
-  if trailing is not none and measure is not :stated(_) and not unit_leads_next_side(reader, has_unit) {
+  if trailing is not none
+      and measure is not :stated(_)
+      and not unit_leads_next_side(reader, has_unit) {
     if measures.read_unit(edit reader) is some(unit) {
       measure = measures.with_unit(measure, unit, offset)
     }
@@ -319,8 +325,8 @@ pub fn read_side(edit reader: Reader, style: Style, follows_unit: Bool = false) 
   )
 }
 
-// A unit between a label and a number is the number's if it starts that line, or if the label's side
-// has one already, as in `m 2 long cm 80 wide`.
+// A unit between a label and a number is the number's if it starts that line, or if the label's
+// side has one already, as in `m 2 long cm 80 wide`.
 fn unit_leads_next_side(reader: Reader, has_unit: Bool) -> Bool {
   if opens_line_with_unit(reader.tokens, reader.at) { return true }
   var ahead = reader

@@ -7,7 +7,9 @@ import ../exact/length { Unit }
 import ../readings { Axis }
 import ./accounts { mark_of }
 import ./legends { bind_legends }
+import ./measures { read_unit }
 import ./numbers { Number }
+import ./reader { Reader }
 import ./words
 
 pub type Kind =
@@ -191,20 +193,27 @@ fn with_line_breaks(tokens: [Token]) -> List<Token> {
   kept
 }
 
-// Says whether a line starts here with a unit that leads to a number on that line, as in `cm 80`,
-// `- cm 80` and `cm W: 80`.
+// Says whether a line starts here with the unit of a number on that line, as in `cm 80`, `- cm 80`
+// and `cm W: 80`. The cm of `cm W: 8 in` can only be that of the line above.
 pub fn opens_line_with_unit(tokens: [Token], index: Size) -> Bool {
   some([above, first]) = tokens.slice(index - 1, index + 1) else return false
-  unit_at = if first.kind is :hyphen { index + 1 } else { index }
-  if not first.is_below(above) or tokens.get(unit_at)?.kind is not some(:unit(_)) { return false }
-  for token in tokens[index..] {
-    if token.is_below(first) { return false }
-    if token.kind is not (:unit(_) | :label(_) | :hyphen | :colon) {
-      return token.kind is :number(_)
-    }
+  if not first.is_below(above) { return false }
+
+  var reader = Reader { tokens, at: index, end: 0 }
+  if read_unit(edit reader) is none { return false }
+
+  // The first may have been the "in" of `in cm 80`.
+  if reader.peek() is some(:unit(_)) { reader.skip() }
+  has_label = reader.peek() is some(:label(_))
+  if has_label {
+    reader.skip()
+    _ = reader.eat(:colon) or reader.eat(:hyphen)
   }
 
-  false
+  number = tokens.get(reader.at) else return false
+  has_own =
+    tokens.get(reader.at + 1) is some(next) and next.kind is :unit(_) and not next.is_below(first)
+  number.kind is :number(_) and not number.is_below(first) and not (has_label and has_own)
 }
 
 fn is_line_break(character: Char) -> Bool {
