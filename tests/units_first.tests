@@ -71,3 +71,9 @@ test "an inch after a label isn't dropped for the next side's unit" {
   expect plain("8 L (in) in 1 W m 2 D") == "length 8 in x width 1 in x depth 2 m"
   expect plain("8 long in\ncm 2 wide") == "length 8 in x width 2 cm"
 }
+
+test "after a first side with its unit first, a later side with none may have either habit" {
+  label = each("wide", "(W)", "wide -")
+  expect read("cm 120 x 60 {label} mm 18 thick", in_cm)
+    == "120 cm x width 60 cm x thickness 18 mm or 120 cm x width 60 mm x thickness 18 cm"
+}
