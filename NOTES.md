@@ -67,8 +67,10 @@
   `Width (cm): 12 x 16 in` settles its side.
 - The cm of `cm 12 x 16 in` is no prompt, so the only reading is 12 cm x 16 in.
 - A unit between a side's label and the next number is that number's if it starts a line, or if the
-  side has a unit of its own. Otherwise it's the side's, so `2 long cm 80 wide mm 18 thick` is 80 mm
-  wide. The m of `Size: m 2` counts as the side's own, and that of `Size (m): 2` doesn't.
+  side has a unit before its own number and the next has none after it. Otherwise it's the side's,
+  so `2 long cm 80 wide mm 18 thick` is 80 mm wide.
+- For that rule, the m of `m 2` and of `Size: m 2` is the first side's. In such a text, a later side
+  with no unit has both readings, as in `cm 30 x 40 high mm 5 thick`.
 - A unit before a number may repeat the number's own, as in `W (in) 5 ft 3 in`.
 - A space alone doesn't separate thousands, or sides unless a thickness or diameter follows, as
   above. A label between two sides does. A tab is a space.

@@ -163,11 +163,25 @@ spec fn is_offered(phrase: Phrase, style: Style, offered: [Phrase]) -> Bool {
       })
 }
 
-// A habit about labels or commas isn't tried on a text that has none, which saves time.
+// A habit about labels, commas or units isn't tried on a text that has none, which saves time.
 spec fn could_matter(style: Style, tokens: [Token]) -> Bool {
   (not style.label_leads or any token in tokens { token.kind is :label(_) })
     and (not style.commas_split or any token in tokens { token.kind is :comma | :conjunction })
     and (not style.comma_joins_tail or any token in tokens { token.kind is :comma })
+    and (not style.unit_trails or has_unit_between_sides(tokens))
+}
+
+// Says whether a unit has a label or a dash before it, and a number after it.
+fn has_unit_between_sides(tokens: [Token]) -> Bool {
+  for at in 2..tokens.size {
+    if tokens[at - 2].kind is :label(_) | :adjective(_) | :hyphen
+        and tokens[at - 1].kind is :unit(_)
+        and tokens[at].kind is :number(_) {
+      return true
+    }
+  }
+
+  false
 }
 
 // Returns the styles that the tokens may be written in, with the usual one first.
@@ -189,6 +203,10 @@ pub fn styles(tokens: [Token]) -> List<Style> {
     all.append(all.map(style => Style { ..style, commas_split: true }))
   }
 
+  if has_unit_between_sides(tokens) {
+    all.append(all.map(style => Style { ..style, unit_trails: true }))
+  }
+
   all
 }
 
@@ -206,7 +224,7 @@ fn parts_feet_from_inches(split: Phrase, whole: Phrase) -> Bool {
     })
 }
 
-fn read_sides(start: Reader, style: Style, follows_unit: Bool) -> List<WrittenSide> {
+fn read_sides(start: Reader, style: Style, leads_with_units: Bool) -> List<WrittenSide> {
   spec tokens = start.tokens
 
   // No label or unit is left over, between the sides or after them.
@@ -229,7 +247,11 @@ fn read_sides(start: Reader, style: Style, follows_unit: Bool) -> List<WrittenSi
 
     decreases reader.tokens.size - reader.at
 
-    (side, ends_in_label) = read_side(edit reader, style, follows_unit and sides.is_empty())
+    (side, ends_in_label) = read_side(
+      edit reader,
+      style,
+      leads_with_units and (sides.is_empty() or not style.unit_trails),
+    )
     sides.push(side)
     if reader.peek() is none { return sides }
     read_separator(edit reader, ends_in_label)
@@ -264,12 +286,12 @@ fn is_dash(reader: Reader) -> Bool {
   reader.peek() == :hyphen and (reader.touches_previous(0) or not reader.touches_previous(1))
 }
 
-// Returns the side, and whether its label came after its number. `follows_unit` says that the
-// caption has taken a unit from just before it.
+// Returns the side, and whether its label came after its number. `leads_with_units` says that the
+// caption has shown a habit of putting a unit before its number, as in `m 2`.
 pub fn read_side(
   edit reader: Reader,
   style: Style,
-  follows_unit: Bool = false,
+  leads_with_units: Bool = false,
 ) -> (WrittenSide, Bool) {
   claim identical(reader.tokens, old reader.tokens)
   claim if succeeds { old reader.at < reader.at <= reader.tokens.size }
@@ -296,10 +318,10 @@ pub fn read_side(
   assumed_mark = marks.assumed_mark(reader.tokens[first..reader.at])
   long_fractions = measures.long_fractions(reader.tokens[first..reader.at])
   trailing = if leading is none { read_trailing_label(edit reader, style) } else { none }
-  has_unit = follows_unit or before is not none
+  is_unit_first = leads_with_units or before is not none
   if trailing is not none
       and measure is not :stated(_)
-      and not unit_leads_next_side(reader, has_unit) {
+      and not unit_leads_next_side(reader, is_unit_first) {
     if measures.read_unit(edit reader) is some(unit) {
       measure = measures.with_unit(measure, unit, offset)
     }
@@ -325,12 +347,18 @@ pub fn read_side(
   )
 }
 
-// A unit between a label and a number is the number's if it starts that line, or if the label's
-// side has one already, as in `m 2 long cm 80 wide`.
-fn unit_leads_next_side(reader: Reader, has_unit: Bool) -> Bool {
+// A unit between a label and a number is the number's if it starts that line. So it is if units
+// come first, as in `m 2 long cm 80 wide`, unless the number has one after it.
+fn unit_leads_next_side(reader: Reader, is_unit_first: Bool) -> Bool {
   if opens_line_with_unit(reader.tokens, reader.at) { return true }
   var ahead = reader
-  has_unit and measures.read_unit(edit ahead) is not none and ahead.peek() is some(:number(_))
+  if not is_unit_first or measures.read_unit(edit ahead) is none { return false }
+  (measure, _) = measures.read_measure(edit ahead, Style {}) catch _ { return false }
+  has_own = measure is :stated(_)
+    or (read_trailing_label(edit ahead, Style {}) is not none
+      and measures.read_unit(edit ahead) is not none
+      and ahead.peek() is not some(:number(_)))
+  not has_own
 }
 
 fn read_label(edit reader: Reader) -> Axis? {

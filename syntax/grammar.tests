@@ -7,12 +7,13 @@ fn expect_no_new_phrase(text: Str) {
   (caption, body) = captions.split_caption(tokens, text.size)
   tried = styles(body.tokens)
   found = tried.filter_map(style => read_in_style(caption, body, style) catch _ { none })
-  for habits in 0..16 {
+  for habits in 0..32 {
     style = Style {
       tail_keeps_unit: habits & 1 != 0,
       commas_split: habits & 2 != 0,
       label_leads: habits & 4 != 0,
       comma_joins_tail: habits & 8 != 0,
+      unit_trails: habits & 16 != 0,
     }
 
     if tried.has(style) { continue }
@@ -22,10 +23,10 @@ fn expect_no_new_phrase(text: Str) {
 }
 
 test "a style that isn't tried would have made no new phrase" {
-  ending = each("3", "3 in")
+  (start, ending) = (each("5 ", "m 2 x 5 "), each("3", "3 in"))
   for a in pieces {
     for b in pieces {
-      for c in pieces { expect_no_new_phrase("5 {a}{b}{c}{ending}") }
+      for c in pieces { expect_no_new_phrase("{start}{a}{b}{c}{ending}") }
     }
   }
 }

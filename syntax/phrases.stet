@@ -56,6 +56,8 @@ pub data Style {
   comma_joins_tail: Bool = false,
   // The H of `30 x 40 H 50` is the 50's.
   label_leads: Bool = false,
+  // The mm of `cm 30 x 40 high mm 5 thick` is the 40's, though the first unit leads its number.
+  unit_trails: Bool = false,
 }
 
 // 6-2" can only be feet and inches, but 6-8" is just as likely to be a range.

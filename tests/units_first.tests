@@ -13,6 +13,8 @@ test "a unit between a label and a number is that number's, if the side before h
 test "a unit after a label is still its side's, if that has none" {
   text = each("2 long (m) 80 wide (cm)", "2 long - m 80 wide - cm", "2 long\nm\n80 wide\ncm")
   expect plain(text) == "length 2 m x width 80 cm"
+  expect plain(each("Size (cm) 2 long (m) 80 wide (cm)", "m 2 long m 80 cm wide"))
+    == "length 2 m x width 80 cm"
   expect read("Size (cm): 2 long (m) 80 wide", in_cm)
     == "length 2 m x width 80 cm or length 2 m x width 80 m"
 }
