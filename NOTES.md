@@ -1,10 +1,12 @@
 # Notes
-`\n` is a new line.
 
 ## Open questions
+In these notes, `\n` is a new line.
 - **May a legend or a second statement settle that two lines are one side?** They do, as for a
   comma, so `1 m\n60 cm (63 in)` and `2 m\n30 cm x 4 m (W x H)` have only the joined reading. Rule
   12 to the letter would refuse them.
+- **Should the m of `m 2 x cm 80 x 4` reach the 4?** It's taken for a caption's unit, so the last
+  side is 4 m, though cm is nearer. REVIEWS.md calls that a bug, and no ticket has named it.
 
 ## Rules that must always hold
 1. Nothing is rounded. Three thirds of an inch are one inch, and one inch is 25.4 mm.
@@ -96,8 +98,8 @@
   `(in)` and `in.` are the inch wherever they stand, so `Size (in) (cm): 30 x 40` is refused too.
 - A legend needs one label for each side. The `DL` of `110 x 220 mm DL` is one, like `WH`.
 - A legend that's in brackets, or that starts a line and has a colon, names the sides in order or
-  the text is refused. So `30 cm (W x H) 40 cm` is refused, and the slash of `(W/H)` divides nothing.
-  One starts a line if there's no number before it on that line.
+  the text is refused. So `30 cm (W x H) 40 cm` is refused, and the slash of `(W/H)` divides
+  nothing. One starts a line if there's no number before it on that line.
 - Default axes skip those that labels took. If too few are left, none is used.
 - Brackets have to hold a second length, all of a statement's numbers or none, so `(30) x 40 cm` is
   refused. `(` and `[` are the same bracket, so `(30 x 40] cm` is read.
@@ -111,11 +113,11 @@
 - If a text's slashes, or one comma, semicolon or new line, can divide it into two statements that
   keep every rule but agreement, it's stated twice, and isn't read as more sides unless it's a list.
   So `80 cm W / 31.5 in` has one side, and `80 cm W / 40 in` is refused.
+- Otherwise it's one statement if it can be. So `W 80 cm / H 31.5 in` has two sides, since its
+  labels differ, and so has `6'2 / H 188 cm`, since a slash after a number divides nothing.
 - A list may have an "and" after a comma, at a new line or within a length, as in
   `5 ft and 3 in, 160 cm`. It then keeps all of its readings as one statement, even one in which
   that "and" parts two sides.
-- Otherwise it's one statement if it can be. So `W 80 cm / H 31.5 in` has two sides, since its
-  labels differ, and so has `6'2 / H 188 cm`, since a slash after a number divides nothing.
 - If more than one comma, semicolon or new line can divide a text, each gives the readings that it
   would with brackets, with the earliest first. The default decimal mark doesn't choose among them.
   If none gives a reading, the error is that of the earliest whose statements disagree.

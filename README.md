@@ -158,7 +158,8 @@ These rules are about reading a text as one statement. That answer is set aside 
 taken for two and isn't a list, so `80 cm wide / 40 in` is refused though it has two good sides.
 
 A text is first split into numbers, units, labels and punctuation, which drops brackets and the
-preposition "in". From there on, these are proved:
+preposition "in", and turns some spaces, dashes and new lines into commas. From there on, these are
+proved:
 - Each label is the axis of some side in every reading, and any other axis is reported as assumed.
   That it's the right side is only tested.
 - If there's a unit anywhere, the default unit isn't used. If there's none, each side reports where
@@ -170,7 +171,8 @@ preposition "in". From there on, these are proved:
 - Each decimal mark that the text may use is tried, and so is each way to read a short last part, a
   comma and a label between two numbers. One that fits the whole text gives a reading, unless it
   would cut every `5 ft, 3 in` in two, and none of those inches is a thickness or a diameter. What
-  each of those ways makes of a text is only tested, as is the order of the readings.
+  each of those ways makes of a text is only tested, as are the order of the readings and the two
+  ways to read a unit after a label.
 
 Once those pieces have been grouped into sides, these are proved:
 - A side keeps the length and the label that it states, whatever the other sides or the settings
@@ -207,9 +209,10 @@ Once a text has been cut into two statements, and each grouped into sides, these
 - Such a reading is only left out if another says the same, or for the sake of your default decimal
   mark. That default is only used and reported if both marks give a reading. Which marks are tried
   is only tested.
-- If the text was cut in several places, you get the readings of every cut, and no others.
-- If there's no reading, not even as a list, the error is `:statements_disagree` when some cut keeps every rule but
-  agreement.
+- If the text was cut in several places, you get the readings of every cut, and no others with
+  second lengths.
+- If there's no reading, not even as a list, the error is `:statements_disagree` when some cut keeps
+  every rule but agreement.
 
 ## What's only tested
 | Job | Tests |
@@ -227,5 +230,6 @@ Once a text has been cut into two statements, and each grouped into sides, these
 | Doubtful fractions, areas, `mL` and opening quotes | Fractions in each place that gives them a unit, each unit's word with a digit on it, `mL` beside each way to label a side, and each mark before each sample |
 | Cutting a text into two statements, and giving out the labels around them | Each form with generated sizes and labels, and samples with up to two words put in |
 | Which commas, semicolons and new lines begin a second statement | Pairs of statements and generated lists, compared with brackets at each of those places in turn |
+| Which texts in two systems are lists | Lists with each joint, compared with the same sides joined by an x |
 | Steps, and the readings of two statements and their order | Each way to write two lengths, across the edges of agreement and checked by plain arithmetic, and statements compared with themselves alone |
 | Which texts are refused, the place and the reason, and printing | Examples, and every jumble of four common pieces |
