@@ -89,6 +89,9 @@ fn is_at_divider(reader: Reader) -> Bool {
 // Reads a divider and the length after it. Returns that length, any label after its brackets, and
 // whether either ends in a label. `axis` is that of the side's first length.
 fn read_second(edit reader: Reader, axis: Axis?, style: Style) -> (Span, Label?, Bool) {
+  claim identical(reader.tokens, old reader.tokens)
+  claim if succeeds { old reader.at <= reader.at <= reader.tokens.size }
+
   _ = reader.eat(:slash)
   unclosed = reader.error(:misplaced_bracket)
   has_brackets = reader.eat(:open)
