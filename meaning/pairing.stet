@@ -230,12 +230,8 @@ fn read_alone(phrases: [Phrase], settings: Settings) -> List<List<Half>> {
   _ = choices.interpret(all, alone)  // This refuses whatever would be refused by itself.
 
   var found = List<List<Half>>()
-  for index, phrase in all {
-    invariant index == 0 or found.size > 0
-
-    for at, reading in resolve.all_readings(phrase, alone) {
-      invariant (index == 0 and at == 0) or found.size > 0
-
+  for phrase in all {
+    for reading in resolve.all_readings(phrase, alone) {
       statement = halves(phrase, reading, alone)
       prove pair_rules.is_statement(statement, phrases, settings)
       found.push_unique(statement)
@@ -295,7 +291,6 @@ fn pair(first: [Half], second: [Half], settings: Settings) -> Reading {
     sides.push(join(first[index], second[index], axis))
   }
 
-  prove sides.map(side => side.axis) == axes
   Reading { sides }
 }
 

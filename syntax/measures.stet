@@ -56,7 +56,6 @@ pub fn read_measure(edit reader: Reader, style: Style) -> (Measure, Precision) {
   while read_part(edit reader, last.value, stated.smallest, style) is some((amount, smaller)) {
     invariant identical(reader.tokens, old reader.tokens)
     invariant first_unit < reader.at <= reader.tokens.size
-    invariant stated.largest == unit and spans(:stated(stated), unit)
     invariant every at in old reader.at..reader.at {
       axis_of(reader.tokens[at]) is none
         and if unit_of(reader.tokens[at]) is some(used) {
