@@ -1,12 +1,6 @@
 # Notes
 
-## Open questions
-In these notes, `\n` is a new line.
-- **May a legend or a second statement settle that two lines are one side?** They do, as for a
-  comma, so `1 m\n60 cm (63 in)` and `2 m\n30 cm x 4 m (W x H)` have only the joined reading. Rule
-  12 to the letter would refuse them.
-- **Should the m of `m 2 x cm 80 x 4` reach the 4?** It's taken for a caption's unit, so the last
-  side is 4 m, though cm is nearer. REVIEWS.md calls that a bug, and no ticket has named it.
+There are no open questions. In these notes, `\n` is a new line.
 
 ## Rules that must always hold
 1. Nothing is rounded. Three thirds of an inch are one inch, and one inch is 25.4 mm.
@@ -26,7 +20,9 @@ In these notes, `\n` is a new line.
 11. If commas, semicolons and new lines are all that part my sides, I get every reading that my text
     has as a list, and it isn't refused if it has one.
 12. Whatever a line starts with, some reading keeps its length apart from the one above, or my text
-    is refused. The exception is a text in which every side is written like `5 ft\n3 in`.
+    is refused. There are two exceptions. One is a text in which every side is written like
+    `5 ft\n3 in`. The other is that a legend or a second statement may settle that two lines are one
+    side, as in `2 m\n30 cm x 4 m (W x H)` and `1 m\n60 cm (63 in)`.
 
 ## Other rules
 - A text is taken to keep one habit throughout, so `1-1/2 x 3-1/2` has two readings and not four.
@@ -67,7 +63,9 @@ In these notes, `\n` is a new line.
   come first, and then those that the text would have without it. So `Size (cm): 12 x 16 in` has
   two, and `Size (in): 6-2 x 30 cm` has one, since `6-2 x 30 cm` is refused. The cm of
   `Width (cm): 12 x 16 in` settles its side.
-- The cm of `cm 12 x 16 in` is no prompt, so the only reading is 12 cm x 16 in.
+- A unit before the first number acts as a caption's. It goes to every side that has none, even past
+  a nearer unit, so `m 2 x cm 80 x 4` ends in 4 m. It's no prompt, so the only reading of
+  `cm 12 x 16 in` is 12 cm x 16 in.
 - A unit between a side's label and the next number is that number's if it starts a line, or if the
   side has a unit before its own number and the next has none after it. Otherwise it's the side's,
   so `2 long cm 80 wide mm 18 thick` is 80 mm wide.
