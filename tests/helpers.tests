@@ -19,6 +19,13 @@ pub fn plain(text: Str) -> Text {
   "{reading}"
 }
 
+// Writes out every reading, none of which may assume anything.
+pub fn plain_readings(text: Str) -> List<Text> {
+  readings = sizes.parse(text, in_cm).readings()
+  expect readings.all(reading => reading.assumptions().is_empty())
+  readings.map(reading => "{reading}")
+}
+
 pub fn refusal(text: Str) -> (Problem, Size)? {
   _ = sizes.parse(text, in_cm) catch error { return (error.problem, error.offset) }
   none

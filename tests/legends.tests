@@ -12,6 +12,12 @@ test "a legend between two statements names their sides in order" {
   expect plain(text) == "width 30 cm (12 in) x height 40 cm (16 in)"
 }
 
+test "each statement may have a legend, and the two have to match" {
+  expect plain("L x W: 30 x 20 cm\nL x W: 11.8 x 7.9 in")
+    == "length 30 cm (11 4/5 in) x width 20 cm (7 9/10 in)"
+  expect refusal("30 x 20 cm (L x W)\n11.8 x 7.9 in (W x L)") == (:legend_mismatch, 12)
+}
+
 test "a legend in the middle of one statement is refused" {
   for (text, offset) in [
     ("120 x 60 cm (L x W)\n75 cm", 13),

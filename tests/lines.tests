@@ -1,7 +1,7 @@
 // A line's length isn't just added to the one above, whatever the line starts with.
 
 import sizes { Reading }
-import ./helpers { in_cm, plain, read, refusal }
+import ./helpers { in_cm, plain, plain_readings, read, refusal }
 
 test "a unit that starts a line is that line's" {
   for (text, expected) in [
@@ -38,6 +38,20 @@ test "a length may still run over two lines" {
 test "a dash that can't join two lines may be a range's or a minus sign" {
   expect refusal(each("30 cm\n- 40 cm", "30 cm\n-40 cm")) == (:expected_separator, 6)
   expect refusal("6 ft\n- 8 ft") == (:not_a_remainder, 7)
+}
+
+test "a legend or a second statement may settle that two lines are one side" {
+  expect plain("1 m\n60 cm (63 in)") == "160 cm (63 in)"
+  expect plain("2 m\n30 cm x 4 m (W x H)") == "width 230 cm x height 4 m"
+}
+
+test "a plain number isn't joined to the line below by a unit or a hyphen" {
+  expect refusal("5\nft 3 in") == (:unused_unit, 2)
+  expect refusal("6\n-2") == (:expected_separator, 2)
+}
+
+test "a label between two lines may be either's" {
+  expect plain_readings("1/2 in dia\n3 m") == ["diameter 1/2 in x 3 m", "1/2 in x diameter 3 m"]
 }
 
 fn readings_of(text: Str) -> List<Reading> {

@@ -1,7 +1,7 @@
 // A list of sides in two systems, which may also be a size that's stated twice.
 
 import sizes
-import ./helpers { in_cm, plain, read, refusal }
+import ./helpers { in_cm, plain, plain_readings, read, refusal }
 
 test "a list whose halves disagree has its sides" {
   joint = each(", ", "; ", "\n")
@@ -24,6 +24,9 @@ test "a list whose halves agree is two statements first, and then its sides" {
   ] {
     expect read(text, in_cm) == expected
   }
+
+  expect plain_readings("Height: 5'11\"\n180 cm")
+    == ["height 71 in (180 cm)", "height 71 in x 180 cm"]
 }
 
 test "a text that's no list, or has no reading as one, is only two statements" {

@@ -1,13 +1,18 @@
 // A thickness or a diameter that has no comma before it.
 
 import sizes { Problem, Reading }
-import ./helpers { in_cm, plain, read, refusal }
+import ./helpers { in_cm, plain, plain_readings, read, refusal }
 
 test "a thickness after a later side is first a side of its own" {
   expect read("4' x 8'{each(" ", " - ")}3/4\" thick", in_cm)
     == "4 ft x 8 ft x thickness 3/4 in or 4 ft x thickness 96 3/4 in"
   expect read("2 m x 1 m 5 cm thick", in_cm)
     == "2 m x 1 m x thickness 5 cm or 2 m x thickness 105 cm"
+}
+
+test "a space that counts as a comma shares one habit with the commas that are written" {
+  expect plain_readings("2 m, 5 cm 3 mm thick")
+    == ["2 m x 5 cm x thickness 3 mm", "thickness 2053 mm"]
 }
 
 test "anywhere else, a space alone doesn't separate sides" {
@@ -30,6 +35,7 @@ test "anywhere else, a space alone doesn't separate sides" {
   for (text, problem, offset) in [
     ("4' x 8' 13\" thick", Problem.not_a_remainder, 8),
     ("4' x 8' 18 mm thick", :not_a_remainder, 8),
+    ("48\" x 96\" 3/4\" thick", :not_a_remainder, 10),
     ("4' x 8.5' 3\" thick", :not_a_remainder, 10),
     ("4 m x 2 m 1,200 mm thick", :not_a_remainder, 10),
     ("1 m - 5 cm thick", :expected_separator, 4),

@@ -79,3 +79,13 @@ test "after a first side with its unit first, a later side with none may have ei
   expect read("cm 120 x 60 {label} mm 18 thick", in_cm)
     == "120 cm x width 60 cm x thickness 18 mm or 120 cm x width 60 mm x thickness 18 cm"
 }
+
+test "a unit before the first number acts as a caption's, unless a label comes before it" {
+  expect plain("m 2 x cm 80 x 4") == "2 m x 80 cm x 4 m"
+  expect plain("m 2 x 80 x 4 cm") == "2 m x 80 m x 4 cm"
+  expect plain("L m 2 x cm 80 x 4") == "length 2 m x 80 cm x 4 cm"
+}
+
+test "on one line, a side takes the unit after its label if the first side has none before it" {
+  expect plain("2 long cm 80 wide mm 18 thick") == "length 2 cm x width 80 mm x thickness 18 mm"
+}
