@@ -1,7 +1,8 @@
 // Texts with commas, semicolons and new lines, compared with a slow model that puts brackets around
 // what follows each of them in turn.
 
-import sizes { Axis, Length, Reading, Settings }
+import sizes { Reading, Settings }
+import ./helpers { meaning, printed, readings_of, stated_twice }
 
 const all_settings: List<Settings> = [
   Settings { unit: :centimeter },
@@ -13,18 +14,13 @@ const all_settings: List<Settings> = [
 data Outcome { readings: List<Reading> = [], disagreement: Size? = none }
 
 fn outcome(text: Str, settings: Settings) -> Outcome {
-  parsed = sizes.parse(text, settings) catch error {
+  found = readings_of(text, settings) catch error {
     return Outcome {
       disagreement: if error.problem == :statements_disagree { error.offset } else { none },
     }
   }
 
-  Outcome { readings: parsed.readings().filter(reading => reading.sides[0].second is not none) }
-}
-
-// Readings that have the same lengths and axes count as one, whatever their units.
-fn meaning(reading: Reading) -> List<(Length, Length?, Axis?)> {
-  reading.sides.map(side => (side.length, side.second?.length, side.axis))
+  Outcome { readings: stated_twice(found) }
 }
 
 // An "and" that a space can replace is within a length, and the ending rules out a second
@@ -86,8 +82,7 @@ test "a legend at the end gives the readings that it would inside the brackets a
   for one in metric {
     for other in imperial + ["39 x 79"] {
       for (first, second) in [(one, other), (other, one)] {
-        found =
-          outcome(first + joint + second + legend, settings).readings.map(reading => "{reading}")
+        found = printed(outcome(first + joint + second + legend, settings).readings)
         for text in ["{first} ({second}{legend})", "{first} ({second}){legend}"] {
           expect outcome(text, settings).readings.all(reading => found.has("{reading}"))
         }

@@ -1,15 +1,8 @@
-// A second statement that follows a comma, a semicolon or a new line.
+// A second statement that follows a comma, a semicolon or a new line. The readings that such a
+// text has as a list of sides are left to lists.tests.
 
 import sizes { Problem, Settings }
-import ./helpers { in_cm, only, plain, read, refusal }
-
-// Leaves out the readings that the text has as a list of sides, which lists.tests is about.
-fn stated_twice(text: Str, settings: Settings) -> Text {
-  twice =
-    sizes.parse(text, settings).readings().filter(reading => reading.sides[0].second is not none)
-  expect twice.all(reading => reading.assumptions().is_empty())
-  twice.map(reading => "{reading}").join(" or ")
-}
+import ./helpers { in_cm, only, plain, printed_plain, read, readings_of, refusal, stated_twice }
 
 test "a comma, a semicolon or a new line may come before the second statement" {
   joint = each(", ", ",", " , ", "; ", ";", "\n", "\r\n", "\u{2028}", ",\n", "\n;", ".\n\n")
@@ -66,7 +59,7 @@ test "each statement may have breaks and brackets of its own" {
     ("1 m, 60 cm, 5 ft, 3 in", "160 cm (63 in)"),
     ("1 m, 3 ft 1/2", "1 m (36 1/2 in) or 1 m (3 1/2 ft)"),
   ] {
-    expect stated_twice(list, in_cm) == twice
+    expect printed_plain(stated_twice(readings_of(list, in_cm))).join(" or ") == twice
   }
 }
 
@@ -114,19 +107,20 @@ test "a refused text whose halves break any other rule keeps its reason" {
 
 test "each break has its readings, though they need different decimal marks" {
   settings = Settings { decimal_mark: each(:point, :comma, none) }
-  expect stated_twice("1 yd, 35 2/5 in, 1.000, 0 km, 900 mm", settings)
-    == "1 yd (1000 mm) x 35 2/5 in (900 mm) or 71 2/5 in (0 km) x 1 yd (900 mm)"
+  expect printed_plain(stated_twice(readings_of("1 yd, 35 2/5 in, 1.000, 0 km, 900 mm", settings)))
+    == ["1 yd (1000 mm) x 35 2/5 in (900 mm)", "71 2/5 in (0 km) x 1 yd (900 mm)"]
 }
 
 test "the break is found in a long list, without trying each of its commas" {
   count = 1_000
   text = "30 cm, " + "30, ".repeat(count - 1) + "12, ".repeat(count - 1) + "12 in"
-  expect stated_twice(text, Settings { max_bytes: text.size })
-    == List.filled(count, "30 cm (12 in)").join(" x ")
+  expect printed_plain(stated_twice(readings_of(text, Settings { max_bytes: text.size })))
+    == [List.filled(count, "30 cm (12 in)").join(" x ")]
 }
 
 test "the break is found beside a unit that may be on either line" {
-  expect stated_twice("1 yd 2 ft 3 in\ncm 160", in_cm) == "63 in (160 cm)"
+  expect printed_plain(stated_twice(readings_of("1 yd 2 ft 3 in\ncm 160", in_cm)))
+    == ["63 in (160 cm)"]
   expect plain("Size (m): 1 x 2\nft 3 x 7") == "1 m (3 ft) x 2 m (7 ft)"
 }
 

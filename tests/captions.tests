@@ -1,5 +1,5 @@
-import sizes { Axis, Error, Length, Settings }
-import ./helpers { in_cm, only, read }
+import sizes { Error, Settings }
+import ./helpers { in_cm, meaning, only, read, readings_if_any }
 
 test "a legend labels the sides, and beats the default order" {
   text = each(
@@ -58,12 +58,6 @@ test "a side's own unit may have been meant to override the caption's" {
   }
 }
 
-// Returns the lengths and axes of each reading, since 0 cm and 0 in aren't two readings.
-fn sides_of(text: Str, settings: Settings = Settings {}) -> List<List<(Length, Axis?)>> {
-  parsed = sizes.parse(text, settings) catch _ { return [] }
-  parsed.readings().map(reading => reading.sides.map(side => (side.length, side.axis)))
-}
-
 test "a caption is read as if filled in, and then as if it had no unit, if a side has its own" {
   (with_unit, without) = each(
     ("Size (UNIT): SIDES", "Size: SIDES"),
@@ -81,13 +75,15 @@ test "a caption is read as if filled in, and then as if it had no unit, if a sid
       for c in pool {
         sides = "{a} x {b} x {c}"
         (filled, typed) = (sides.replace("_", " {unit}"), sides.replace("_", ""))
-        var expected = sides_of(without.replace("SIDES", filled))
+        var expected = readings_if_any(without.replace("SIDES", filled)).map(meaning)
 
         // There's no default unit here, so this adds nothing unless a side has a unit of its own.
-        for other in sides_of(without.replace("SIDES", typed)) { expected.push_unique(other) }
+        for other in readings_if_any(without.replace("SIDES", typed)).map(meaning) {
+          expected.push_unique(other)
+        }
 
         text = with_unit.replace("UNIT", unit).replace("SIDES", typed)
-        expect sides_of(text, Settings { unit: :yard }) == expected
+        expect readings_if_any(text, Settings { unit: :yard }).map(meaning) == expected
       }
     }
   }

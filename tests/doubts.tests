@@ -1,7 +1,7 @@
 // Texts with several doubts at once, whose readings are put together from those of their parts.
 
 import sizes { DecimalMark, Error, Problem, Settings }
-import ./helpers { read }
+import ./helpers { no_mark, printed, read, readings_if_any, readings_of }
 
 // Each doubt is settled by one habit of the writer's.
 type Habit = keeps_unit | splits_at_commas | leads_with_labels | uses_decimal_comma
@@ -32,15 +32,12 @@ fn expected_readings(parts: [Part], mark: DecimalMark?) -> Set<Text> {
   }))
 }
 
-fn readings_of(text: Str, mark: DecimalMark?) -> List<Text> {
-  sizes.parse(text, Settings { decimal_mark: mark }).readings().map(reading => "{reading}")
-}
-
 test "a text has one reading for each combination of the habits that it leaves in doubt" {
   mark: DecimalMark? = each(none, :point, :comma)
   for chosen in 1..1 << Part.all.size {
     parts = Part.all.filter(part => (chosen >> Int(part)) & 1 == 1)
-    found = readings_of(parts.map(part => part.text).join(" x "), mark)
+    text = parts.map(part => part.text).join(" x ")
+    found = printed(readings_of(text, Settings { decimal_mark: mark }))
     expected = expected_readings(parts, mark)
     expect Set.of(found) == expected and found.size == expected.size
     expect found[0] == expected.keys()[0]
@@ -51,10 +48,10 @@ test "with no default mark, a text has the readings of both marks" {
   text = "5 ft{each(" ", ", ")}{each("1.125", "1,125")} in x {each("6 ft, 3 in", "2 m, 3 cm")}"
   var expected = Set<Text>()
   for mark in DecimalMark.all {
-    expected.extend(readings_of(text, mark) catch _ { [] })
+    expected.extend(printed(readings_if_any(text, Settings { decimal_mark: mark })))
   }
 
-  expect Set.of(readings_of(text, none)) == expected
+  expect Set.of(printed(readings_of(text, no_mark))) == expected
 }
 
 test "a comma between two sides isn't counted as one between feet and inches" {
@@ -99,8 +96,8 @@ test "a comma before a plain number has every reading that a semicolon has" {
         continue
       }
 
-      with_comma = readings_of("{front}, {last}", :point)
-      expect readings_of("{front}; {last}", :point).all(reading => with_comma.has(reading))
+      with_comma = printed(readings_of("{front}, {last}"))
+      expect printed(readings_of("{front}; {last}")).all(reading => with_comma.has(reading))
     }
   }
 }
@@ -108,8 +105,7 @@ test "a comma before a plain number has every reading that a semicolon has" {
 test "a fraction or an area is refused at its place, though the usual habit doesn't fit the text" {
   front = each("L 8 ft, 4 in dia x ", "4 m and 6-2 ft x ", "5 m 1,200 x ")
   (last, problem, at) = each(("11/2 in", Problem.doubtful_fraction, 0), ("8 m2", :may_be_area, 2))
-  settings = Settings { decimal_mark: none }
-  expect read("{front}8 m", settings) succeeds
-  expect read("{front}{last}", settings) fails error
+  expect read("{front}8 m", no_mark) succeeds
+  expect read("{front}{last}", no_mark) fails error
     and error == Error { problem, offset: front.size + at }
 }

@@ -1,7 +1,6 @@
 import sizes { Error, Settings }
-import ./helpers { only, read }
+import ./helpers { in_inches, only, read }
 
-const in_inches = Settings { unit: :inch }
 const no_pairs = Settings { unit: :inch, feet_dash_inches: false }
 
 test "6-2 is feet and inches, and that's reported" {

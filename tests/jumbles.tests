@@ -2,6 +2,7 @@
 // on knowing what it means.
 
 import sizes { Reading, Settings }
+import ./helpers { readings_if_any }
 
 const pieces: List<Text> = [
   "6", " 2", "1/2", "1,200", "-", "'", " in", "m", " x ", ", ", " W", "H ", "(", ")",
@@ -14,12 +15,12 @@ const all_settings: List<Settings> = [
 ]
 
 fn check(text: Str) {
-  results = all_settings.map(settings => readings_of(text, settings))
+  results = all_settings.map(settings => readings_if_any(text, settings))
   for index, readings in results {
     for reading in readings {
       // What's printed means the same thing again, with no help from the unit or the axes.
-      printed = "{reading}"
-      again = readings_of(printed, Settings { max_bytes: printed.size })
+      shown = "{reading}"
+      again = readings_if_any(shown, Settings { max_bytes: shown.size })
       expect again.map(lengths) == [lengths(reading)]
       expect again[0].sides.map(side => side.axis) == reading.sides.map(side => side.axis)
     }
@@ -31,15 +32,6 @@ fn check(text: Str) {
       for others in results { expect others.map(lengths) == [lengths(only)] }
     }
   }
-}
-
-fn readings_of(text: Str, settings: Settings) -> List<Reading> {
-  parsed = sizes.parse(text, settings) catch error {
-    expect text.slice(0, error.offset) is not none
-    return []
-  }
-
-  parsed.readings()
 }
 
 fn lengths(reading: Reading) -> List<sizes.Length> { reading.sides.map(side => side.length) }

@@ -1,7 +1,6 @@
 // A line's length isn't just added to the one above, whatever the line starts with.
 
-import sizes { Reading }
-import ./helpers { in_cm, plain, plain_readings, read, refusal }
+import ./helpers { in_cm, plain, plain_readings, read, readings_if_any, refusal }
 
 test "a unit that starts a line is that line's" {
   for (text, expected) in [
@@ -54,11 +53,6 @@ test "a label between two lines may be either's" {
   expect plain_readings("1/2 in dia\n3 m") == ["diameter 1/2 in x 3 m", "1/2 in x diameter 3 m"]
 }
 
-fn readings_of(text: Str) -> List<Reading> {
-  parsed = sizes.parse(text, in_cm) catch _ { return [] }
-  parsed.readings()
-}
-
 const pieces: List<Text> = [
   "", "- ", "-", "and ", ", ", "; ", "x ", "/ ", ": ", "() ", "ft ", "in ", "m ", "(cm) ", "W ",
   "\n",
@@ -72,7 +66,7 @@ test "whatever is around a line break, some reading keeps the two lengths apart 
       for start in pieces {
         for next in pieces {
           text = "9 yd x {above} {end}\n{start}{next}{below}"
-          found = readings_of(text)
+          found = readings_if_any(text, in_cm)
           expect (text, found.is_empty() or found.any(reading => reading.sides.size >= 3))
             == (text, true)
         }
@@ -86,8 +80,8 @@ test "a line that starts with a unit is read as it is after a comma" {
   for above in ["12", "m 2", "8 x 10 in", "5 ft 3", "1 m 20 cm", "30-inch", "L 2 m"] {
     for below in ["3", "1/2", "3 in", "3 deep", "3 x 4", "3\nmm 5"] {
       if start.contains("W") and below == "3 in" { continue }
-      expect (above, below, readings_of("{above}\n{start}{below}"))
-        == (above, below, readings_of("{above}, {start}{below}"))
+      expect (above, below, readings_if_any("{above}\n{start}{below}", in_cm))
+        == (above, below, readings_if_any("{above}, {start}{below}", in_cm))
     }
   }
 }

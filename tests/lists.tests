@@ -1,7 +1,8 @@
 // A list of sides in two systems, which may also be a size that's stated twice.
 
-import sizes
-import ./helpers { in_cm, plain, plain_readings, read, refusal }
+import ./helpers {
+  in_cm, plain, plain_readings, printed, read, readings_if_any, refusal, stated_once,
+}
 
 test "a list whose halves disagree has its sides" {
   joint = each(", ", "; ", "\n")
@@ -50,12 +51,6 @@ const imperial: List<Text> = [
   "3 ft", "20 in wide", "3'3\"", "3 and 1/4 ft", "L: 39 in", "1/2 in dia",
 ]
 
-fn stated_once(text: Str) -> Set<Text> {
-  parsed = sizes.parse(text, in_cm) catch _ { return Set() }
-  once = parsed.readings().filter(reading => reading.sides[0].second is none)
-  Set.of(once.map(reading => "{reading}"))
-}
-
 test "a list in two systems has each reading that it has with an x between its sides" {
   joint = each(", ", "; ", "\n", ",\n", ", and ")
   for (more, other_more) in [("", ""), ("{joint}2 m", "{joint}7 ft")] {
@@ -65,8 +60,9 @@ test "a list in two systems has each reading that it has with an x between its s
           one + more + joint + other + other_more,
           other + other_more + joint + one + more,
         ] {
-          expect (text, stated_once(text).has_all(stated_once(text.replace(joint, " x "))))
-            == (text, true)
+          as_list = printed(stated_once(readings_if_any(text, in_cm)))
+          with_x = printed(stated_once(readings_if_any(text.replace(joint, " x "), in_cm)))
+          expect (text, with_x.all(reading => as_list.has(reading))) == (text, true)
         }
       }
     }

@@ -3,12 +3,12 @@
 import sizes { Settings }
 import ./helpers { only }
 
-fn refusal(text: Str) -> Text {
+fn message(text: Str) -> Text {
   _ = sizes.parse(text) catch error { return "{error}" }
   "accepted"
 }
 
-test refusal {
+test message {
   "3 cm!"        => "this character isn't part of a size, at byte 4"
   "3 kg"         => "this word isn't a unit or a label, at byte 2"
   "1/0 in"       => "this isn't a number, at byte 0"
@@ -29,7 +29,7 @@ test refusal {
 }
 
 test "a size that's stated twice is refused with what's wrong" {
-  for (text, message) in [
+  for (text, expected) in [
     ("1 m (9 ft)", "the two statements disagree about this length, at byte 5"),
     ("1 x 2 m (3 ft)", "the two statements have different numbers of sides, at byte 4"),
     ("1 m (3 ft) x 2 m", "each side has to have its own second length, or none may, at byte 13"),
@@ -44,7 +44,7 @@ test "a size that's stated twice is refused with what's wrong" {
     ),
     ("1 m (3 ft) (1 yd)", "a size can be stated twice, and this is a third statement, at byte 11"),
   ] {
-    expect refusal(text) == message
+    expect message(text) == expected
   }
 }
 

@@ -1,15 +1,12 @@
 // The parts of one length are like the digits of a number, so they can be read back from their sum.
 
-import sizes { Fraction, Length, Settings, Unit }
+import sizes { Fraction, Length, Unit }
+import ./helpers { printed, readings_if_any, stated_once }
 
 // Returns the length of each reading that has just one side, and is stated once.
 fn sums(text: Str) -> List<Length> {
-  parsed = sizes.parse(text, Settings {}) catch _ { return [] }
-  parsed.readings().filter_map(reading => if reading.sides is [side] and side.second is none {
-    side.length
-  } else {
-    none
-  })
+  stated_once(readings_if_any(text))
+    .filter_map(reading => if reading.sides is [side] { side.length } else { none })
 }
 
 table Amount | text: Str | halves: u64 {
@@ -47,14 +44,9 @@ test "parts are added only if the first is the sum's whole number of its unit" {
   }
 }
 
-fn readings_of(text: Str) -> List<Text> {
-  parsed = sizes.parse(text, Settings {}) catch _ { return [] }
-  parsed.readings().map(reading => "{reading}")
-}
-
 // Returns the readings that brackets would give, if the joint may come before a second statement.
 fn as_restated(first: Str, joint: Str, second: Str) -> List<Text> {
-  if joint is ", " | "\n" { readings_of("{first} ({second})") } else { [] }
+  if joint is ", " | "\n" { printed(readings_if_any("{first} ({second})")) } else { [] }
 }
 
 test "a comma has the readings of a space and those of an x, but in 5 ft, 3 in" {
@@ -65,8 +57,8 @@ test "a comma has the readings of a space and those of an x, but in 5 ft, 3 in" 
         // This is a mixed number, like `5 and 1/2 ft`.
         if joint == " and " and amount == "1/2" and smaller == "" { continue }
         (first, second) = ("5 {larger.symbol}", "{amount} {smaller}")
-        joined = readings_of("{first} {second}")
-        apart = readings_of("{first} x {second}")
+        joined = printed(readings_if_any("{first} {second}"))
+        apart = printed(readings_if_any("{first} x {second}"))
         expected = if larger == :foot and smaller == "in" and not joined.is_empty() {
           joined
         } else if smaller == "" and joint != " and " {
@@ -75,7 +67,8 @@ test "a comma has the readings of a space and those of an x, but in 5 ft, 3 in" 
           joined + apart
         }
 
-        expect readings_of("{first}{joint}{second}") == as_restated(first, joint, second) + expected
+        expect printed(readings_if_any("{first}{joint}{second}"))
+          == as_restated(first, joint, second) + expected
       }
     }
   }
@@ -91,9 +84,10 @@ test "a part after a comma is a side of its own first, if it's a thickness or a 
           (first, second) = ("{front}5 {larger.symbol}", "{amount} {smaller}{label}{back}")
 
           // A space may count as a comma here, but the period of an abbreviation only joins.
-          expected = readings_of("{first} x {second}") + readings_of("{first}.{second}")
-          expect readings_of("{first}{joint}{second}")
-            == as_restated(first, joint, second) + expected
+          joined = printed(readings_if_any("{first}.{second}"))
+          apart = printed(readings_if_any("{first} x {second}"))
+          expect printed(readings_if_any("{first}{joint}{second}"))
+            == as_restated(first, joint, second) + apart + joined
         }
       }
     }
@@ -103,13 +97,15 @@ test "a part after a comma is a side of its own first, if it's a thickness or a 
 test "any other label, or one that's another number's, leaves the whole length first" {
   joint = each(", ", " and ", "\n")
   for label in ["long", "wide", "tall", "deep", "L", "W", "H", "D"] {
-    expect readings_of("8 ft{joint}4 in {label}") == readings_of("8 ft 4 in {label}")
-    expect readings_of("2 m{joint}4 cm {label}")[0] == readings_of("2 m 4 cm {label}")[0]
+    expect printed(readings_if_any("8 ft{joint}4 in {label}"))
+      == printed(readings_if_any("8 ft 4 in {label}"))
+    expect printed(readings_if_any("2 m{joint}4 cm {label}"))[0]
+      == printed(readings_if_any("2 m 4 cm {label}"))[0]
   }
 
-  expect readings_of("dia 8 ft{joint}4 in") == ["diameter 100 in"]
+  expect printed(readings_if_any("dia 8 ft{joint}4 in")) == ["diameter 100 in"]
   for next in ["\nDiameter: 2 in", " Ø2 in", " x 2 in dia"] {
-    expect readings_of("8 ft{joint}4 in{next}")
+    expect printed(readings_if_any("8 ft{joint}4 in{next}"))
       == ["100 in x diameter 2 in", "8 ft x 4 in x diameter 2 in"]
   }
 }
@@ -118,10 +114,10 @@ test "two lines that are each a side are read as two sides, or else refused" {
   line_break = each("\n", "\r", "\r\n", "\u{b}", "\u{c}", "\u{85}", "\u{2028}", "\u{2029}", " \n\t")
   for first in ["2", "2 m", "2 m.", "2 (m)", "2 [yd] ()", "2\"", "W 2", "2 m W", "1 m 20 cm"] {
     for second in ["5", "5 mm", "1/2", "½ in", "2 ft", "()5 mm", "H 5 mm", "5 mm H"] {
-      found = readings_of("{first}{line_break}{second}")
-      apart = readings_of("{first} x {second}")
+      found = printed(readings_if_any("{first}{line_break}{second}"))
+      apart = printed(readings_if_any("{first} x {second}"))
       expect found.is_empty() or apart.all(reading => found.has(reading))
-      expect found == readings_of("{first}\n{second}")
+      expect found == printed(readings_if_any("{first}\n{second}"))
     }
   }
 }

@@ -1,7 +1,7 @@
 // A size that's stated in two systems.
 
 import sizes { Error, Fraction, Length, Problem, SecondLength, Settings }
-import ./helpers { in_cm, only, plain, read, refusal }
+import ./helpers { comma_mark, in_cm, no_mark, only, plain, read, refusal }
 
 test "the second statement may follow the whole size" {
   expect plain("80x28x202 cm (31 1/2x11x79 1/2 \")")
@@ -158,14 +158,11 @@ test "a statement that would be refused alone is refused" {
   }
 }
 
-test "sides with slashes between them are refused as before" {
+test "sides with slashes between them keep the reason that they have as one statement" {
   expect refusal("W 80 cm / D 20 cm / W 3 cm") == (:repeated_axis, 22)
   expect refusal("W 8 m / D 2 m / H 3 m / W 4 m") == (:repeated_axis, 26)
   expect refusal("W 80 cm / H 140/200") == (:doubtful_fraction, 12)
 }
-
-const european = Settings { decimal_mark: :comma }
-const unknown = Settings { decimal_mark: none }
 
 test "no decimal mark is assumed if only one makes the statements agree" {
   for (text, expected) in [
@@ -174,7 +171,7 @@ test "no decimal mark is assumed if only one makes the statements agree" {
     ("1,200 mm (47.2 in)", "1200 mm (47 1/5 in)"),
     ("1 m (3 ft 1,125 in)", "1 m (37 1/8 in)"),
   ] {
-    reading = only(text, each(in_cm, european, unknown))
+    reading = only(text, each(in_cm, comma_mark, no_mark))
     expect "{reading}" == expected and reading.assumptions().is_empty()
   }
 }
@@ -183,10 +180,10 @@ test "the default mark is used, and reported once a side, if both marks agree" {
   text = "2 x 1,000 in (51 x 25,400 mm)"
   (point, comma) = ("2 in (51 mm) x 1000 in (25400 mm)", "2 in (51 mm) x 1 in (25.4 mm)")
   expect read(text, in_cm) == point and only(text).assumptions() == [(1, :decimal_mark(:point))]
-  expect read(text, european) == comma
-  expect only(text, european).assumptions() == [(1, :decimal_mark(:comma))]
-  expect read(text, unknown) == "{point} or {comma}"
-  expect sizes.parse(text, unknown).readings().all(reading => reading.assumptions().is_empty())
+  expect read(text, comma_mark) == comma
+  expect only(text, comma_mark).assumptions() == [(1, :decimal_mark(:comma))]
+  expect read(text, no_mark) == "{point} or {comma}"
+  expect sizes.parse(text, no_mark).readings().all(reading => reading.assumptions().is_empty())
 
   expect read("1,000 in (25,400 mm)", in_cm) == "1000 in (25400 mm)"
   expect only("1,000 in (25,400 mm)", in_cm).assumptions() == [(0, :decimal_mark(:point))]
@@ -199,12 +196,12 @@ test "both statements have the same decimal mark" {
 
 test "a disagreement is placed with the default mark tried first" {
   text = "1,200 x 800 mm (47 x 13 in)"
-  expect read(text, each(in_cm, unknown)) fails Error { problem: :statements_disagree, offset: 21 }
-  expect read(text, european) fails Error { problem: :statements_disagree, offset: 16 }
+  expect read(text, each(in_cm, no_mark)) fails Error { problem: :statements_disagree, offset: 21 }
+  expect read(text, comma_mark) fails Error { problem: :statements_disagree, offset: 16 }
 }
 
 test "with no default mark, the first statement's order still comes first" {
-  expect read("1 m x 25 x 5 mm (39 x 1,000 x 1/4 in)", unknown)
+  expect read("1 m x 25 x 5 mm (39 x 1,000 x 1/4 in)", no_mark)
     == "1 m (39 in) x 25 mm (1 in) x 5 mm (1/4 in) or 1 m (39 in) x 25 m (1000 in) x 5 mm (1/4 in)"
 }
 

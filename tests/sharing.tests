@@ -1,7 +1,5 @@
-import sizes { Error, Settings }
-import ./helpers { only, read }
-
-const in_inches = Settings { unit: :inch }
+import sizes { Error }
+import ./helpers { in_inches, only, read }
 
 test "a unit that's written once is shared, wherever it stands" {
   text = each("30 x 40 x 2.5 cm", "30 x 40 cm x 2.5", "30 cm x 40 x 2.5")

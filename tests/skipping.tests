@@ -1,7 +1,7 @@
 // No part of a text is skipped.
 
 import sizes { Error, Problem, Reading, Settings }
-import ./helpers { read }
+import ./helpers { printed, read, readings_if_any }
 
 test "a unit before a number that has another is refused" {
   text = each("30 x cm 40 in", "30 x cm 40 W in", "30 x cm 5 ft 3 in", "30 x cm 6-2 in")
@@ -115,14 +115,13 @@ fn may_be_statements_prompt(words: [Text], at: Size) -> Bool {
       and may_be_prompt(words[comma..], at - comma))
 }
 
-fn readings_of(words: [Text]) -> List<Reading> {
-  parsed = sizes.parse(words.join(" "), Settings { unit: :yard }) catch _ { return [] }
-  parsed.readings()
-}
+const in_yards = Settings { unit: :yard }
+
+fn read_words(words: [Text]) -> List<Reading> { readings_if_any(words.join(" "), in_yards) }
 
 // Returns the words that could be replaced and leave some reading as it was.
 fn idle_words(words: [Text], is_restated: Bool = false) -> List<Text> {
-  before = readings_of(words).map(reading => "{reading}")
+  before = printed(read_words(words))
   var idle = List<Text>()
   if before.is_empty() { return idle }
   for at, word in words {
@@ -130,7 +129,7 @@ fn idle_words(words: [Text], is_restated: Bool = false) -> List<Text> {
     if is_unit(word) and is_restated and may_be_statements_prompt(words, at) { continue }
     var changed = copy words
     changed[at] = stand_in(word) else continue
-    if readings_of(changed).any(reading => before.has("{reading}")) {
+    if read_words(changed).any(reading => before.has("{reading}")) {
       idle.push("{word} in {words.join(" ")}")
     }
   }
@@ -152,14 +151,14 @@ fn with_insertions(words: [Text]) -> List<List<Text>> {
 test "every number, unit and label of a text has an effect on each of its readings" {
   set_time_limit(120s)
   sample = words_of(each(samples))
-  expect not readings_of(sample).is_empty()
+  expect not read_words(sample).is_empty()
   for once in with_insertions(sample) {
     for words in [sample, once] + with_insertions(once) {
       expect idle_words(words) == []
 
       // The default is only for a text with no unit.
       if words.any(word => is_unit(word)) {
-        expect readings_of(words)
+        expect read_words(words)
           .flat_map(reading => reading.assumptions())
           .all(((_, made)) => made is not :unit(_))
       }
@@ -197,8 +196,8 @@ test "an in that can't be a preposition is read as inch is" {
       after = words[at..].first_where(word => word is not ("(" | ")"))
       if before is some("in" | "inch") or after is some("in" | "inch") { continue }
 
-      expect readings_of(words[..at] + [short] + words[at..])
-        == readings_of(words[..at] + [long] + words[at..])
+      expect read_words(words[..at] + [short] + words[at..])
+        == read_words(words[..at] + [long] + words[at..])
     }
   }
 }
@@ -207,9 +206,9 @@ test "quotes around a size never change what it's read as" {
   (open, close) = each(("\"", "\""), ("'", "'"), ("“", "”"), ("‘", "’"), ("''", "''"), ("\"", ""))
   front = each("", "Size: ", "L ", "9 L x ", "9 L\n")
   for sample in samples + ["(6 x 2)"] {
-    plain = readings_of([front + sample])
-    quoted = readings_of([front + open + sample + close])
-    expect quoted.is_empty() or quoted == plain
+    unquoted = readings_if_any(front + sample, in_yards)
+    quoted = readings_if_any(front + open + sample + close, in_yards)
+    expect quoted.is_empty() or quoted == unquoted
   }
 }
 
@@ -250,7 +249,7 @@ const restated_samples: List<Text> = [
 test "every number, unit and label of a size that's stated twice has an effect too" {
   set_time_limit(120s)
   sample = words_of(each(restated_samples))
-  expect not readings_of(sample).is_empty()
+  expect not read_words(sample).is_empty()
   for once in with_insertions(sample) {
     for words in [sample, once] + with_insertions(once) {
       expect idle_words(words, is_restated: true) == []

@@ -1,7 +1,7 @@
 // A thickness or a diameter that has no comma before it.
 
-import sizes { Problem, Reading }
-import ./helpers { in_cm, plain, plain_readings, read, refusal }
+import sizes { Problem }
+import ./helpers { in_cm, plain, plain_readings, read, readings_if_any, refusal, stated_once }
 
 test "a thickness after a later side is first a side of its own" {
   expect read("4' x 8'{each(" ", " - ")}3/4\" thick", in_cm)
@@ -45,12 +45,6 @@ test "anywhere else, a space alone doesn't separate sides" {
   }
 }
 
-// Returns the readings as one statement, since a side of a list may be the first of a second one.
-fn readings_of(text: Str) -> List<Reading> {
-  parsed = sizes.parse(text, in_cm) catch _ { return [] }
-  parsed.readings().filter(reading => reading.sides[0].second is none)
-}
-
 // Each is the start of a length, and a smaller part that may end it.
 const lengths: List<(Text, Text)> = [
   ("8'", "3/4\""),
@@ -72,9 +66,11 @@ test "a space or a spaced dash before a later side's thickness or diameter is re
     for back in ["", " x 1m5", " 7 in", ", 2 m, 30 cm"] {
       for (larger, part) in lengths {
         (before, after) = (front + larger, part + label + back)
+        text = before + gap + after
 
-        expect (before + gap + after, readings_of(before + gap + after))
-          == (before + gap + after, readings_of("{before}, {after}"))
+        // After a comma, a side may also be the first of a second statement.
+        expect (text, stated_once(readings_if_any(text, in_cm)))
+          == (text, stated_once(readings_if_any("{before}, {after}", in_cm)))
       }
     }
   }

@@ -2,7 +2,7 @@
 // alone.
 
 import sizes { Assumption, Axis, Fraction, Length, Reading, Settings, Unit }
-import ./helpers { in_cm, refusal }
+import ./helpers { in_cm, readings_if_any, refusal }
 
 // A length's text, its value and its step in 160ths of a micrometer, and its smallest unit.
 data Typed { text: Text, value: Int, step: Int, unit: Unit }
@@ -68,14 +68,14 @@ fn agree(a: Typed, b: Typed) -> Bool {
 fn Typed.length(self) -> Length { Length(Fraction(u64(@value), u64(millimeter)), :millimeter) }
 
 test "two lengths are read as written if they agree, and refused if not" {
-  (in_inches, in_meters) = (each(Imperial.all), each(Metric.all))
+  (imperial_form, metric_form) = (each(Imperial.all), each(Metric.all))
   for millimeters in [0, 13, 100, 700, 2_000] {
-    own = imperial(in_inches, millimeters * millimeter)
+    own = imperial(imperial_form, millimeters * millimeter)
 
     // These run past each edge of the lengths that agree.
-    reach = max(own.step + metric(in_meters, 0).step, own.value / 15)
+    reach = max(own.step + metric(metric_form, 0).step, own.value / 15)
     for shift in -16..=16 {
-      other = metric(in_meters, max(own.value + reach * shift / 20, 0))
+      other = metric(metric_form, max(own.value + reach * shift / 20, 0))
       for (first, second) in [(own, other), (other, own)] {
         text = "{first.text} ({second.text})"
         if not agree(first, second) {
@@ -165,24 +165,19 @@ const statements: List<Text> = [
   "in 2 x 3",
 ]
 
-fn readings_of(text: Str, settings: Settings) -> List<Reading> {
-  parsed = sizes.parse(text, settings) catch _ { return [] }
-  parsed.readings()
-}
-
 test "each statement has the readings that it would have alone, in their order" {
   statement = each(statements)
-  alone = readings_of(statement, Settings {})
+  alone = readings_if_any(statement, Settings {})
   for count in 1..=3 {
     zeros = List.filled(count, "0 km").join(" x ")
     expected = alone.filter(
       reading => reading.sides.size == count and reading.sides.all(side => not side.unit.is_metric)
     )
-    as_first = readings_of("{statement} ({zeros})", in_cm)
+    as_first = readings_if_any("{statement} ({zeros})", in_cm)
     expect as_first.map(reading => reading.sides.map(side => sizes.Side { ..side, second: none }))
       == expected.map(reading => reading.sides)
 
-    as_second = readings_of(each("{zeros} ({statement})", "{zeros} / {statement}"), in_cm)
+    as_second = readings_if_any(each("{zeros} ({statement})", "{zeros} / {statement}"), in_cm)
     expect as_second.map(
       reading => reading.sides.map(side => (side.second?.length, side.axis, side.assumptions))
     )
