@@ -2,7 +2,7 @@
 // what follows each of them in turn.
 
 import sizes { Reading, Settings }
-import ./helpers { meaning, printed, readings_of, stated_twice }
+import ./helpers { meaning, printed, readings_if_any, readings_of, stated_twice }
 
 const all_settings: List<Settings> = [
   Settings { unit: :centimeter },
@@ -23,16 +23,14 @@ fn outcome(text: Str, settings: Settings) -> Outcome {
   Outcome { readings: stated_twice(found) }
 }
 
-// An "and" that a space can replace is within a length, and the ending rules out a second
-// statement.
-fn reads_as_list(text: Str, settings: Settings) -> Bool {
-  if [" x ", " / ", "1 H 2"].any(other => text.contains(other)) { return false }
-  _ = sizes.parse("{text.replace(" and ", " ")}; 0 in x 0 km", settings) catch _ { return false }
-  true
+// Says whether a list can be one statement. An "and" that a space can replace is within a length,
+// and the ending rules out a second statement.
+fn is_one_statement(list: Str, settings: Settings) -> Bool {
+  not readings_if_any("{list.replace(" and ", " ")}; 0 in x 0 km", settings).is_empty()
 }
 
 // Each joint is two bytes long, like the ` (` that's put in its place, so offsets stay the same.
-fn check(text: Str, settings: Settings) {
+fn check(text: Str, is_list: Bool, settings: Settings) {
   var expected = Outcome {}
   for at in 0..text.size {
     if text.slice(at, at + 2) is not some(", " | "; " | " \n") { continue }
@@ -46,23 +44,32 @@ fn check(text: Str, settings: Settings) {
     expected.disagreement = expected.disagreement else cut.disagreement
   }
 
-  if not expected.readings.is_empty() or reads_as_list(text, settings) {
+  if not expected.readings.is_empty() or (is_list and is_one_statement(text, settings)) {
     expected.disagreement = none
   }
 
   expect (text, outcome(text, settings)) == (text, expected)
 }
 
-const metric: List<Text> = [
-  "1 m", "1m5", "1,000 mm", "1 m, 5 cm", "1 m, 5", "1 \n1 m", "W 1 m", "1 m high", "(1 x 2) m",
-  "1, 2 m", "1 m; 2", "m 1 x 2", "m: 1", "Size (m): 1 x 2", "Size (in): 1 m", "1 x 2 in m",
-  "W x H: 1 x 2 m", "1 H 2 m", "1 x 2 m, 3 cm", "1 x 2", "11/12 m", "1 m, 2, 3",
+// Nothing but commas, semicolons and new lines parts the sides of these.
+const metric_lists: List<Text> = [
+  "1 m", "1m5", "1,000 mm", "1 m, 5 cm", "1 m, 5", "1 \n1 m", "W 1 m", "1 m high", "1, 2 m",
+  "1 m; 2", "m: 1", "Size (in): 1 m", "11/12 m", "1 m, 2, 3",
 ]
 
-const imperial: List<Text> = [
+const imperial_lists: List<Text> = [
   "39 in", "3-3", "3'3", "3 ft 1/2", "3.281 ft", "3 ft, 3 in", "3 ft \n3", "1 yd 0 ft 3 in",
-  "W 39\"", "H 39 in", "39 x 79 in", "39, 79 in", "3-3 x 6-7", "in 39 x 79", "ft 3, 7",
-  "Size (in): 39; 79", "W 39 in / H 79 in", "39 x 79 in (W x H)", "39 x 97 in", "3 ft, 7, 10",
+  "W 39\"", "H 39 in", "39, 79 in", "ft 3, 7", "Size (in): 39; 79", "3 ft, 7, 10",
+]
+
+// These add the statements that have an x, a slash or just a label between two sides.
+const metric: List<Text> = metric_lists + [
+  "(1 x 2) m", "m 1 x 2", "Size (m): 1 x 2", "1 x 2 in m", "W x H: 1 x 2 m", "1 H 2 m",
+  "1 x 2 m, 3 cm", "1 x 2",
+]
+
+const imperial: List<Text> = imperial_lists + [
+  "39 x 79 in", "3-3 x 6-7", "in 39 x 79", "W 39 in / H 79 in", "39 x 79 in (W x H)", "39 x 97 in",
   "39 in x 2 m",
 ]
 
@@ -70,8 +77,9 @@ test "a break gives just the readings that brackets would, or the same disagreem
   (joint, settings) = (each(", ", "; ", " \n"), each(all_settings))
   for one in metric {
     for other in imperial {
-      check(one + joint + other, settings)
-      check(other + joint + one, settings)
+      is_list = metric_lists.has(one) and imperial_lists.has(other)
+      check(one + joint + other, is_list, settings)
+      check(other + joint + one, is_list, settings)
     }
   }
 }
@@ -96,8 +104,10 @@ const metric_sides: List<Text> = ["0 km", "0", "0 m", "1 cm", "1,000 mm", "1/2",
 const imperial_sides: List<Text> = ["0 yd", "0", "1 ft", "1 in", "1.000", "1/2", "1-0", "0 ft 3/2"]
 const joints: List<Text> = [", ", ", ", "; ", " \n", " x ", " and "]
 
+fn joint_of(pick: u8) -> Text { joints[pick / 8 % joints.size] }
+
 fn listed(sides: [Text], picks: [u8]) -> Text {
-  picks.map(pick => joints[pick / 8 % joints.size] + sides[pick % sides.size]).join("")
+  picks.map(pick => joint_of(pick) + sides[pick % sides.size]).join("")
 }
 
 test "a long list is cut wherever brackets could cut it" (firsts: [u8; 8], seconds: [u8; 8]) {
@@ -105,7 +115,8 @@ test "a long list is cut wherever brackets could cut it" (firsts: [u8; 8], secon
   for (count, other_count) in [(1, 2), (3, 3), (4, 2), (7, 8)] {
     one = "0 km" + listed(metric_sides, firsts[..count])
     other = "0 yd" + listed(imperial_sides, seconds[..other_count])
-    check("{one}, {other}", settings)
-    check("{other}; {one}", settings)
+    is_list = (firsts[..count] + seconds[..other_count]).all(pick => joint_of(pick) != " x ")
+    check("{one}, {other}", is_list, settings)
+    check("{other}; {one}", is_list, settings)
   }
 }

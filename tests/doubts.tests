@@ -75,6 +75,23 @@ test "a plain number after a comma may be a side, though another comma is within
     .starts_with("length 63 in x width 2 ft x height 4 ft or ")
 }
 
+// With an x these are no lists, so metric sides after feet and inches are only a second statement.
+const restated: List<(Text, Text)> = [
+  ("5 ft, 3 in x 6 ft", "4 x 1 m, 20 cm"),
+  ("5 ft, 3 in x 6 ft", "4, 1 m, 20 cm"),
+  ("5 ft, 3 in, 6 ft", "4 x 1 m, 20 cm"),
+  ("5 ft and 3 x W 2 ft", "4 x 1 m, 20 cm"),
+  ("5 ft and 3 x W 2 ft", "4, 1 m, 20 cm"),
+  ("5 ft and 3, W 2 ft", "4 x 1 m, 20 cm"),
+  ("1 yd\n2 ft", "4 x 1 m, 20 cm"),
+]
+
+test "a comma before a second statement that disagrees is refused as a semicolon is" {
+  (front, last) = each(restated)
+  expect read(front + each(", ", "; ") + last) fails error
+    and error == Error { problem: :statements_disagree, offset: front.size + 2 }
+}
+
 test "a comma before a plain number has every reading that a semicolon has" {
   for front in [
     "2 m, 30 cm",
@@ -86,16 +103,7 @@ test "a comma before a plain number has every reading that a semicolon has" {
     "1m5 x 2 m",
   ] {
     for last in ["4", "1/2", "4 high", "4 H 5", "4 x 1 m, 20 cm", "4, 1 m, 20 cm"] {
-      // With an x it's no list, so metric sides after feet and inches are only a second statement.
-      if (front + last).contains(" x ") and not front.contains(" m") and last.contains(" m") {
-        for joint in [", ", "; "] {
-          expect read(front + joint + last) fails error
-            and error == Error { problem: :statements_disagree, offset: front.size + 2 }
-        }
-
-        continue
-      }
-
+      if restated.has((front, last)) { continue }
       with_comma = printed(readings_of("{front}, {last}"))
       expect printed(readings_of("{front}; {last}")).all(reading => with_comma.has(reading))
     }
