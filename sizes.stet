@@ -19,7 +19,8 @@ import ./syntax/accounts { is_in_one_system, is_list, mark_of }
 import ./syntax/grammar { read_phrases }
 import ./syntax/marks { settle_marks }
 import ./syntax/statements { may_be_list }
-import ./syntax/tokens as lexer { Token, tidy, tokenize }
+import ./syntax/tidying { tidy }
+import ./syntax/tokens as lexer { Token, tokenize }
 
 pub type Fraction = fraction.Fraction
 pub type Length = length.Length

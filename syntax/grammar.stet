@@ -9,7 +9,8 @@ import ./marks
 import ./measures
 import ./phrases { Phrase, Style, WrittenSide }
 import ./reader { Reader }
-import ./tokens { Token, opens_line_with_unit }
+import ./tidying { opens_line_with_unit }
+import ./tokens { Token }
 
 // Returns each different phrase that a version of the tokens makes in some style. If there's none,
 // it fails. `end` is the size of the text.

@@ -1,9 +1,10 @@
+import ./tidying { tidy }
 import ./tokens as lexer
 
 const pieces: List<Text> = ["6 ", "1/2 ", "ft ", "in ", "x ", ", ", "and ", "W ", "tall ", "- "]
 
 fn expect_no_new_phrase(text: Str) {
-  tokens = lexer.tidy(lexer.tokenize(text), text)
+  tokens = tidy(lexer.tokenize(text), text)
   (caption, body) = captions.split_caption(tokens, text.size)
   tried = styles(body.tokens)
   found = tried.filter_map(style => read_in_style(caption, body, style) catch _ { none })

@@ -13,7 +13,8 @@ import ./marks
 import ./measures
 import ./phrases { Phrase, Restatement, Style }
 import ./reader { Reader }
-import ./tokens { Token, refuse_milliliters, tidy, tidy_gaps }
+import ./tidying { refuse_milliliters, tidy, tidy_gaps }
+import ./tokens { Token }
 
 // A statement's tidied tokens, and where one that's missing from its end is reported.
 data Statement { tokens: List<Token>, end: Size }

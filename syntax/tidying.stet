@@ -1,0 +1,190 @@
+// Gets one statement's tokens ready for the grammar.
+
+import ../errors { Error }
+import ./accounts { mark_of }
+import ./measures { read_unit }
+import ./reader { Reader }
+import ./tokens { Token }
+import ./words
+
+// Drops a statement's brackets and prepositions, and puts a comma where a line break may be one.
+pub fn tidy(tokens: [Token], text: Str) -> List<Token> {
+  claim if succeeds and tokens.all(token => mark_of(token) is none) {
+    every token in result { mark_of(token) is none }
+  }
+
+  kept = tidy_gaps(without_brackets(tokens), text)
+  refuse_milliliters(kept)
+  kept
+}
+
+// Deals with the line breaks and the prepositions. Any brackets are those of second lengths.
+pub fn tidy_gaps(tokens: [Token], text: Str) -> List<Token> {
+  without_prepositions(with_line_breaks(tokens), text)
+}
+
+// Brackets mean nothing unless they set some numbers apart, as in `1 m (100 cm)`. That isn't more
+// of the same statement, so it's refused.
+fn without_brackets(tokens: [Token]) -> List<Token> {
+  claim if succeeds {
+    result == tokens.filter(token => token.kind is not (:open | :close))
+  }
+
+  total = tokens.count(token => token.kind is :number(_))
+  var kept = List<Token>(), seen = 0
+  var unclosed = List<(Size, Int)>()  // Each bracket's offset, and how many numbers came before it.
+  for token in tokens {
+    if token.kind is :open {
+      unclosed.push((token.start, seen))
+    } else if token.kind is :close {
+      (offset, before) = unclosed.pop()
+        else fail Error { problem: :misplaced_bracket, offset: token.start }
+      if 0 < seen - before < total { fail Error { problem: :misplaced_bracket, offset } }
+    } else {
+      if token.kind is :number(_) { seen += 1 }
+      kept.push(token)
+    }
+  }
+
+  if unclosed.last() is some((offset, _)) { fail Error { problem: :misplaced_bracket, offset } }
+  kept
+}
+
+// After a unit or a second length, a new line counts as a comma. After a plain number, it neither
+// starts another side nor joins a fraction to it, unless the new line starts with its own unit.
+fn with_line_breaks(tokens: [Token]) -> List<Token> {
+  claim if succeeds {
+    every token in result { token.kind is :comma or tokens.has(token) }
+  }
+
+  var kept = List<Token>(), follows_length = false
+  for index, token in tokens {
+    if follows_length and opens_line_with_unit(tokens, index) { kept.push(token.implied(:comma)) }
+    if token.kind is not (:unit(_) | :hyphen | :close) { follows_length = token.kind is :number(_) }
+
+    if token.kind is :number(_)
+        and tokens.get(index - 1) is some(previous)
+        and token.is_below(previous) {
+      if previous.kind is :number(_) {
+        fail Error { problem: :expected_separator, offset: token.start }
+      }
+
+      if previous.kind is :unit(_) | :close { kept.push(token.implied(:comma)) }
+    }
+
+    kept.push(token)
+  }
+
+  kept
+}
+
+// Says whether a line starts here with the unit of a number on that line, as in `cm 80`, `- cm 80`
+// and `cm W: 80`. The cm of `cm W: 8 in` can only be that of the line above.
+pub fn opens_line_with_unit(tokens: [Token], index: Size) -> Bool {
+  some([above, first]) = tokens.slice(index - 1, index + 1) else return false
+  if not first.is_below(above) { return false }
+
+  var reader = Reader { tokens, at: index, end: 0 }
+  if read_unit(edit reader) is none { return false }
+
+  // The first may have been the "in" of `in cm 80`.
+  if reader.peek() is some(:unit(_)) { reader.skip() }
+  has_label = reader.peek() is some(:label(_))
+  if has_label {
+    reader.skip()
+    _ = reader.eat(:colon) or reader.eat(:hyphen)
+  }
+
+  number = tokens.get(reader.at) else return false
+  has_own =
+    tokens.get(reader.at + 1) is some(next) and next.kind is :unit(_) and not next.is_below(first)
+  number.kind is :number(_) and not number.is_below(first) and not (has_label and has_own)
+}
+
+// Drops the "in" of `30 cm in width`, `12" (30 cm) in width` and `30 x 40 in cm`, where it can't be
+// the inch.
+fn without_prepositions(tokens: [Token], text: Str) -> List<Token> {
+  claim every token in result { tokens.has(token) }
+
+  // Only the word "in" is dropped, and only if a unit or a closing bracket next to it is kept.
+  claim every at, token in tokens { result.has(token) or is_beside_unit(tokens, at, result) }
+
+  var kept = List<Token>(), is_dropped = false
+  for index, token in tokens {
+    invariant every at, done in tokens[..index] {
+      kept.has(done)
+        or is_beside_unit(tokens, at, kept)
+        or (is_dropped
+          and at == index - 1
+          and done.text.equals_no_case_ascii("in")
+          and tokens.get(index)?.kind is some(:unit(_)))
+    }
+
+    invariant is_dropped or index == 0 or kept.has(tokens[index - 1])
+
+    // A word is only dropped for its neighbor's sake, so `12 in in width` keeps one of the two.
+    is_dropped = not is_dropped and is_preposition(tokens, index, text)
+    if not is_dropped { kept.push(token) }
+  }
+
+  kept
+}
+
+spec fn is_beside_unit(tokens: [Token], at: Int, kept: [Token]) -> Bool {
+  tokens.get(at) is some(word)
+    and word.text.equals_no_case_ascii("in")
+    and any near in [at - 1, at + 1] {
+      tokens.get(near) is some(other) and other.kind is :unit(_) | :close and kept.has(other)
+    }
+}
+
+fn is_preposition(tokens: [Token], index: Size, text: Str) -> Bool {
+  require index < tokens.size
+
+  token = tokens[index]
+  if not token.text.equals_no_case_ascii("in") { return false }
+  next = tokens.get(index + 1) else return false
+  previous = tokens.get(index - 1)
+  beside = if next.kind is :label(_) { previous?.kind } else { some(next.kind) }
+  follows_second_length = next.kind is :label(_) and beside == :close
+  if not (beside is some(:unit(_)) or follows_second_length) { return false }
+
+  // In `8 L (in) in 6 W`, or with a new line for the brackets, each of two sides has a unit.
+  is_between_sides = tokens.slice(index - 2, index + 3) is some([above, label, _, _, below])
+    and above.kind is :number(_)
+    and label.kind is :label(_) | :adjective(_)
+    and below.kind is :number(_)
+  if is_between_sides and next.is_below(token) { return false }
+  if beside == :unit(:inch) and not is_between_sides { return true }
+
+  // It has to be a word by itself. `40in cm`, `(in) cm`, `in. cm` and `40 in (cm)` have two units.
+  if previous is some(word) and word.kind is :number(_) | :label(_) and token.touches(word) {
+    return false
+  }
+
+  follows_number = previous?.kind is some(:number(_))
+  gap = next.gap_after(token, text)
+  not gap.is_empty() and gap.chars.all(character => {
+    character.is_space() or (words.symbol(character) == :open and not follows_number)
+  })
+}
+
+// `500 mL` is a volume, unless the writer joins other labels to units too, as in `2mL x 50cmW`.
+pub fn refuse_milliliters(tokens: [Token]) {
+  var joined = 0, milliliters: Size? = none
+  for index, token in tokens {
+    if token.kind is not (:label(_) | :adjective(_)) { continue }
+    if tokens.get(index - 1) is some(unit) and unit.kind is :unit(_) and token.touches(unit) {
+      joined += 1
+      if unit.text == "m" and token.text == "L" { milliliters = unit.start }
+    } else if tokens.get(index + 1) is some(unit)
+        and unit.kind is :unit(_)
+        and unit.touches(token) {
+      joined += 1
+    }
+  }
+
+  if joined == 1 and milliliters is some(offset) {
+    fail Error { problem: :may_be_milliliters, offset }
+  }
+}
