@@ -29,11 +29,13 @@ fn find_breaks(divided: Divided, default: DecimalMark?) -> List<Break> {
 
   all = all_breaks(divided)
   if all.is_empty() { return all }
-  tidied = tidy_gaps(divided.tokens, divided.text) catch error {
-    // No statement has a new line between two plain numbers, so that has to be the break.
-    return all.filter(cut => divided.tokens[cut.before].start == error.offset)
+
+  // No statement has a new line between two plain numbers, so that has to be the break.
+  if lines.find_stacked_number(divided.tokens) is some(index) {
+    return all.filter(cut => cut.before == index)
   }
 
+  tidied = tidy_gaps(divided.tokens, divided.text)
   var groupings = List<List<Size>>()
   for version in marks.try_marks(tidied, divided.tokens, default) {
     tokens = with_implied_commas(version)

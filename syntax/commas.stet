@@ -1,12 +1,11 @@
 // Finds the spaces and dashes that count as commas, as in `4' x 8' 3/4" thick`. That depends on the
-// numbers' values, so their decimal marks have to be settled first.
+// numbers' values, so it's the last of the passes that tidying.stet lists.
 
-import ../exact/length { Unit }
 import ./captions
 import ./dividers { is_number }
 import ./grammar
+import ./lines
 import ./measures
-import ./numbers { Number }
 import ./phrases { Style }
 import ./reader { Reader }
 import ./tokens { Token }
@@ -21,7 +20,7 @@ pub fn with_implied_commas(tokens: [Token]) -> List<Token> {
   var kept = List<Token>()
   for at, token in tokens {
     reader = Reader { tokens: body, at, end: 0 }
-    if (at > first_end and starts_cross_section(reader)) or joins_lines(reader) {
+    if (at > first_end and starts_cross_section(reader)) or lines.is_dash_across_lines(reader) {
       if kept.last()?.kind != :comma { kept.push(token.implied(:comma)) }
       if token.kind is :hyphen { continue }
     }
@@ -43,7 +42,7 @@ fn end_of_first_side(tokens: [Token]) -> Int {
 // Says whether a space or a spaced dash comes next, then a smaller part of the length before it,
 // and then a thickness or diameter label that may be that part's.
 fn starts_cross_section(reader: Reader) -> Bool {
-  (before, larger) = part_before(reader.tokens, reader.at) else return false
+  (before, larger) = measures.part_before(reader.tokens, reader.at) else return false
   var ahead = reader
   if not ahead.follows_space() or (ahead.eat(:hyphen) and not ahead.follows_space()) {
     return false
@@ -53,28 +52,4 @@ fn starts_cross_section(reader: Reader) -> Bool {
   part = measures.read_part(edit ahead, before.value, larger, Style {}) catch _ { none }
   part is not none
     and grammar.read_trailing_label(edit ahead, Style {}) is some(:thickness | :diameter)
-}
-
-// Says whether a dash comes next that would join a part on one line to the length on another, as it
-// does in `5'-3"`. Any other dash there may be a range's or a minus sign.
-fn joins_lines(reader: Reader) -> Bool {
-  gap = if reader.tokens.get(reader.at - 1)?.kind == :comma { 1 } else { 0 }
-  (before, larger) = part_before(reader.tokens, reader.at - gap) else return false
-  var ahead = reader
-  if not (ahead.eat(:hyphen) and ahead.is_below_number()) { return false }
-  ahead = reader
-  {
-    measures.read_part(edit ahead, before.value, larger, Style {}) is not none
-      or (before.form == :whole and measures.read_tail(edit ahead, larger, Style {}) is not none)
-  } catch _ {
-    false
-  }
-}
-
-// Returns the number and its unit, if those are what comes just before this index.
-fn part_before(tokens: [Token], at: Size) -> (Number, Unit)? {
-  :unit(unit) = try tokens.get(at - 1)?.kind else return none
-  gap = if tokens.get(at - 2)?.kind == :hyphen { 1 } else { 0 }
-  :number(number) = try tokens.get(at - 2 - gap)?.kind else return none
-  (number, unit)
 }

@@ -5,11 +5,11 @@ import ../readings { Axis }
 import ./accounts { accounts_for, adds_nothing, is_made_of, is_punctuation, keeps }
 import ./captions { Caption }
 import ./commas { with_implied_commas }
+import ./lines
 import ./marks
 import ./measures
 import ./phrases { Phrase, Style, WrittenSide }
 import ./reader { Reader }
-import ./tidying { opens_line_with_unit }
 import ./tokens { Token }
 
 // Returns each different phrase that a version of the tokens makes in some style. If there's none,
@@ -351,7 +351,7 @@ pub fn read_side(
 // A unit between a label and a number is the number's if it starts that line. So it is if units
 // come first, as in `m 2 long cm 80 wide`, unless the number has one after it.
 fn unit_leads_next_side(reader: Reader, is_unit_first: Bool) -> Bool {
-  if opens_line_with_unit(reader.tokens, reader.at) { return true }
+  if lines.opens_with_unit(reader.tokens, reader.at) { return true }
   var ahead = reader
   if not is_unit_first or measures.read_unit(edit ahead) is none { return false }
   (measure, _) = measures.read_measure(edit ahead, Style {}) catch _ { return false }

@@ -5,6 +5,7 @@ import ../exact/fraction { Fraction }
 import ../exact/length { Length, Unit }
 import ../exact/steps { Precision }
 import ./accounts { axis_of, spans, unit_of }
+import ./lines
 import ./numbers { Form, Number }
 import ./phrases { Dashed, Measure, Pair, Stated, Style }
 import ./reader { Reader }
@@ -32,7 +33,7 @@ pub fn read_measure(edit reader: Reader, style: Style) -> (Measure, Precision) {
   dashed = feet_dash_number(reader)
   if dashed is some((feet, next)) and next.form != :fraction {
     reader.skip()
-    skip_joint_in_line(edit reader)
+    lines.skip_joint_in_line(edit reader)
     Number { value: inches, precision, .. } = read_amount(edit reader)
     if not is_remainder(inches, :inch, :foot) { fail Error { problem: :may_be_range, offset } }
     stated = Stated(feet, :foot).plus(inches, :inch)
@@ -118,7 +119,7 @@ fn read_amount(edit reader: Reader) -> Number {
   if first.form != :whole { return first }
   gap = if reader.peek() is some(:hyphen | :conjunction) { 1 } else { 0 }
   fraction = number_ahead(reader, gap, :fraction) else return first
-  skip_joint_in_line(edit reader)
+  lines.skip_joint_in_line(edit reader)
 
   // 5 11/2 is more likely 5 1 1/2 with a space missing than a way to write 10 1/2.
   if fraction.value.compare(Fraction(1)) > 0 { fail reader.error(:improper_fraction) }
@@ -129,12 +130,6 @@ fn read_amount(edit reader: Reader) -> Number {
     form: :mixed,
     precision: fraction.precision,
   }
-}
-
-// Passes a hyphen or an "and" between two plain numbers, which can't join one line to another.
-fn skip_joint_in_line(edit reader: Reader) {
-  if not reader.is_below_number() { _ = reader.eat(:hyphen) or reader.eat(:conjunction) }
-  if reader.is_below_number() { fail reader.error(:expected_separator) }
 }
 
 // Returns the offset of each long fraction in a measure's tokens that isn't part of a mixed number.
@@ -209,6 +204,14 @@ pub fn read_part(
   (amount, unit)
 }
 
+// Returns the number and its unit, if those are what comes just before this index.
+pub fn part_before(tokens: [Token], at: Size) -> (Number, Unit)? {
+  :unit(unit) = try tokens.get(at - 1)?.kind else return none
+  gap = if tokens.get(at - 2)?.kind == :hyphen { 1 } else { 0 }
+  :number(number) = try tokens.get(at - 2 - gap)?.kind else return none
+  (number, unit)
+}
+
 // The 2 of `120 ft2` is an exponent, but nothing tells `12m2` from a length such as `6ft2`. The
 // reader has just passed a side's last unit.
 fn refuse_exponent(reader: Reader) {
@@ -241,10 +244,10 @@ pub fn read_tail(edit reader: Reader, larger: Unit, style: Style) -> (Number, Un
   if ahead.peek() is not some(:number(_)) { return none }
 
   offset = ahead.offset()
-  is_on_new_line = ahead.is_below_number()
   amount = read_amount(edit ahead)
-  may_be_next_side =
-    is_after_comma or (is_after_and and (is_on_new_line or amount.form != :fraction))
+  may_be_next_side = is_after_comma
+    or (is_after_and and amount.form != :fraction)
+    or lines.is_and_across_lines(reader)
   if ahead.peek() is some(:unit(_)) or (may_be_next_side and style.commas_split) { return none }
   tail = interpret_tail(amount, larger, is_after_and, style) else {
     if may_be_next_side { return none }

@@ -17,13 +17,6 @@ pub fn Reader.touches_previous(self, ahead: Size) -> Bool {
 // A period or a bracket keeps two tokens from touching, but isn't a space.
 pub fn Reader.follows_space(self) -> Bool { @tokens.get(@at)?.follows_space == true }
 
-// Says whether the next token is on a later line than the last number.
-pub fn Reader.is_below_number(self) -> Bool {
-  next = @tokens.get(@at) else return false
-  @tokens.first_items(@at).last_where(token => token.kind is :number(_)) is some(number)
-    and next.is_below(number)
-}
-
 pub fn Reader.skip(edit self, count: Size = 1) {
   if count > @tokens.size - @at { panic("a token is only skipped after it's been seen") }
   @at += count

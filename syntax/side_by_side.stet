@@ -11,6 +11,7 @@ data SidePair { first: Span, second: Span, label_after: Label? }
 // the text. There's none if its first side has no second length.
 fn split_side_by_side(divided: Divided, default: DecimalMark?) -> List<Split> {
   if divided.dividers.size < 2 { return [] }
+  lines.refuse_stacked_numbers(divided.tokens)
   (body, ending) = cut_ending(tidy_gaps(divided.tokens, divided.text), divided.text.size)
   at = captions.opening_size(body.tokens)
   var cuts = List<List<SidePair>>(), errors = List<Error>()

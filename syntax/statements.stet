@@ -9,6 +9,7 @@ import ./captions
 import ./commas { with_implied_commas }
 import ./dividers { Divided, is_number }
 import ./grammar { read_phrases }
+import ./lines
 import ./marks
 import ./measures
 import ./phrases { Phrase, Restatement, Style }

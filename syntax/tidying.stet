@@ -1,26 +1,37 @@
-// Gets one statement's tokens ready for the grammar.
+// Gets one statement's tokens ready for the grammar. Each pass works on what the last one left:
+// 1. Its brackets are dropped.
+// 2. Two plain numbers with only a line break between them are refused (lines.stet).
+// 3. A comma is put in for each line break that counts as one (lines.stet).
+// 4. Each "in" that's a preposition is dropped.
+// 5. `mL` is refused if it may be milliliters.
+//
+// `tidy` stops there. The last two depend on the caller's decimal mark, so they're made later:
+// 6. Each unclear number is given a decimal mark (marks.stet).
+// 7. A comma is put in for each space or dash that counts as one, which depends on the numbers'
+//    values (commas.stet).
 
 import ../errors { Error }
 import ./accounts { mark_of }
-import ./measures { read_unit }
-import ./reader { Reader }
+import ./lines
 import ./tokens { Token }
 import ./words
 
-// Drops a statement's brackets and prepositions, and puts a comma where a line break may be one.
 pub fn tidy(tokens: [Token], text: Str) -> List<Token> {
   claim if succeeds and tokens.all(token => mark_of(token) is none) {
     every token in result { mark_of(token) is none }
   }
 
-  kept = tidy_gaps(without_brackets(tokens), text)
+  bare = without_brackets(tokens)
+  lines.refuse_stacked_numbers(bare)
+  kept = tidy_gaps(bare, text)
   refuse_milliliters(kept)
   kept
 }
 
-// Deals with the line breaks and the prepositions. Any brackets are those of second lengths.
+// Makes just passes 3 and 4, which refuse nothing. That suits a text that hasn't been cut into its
+// statements yet, and still has the brackets of its second lengths.
 pub fn tidy_gaps(tokens: [Token], text: Str) -> List<Token> {
-  without_prepositions(with_line_breaks(tokens), text)
+  without_prepositions(lines.with_commas(tokens), text)
 }
 
 // Brackets mean nothing unless they set some numbers apart, as in `1 m (100 cm)`. That isn't more
@@ -48,57 +59,6 @@ fn without_brackets(tokens: [Token]) -> List<Token> {
 
   if unclosed.last() is some((offset, _)) { fail Error { problem: :misplaced_bracket, offset } }
   kept
-}
-
-// After a unit or a second length, a new line counts as a comma. After a plain number, it neither
-// starts another side nor joins a fraction to it, unless the new line starts with its own unit.
-fn with_line_breaks(tokens: [Token]) -> List<Token> {
-  claim if succeeds {
-    every token in result { token.kind is :comma or tokens.has(token) }
-  }
-
-  var kept = List<Token>(), follows_length = false
-  for index, token in tokens {
-    if follows_length and opens_line_with_unit(tokens, index) { kept.push(token.implied(:comma)) }
-    if token.kind is not (:unit(_) | :hyphen | :close) { follows_length = token.kind is :number(_) }
-
-    if token.kind is :number(_)
-        and tokens.get(index - 1) is some(previous)
-        and token.is_below(previous) {
-      if previous.kind is :number(_) {
-        fail Error { problem: :expected_separator, offset: token.start }
-      }
-
-      if previous.kind is :unit(_) | :close { kept.push(token.implied(:comma)) }
-    }
-
-    kept.push(token)
-  }
-
-  kept
-}
-
-// Says whether a line starts here with the unit of a number on that line, as in `cm 80`, `- cm 80`
-// and `cm W: 80`. The cm of `cm W: 8 in` can only be that of the line above.
-pub fn opens_line_with_unit(tokens: [Token], index: Size) -> Bool {
-  some([above, first]) = tokens.slice(index - 1, index + 1) else return false
-  if not first.is_below(above) { return false }
-
-  var reader = Reader { tokens, at: index, end: 0 }
-  if read_unit(edit reader) is none { return false }
-
-  // The first may have been the "in" of `in cm 80`.
-  if reader.peek() is some(:unit(_)) { reader.skip() }
-  has_label = reader.peek() is some(:label(_))
-  if has_label {
-    reader.skip()
-    _ = reader.eat(:colon) or reader.eat(:hyphen)
-  }
-
-  number = tokens.get(reader.at) else return false
-  has_own =
-    tokens.get(reader.at + 1) is some(next) and next.kind is :unit(_) and not next.is_below(first)
-  number.kind is :number(_) and not number.is_below(first) and not (has_label and has_own)
 }
 
 // Drops the "in" of `30 cm in width`, `12" (30 cm) in width` and `30 x 40 in cm`, where it can't be
