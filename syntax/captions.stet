@@ -16,7 +16,8 @@ pub type Caption {
   legend: Legend? = none,
   unit: Unit? = none,
   has_title: Bool = false,
-  // Its unit comes just before the first side, as in `m 2`.
+  // Its unit comes just before the first side, as in `m 2`. label_units.stet says why that
+  // matters.
   pub readonly ends_in_unit: Bool = false,
   start: Size,
 }

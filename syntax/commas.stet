@@ -40,7 +40,8 @@ fn end_of_first_side(tokens: [Token]) -> Int {
 }
 
 // Says whether a space or a spaced dash comes next, then a smaller part of the length before it,
-// and then a thickness or diameter label that may be that part's.
+// and then a thickness or diameter label that may be that part's. The commas are the same for every
+// habit, so this reads in the usual style, which gives the part any label that may be its own.
 fn starts_cross_section(reader: Reader) -> Bool {
   (before, larger) = measures.part_before(reader.tokens, reader.at) else return false
   var ahead = reader

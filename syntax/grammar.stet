@@ -1,14 +1,15 @@
 // Groups tokens into sides. This records only what's written, and knows nothing of the defaults.
 
 import ../errors { Error }
+import ../exact/length { Unit }
 import ../readings { Axis }
 import ./accounts { accounts_for, adds_nothing, is_made_of, is_punctuation, keeps }
 import ./captions { Caption }
 import ./commas { with_implied_commas }
-import ./lines
+import ./label_units { UnitPlace }
 import ./marks
 import ./measures
-import ./phrases { Phrase, Style, WrittenSide }
+import ./phrases { Measure, Phrase, Style, WrittenSide }
 import ./reader { Reader }
 import ./tokens { Token }
 
@@ -96,6 +97,8 @@ fn cross_sections_first(take phrases: List<Phrase>) -> List<Phrase> {
     }
   }
 
+  // Every phrase has each label. So with just one start, they all start a side there, and sorting
+  // would only waste time.
   if starts.size > 1 {
     phrases.sort_by_int(phrase => -phrase.sides.count(side => starts.has(side.offset)))
   }
@@ -143,7 +146,7 @@ fn read_in_each_style(caption: Caption, body: Reader) -> List<Phrase> {
 fn read_in_style(caption: Caption, body: Reader, style: Style) -> Phrase {
   claim if succeeds and body.at == 0 { is_made_of(result, caption, body.tokens) }
 
-  caption.apply(read_sides(body, style, caption.ends_in_unit))
+  caption.apply(read_sides(caption, body, style))
 }
 
 // The only phrase that may be left out is one that cuts each `5 ft, 3 in` of another in two, and
@@ -169,20 +172,7 @@ spec fn could_matter(style: Style, tokens: [Token]) -> Bool {
   (not style.label_leads or any token in tokens { token.kind is :label(_) })
     and (not style.commas_split or any token in tokens { token.kind is :comma | :conjunction })
     and (not style.comma_joins_tail or any token in tokens { token.kind is :comma })
-    and (not style.unit_trails or has_unit_between_sides(tokens))
-}
-
-// Says whether a unit has a label or a dash before it, and a number after it.
-fn has_unit_between_sides(tokens: [Token]) -> Bool {
-  for at in 2..tokens.size {
-    if tokens[at - 2].kind is :label(_) | :adjective(_) | :hyphen
-        and tokens[at - 1].kind is :unit(_)
-        and tokens[at].kind is :number(_) {
-      return true
-    }
-  }
-
-  false
+    and (not style.later_units_trail or label_units.may_be_in_doubt(tokens))
 }
 
 // Returns the styles that the tokens may be written in, with the usual one first.
@@ -204,8 +194,8 @@ pub fn styles(tokens: [Token]) -> List<Style> {
     all.append(all.map(style => Style { ..style, commas_split: true }))
   }
 
-  if has_unit_between_sides(tokens) {
-    all.append(all.map(style => Style { ..style, unit_trails: true }))
+  if label_units.may_be_in_doubt(tokens) {
+    all.append(all.map(style => Style { ..style, later_units_trail: true }))
   }
 
   all
@@ -225,7 +215,7 @@ fn parts_feet_from_inches(split: Phrase, whole: Phrase) -> Bool {
     })
 }
 
-fn read_sides(start: Reader, style: Style, leads_with_units: Bool) -> List<WrittenSide> {
+fn read_sides(caption: Caption, start: Reader, style: Style) -> List<WrittenSide> {
   spec tokens = start.tokens
 
   // No label or unit is left over, between the sides or after them.
@@ -248,11 +238,8 @@ fn read_sides(start: Reader, style: Style, leads_with_units: Bool) -> List<Writt
 
     decreases reader.tokens.size - reader.at
 
-    (side, ends_in_label) = read_side(
-      edit reader,
-      style,
-      leads_with_units and (sides.is_empty() or not style.unit_trails),
-    )
+    usual_place = label_units.usual_place(caption, style, is_first_side: sides.is_empty())
+    (side, ends_in_label) = read_side(edit reader, style, usual_place)
     sides.push(side)
     if reader.peek() is none { return sides }
     read_separator(edit reader, ends_in_label)
@@ -287,12 +274,12 @@ fn is_dash(reader: Reader) -> Bool {
   reader.peek() == :hyphen and (reader.touches_previous(0) or not reader.touches_previous(1))
 }
 
-// Returns the side, and whether its label came after its number. `leads_with_units` says that the
-// caption has shown a habit of putting a unit before its number, as in `m 2`.
+// Returns the side, and whether its label came after its number. `usual_place` is where its unit is
+// taken to be, unless it has one before its number.
 pub fn read_side(
   edit reader: Reader,
   style: Style,
-  leads_with_units: Bool = false,
+  usual_place: UnitPlace = :after_number,
 ) -> (WrittenSide, Bool) {
   claim identical(reader.tokens, old reader.tokens)
   claim if succeeds { old reader.at < reader.at <= reader.tokens.size }
@@ -306,60 +293,59 @@ pub fn read_side(
     adds_nothing(result.0, reader.tokens, old reader.at, reader.at)
   }
 
-  leading = read_label(edit reader)
-  unused = reader.error(:unused_unit)
-  if leading is none and reader.peek() == :hyphen { fail reader.error(:expected_number) }
-  before = measures.read_unit(edit reader)
-  is_prompt = leading is not none and (reader.peek() == :colon or is_dash(reader))
-  if is_prompt { reader.skip() }
+  lead = read_lead(edit reader)
+  var side = read_length(edit reader, style)
+  trailing = if lead.label is none { read_trailing_label(edit reader, style) } else { none }
+  side.label = lead.label else trailing
 
-  offset = reader.offset()
-  first = reader.at
-  var (measure, precision) = measures.read_measure(edit reader, style)
-  assumed_mark = marks.assumed_mark(reader.tokens[first..reader.at])
-  long_fractions = measures.long_fractions(reader.tokens[first..reader.at])
-  trailing = if leading is none { read_trailing_label(edit reader, style) } else { none }
-  is_unit_first = leads_with_units or before is not none
+  place = if lead.unit is none { usual_place } else { :before_number }
   if trailing is not none
-      and measure is not :stated(_)
-      and not unit_leads_next_side(reader, is_unit_first) {
-    if measures.read_unit(edit reader) is some(unit) {
-      measure = measures.with_unit(measure, unit, offset)
-    }
+      and label_units.read_own_unit(edit reader, side.measure, place) is some(unit) {
+    side.measure = measures.with_unit(side.measure, unit, side.offset)
   }
 
-  if before is some(unit) {
-    measure = measures.with_unit(measure, unit, offset)
-
-    // `Width (cm): 2 m` answers a form in another unit, but `cm 2 m` contradicts itself.
-    if not (is_prompt or measure.is_in(unit)) { fail unused }
-  }
-
-  (
-    WrittenSide {
-      measure,
-      precision,
-      label: leading else trailing,
-      assumed_mark,
-      offset,
-      long_fractions,
-    },
-    trailing is not none,
-  )
+  side.measure = lead.give_unit(side.measure, side.offset)
+  (side, trailing is not none)
 }
 
-// A unit between a label and a number is the number's if it starts that line. So it is if units
-// come first, as in `m 2 long cm 80 wide`, unless the number has one after it.
-fn unit_leads_next_side(reader: Reader, is_unit_first: Bool) -> Bool {
-  if lines.opens_with_unit(reader.tokens, reader.at) { return true }
-  var ahead = reader
-  if not is_unit_first or measures.read_unit(edit ahead) is none { return false }
-  (measure, _) = measures.read_measure(edit ahead, Style {}) catch _ { return false }
-  has_own = measure is :stated(_)
-    or (read_trailing_label(edit ahead, Style {}) is not none
-      and measures.read_unit(edit ahead) is not none
-      and ahead.peek() is not some(:number(_)))
-  not has_own
+// What comes before a side's number. It's a prompt if it has a label, and ends in a colon or a
+// dash.
+data Lead { label: Axis?, unit: Unit?, unit_offset: Size, is_prompt: Bool }
+
+fn read_lead(edit reader: Reader) -> Lead {
+  label = read_label(edit reader)
+  if label is none and reader.peek() == :hyphen { fail reader.error(:expected_number) }
+  unit_offset = reader.offset()
+  unit = measures.read_unit(edit reader)
+  is_prompt = label is not none and (reader.peek() == :colon or is_dash(reader))
+  if is_prompt { reader.skip() }
+  Lead { label, unit, unit_offset, is_prompt }
+}
+
+// `Width (cm): 2 m` answers a form in another unit, but `cm 2 m` contradicts itself.
+fn Lead.give_unit(self, take measure: Measure, offset: Size) -> Measure {
+  unit = @unit else return measure
+  given = measures.with_unit(measure, unit, offset)
+  if not (@is_prompt or given.is_in(unit)) {
+    fail Error { problem: :unused_unit, offset: @unit_offset }
+  }
+
+  given
+}
+
+// Reads a side from its first number to the end of its length. It has no label yet.
+fn read_length(edit reader: Reader, style: Style) -> WrittenSide {
+  (first, offset) = (reader.at, reader.offset())
+  (measure, precision) = measures.read_measure(edit reader, style)
+  written = reader.tokens[first..reader.at]
+  WrittenSide {
+    measure,
+    precision,
+    label: none,
+    assumed_mark: marks.assumed_mark(written),
+    offset,
+    long_fractions: measures.long_fractions(written),
+  }
 }
 
 fn read_label(edit reader: Reader) -> Axis? {

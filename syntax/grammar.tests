@@ -14,7 +14,7 @@ fn expect_no_new_phrase(text: Str) {
       commas_split: habits & 2 != 0,
       label_leads: habits & 4 != 0,
       comma_joins_tail: habits & 8 != 0,
-      unit_trails: habits & 16 != 0,
+      later_units_trail: habits & 16 != 0,
     }
 
     if tried.has(style) { continue }

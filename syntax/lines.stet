@@ -11,7 +11,7 @@
 // Rules 2 and 6 are applied as a length is read. Elsewhere in a length, a line break is a space.
 //
 // A line break can also set a legend apart (legends.stet), show whose unit follows a label
-// (grammar.stet), begin a second statement (breaks.stet) or part a list's sides (lists.stet).
+// (label_units.stet), begin a second statement (breaks.stet) or part a list's sides (lists.stet).
 
 import ../errors { Error }
 import ./measures
@@ -99,6 +99,8 @@ pub fn is_dash_across_lines(reader: Reader) -> Bool {
   (before, larger) = measures.part_before(reader.tokens, reader.at - gap) else return false
   var ahead = reader
   if not (ahead.eat(:hyphen) and is_below_number(ahead)) { return false }
+
+  // The usual style joins any part that some other would.
   ahead = reader
   {
     measures.read_part(edit ahead, before.value, larger, Style {}) is not none

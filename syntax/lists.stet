@@ -7,7 +7,8 @@ part of statements
 pub fn may_be_list(tokens: [Token], default: DecimalMark?) -> Bool {
   claim if is_list(tokens) { result }
 
-  // The "and" of `5 ft and 3 in` needn't part two sides.
+  // The "and" of `5 ft and 3 in` needn't part two sides. The usual style joins at an "and"
+  // wherever any other would.
   words = tokens.filter(token => token.kind is not (:open | :close))
   groupings =
     marks.settle_marks(words, default).map(version => Set.of(side_offsets(version, Style {})))

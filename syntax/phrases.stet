@@ -46,7 +46,7 @@ pub data Dashed { mixed: Fraction, feet_and_inches: Length }
 pub data Stated { length: Length, largest: Unit, smallest: Unit }
 
 // The habits that change what a text says. A writer is taken to keep to one style in a text, so the
-// number of readings doesn't grow with the number of sides.
+// number of readings doesn't grow with the number of sides. `Style {}` is the usual one.
 pub data Style {
   // `5 ft 1/2` is 5 1/2 ft and `1m5` is 1.5 m, where they'd usually end in inches and centimeters.
   tail_keeps_unit: Bool = false,
@@ -57,7 +57,7 @@ pub data Style {
   // The H of `30 x 40 H 50` is the 50's.
   label_leads: Bool = false,
   // The mm of `cm 30 x 40 high mm 5 thick` is the 40's, though the first unit leads its number.
-  unit_trails: Bool = false,
+  later_units_trail: Bool = false,
 }
 
 // 6-2" can only be feet and inches, but 6-8" is just as likely to be a range.

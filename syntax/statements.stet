@@ -123,6 +123,8 @@ fn split_whole(divided: Divided, divider: Size) -> Split {
   (after, ending) = cut_ending(tidy_gaps(rest[close..], text), text.size)
   var reader = Reader { tokens: after.tokens, end: after.end }
   _ = reader.eat(:close)
+
+  // No number follows for the label to lead, so the habit can't matter.
   label = read_label_after(edit reader, Style {})
   if reader.peek() is not none { fail misplaced }
   Split { first, second, labels_after: [label].filter_map(found => found) }.with_ending(ending)

@@ -12,6 +12,7 @@
 
 import ../errors { Error }
 import ./accounts { mark_of }
+import ./label_units
 import ./lines
 import ./tokens { Token }
 import ./words
@@ -109,13 +110,13 @@ fn is_preposition(tokens: [Token], index: Size, text: Str) -> Bool {
   follows_second_length = next.kind is :label(_) and beside == :close
   if not (beside is some(:unit(_)) or follows_second_length) { return false }
 
-  // In `8 L (in) in 6 W`, or with a new line for the brackets, each of two sides has a unit.
-  is_between_sides = tokens.slice(index - 2, index + 3) is some([above, label, _, _, below])
-    and above.kind is :number(_)
-    and label.kind is :label(_) | :adjective(_)
-    and below.kind is :number(_)
-  if is_between_sides and next.is_below(token) { return false }
-  if beside == :unit(:inch) and not is_between_sides { return true }
+  if label_units.are_two_between_sides(tokens, index) {
+    // Each side may have one of the two units, and a new line between them shows that it does.
+    if next.is_below(token) { return false }
+  } else if beside == :unit(:inch) {
+    // Anywhere else, dropping one of two inches loses nothing.
+    return true
+  }
 
   // It has to be a word by itself. `40in cm`, `(in) cm`, `in. cm` and `40 in (cm)` have two units.
   if previous is some(word) and word.kind is :number(_) | :label(_) and token.touches(word) {
