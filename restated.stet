@@ -1,6 +1,15 @@
-// Reads a size that's stated twice, such as `8x10" / 20x25cm`.
+// Reads a size that's stated twice, such as `8x10" / 20x25cm`, and decides which answer wins. Each
+// row is what a text is as two statements, and each column is what it is as one:
+//
+//               | a list          | any other size   | refused
+//   agreeing    | two, then one   | two              | two
+//   disagreeing | one             | the disagreement | the disagreement
+//   broken      | one             | one              | the better of the two errors
+//   uncut       | one             | one              | its error as one
+//
+// `prefer_twice` has the first two columns, and `read_twice` has the last.
 
-import ./errors { Error, has_disagreement, most_telling }
+import ./errors { Error, most_telling }
 import ./meaning/choices
 import ./meaning/pair_rules
 import ./meaning/pairing
@@ -13,70 +22,71 @@ import ./syntax/phrases { Restatement }
 import ./syntax/statements { may_be_list }
 import ./syntax/tokens { Token }
 
-// `refusal` is why the text can't be one statement. That stands unless it looks like two.
-pub fn read_twice(tokens: [Token], text: Str, settings: Settings, refusal: Error) -> Parsed {
-  claim if succeeds and result is :ambiguous(several) { several.size >= 2 }
-  claim if succeeds {
-    every reading in result.readings() { pair_rules.is_harmless(reading, settings) }
-  }
+// What a text is as two statements.
+type Twice =
+  | agreeing(Parsed)
+  | disagreeing(Error)  // They keep every rule but agreement.
+  | broken(Error)       // They break some other rule.
+  | uncut               // Nothing in the text looks like the start of a second statement.
 
-  claim if succeeds { read_cuts(Divided(tokens, text), settings) == result }
+// `refusal` is why the text can't be one statement.
+pub fn read_twice(tokens: [Token], text: Str, settings: Settings, refusal: Error) -> Parsed {
+  spec twice = read_cuts(Divided(tokens, text), settings)
+
+  claim if succeeds { twice == :agreeing(result) }
   claim if may_be_restated(tokens) {
-    if read_cuts(Divided(tokens, text), settings) returns some(_) {
+    if twice is :agreeing(_) {
       succeeds
-    } else if read_cuts(Divided(tokens, text), settings) fails Error {
-      problem: :statements_disagree,
-      ..,
-    } {
+    } else if twice is :disagreeing(_) {
       fails Error { problem: :statements_disagree, .. }
     }
   }
 
+  // A text in one system has no reading as two. But if it has a bracket or a slash, the search may
+  // still find a better error, as it does for `12 in (1 ft)`.
   if not may_be_restated(tokens) and not tokens.any(token => token.kind is :open | :slash) {
     fail refusal
   }
 
   divided = Divided(tokens, text)
-  twice = read_cuts(divided, settings) catch error { fail better_error(error, refusal, divided) }
-  twice else fail refusal
+  match take read_cuts(divided, settings) {
+    :agreeing(parsed) => parsed
+    :disagreeing(error) => fail error
+    :broken(error) => fail better_error(error, refusal, divided)
+    :uncut => fail refusal
+  }
 }
 
-// `once` is what the text says as one statement. That stands unless it can be cut into two that
-// keep every rule but agreement. Even then a list keeps it, after any readings as two.
+// `once` is what the text says as one statement.
 pub fn prefer_twice(tokens: [Token], text: Str, settings: Settings, take once: Parsed) -> Parsed {
+  spec found = read_cuts(Divided(tokens, text), settings)
+
   claim if not may_be_restated(tokens) {
     succeeds and result == old once
-  } else if read_cuts(Divided(tokens, text), settings) returns some(twice) {
+  } else if found is :agreeing(parsed) {
     succeeds
       and if may_be_list(tokens, settings.decimal_mark) {
-        result is :ambiguous(both) and both == twice.readings() + (old once).readings()
+        result is :ambiguous(both) and both == parsed.readings() + (old once).readings()
       } else {
-        result == twice
+        result == parsed
       }
-  } else if not may_be_list(tokens, settings.decimal_mark)
-      and read_cuts(Divided(tokens, text), settings) fails Error {
-        problem: :statements_disagree,
-        ..,
-      } {
+  } else if found is :disagreeing(_) and not may_be_list(tokens, settings.decimal_mark) {
     fails Error { problem: :statements_disagree, .. }
   } else {
     succeeds and result == old once
   }
 
+  // No better error is needed here, so a text in one system is never searched.
   if not may_be_restated(tokens) { return once }
-  found = read_cuts(Divided(tokens, text), settings) catch error {
-    if error.problem == :statements_disagree and not may_be_list(tokens, settings.decimal_mark) {
-      fail error
-    }
+  twice = read_cuts(Divided(tokens, text), settings)
+  if twice is :broken(_) | :uncut { return once }
 
-    none
-  }
-
-  twice = found else return once
-  if may_be_list(tokens, settings.decimal_mark) {
-    :ambiguous(twice.readings() + once.readings())
-  } else {
-    twice
+  is_list = may_be_list(tokens, settings.decimal_mark)
+  match take twice {
+    :agreeing(parsed) if is_list => :ambiguous(parsed.readings() + once.readings())
+    :agreeing(parsed) => parsed
+    :disagreeing(error) if not is_list => fail error
+    else => once
   }
 }
 
@@ -94,118 +104,131 @@ fn may_be_restated(tokens: [Token]) -> Bool {
   false
 }
 
-// Returns the readings of every way to cut the text, or none if it doesn't look like two
-// statements.
-fn read_cuts(divided: Divided, settings: Settings) -> Parsed? {
-  claim if succeeds and result is some(:ambiguous(several)) { several.size >= 2 }
-  claim if succeeds and result is some(twice) {
-    rules.all_differ(twice.readings())
-      and every reading in twice.readings() { pair_rules.is_harmless(reading, settings) }
+// Tries every way to cut the text, first at its brackets and slashes and then at each break.
+fn read_cuts(divided: Divided, settings: Settings) -> Twice {
+  spec by_dividers = statements.read_restatements(divided, settings.decimal_mark).0
+  spec by_breaks = statements.read_breaks(divided, settings.decimal_mark)
+
+  claim is_sound(result, settings) and is_from_cuts(result, by_dividers, by_breaks, settings)
+  claim if by_dividers.size > 0 { keeps(result, pair_up(by_dividers, settings)) }
+  claim every cut in by_breaks { keeps(result, pair_up([cut], settings)) }
+
+  var twice = read_at_dividers(divided, settings)
+
+  // Each break is paired by itself, so that the default mark can't drop one for another.
+  cuts = statements.read_breaks(divided, settings.decimal_mark)
+  for index, cut in cuts {
+    invariant is_sound(twice, settings) and is_from_cuts(twice, by_dividers, by_breaks, settings)
+    invariant if by_dividers.size > 0 { keeps(twice, pair_up(by_dividers, settings)) }
+    invariant every done in cuts[..index] { keeps(twice, pair_up([done], settings)) }
+
+    twice = with_break(twice, pair_up([cut], settings))
   }
 
-  claim if succeeds {
-    (made, refusals) = statements.read_restatements(divided, settings.decimal_mark)
-    breaks = statements.read_breaks(divided, settings.decimal_mark)
-    result == pair_cuts(made, refusals, breaks, settings)
-  }
-
-  (found, errors) = statements.read_restatements(divided, settings.decimal_mark)
-  pair_cuts(found, errors, statements.read_breaks(divided, settings.decimal_mark), settings)
+  twice
 }
 
-// `found` and `refusals` are what the brackets and slashes make of the text.
-fn pair_cuts(
-  found: [Restatement],
-  refusals: [Error],
-  breaks: [Restatement],
-  settings: Settings,
-) -> Parsed? {
-  proved require every restatement in found { restatement.has_sides() }
-  proved require every restatement in breaks { restatement.has_sides() }
-  claim if succeeds and result is some(:ambiguous(several)) { several.size >= 2 }
-  claim if succeeds and result is some(twice) {
-    rules.all_differ(twice.readings()) and every reading in twice.readings() {
-      pair_rules.is_harmless(reading, settings) and is_from_a_cut(reading, found, breaks, settings)
-    }
+fn read_at_dividers(divided: Divided, settings: Settings) -> Twice {
+  spec by_dividers = statements.read_restatements(divided, settings.decimal_mark).0
+
+  claim is_sound(result, settings) and is_from_cuts(result, by_dividers, [], settings)
+  claim if by_dividers.size > 0 { keeps(result, pair_up(by_dividers, settings)) }
+
+  (cuts, errors) = statements.read_restatements(divided, settings.decimal_mark)
+  if cuts.is_empty() {
+    return if errors.is_empty() { :uncut } else { :broken(most_telling(errors)) }
   }
 
-  // No cut loses a reading for another's sake, and a disagreement only gives way to a reading.
-  claim if found.size > 0 {
-    if pairing.interpret(found, settings) returns parsed {
-      succeeds and result is some(twice) and has_all(twice.readings(), parsed)
-    } else if pairing.interpret(found, settings) fails Error { problem: :statements_disagree, .. } {
-      (succeeds and result is not none) or fails Error { problem: :statements_disagree, .. }
-    }
-  }
-
-  claim every restatement in breaks {
-    if pair_alone(restatement, settings) returns parsed {
-      succeeds and result is some(twice) and has_all(twice.readings(), parsed)
-    } else if pair_alone(restatement, settings) fails Error { problem: :statements_disagree, .. } {
-      (succeeds and result is not none) or fails Error { problem: :statements_disagree, .. }
-    }
-  }
-
-  var readings = List<Reading>(), errors = copy refusals
-  if not found.is_empty() {
-    readings = pairing.interpret(found, settings).readings() catch error {
-      errors.insert(0, error)
-      []
-    }
-  }
-
-  for index, restatement in breaks {
-    invariant every reading in readings {
-      pair_rules.is_harmless(reading, settings) and is_from_a_cut(reading, found, breaks, settings)
-    }
-
-    invariant every done in breaks[..index] {
-      if pair_alone(done, settings) returns made {
-        readings.size > 0 and every reading in made.readings() { readings.has(reading) }
-      } else if pair_alone(done, settings) fails Error { problem: :statements_disagree, .. } {
-        has_disagreement(errors)
-      }
-    }
-
-    parsed = pair_alone(restatement, settings) catch error {
-      // If any other rule is broken, there's no sign that this is more than a list of sides.
-      if error.problem == :statements_disagree { errors.push(error) }
-      continue
-    }
-
-    readings.append(parsed.readings())
-  }
-
-  if not readings.is_empty() { return choices.distinct(readings) }
-  if not errors.is_empty() { fail most_telling(errors) }
-  none
-}
-
-// Each break is paired by itself, so that the default mark can't drop one for another.
-fn pair_alone(restatement: Restatement, settings: Settings) -> Parsed {
-  proved require restatement.has_sides()
-
-  pairing.interpret([restatement], settings)
-}
-
-spec fn has_all(kept: [Reading], parsed: Parsed) -> Bool {
-  every reading in parsed.readings() {
-    any other in kept { rules.agree(other, reading) }
+  match take pair_up(cuts, settings) {
+    :broken(error) => :broken(most_telling([error] + errors))
+    twice => twice
   }
 }
 
-spec fn is_from_a_cut(
-  reading: Reading,
-  found: [Restatement],
-  breaks: [Restatement],
+fn pair_up(cuts: [Restatement], settings: Settings) -> Twice {
+  proved require cuts.size > 0 and every cut in cuts { cut.has_sides() }
+  claim is_sound(result, settings)
+  claim if pairing.interpret(cuts, settings) returns parsed {
+    result == :agreeing(parsed)
+  } else if pairing.interpret(cuts, settings) fails Error { problem: :statements_disagree, .. } {
+    result is :disagreeing(_)
+  } else {
+    result is :broken(_)
+  }
+
+  parsed = pairing.interpret(cuts, settings) catch error {
+    return if error.problem == :statements_disagree { :disagreeing(error) } else { :broken(error) }
+  }
+
+  :agreeing(parsed)
+}
+
+// Readings come before a disagreement, and the earliest disagreement before any other error. A
+// break whose statements are broken adds nothing, since it's no sign of more than a list of sides.
+fn with_break(take earlier: Twice, take at_break: Twice) -> Twice {
+  claim keeps(result, old at_break)
+  claim every cut: Twice {
+    if keeps(old earlier, cut) { keeps(result, cut) }
+  }
+
+  claim every reading in result.readings() {
+    (old earlier).readings().has(reading) or (old at_break).readings().has(reading)
+  }
+
+  claim every settings: Settings {
+    if is_sound(old earlier, settings) and is_sound(old at_break, settings) {
+      is_sound(result, settings)
+    }
+  }
+
+  match at_break {
+    :agreeing(parsed) if earlier is :agreeing(before) =>
+      :agreeing(choices.distinct(before.readings() + parsed.readings()))
+    :agreeing(_) => at_break
+    :disagreeing(_) if earlier is :broken(_) | :uncut => at_break
+    else => earlier
+  }
+}
+
+spec fn Twice.readings(self) -> [Reading] {
+  if self is :agreeing(parsed) { parsed.readings() } else { [] }
+}
+
+// Says that any readings are different and harmless, and that a disagreement is reported as one.
+spec fn is_sound(twice: Twice, settings: Settings) -> Bool {
+  match twice {
+    :agreeing(parsed) => (if parsed is :ambiguous(several) { several.size >= 2 } else { true })
+      and rules.all_differ(parsed.readings())
+      and every reading in parsed.readings() { pair_rules.is_harmless(reading, settings) }
+    :disagreeing(error) => error.problem == :statements_disagree
+    :broken(_) | :uncut => true
+  }
+}
+
+spec fn is_from_cuts(
+  twice: Twice,
+  by_dividers: [Restatement],
+  by_breaks: [Restatement],
   settings: Settings,
 ) -> Bool {
-  (found.size > 0
-      and pairing.interpret(found, settings) returns parsed
-      and parsed.readings().has(reading))
-    or any restatement in breaks {
-      pair_alone(restatement, settings) returns parsed and parsed.readings().has(reading)
+  every reading in twice.readings() {
+    (by_dividers.size > 0 and pair_up(by_dividers, settings).readings().has(reading))
+      or any cut in by_breaks { pair_up([cut], settings).readings().has(reading) }
+  }
+}
+
+// Says that a cut loses no reading for another's sake, and that its disagreement only gives way to
+// a reading.
+spec fn keeps(all: Twice, cut: Twice) -> Bool {
+  opaque
+
+  match cut {
+    :agreeing(parsed) => all is :agreeing(_) and every reading in parsed.readings() {
+      any kept in all.readings() { rules.agree(kept, reading) }
     }
+    :disagreeing(_) => all is :agreeing(_) | :disagreeing(_)
+    :broken(_) | :uncut => true
+  }
 }
 
 // A slash may only be between two labeled sides, as in `W 80 cm / H 6-8 cm`, and then the error of
@@ -213,7 +236,7 @@ spec fn is_from_a_cut(
 fn better_error(twice: Error, once: Error, divided: Divided) -> Error {
   is_restated = divided.has_bracket()
     or divided.divider_offsets().has(once.offset)
-    or twice.problem is :different_labels | :statements_disagree
+    or twice.problem == :different_labels
     or (once.problem == :repeated_axis
       and (divided.dividers.size == 1 or divided.has_both_systems()))
   if is_restated { twice } else { once }
