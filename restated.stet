@@ -199,7 +199,7 @@ spec fn is_sound(twice: Twice, settings: Settings) -> Bool {
   match twice {
     :agreeing(parsed) => (if parsed is :ambiguous(several) { several.size >= 2 } else { true })
       and rules.all_differ(parsed.readings())
-      and every reading in parsed.readings() { pair_rules.is_harmless(reading, settings) }
+      and every reading in parsed.readings() { pair_rules.is_harmless_twice(reading, settings) }
     :disagreeing(error) => error.problem == :statements_disagree
     :broken(_) | :uncut => true
   }
@@ -224,7 +224,7 @@ spec fn keeps(all: Twice, cut: Twice) -> Bool {
 
   match cut {
     :agreeing(parsed) => all is :agreeing(_) and every reading in parsed.readings() {
-      any kept in all.readings() { rules.agree(kept, reading) }
+      any kept in all.readings() { rules.are_same_reading(kept, reading) }
     }
     :disagreeing(_) => all is :agreeing(_) | :disagreeing(_)
     :broken(_) | :uncut => true

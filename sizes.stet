@@ -47,8 +47,8 @@ pub fn parse(text: Str, settings: Settings = Settings {}) -> Parsed fails Error 
 
   claim if succeeds {
     every reading in result.readings() {
-      pair_rules.is_harmless(reading, settings)
-        or (rules.is_harmless(reading, settings)
+      pair_rules.is_harmless_twice(reading, settings)
+        or (rules.is_harmless_once(reading, settings)
           and rules.is_true_to(reading, tidy(tokenize(text), text), settings))
     }
   }
@@ -60,12 +60,12 @@ pub fn parse(text: Str, settings: Settings = Settings {}) -> Parsed fails Error 
         succeeds and pair_rules.only_adds_pairs(result.readings(), single.readings(), settings)
       } else if succeeds {
         result == single
-          or every reading in result.readings() { pair_rules.is_harmless(reading, settings) }
+          or every reading in result.readings() { pair_rules.is_harmless_twice(reading, settings) }
       } else {
         fails Error { problem: :statements_disagree, .. }
       }
     } else if succeeds {
-      every reading in result.readings() { pair_rules.is_harmless(reading, settings) }
+      every reading in result.readings() { pair_rules.is_harmless_twice(reading, settings) }
     }
   } else {
     fails
@@ -106,7 +106,7 @@ fn read_once(written: [Token], text: Str, settings: Settings) -> Parsed fails Er
   claim if succeeds and result is :ambiguous(several) { several.size >= 2 }
   claim if succeeds {
     rules.all_differ(result.readings()) and every reading in result.readings() {
-      rules.is_harmless(reading, settings)
+      rules.is_harmless_once(reading, settings)
         and rules.is_true_to(reading, tidy(written, text), settings)
     }
   }

@@ -5,7 +5,7 @@ import ../readings { Parsed, Reading }
 import ../settings { Settings }
 import ../syntax/phrases { Phrase }
 import ./resolve
-import ./rules { agree }
+import ./rules { are_same_reading }
 
 pub fn interpret(phrases: [Phrase], settings: Settings) -> Parsed {
   claim never fails Error { problem: :statements_disagree, .. }
@@ -20,7 +20,7 @@ pub fn interpret(phrases: [Phrase], settings: Settings) -> Parsed {
   claim if succeeds {
     every phrase in phrases {
       every reading in resolve.all_readings(phrase, settings) {
-        any kept in result.readings() { agree(kept, reading) }
+        any kept in result.readings() { are_same_reading(kept, reading) }
       }
     }
   }
@@ -49,7 +49,7 @@ pub fn interpret(phrases: [Phrase], settings: Settings) -> Parsed {
 
   parsed = distinct(candidates)
   prove every phrase in phrases { rules.covers(parsed.readings(), phrase, settings) } by {
-    rules.agreeing_covers(
+    rules.same_readings_cover(
       resolve.all_readings(phrase, settings),
       parsed.readings(),
       phrase,
@@ -100,9 +100,9 @@ fn refuse_metric_fractions(phrases: [Phrase], imperial: Set<Size>) {
 pub fn distinct(candidates: [Reading]) -> Parsed {
   claim every reading in result.readings() { candidates.has(reading) }
 
-  // No reading is lost, so one is only returned alone if all the others agree with it.
+  // No reading is lost, so one is only returned alone if all the others say the same.
   claim every reading in candidates {
-    any kept in result.readings() { agree(kept, reading) }
+    any kept in result.readings() { are_same_reading(kept, reading) }
   }
 
   claim if result is :ambiguous(kept) and candidates.size > 0 { kept.size >= 2 }
@@ -111,7 +111,7 @@ pub fn distinct(candidates: [Reading]) -> Parsed {
   var kept = List<Reading>()
   for index, reading in candidates {
     invariant every done in candidates[..index] {
-      any other in kept { agree(other, done) }
+      any other in kept { are_same_reading(other, done) }
     }
 
     if not kept.any(other => says_same(other, reading)) { kept.push(reading) }
@@ -122,7 +122,7 @@ pub fn distinct(candidates: [Reading]) -> Parsed {
 
 // Two readings say the same thing if they differ only in how they were reached.
 fn says_same(a: Reading, b: Reading) -> Bool {
-  claim result == agree(a, b)
+  claim result == are_same_reading(a, b)
 
   if a.sides.size != b.sides.size { return false }
   for index, side in a.sides {

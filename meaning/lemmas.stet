@@ -2,13 +2,18 @@
 
 part of rules
 
-// A phrase is still covered when each of its readings gives way to one that agrees with it.
-pub proof fn agreeing_covers(own: [Reading], kept: [Reading], phrase: Phrase, settings: Settings) {
+// A phrase is still covered when each of its readings gives way to one that says the same.
+pub proof fn same_readings_cover(
+  own: [Reading],
+  kept: [Reading],
+  phrase: Phrase,
+  settings: Settings,
+) {
   require own.size > 0,
     is_faithful(own[0], phrase, settings),
     has_each_length(own, phrase, settings)
   require every reading in own {
-    any other in kept { agree(other, reading) }
+    any other in kept { are_same_reading(other, reading) }
   }
 
   claim covers(kept, phrase, settings)
@@ -35,7 +40,7 @@ pub proof fn steps_add_up(
 
   require is_answer(readings, phrases, settings)
   claim every reading in readings {
-    is_harmless(reading, settings) and is_true_to(reading, tokens, settings)
+    is_harmless_once(reading, settings) and is_true_to(reading, tokens, settings)
   } by {
     if phrases.first_where(phrase => is_faithful(reading, phrase, settings)) is some(phrase)
         and versions.first_where(version => accounts_for(phrase, version)) is some(version) {
@@ -54,7 +59,7 @@ proof fn steps_add_up_for(
   require every token in tokens { mark_of(token) is none }
   require marks.changes_only_marks(version, tokens, settings.decimal_mark)
   require accounts_for(phrase, version), is_faithful(reading, phrase, settings)
-  claim is_harmless(reading, settings)
+  claim is_harmless_once(reading, settings)
   claim is_true_to(reading, tokens, settings)
 
   prove every side in phrase.sides {

@@ -6,7 +6,7 @@ import ../readings { Assumption, Axis, DecimalMark, Reading, Side }
 import ../settings { Settings }
 import ../syntax/phrases { Phrase }
 import ./axes { has_no_repeat }
-import ./pairing { Half, Statements }
+import ./pairing { Half, StatementReadings }
 
 // Says that each side has the amount that the phrase states, in a unit that the phrase has.
 pub spec fn is_read_from(statement: [Half], phrase: Phrase) -> Bool {
@@ -22,7 +22,7 @@ spec fn is_as_written(half: Half, phrase: Phrase) -> Bool {
     :stated(stated) =>
       not is_hyphenated and side.length == stated.length and side.unit == stated.smallest
     :bare(amount) => not is_hyphenated and shares_unit(side, amount, phrase)
-    :pair(pair) => is_hyphenated and side.length == pair.length
+    :feet_inches(hyphenated) => is_hyphenated and side.length == hyphenated.length
     :dashed(dashed) => if is_hyphenated {
       side.length == dashed.feet_and_inches
     } else {
@@ -40,7 +40,7 @@ pub spec fn is_statement(statement: [Half], phrases: [Phrase], settings: Setting
   needs_no_unit(statement, settings) and any phrase in phrases { is_read_from(statement, phrase) }
 }
 
-pub spec fn can_pair(both: Statements, settings: Settings) -> Bool {
+pub spec fn can_pair(both: StatementReadings, settings: Settings) -> Bool {
   both.firsts.size > 0
     and both.seconds.size > 0
     and (every statement in both.firsts { needs_no_unit(statement, settings) })
@@ -116,7 +116,7 @@ pub spec fn lines_up_with_any(first: [Half], seconds: [List<Half>]) -> Bool {
   any second in seconds { line_up(first, second) }
 }
 
-pub spec fn any_line_up(both: Statements) -> Bool {
+pub spec fn any_line_up(both: StatementReadings) -> Bool {
   any first in both.firsts { lines_up_with_any(first, both.seconds) }
 }
 
@@ -167,7 +167,7 @@ pub spec fn is_pairing(
     }
 }
 
-pub spec fn is_from(reading: Reading, both: Statements, settings: Settings) -> Bool {
+pub spec fn is_from(reading: Reading, both: StatementReadings, settings: Settings) -> Bool {
   any first in both.firsts {
     any second in both.seconds { is_pairing(reading, first, second, settings) }
   }
@@ -192,7 +192,7 @@ pub spec fn reports_only(reading: Reading, mark: DecimalMark?) -> Bool {
 }
 
 // What must hold of any reading of a size that's stated twice, whatever its text was taken to say.
-pub spec fn is_harmless(reading: Reading, settings: Settings) -> Bool {
+pub spec fn is_harmless_twice(reading: Reading, settings: Settings) -> Bool {
   reading.sides.size > 0
     and has_no_repeat(reading.sides.map(side => side.axis))
     and every side in reading.sides {
@@ -218,21 +218,21 @@ pub spec fn only_adds_pairs(readings: [Reading], single: [Reading], settings: Se
   added = readings.size - single.size
   added >= 0
     and readings[added..] == single
-    and every reading in readings[..added] { is_harmless(reading, settings) }
+    and every reading in readings[..added] { is_harmless_twice(reading, settings) }
 }
 
 // A pairing is still one when its marks have been settled, and then it's harmless.
 pub proof fn marks_change_nothing(
   kept: Reading,
   tried: Reading,
-  both: Statements,
+  both: StatementReadings,
   settings: Settings,
 ) {
   require can_pair(both, settings),
     is_from(tried, both, settings),
     differ_only_in_marks(kept, tried)
   require reports_only(kept, none) or reports_only(kept, settings.decimal_mark)
-  claim is_from(kept, both, settings) and is_harmless(kept, settings)
+  claim is_from(kept, both, settings) and is_harmless_twice(kept, settings)
 
   if both.firsts.first_where(own => any other in both.seconds {
     is_pairing(tried, own, other, settings)

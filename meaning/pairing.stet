@@ -16,7 +16,7 @@ import ./rules
 pub data Half { written: WrittenSide, side: Side }
 
 // Each reading that each statement has by itself.
-pub data Statements { firsts: List<List<Half>>, seconds: List<List<Half>> }
+pub data StatementReadings { firsts: List<List<Half>>, seconds: List<List<Half>> }
 
 // Returns every pairing that agrees, in any of the ways to cut a text.
 pub fn interpret(restatements: [Restatement], settings: Settings) -> Parsed {
@@ -29,7 +29,7 @@ pub fn interpret(restatements: [Restatement], settings: Settings) -> Parsed {
 
   claim if succeeds {
     every reading in result.readings() {
-      pair_rules.is_harmless(reading, settings) and any restatement in restatements {
+      pair_rules.is_harmless_twice(reading, settings) and any restatement in restatements {
         read_both(restatement, settings) returns both and is_from(reading, both, settings)
       }
     }
@@ -40,7 +40,7 @@ pub fn interpret(restatements: [Restatement], settings: Settings) -> Parsed {
     if read_both(restatement, settings) returns both and pair_all(both, settings) returns made {
       succeeds and every reading in made {
         (settings.decimal_mark is not none and has_other_mark(reading, settings.decimal_mark))
-          or any kept in result.readings() { rules.agree(kept, reading) }
+          or any kept in result.readings() { rules.are_same_reading(kept, reading) }
       }
     }
   }
@@ -81,7 +81,7 @@ pub fn interpret(restatements: [Restatement], settings: Settings) -> Parsed {
   if found.is_empty() { fail most_telling(errors) }
   kept = choose_mark(found, settings.decimal_mark)
   prove every reading in kept {
-    pair_rules.is_harmless(reading, settings) and any restatement in restatements {
+    pair_rules.is_harmless_twice(reading, settings) and any restatement in restatements {
       read_both(restatement, settings) returns both and is_from(reading, both, settings)
     }
   } by {
@@ -96,14 +96,14 @@ pub fn interpret(restatements: [Restatement], settings: Settings) -> Parsed {
 
   prove every reading in found {
     (settings.decimal_mark is not none and has_other_mark(reading, settings.decimal_mark))
-      or any other in kept { rules.agree(other, reading) }
+      or any other in kept { rules.are_same_reading(other, reading) }
   }
 
   choices.distinct(kept)
 }
 
 // Returns the pairings that keep the rules, in the first statement's order and then the second's.
-fn pair_all(both: Statements, settings: Settings) -> List<Reading> {
+fn pair_all(both: StatementReadings, settings: Settings) -> List<Reading> {
   proved require pair_rules.can_pair(both, settings)
   claim if succeeds {
     result.size > 0 and every reading in result { is_from(reading, both, settings) }
@@ -196,7 +196,7 @@ fn without_marks(reading: Reading) -> Reading {
   }
 }
 
-pub fn read_both(restatement: Restatement, settings: Settings) -> Statements {
+pub fn read_both(restatement: Restatement, settings: Settings) -> StatementReadings {
   proved require restatement.has_sides()
   claim never fails Error { problem: :statements_disagree, .. }
   claim if succeeds {
@@ -209,7 +209,7 @@ pub fn read_both(restatement: Restatement, settings: Settings) -> Statements {
       }
   }
 
-  Statements {
+  StatementReadings {
     firsts: read_alone(restatement.firsts, settings),
     seconds: read_alone(restatement.seconds, settings),
   }

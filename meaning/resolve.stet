@@ -10,8 +10,8 @@ import ./axes { assign_axes, find_repeat }
 import ./rules
 import ./sharing { Sharing, shared_units }
 
-// The choices that one reading makes.
-data Habit { sharing: Sharing, dash_is_feet: Bool }
+// The choices that one reading makes for the sides that have no unit.
+data UnitChoices { sharing: Sharing, dash_is_feet: Bool }
 
 // Returns each way to read the phrase. Some of them may say the same thing. If one of them can't be
 // finished, this fails, since the others would be passed off as all that the text can mean.
@@ -35,7 +35,7 @@ pub fn all_readings(phrase: Phrase, settings: Settings) -> List<Reading> {
   var readings = List<Reading>()
   for dash_is_feet in [false, true] {
     for sharing in Sharing.all {
-      readings.push(resolve(phrase, settings, Habit { sharing, dash_is_feet }))
+      readings.push(resolve(phrase, settings, UnitChoices { sharing, dash_is_feet }))
     }
   }
 
@@ -75,14 +75,14 @@ proof fn choices_give_each_length(readings: [Reading], phrase: Phrase, settings:
   claim rules.has_each_length(readings, phrase, settings)
 }
 
-fn resolve(phrase: Phrase, settings: Settings, habit: Habit) -> Reading {
+fn resolve(phrase: Phrase, settings: Settings, choices: UnitChoices) -> Reading {
   claim never fails Error { problem: :statements_disagree, .. }
   claim if rules.is_complete(phrase, settings) { succeeds }
   claim if succeeds { rules.is_faithful(result, phrase, settings) }
   claim if succeeds and settings.feet_dash_inches and phrase.has_no_unit() {
     every index, written in phrase.sides {
       if written.measure is :dashed(_) {
-        result.sides[index].assumptions.has(:feet_dash_inches) == habit.dash_is_feet
+        result.sides[index].assumptions.has(:feet_dash_inches) == choices.dash_is_feet
       }
     }
   }
@@ -90,7 +90,7 @@ fn resolve(phrase: Phrase, settings: Settings, habit: Habit) -> Reading {
   claim if succeeds {
     every index, written in phrase.sides {
       if written.measure is :bare(_) | :dashed(_)
-          and shared_units(phrase, habit.sharing)[index] is some(unit) {
+          and shared_units(phrase, choices.sharing)[index] is some(unit) {
         result.sides[index].unit == unit
       }
     }
@@ -102,7 +102,7 @@ fn resolve(phrase: Phrase, settings: Settings, habit: Habit) -> Reading {
   }
 
   axes = assign_axes(labels, settings.axes)
-  shared = shared_units(phrase, habit.sharing)
+  shared = shared_units(phrase, choices.sharing)
   var sides = List<Side>()
   for index, written in phrase.sides {
     invariant sides.size == index
@@ -111,14 +111,14 @@ fn resolve(phrase: Phrase, settings: Settings, habit: Habit) -> Reading {
         and sides[at].second is none
         and rules.has_right_length(sides[at], phrase.sides[at], phrase, settings)
         and rules.shares_nearest(sides[at], at, phrase)
-        and (phrase.sides[at].measure is :stated(_) | :pair(_)
+        and (phrase.sides[at].measure is :stated(_) | :feet_inches(_)
           or shared[at] is none
           or shared[at] == sides[at].unit)
         and rules.has_right_axis(sides[at], phrase.sides[at], settings)
         and rules.reports_mark(sides[at], phrase.sides[at])
     }
 
-    var side = measure(written, shared[index], settings, habit)
+    var side = measure(written, shared[index], settings, choices)
     side.axis = axes[index]
     if written.label is none and side.axis is some(axis) { side.assumptions.push(:axis(axis)) }
     if written.assumed_mark is some(mark) { side.assumptions.push(:decimal_mark(mark)) }
@@ -128,22 +128,20 @@ fn resolve(phrase: Phrase, settings: Settings, habit: Habit) -> Reading {
   Reading { sides }
 }
 
-fn measure(written: WrittenSide, shared: Unit?, settings: Settings, habit: Habit) -> Side {
+fn measure(written: WrittenSide, shared: Unit?, settings: Settings, choices: UnitChoices) -> Side {
   offset = written.offset
   match written.measure {
     :stated(stated) => {
       Side { length: stated.length, unit: stated.smallest, unit_source: :written }
     }
     :bare(amount) => with_unit(amount, shared, settings, offset)
-    :pair(pair) => {
-      is_pair = if shared is some(unit) { pair.fits(unit) } else { true }
-      if not (is_pair and settings.feet_dash_inches) {
-        fail Error { problem: :may_be_range, offset }
-      }
+    :feet_inches(hyphenated) => {
+      fits = if shared is some(unit) { hyphenated.fits(unit) } else { true }
+      if not (fits and settings.feet_dash_inches) { fail Error { problem: :may_be_range, offset } }
 
-      as_feet_and_inches(pair.length)
+      as_feet_and_inches(hyphenated.length)
     }
-    :dashed(dashed) if habit.dash_is_feet and settings.feet_dash_inches and shared is none => {
+    :dashed(dashed) if choices.dash_is_feet and settings.feet_dash_inches and shared is none => {
       as_feet_and_inches(dashed.feet_and_inches)
     }
     :dashed(dashed) => with_unit(dashed.mixed, shared, settings, offset)

@@ -41,11 +41,12 @@ pub spec fn has_right_length(
       and side.unit_source == :written
       and reports_unit(side, none)
     :bare(amount) => has_right_unit(side, amount, phrase, settings)
-    :pair(pair) => side.length == pair.length and reports_pair(side, settings)
+    :feet_inches(hyphenated) =>
+      side.length == hyphenated.length and reports_feet_inches(side, settings)
     :dashed(dashed) => has_right_unit(side, dashed.mixed, phrase, settings)
       or (phrase.has_no_unit()
         and side.length == dashed.feet_and_inches
-        and reports_pair(side, settings))
+        and reports_feet_inches(side, settings))
   }
 }
 
@@ -69,7 +70,7 @@ pub spec fn shares_nearest(side: Side, index: Int, phrase: Phrase) -> Bool {
 pub spec fn has_each_length(readings: [Reading], phrase: Phrase, settings: Settings) -> Bool {
   every index, written in phrase.sides {
     match written.measure {
-      :stated(_) | :pair(_) => true
+      :stated(_) | :feet_inches(_) => true
       :bare(amount) => has_each_unit(readings, index, amount, phrase, settings)
       :dashed(dashed) => has_each_unit(readings, index, dashed.mixed, phrase, settings)
         and if settings.feet_dash_inches and phrase.has_no_unit() {
@@ -98,7 +99,7 @@ spec fn has_each_unit(
   }
 }
 
-spec fn reports_pair(side: Side, settings: Settings) -> Bool {
+spec fn reports_feet_inches(side: Side, settings: Settings) -> Bool {
   settings.feet_dash_inches
     and side.unit == :inch
     and side.unit_source == :assumed
@@ -159,7 +160,7 @@ spec fn shows(reading: Reading, phrase: Phrase) -> Bool {
     side = reading.sides[index]
     (written.label is none or side.axis == written.label) and match written.measure {
       :stated(stated) => side.length == stated.length
-      :pair(pair) => side.length == pair.length
+      :feet_inches(hyphenated) => side.length == hyphenated.length
       :bare(_) | :dashed(_) => true
     }
   }
@@ -167,11 +168,12 @@ spec fn shows(reading: Reading, phrase: Phrase) -> Bool {
 
 pub spec fn all_differ(readings: [Reading]) -> Bool {
   every i in 0..readings.size {
-    every j in 0..i { not agree(readings[j], readings[i]) }
+    every j in 0..i { not are_same_reading(readings[j], readings[i]) }
   }
 }
 
-pub spec fn agree(a: Reading, b: Reading) -> Bool {
+// Says that the two have the same lengths, second lengths and axes, however they were reached.
+pub spec fn are_same_reading(a: Reading, b: Reading) -> Bool {
   a.sides.size == b.sides.size and every index, side in a.sides {
     side.length == b.sides[index].length
       and side.axis == b.sides[index].axis
@@ -185,7 +187,7 @@ pub spec fn is_complete(phrase: Phrase, settings: Settings) -> Bool {
     match side.measure {
       :stated(_) => true
       :bare(_) | :dashed(_) => settings.unit is not none or not phrase.has_no_unit()
-      :pair(_) => settings.feet_dash_inches and phrase.has_no_unit()
+      :feet_inches(_) => settings.feet_dash_inches and phrase.has_no_unit()
     }
   }
 }
@@ -201,7 +203,7 @@ pub spec fn may_be_imperial(phrase: Phrase, index: Int, settings: Settings) -> B
   match side.measure {
     :stated(stated) => not stated.smallest.is_metric
     :bare(_) => takes_imperial
-    :pair(_) => true
+    :feet_inches(_) => true
     :dashed(_) => takes_imperial or (settings.feet_dash_inches and phrase.has_no_unit())
   }
 }
@@ -223,8 +225,8 @@ pub spec fn has_metric_fraction(phrases: [Phrase], settings: Settings) -> Bool {
   }
 }
 
-// What must hold of any reading, whatever the text was taken to say.
-pub spec fn is_harmless(reading: Reading, settings: Settings) -> Bool {
+// What must hold of any reading of a size that's stated once, whatever its text was taken to say.
+pub spec fn is_harmless_once(reading: Reading, settings: Settings) -> Bool {
   reading.sides.size > 0
     and has_no_repeat(reading.sides.map(side => side.axis))
     and every side in reading.sides {

@@ -36,7 +36,7 @@ pub spec fn is_list(tokens: [Token]) -> Bool {
     every from in 0..to {
       if are_neighbors(tokens, from, to) {
         gap = tokens[from + 1..to]
-        has_break = tokens[from].line != tokens[to].line
+        has_break = tokens[from].line_start != tokens[to].line_start
           or any token in gap { token.kind is :comma | :semicolon }
         every token in gap {
           token.kind is not (:times | :slash)

@@ -111,8 +111,12 @@ fn split_at_break(divided: Divided, cut: Break) -> List<Split> {
   proved require cut.is_in(divided)
 
   Divided { text, tokens, .. } = divided
-  first = Statement { tokens: tidy(tokens[..cut.before], text), end: tokens[cut.before].start }
-  rest = Statement { tokens: tidy(tokens[cut.after..], text), end: text.size }
+  first = StatementTokens {
+    tokens: tidy(tokens[..cut.before], text),
+    end: tokens[cut.before].start,
+  }
+
+  rest = StatementTokens { tokens: tidy(tokens[cut.after..], text), end: text.size }
   (second, ending) = cut_ending(rest.tokens, rest.end)
   inside = Split { first, second: rest }
   if ending.is_empty() { [inside] } else { [Split { first, second }.with_ending(ending), inside] }

@@ -7,7 +7,7 @@ import ../exact/steps { Precision }
 import ./accounts { axis_of, spans, unit_of }
 import ./lines
 import ./numbers { Form, Number }
-import ./phrases { Dashed, Measure, Pair, Stated, Style }
+import ./phrases { Dashed, FeetInches, Measure, Stated, Style }
 import ./reader { Reader }
 import ./tokens { Token }
 
@@ -37,17 +37,18 @@ pub fn read_measure(edit reader: Reader, style: Style) -> (Measure, Precision) {
     Number { value: inches, precision, .. } = read_amount(edit reader)
     if not is_remainder(inches, :inch, :foot) { fail Error { problem: :may_be_range, offset } }
     stated = Stated(feet, :foot).plus(inches, :inch)
-    pair = Measure.pair(Pair { length: stated.length, rises: feet.compare(inches) < 0 })
-    unit = read_unit(edit reader) else return (pair, precision)
-    return (with_unit(pair, unit, offset), precision)
+    hyphenated =
+      Measure.feet_inches(FeetInches { length: stated.length, rises: feet.compare(inches) < 0 })
+    unit = read_unit(edit reader) else return (hyphenated, precision)
+    return (with_unit(hyphenated, unit, offset), precision)
   }
 
   first = read_amount(edit reader)
   unit = read_unit(edit reader) else {
     (feet, inches) = dashed else return (:bare(first.value), first.precision)
-    as_pair = Stated(feet, :foot).plus(inches.value, :inch)
+    as_feet = Stated(feet, :foot).plus(inches.value, :inch)
     return (
-      :dashed(Dashed { mixed: first.value, feet_and_inches: as_pair.length }),
+      :dashed(Dashed { mixed: first.value, feet_and_inches: as_feet.length }),
       first.precision,
     )
   }
@@ -95,9 +96,9 @@ pub fn with_unit(take measure: Measure, unit: Unit, offset: Size) -> Measure {
     :stated(stated) => :stated(stated)
     :bare(amount) => :stated(Stated(amount, unit))
     :dashed(dashed) => :stated(Stated(dashed.mixed, unit))
-    :pair(pair) => {
-      if not pair.fits(unit) { fail Error { problem: :may_be_range, offset } }
-      :stated(Stated { length: pair.length, largest: :foot, smallest: :inch })
+    :feet_inches(hyphenated) => {
+      if not hyphenated.fits(unit) { fail Error { problem: :may_be_range, offset } }
+      :stated(Stated { length: hyphenated.length, largest: :foot, smallest: :inch })
     }
   }
 }

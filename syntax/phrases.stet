@@ -32,12 +32,12 @@ pub data WrittenSide {
 
 pub type Measure =
   | stated(Stated)
-  | bare(Fraction)  // 30
-  | pair(Pair)      // 6-2, which can only be feet and inches
-  | dashed(Dashed)  // 1-1/2
+  | bare(Fraction)           // 30
+  | feet_inches(FeetInches)  // 6-2, which can only be feet and inches
+  | dashed(Dashed)           // 1-1/2
 
 // It rises if its second number is the larger, as in a range.
-pub data Pair { length: Length, rises: Bool }
+pub data FeetInches { length: Length, rises: Bool }
 
 // The two things that a whole number, a hyphen and a fraction can mean.
 pub data Dashed { mixed: Fraction, feet_and_inches: Length }
@@ -61,7 +61,7 @@ pub data Style {
 }
 
 // 6-2" can only be feet and inches, but 6-8" is just as likely to be a range.
-pub fn Pair.fits(self, unit: Unit) -> Bool { not @rises and unit is :foot | :inch }
+pub fn FeetInches.fits(self, unit: Unit) -> Bool { not @rises and unit is :foot | :inch }
 
 // Says whether the side states this unit, as its only one or as its first or last.
 pub fn Measure.is_in(self, unit: Unit) -> Bool {

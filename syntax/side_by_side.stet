@@ -39,7 +39,7 @@ fn split_side_by_side(divided: Divided, default: DecimalMark?) -> List<Split> {
 
 // Makes a statement of the caption at the start of the text and of some of its lengths. Each is
 // followed by a semicolon, unless it's the last, so that it can't run on into the next.
-fn gather(body: Statement, caption_size: Size, spans: [Span]) -> Statement {
+fn gather(body: StatementTokens, caption_size: Size, spans: [Span]) -> StatementTokens {
   var tokens = copy body.tokens.first_items(caption_size)
   for index, span in spans {
     length = body.tokens.slice(span.from, span.to) else panic("a span is of tokens that were read")
@@ -49,7 +49,7 @@ fn gather(body: Statement, caption_size: Size, spans: [Span]) -> Statement {
   }
 
   refuse_milliliters(tokens)
-  Statement { tokens, end: body.end }
+  StatementTokens { tokens, end: body.end }
 }
 
 fn read_pairs(start: Reader, style: Style) -> List<SidePair> {

@@ -18,11 +18,11 @@ import ./tidying { refuse_milliliters, tidy, tidy_gaps }
 import ./tokens { Token }
 
 // A statement's tidied tokens, and where one that's missing from its end is reported.
-data Statement { tokens: List<Token>, end: Size }
+data StatementTokens { tokens: List<Token>, end: Size }
 
 data Split {
-  first: Statement,
-  second: Statement,
+  first: StatementTokens,
+  second: StatementTokens,
   // The labels that follow a second length's brackets, as in `80 cm (31.5") wide`.
   labels_after: List<Label> = [],
   // This is known if each side has its second length beside it.
@@ -109,7 +109,7 @@ fn split_whole(divided: Divided, divider: Size) -> Split {
 
   Divided { text, tokens, .. } = divided
   start = tokens[divider].start
-  first = Statement { tokens: tidy(tokens[..divider], text), end: start }
+  first = StatementTokens { tokens: tidy(tokens[..divider], text), end: start }
   rest = tokens[divider + 1..]
   if tokens[divider].kind is :slash {
     (second, ending) = cut_ending(tidy(rest, text), text.size)
@@ -118,7 +118,7 @@ fn split_whole(divided: Divided, divider: Size) -> Split {
 
   misplaced = Error { problem: :misplaced_bracket, offset: start }
   close = find_close(rest) else fail misplaced
-  second = Statement { tokens: tidy(rest[..close], text), end: rest[close].start }
+  second = StatementTokens { tokens: tidy(rest[..close], text), end: rest[close].start }
   refuse_more_numbers(rest[close + 1..])
   (after, ending) = cut_ending(tidy_gaps(rest[close..], text), text.size)
   var reader = Reader { tokens: after.tokens, end: after.end }
@@ -142,9 +142,12 @@ fn refuse_more_numbers(after: [Token]) {
 }
 
 // Returns the tokens before the legend that ends the text, and that legend's if there is one.
-fn cut_ending(tokens: [Token], end: Size) -> (Statement, List<Token>) {
+fn cut_ending(tokens: [Token], end: Size) -> (StatementTokens, List<Token>) {
   size = captions.size_before_ending(tokens, end)
-  (Statement { tokens: tokens[..size], end: tokens.get(size)?.start else end }, tokens[size..])
+  (
+    StatementTokens { tokens: tokens[..size], end: tokens.get(size)?.start else end },
+    tokens[size..],
+  )
 }
 
 // A legend after both statements is a caption, so its unit is the first's. A statement can only
@@ -216,7 +219,7 @@ fn with_labels(phrases: [Phrase], labels: [Label]) -> List<Phrase> {
 }
 
 fn read_statement(
-  statement: Statement,
+  statement: StatementTokens,
   side_count: Size?,
   divided: Divided,
   default: DecimalMark?,

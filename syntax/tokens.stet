@@ -27,8 +27,8 @@ pub type Kind =
   | open
   | close
 
-// `line` is an offset that the tokens on one line share.
-pub data Token { kind: Kind, start: Size, text: Str, line: Size, follows_space: Bool }
+// `line_start` is the offset of its line's first token, or 0 if no line break comes before it.
+pub data Token { kind: Kind, start: Size, text: Str, line_start: Size, follows_space: Bool }
 
 // Says whether there's no space between the two.
 pub fn Token.touches(self, previous: Token) -> Bool {
@@ -36,7 +36,7 @@ pub fn Token.touches(self, previous: Token) -> Bool {
 }
 
 // Says whether there's a line break between the two.
-pub fn Token.is_below(self, earlier: Token) -> Bool { @line != earlier.line }
+pub fn Token.is_below(self, earlier: Token) -> Bool { @line_start != earlier.line_start }
 
 // Returns punctuation that isn't written, and that's read as if it came just before this token.
 pub fn Token.implied(self, kind: Kind) -> Token { Token { ..self, kind, text: "" } }
@@ -59,7 +59,7 @@ pub fn tokenize(text: Str) -> List<Token> {
     every token in result { mark_of(token) is none }
   }
 
-  var tokens = List<Token>(), scanner = scan.new(text), line: Size = 0
+  var tokens = List<Token>(), scanner = scan.new(text), line_start: Size = 0
   loop {
     invariant every token in tokens { mark_of(token) is none }
     decreases scanner.remaining()
@@ -67,7 +67,7 @@ pub fn tokenize(text: Str) -> List<Token> {
     space = scanner.eat_chars_while(character => character.is_space())
     if scanner.is_at_end() or is_final_period(scanner.rest) { break }
     start = scanner.offset()
-    if space.chars.any(is_line_break) { line = start }
+    if space.chars.any(is_line_break) { line_start = start }
     follows_space = not space.is_empty()
     if eat_number(edit scanner) is some(written) {
       number = numbers.read_number(written)
@@ -76,16 +76,17 @@ pub fn tokenize(text: Str) -> List<Token> {
         kind: :number(number),
         start,
         text: scanner.text_since(start),
-        line,
+        line_start,
         follows_space,
       })
     } else if scanner.peek_byte() is some(byte) and letters.has(byte) {
       follows_number = tokens.last_where(token => token.kind != :hyphen)?.kind is some(:number(_))
-      tokens.append(read_words(edit scanner, follows_number, line, follows_space))
+      tokens.append(read_words(edit scanner, follows_number, line_start, follows_space))
     } else {
       kind = read_symbol(edit scanner)
         else fail Error { problem: :unknown_character, offset: start }
-      token = Token { kind, start, text: scanner.text_since(start), line, follows_space }
+      token = Token { kind, start, text: scanner.text_since(start), line_start, follows_space }
+
       if opens_quotation(token, tokens, scanner.peek()) {
         fail Error { problem: :unknown_character, offset: start }
       }
@@ -146,7 +147,7 @@ fn eat_mark_before_digit(edit scanner: scan.Scanner, start: Size) -> Bool {
 fn read_words(
   edit scanner: scan.Scanner,
   follows_number: Bool,
-  line: Size,
+  line_start: Size,
   is_spaced: Bool,
 ) -> List<Token> {
   claim if succeeds {
@@ -158,7 +159,7 @@ fn read_words(
     else fail Error { problem: :unknown_word, offset: within.offset() }
   for (kind, text) in take found {
     follows_space = is_spaced and tokens.is_empty()
-    tokens.push(Token { kind, start: within.offset(), text, line, follows_space })
+    tokens.push(Token { kind, start: within.offset(), text, line_start, follows_space })
     _ = within.eat(text)
   }
 

@@ -1,7 +1,7 @@
 import sizes { Error, Settings }
 import ./helpers { in_inches, only, read }
 
-const no_pairs = Settings { unit: :inch, feet_dash_inches: false }
+const no_feet_dash = Settings { unit: :inch, feet_dash_inches: false }
 
 test "6-2 is feet and inches, and that's reported" {
   settings = each(Settings {}, Settings { unit: :centimeter })
@@ -13,7 +13,7 @@ test "6-2 is feet and inches, and that's reported" {
 }
 
 test "6-2 with a mark needs no setting" {
-  reading = only(each("6-2\"", "6-2 ft"), no_pairs)
+  reading = only(each("6-2\"", "6-2 ft"), no_feet_dash)
   expect "{reading}" == "74 in" and reading.assumptions().is_empty()
 }
 
@@ -32,17 +32,17 @@ test "what may be a range is refused" {
     "2-6 x 80 in",
   )
   expect read(text, in_inches) fails Error { problem: :may_be_range, offset: 0 }
-  expect read("6-2", no_pairs) fails Error { problem: :may_be_range, offset: 0 }
+  expect read("6-2", no_feet_dash) fails Error { problem: :may_be_range, offset: 0 }
 }
 
 test "1-1/2 has two readings, each with its own assumption" {
-  :ambiguous([mixed, pair]) = sizes.parse("1-1/2", in_inches) else panic("expected two readings")
+  :ambiguous([mixed, as_feet]) = sizes.parse("1-1/2", in_inches) else panic("expected two readings")
   expect "{mixed}" == "1 1/2 in" and mixed.assumptions() == [(0, :unit(:inch))]
-  expect "{pair}" == "12 1/2 in" and pair.assumptions() == [(0, :feet_dash_inches)]
+  expect "{as_feet}" == "12 1/2 in" and as_feet.assumptions() == [(0, :feet_dash_inches)]
 }
 
 test "1-1/2 has one reading if the text or the settings rule the other out" {
-  expect read("1-1/2", no_pairs) == "1 1/2 in"
+  expect read("1-1/2", no_feet_dash) == "1 1/2 in"
   expect read("1-1/2 x 3 in", in_inches) == "1 1/2 in x 3 in"
   expect read("1 1/2", in_inches) == "1 1/2 in"
 }
