@@ -6,7 +6,7 @@ import ../readings { Axis }
 import ./accounts { axis_of, is_punctuation, unit_of }
 import ./phrases { Phrase, WrittenSide }
 import ./reader { Reader }
-import ./tokens { Token }
+import ./tokens { Token, is_number }
 
 // A legend names the axes of all the sides, in order.
 data Legend { axes: List<Axis>, offset: Size }
@@ -60,7 +60,7 @@ pub fn split_caption(tokens: [Token], end: Size) -> (Caption, Reader) {
   caption.ends_in_unit = tokens.get(front.at - 1)?.kind is some(:unit(_))
   body = tokens[front.at..]
 
-  last_number = body.find_last_where(token => token.kind is :number(_))
+  last_number = body.find_last_where(is_number)
   if caption.legend is none and last_number is some(index) {
     if caption.read_ending(body[index + 1..], end) is some(count) {
       kept = body.size - count

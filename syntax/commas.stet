@@ -2,13 +2,12 @@
 // numbers' values, so it's the last of the passes that tidying.stet lists.
 
 import ./captions
-import ./dividers { is_number }
 import ./grammar
 import ./lines
 import ./measures
 import ./phrases { Style }
 import ./reader { Reader }
-import ./tokens { Token }
+import ./tokens { Token, is_number }
 
 // Returns one statement's tokens, with a comma in the place of each such space or dash.
 pub fn with_implied_commas(tokens: [Token]) -> List<Token> {

@@ -1,6 +1,7 @@
 // Finds the brackets and slashes at which a second statement may begin.
 
-import ./tokens { Token }
+import ./brackets { without_idle_brackets }
+import ./tokens { Token, is_number }
 
 // The tokens aren't tidied yet, but have lost the brackets that set no numbers apart. Each divider
 // is an index of one.
@@ -31,26 +32,6 @@ pub fn Divided.new(written: [Token], text: Str) -> Divided {
   }
 
   Divided { text, tokens, dividers }
-}
-
-pub fn is_number(token: Token) -> Bool { token.kind is :number(_) }
-
-// Drops each pair of brackets that holds all of the numbers, or none.
-fn without_idle_brackets(tokens: [Token]) -> List<Token> {
-  total = tokens.count(is_number)
-  var idle = Set<Size>(), seen = 0
-  var unclosed = List<(Size, Int)>()  // Each bracket's offset, and how many numbers came before it.
-  for token in tokens {
-    if is_number(token) {
-      seen += 1
-    } else if token.kind is :open {
-      unclosed.push((token.start, seen))
-    } else if token.kind is :close and unclosed.pop() is some((start, before)) {
-      if seen - before == 0 or seen - before == total { idle.extend([start, token.start]) }
-    }
-  }
-
-  tokens.filter(token => token.kind is not (:open | :close) or not idle.has(token.start))
 }
 
 pub fn Divided.divider_offsets(self) -> List<Size> { @dividers.map(index => @tokens[index].start) }

@@ -13,7 +13,7 @@ import ./lines
 import ./measures { read_measure, read_unit }
 import ./phrases { Measure, Style }
 import ./reader { Reader }
-import ./tokens { Token }
+import ./tokens { Token, is_number }
 
 pub type UnitPlace = before_number | after_number
 
@@ -34,7 +34,7 @@ pub fn may_be_in_doubt(tokens: [Token]) -> Bool {
   for at in 2..tokens.size {
     if tokens[at - 2].kind is :label(_) | :adjective(_) | :hyphen
         and tokens[at - 1].kind is :unit(_)
-        and tokens[at].kind is :number(_) {
+        and is_number(tokens[at]) {
       return true
     }
   }
@@ -69,7 +69,7 @@ fn leads_side_with_no_unit(reader: Reader) -> Bool {
 // next side's number, like the two units of `8 L (in) in 6 W`.
 pub fn are_two_between_sides(tokens: [Token], index: Size) -> Bool {
   tokens.slice(index - 2, index + 3) is some([number, label, _, _, next_number])
-    and number.kind is :number(_)
+    and is_number(number)
     and label.kind is :label(_) | :adjective(_)
-    and next_number.kind is :number(_)
+    and is_number(next_number)
 }

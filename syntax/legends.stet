@@ -1,6 +1,6 @@
 // Finds the legends that follow a number, while their brackets can still be seen.
 
-import ./tokens { Token }
+import ./tokens { Token, is_bracket }
 
 // A legend is set apart if it's in brackets, or if its line has no number before it and a colon
 // follows. This turns each x or slash in one into a legend joint, so that it can't be taken to part
@@ -30,8 +30,8 @@ fn find_joints(tokens: [Token]) -> List<Size> {
       :colon => joints.append(replace(edit waiting, []))
       :times | :slash => {
         last_number = number else continue
-        before = tokens[..index].last_where(is_no_bracket) else continue
-        after = tokens[index + 1..].first_where(is_no_bracket) else continue
+        before = tokens[..index].last_where(other => not is_bracket(other)) else continue
+        after = tokens[index + 1..].first_where(other => not is_bracket(other)) else continue
         if before.kind is not :label(_) or after.kind is not :label(_) { continue }
         if brackets > 0 {
           joints.push(index)
@@ -45,5 +45,3 @@ fn find_joints(tokens: [Token]) -> List<Size> {
 
   joints
 }
-
-fn is_no_bracket(token: Token) -> Bool { token.kind is not (:open | :close) }

@@ -17,7 +17,7 @@ import ../errors { Error }
 import ./measures
 import ./phrases { Style }
 import ./reader { Reader }
-import ./tokens { Token }
+import ./tokens { Token, is_number }
 
 // Rule 1.
 pub fn refuse_stacked_numbers(tokens: [Token]) {
@@ -31,9 +31,7 @@ pub fn find_stacked_number(tokens: [Token]) -> Size? {
 
   for index in 1..tokens.size {
     (above, token) = (tokens[index - 1], tokens[index])
-    if token.is_below(above) and above.kind is :number(_) and token.kind is :number(_) {
-      return index
-    }
+    if token.is_below(above) and is_number(above) and is_number(token) { return index }
   }
 
   none
@@ -55,7 +53,7 @@ pub fn with_commas(tokens: [Token]) -> List<Token> {
       kept.push(token.implied(:comma))
     }
 
-    if token.kind is not (:unit(_) | :hyphen | :close) { follows_length = token.kind is :number(_) }
+    if token.kind is not (:unit(_) | :hyphen | :close) { follows_length = is_number(token) }
     kept.push(token)
   }
 
@@ -65,7 +63,7 @@ pub fn with_commas(tokens: [Token]) -> List<Token> {
 // Says whether a line starts here with a number, below a unit or a second length.
 fn opens_with_number(tokens: [Token], index: Size) -> Bool {
   some([above, first]) = tokens.slice(index - 1, index + 1) else return false
-  first.is_below(above) and first.kind is :number(_) and above.kind is :unit(_) | :close
+  first.is_below(above) and is_number(first) and above.kind is :unit(_) | :close
 }
 
 // Says whether a line starts here with the unit of a number on that line, as in `cm 80`, `- cm 80`
@@ -88,7 +86,7 @@ pub fn opens_with_unit(tokens: [Token], index: Size) -> Bool {
   number = tokens.get(reader.at) else return false
   has_own =
     tokens.get(reader.at + 1) is some(next) and next.kind is :unit(_) and not next.is_below(first)
-  number.kind is :number(_) and not number.is_below(first) and not (has_label and has_own)
+  is_number(number) and not number.is_below(first) and not (has_label and has_own)
 }
 
 // Rule 5. Says whether a dash comes next that would join a part on one line to the length on
@@ -119,6 +117,6 @@ pub fn is_and_across_lines(reader: Reader) -> Bool {
 // Says whether the next token is on a later line than the last number.
 fn is_below_number(reader: Reader) -> Bool {
   next = reader.tokens.get(reader.at) else return false
-  last = reader.tokens.first_items(reader.at).last_where(token => token.kind is :number(_))
+  last = reader.tokens.first_items(reader.at).last_where(is_number)
   last is some(number) and next.is_below(number)
 }

@@ -9,7 +9,7 @@ pub fn may_be_list(tokens: [Token], default: DecimalMark?) -> Bool {
 
   // The "and" of `5 ft and 3 in` needn't part two sides. The usual style joins at an "and"
   // wherever any other would.
-  words = tokens.filter(token => token.kind is not (:open | :close))
+  words = tokens.filter(token => not is_bracket(token))
   groupings =
     marks.settle_marks(words, default).map(version => Set.of(side_offsets(version, Style {})))
 

@@ -7,7 +7,7 @@ import ../readings { Axis, DecimalMark }
 import ./accounts { is_list }
 import ./captions
 import ./commas { with_implied_commas }
-import ./dividers { Divided, is_number }
+import ./dividers { Divided }
 import ./grammar { read_phrases }
 import ./lines
 import ./marks
@@ -15,7 +15,7 @@ import ./measures
 import ./phrases { Phrase, Restatement, Style }
 import ./reader { Reader }
 import ./tidying { refuse_milliliters, tidy, tidy_gaps }
-import ./tokens { Token }
+import ./tokens { Token, is_bracket, is_number }
 
 // A statement's tidied tokens, and where one that's missing from its end is reported.
 data StatementTokens { tokens: List<Token>, end: Size }

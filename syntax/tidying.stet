@@ -1,5 +1,5 @@
 // Gets one statement's tokens ready for the grammar. Each pass works on what the last one left:
-// 1. Its brackets are dropped.
+// 1. Its brackets are dropped (brackets.stet).
 // 2. Two plain numbers with only a line break between them are refused (lines.stet).
 // 3. A comma is put in for each line break that counts as one (lines.stet).
 // 4. Each "in" that's a preposition is dropped.
@@ -12,6 +12,7 @@
 
 import ../errors { Error }
 import ./accounts { mark_of }
+import ./brackets { without_brackets }
 import ./label_units
 import ./lines
 import ./tokens { Token }
@@ -33,33 +34,6 @@ pub fn tidy(tokens: [Token], text: Str) -> List<Token> {
 // statements yet, and still has the brackets of its second lengths.
 pub fn tidy_gaps(tokens: [Token], text: Str) -> List<Token> {
   without_prepositions(lines.with_commas(tokens), text)
-}
-
-// Brackets mean nothing unless they set some numbers apart, as in `1 m (100 cm)`. That isn't more
-// of the same statement, so it's refused.
-fn without_brackets(tokens: [Token]) -> List<Token> {
-  claim if succeeds {
-    result == tokens.filter(token => token.kind is not (:open | :close))
-  }
-
-  total = tokens.count(token => token.kind is :number(_))
-  var kept = List<Token>(), seen = 0
-  var unclosed = List<(Size, Int)>()  // Each bracket's offset, and how many numbers came before it.
-  for token in tokens {
-    if token.kind is :open {
-      unclosed.push((token.start, seen))
-    } else if token.kind is :close {
-      (offset, before) = unclosed.pop()
-        else fail Error { problem: :misplaced_bracket, offset: token.start }
-      if 0 < seen - before < total { fail Error { problem: :misplaced_bracket, offset } }
-    } else {
-      if token.kind is :number(_) { seen += 1 }
-      kept.push(token)
-    }
-  }
-
-  if unclosed.last() is some((offset, _)) { fail Error { problem: :misplaced_bracket, offset } }
-  kept
 }
 
 // Drops the "in" of `30 cm in width`, `12" (30 cm) in width` and `30 x 40 in cm`, where it can't be

@@ -30,6 +30,10 @@ pub type Kind =
 // `line_start` is the offset of its line's first token, or 0 if no line break comes before it.
 pub data Token { kind: Kind, start: Size, text: Str, line_start: Size, follows_space: Bool }
 
+pub fn is_number(token: Token) -> Bool { token.kind is :number(_) }
+
+pub fn is_bracket(token: Token) -> Bool { token.kind is :open | :close }
+
 // Says whether there's no space between the two.
 pub fn Token.touches(self, previous: Token) -> Bool {
   @start == previous.start + previous.text.size
@@ -183,7 +187,7 @@ fn opens_quotation(symbol: Token, before: [Token], next: Char?) -> Bool {
   if symbol.kind is not :unit(_) { return false }
   previous = before.last() else return true
   can_take_unit = previous.kind is :unit(_) | :label(_) | :adjective(_) | :close
-  if previous.kind is :number(_) or (can_take_unit and symbol.touches(previous)) { return false }
+  if is_number(previous) or (can_take_unit and symbol.touches(previous)) { return false }
 
   next is some(character)
     and not character.is_space()

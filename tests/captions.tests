@@ -45,6 +45,12 @@ test "a number in brackets is never added to the size" {
   expect read("1 m)") fails Error { problem: :misplaced_bracket, offset: 3 }
 }
 
+test "of several misplaced brackets, the first to close is refused, or else the last left open" {
+  for (text, offset) in [("((1 m", 1), ("((1 m)", 0), ("(1 x (2) m", 5), ("(1 m)) (", 5)] {
+    expect read(text) fails error and error == Error { problem: :misplaced_bracket, offset }
+  }
+}
+
 test "a side's own unit may have been meant to override the caption's" {
   for (text, expected) in [
     ("Size (cm): 12 x 16 in", "12 cm x 16 in or 12 in x 16 in"),
