@@ -67,19 +67,6 @@ fn all_breaks(divided: Divided) -> List<Break> {
   found
 }
 
-// Returns the offset of each side's first number. What's wrong with the text is left for later.
-fn side_offsets(tokens: [Token], style: Style) -> List<Size> {
-  var reader = Reader { tokens, end: 0 }, offsets = List<Size>()
-  for at, token in tokens {
-    if at < reader.at or not is_number(token) { continue }
-    offsets.push(token.start)
-    reader.at = at
-    _ = measures.read_measure(edit reader, style) catch _ {}
-  }
-
-  offsets
-}
-
 // Each statement keeps its own habit, so the two may be grouped into sides in different ways.
 fn may_halve(offset: Size, groupings: [List<Size>]) -> Bool {
   counts = groupings.map(sides => {

@@ -19,7 +19,7 @@ pub type Caption {
   // Its unit comes just before the first side, as in `m 2`. label_units.stet says why that
   // matters.
   pub readonly ends_in_unit: Bool = false,
-  start: Size,
+  start: Size = 0,
 }
 
 pub spec fn Caption.names(self, axis: Axis) -> Bool {
@@ -53,16 +53,12 @@ pub fn split_caption(tokens: [Token], end: Size) -> (Caption, Reader) {
   claim every token in tokens { result.0.holds(token) or result.1.tokens.has(token) }
   claim every token in result.1.tokens { tokens.has(token) }
 
-  var front = Reader { tokens, end }, caption = Caption { start: front.offset() }
-  _ = front.eat(:heading)
-  caption.read_parts(edit front)
-  caption.has_title = tokens[..front.at].any(token => token.kind is :heading | :colon)
-  caption.ends_in_unit = tokens.get(front.at - 1)?.kind is some(:unit(_))
-  body = tokens[front.at..]
+  var (caption, size) = read_opening(tokens, end)
+  body = tokens[size..]
 
   last_number = body.find_last_where(is_number)
   if caption.legend is none and last_number is some(index) {
-    if caption.read_ending(body[index + 1..], end) is some(count) {
+    if caption.read_ending(body[index + 1..]) is some(count) {
       kept = body.size - count
       return (caption, Reader { tokens: body[..kept], end: body[kept].start })
     }
@@ -75,20 +71,22 @@ pub fn has_legend(tokens: [Token], end: Size) -> Bool {
   split_caption(tokens, end).0.legend is not none
 }
 
-// Returns how many tokens make up the caption that they start with.
-pub fn opening_size(tokens: [Token]) -> Size {
-  var front = Reader { tokens, end: 0 }, caption = Caption { start: 0 }
+// Returns the caption that the tokens start with, and how many of them it takes.
+pub fn read_opening(tokens: [Token], end: Size) -> (Caption, Size) {
+  var front = Reader { tokens, end }, caption = Caption { start: front.offset() }
   _ = front.eat(:heading)
   caption.read_parts(edit front)
-  front.at
+  caption.has_title = tokens[..front.at].any(token => token.kind is :heading | :colon)
+  caption.ends_in_unit = tokens.get(front.at - 1)?.kind is some(:unit(_))
+  (caption, front.at)
 }
 
 // Returns how many tokens come before the legend that ends them, or all if there's none.
-pub fn size_before_ending(tokens: [Token], end: Size) -> Size {
+pub fn size_before_ending(tokens: [Token]) -> Size {
   claim result <= tokens.size
 
-  var caption = Caption { start: end }
-  tokens.size - (caption.read_ending(tokens, end) else 0)
+  var caption = Caption {}
+  tokens.size - (caption.read_ending(tokens) else 0)
 }
 
 // Reads a legend and a unit, in either order.
@@ -114,7 +112,7 @@ fn Caption.read_parts(edit self, edit reader: Reader) {
 
 // Looks for a legend at the end of the tokens that follow the last number, and returns how many of
 // them it takes. It reads backward, so that a unit or a label before it stays with the last side.
-fn Caption.read_ending(edit self, tail: [Token], end: Size) -> Size? {
+fn Caption.read_ending(edit self, tail: [Token]) -> Size? {
   proved require @legend is none
   claim if result is some(count) {
     0 < count <= tail.size and every token in tail[tail.size - count..] { @holds(token) }
@@ -130,7 +128,7 @@ fn Caption.read_ending(edit self, tail: [Token], end: Size) -> Size? {
   }
 
   backward = tail.reversed()
-  var reader = Reader { tokens: backward, end }, unit = @unit
+  var reader = Reader.lookahead(backward), unit = @unit
   if unit is none and reader.peek() is some(:unit(written)) {
     unit = written
     reader.skip()

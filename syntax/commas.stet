@@ -14,11 +14,11 @@ pub fn with_implied_commas(tokens: [Token]) -> List<Token> {
   claim every token in result { token.kind is :comma or tokens.has(token) }
   claim every token in tokens { token.kind is :hyphen or result.has(token) }
 
-  body = tokens[..captions.size_before_ending(tokens, 0)]
+  body = tokens[..captions.size_before_ending(tokens)]
   first_end = end_of_first_side(tokens)
   var kept = List<Token>()
   for at, token in tokens {
-    reader = Reader { tokens: body, at, end: 0 }
+    reader = Reader.lookahead(body, at)
     if (at > first_end and starts_cross_section(reader)) or lines.is_dash_across_lines(reader) {
       if kept.last()?.kind != :comma { kept.push(token.implied(:comma)) }
       if token.kind is :hyphen { continue }
@@ -48,7 +48,7 @@ fn starts_cross_section(reader: Reader) -> Bool {
     return false
   }
 
-  if ahead.peek() is not some(:number(_)) { return false }
+  if not ahead.is_at_number() { return false }
   part = measures.read_part(edit ahead, before.value, larger, Style {}) catch _ { none }
   part is not none
     and grammar.read_trailing_label(edit ahead, Style {}) is some(:thickness | :diameter)

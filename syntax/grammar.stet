@@ -11,7 +11,7 @@ import ./marks
 import ./measures
 import ./phrases { Measure, Phrase, Style, WrittenSide }
 import ./reader { Reader }
-import ./tokens { Token }
+import ./tokens { Token, is_number }
 
 // Returns each different phrase that a version of the tokens makes in some style. If there's none,
 // it fails. `end` is the size of the text.
@@ -246,6 +246,19 @@ fn read_sides(caption: Caption, start: Reader, style: Style) -> List<WrittenSide
   }
 }
 
+// Returns the offset of each side's first number. What's wrong with the text is left for later.
+pub fn side_offsets(tokens: [Token], style: Style) -> List<Size> {
+  var reader = Reader.lookahead(tokens), offsets = List<Size>()
+  for at, token in tokens {
+    if at < reader.at or not is_number(token) { continue }
+    offsets.push(token.start)
+    reader.at = at
+    _ = measures.read_measure(edit reader, style) catch _ {}
+  }
+
+  offsets
+}
+
 pub fn read_separator(edit reader: Reader, is_after_label: Bool) {
   claim every at in old reader.at..reader.at { is_punctuation(reader.tokens[at]) }
 
@@ -371,7 +384,7 @@ fn label_leads_next_side(reader: Reader, style: Style) -> Bool {
   _ = measures.read_unit(edit ahead)
   if ahead.peek() == :colon { return true }
   has_dash = ahead.eat(:hyphen)
-  if ahead.peek() is not some(:number(_)) { return false }
+  if not ahead.is_at_number() { return false }
 
   // A dash may be between two sides, as in `30 W-40 H`, so it doesn't tie the label to the next.
   touches_next = not has_dash and ahead.touches_previous(0)

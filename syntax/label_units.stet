@@ -61,7 +61,7 @@ fn leads_side_with_no_unit(reader: Reader) -> Bool {
   has_own = measure is :stated(_)
     or (read_trailing_label(edit ahead, Style {}) is not none
       and read_unit(edit ahead) is not none
-      and ahead.peek() is not some(:number(_)))
+      and not ahead.is_at_number())
   not has_own
 }
 

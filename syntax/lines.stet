@@ -72,7 +72,7 @@ pub fn opens_with_unit(tokens: [Token], index: Size) -> Bool {
   some([above, first]) = tokens.slice(index - 1, index + 1) else return false
   if not first.is_below(above) { return false }
 
-  var reader = Reader { tokens, at: index, end: 0 }
+  var reader = Reader.lookahead(tokens, index)
   if measures.read_unit(edit reader) is none { return false }
 
   // The first may have been the "in" of `in cm 80`.

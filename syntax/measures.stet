@@ -189,7 +189,7 @@ pub fn read_part(
   if may_be_next_side and style.commas_split { return none }
   _ = ahead.eat(:comma)
   skip_joint(edit ahead, larger)
-  if ahead.peek() is not some(:number(_)) { return none }
+  if not ahead.is_at_number() { return none }
 
   offset = ahead.offset()
   amount = read_amount(edit ahead)
@@ -242,7 +242,7 @@ pub fn read_tail(edit reader: Reader, larger: Unit, style: Style) -> (Number, Un
   is_after_and = ahead.peek() == :conjunction
   is_after_comma = style.comma_joins_tail and ahead.eat(:comma)
   skip_joint(edit ahead, larger)
-  if ahead.peek() is not some(:number(_)) { return none }
+  if not ahead.is_at_number() { return none }
 
   offset = ahead.offset()
   amount = read_amount(edit ahead)

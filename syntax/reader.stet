@@ -6,7 +6,13 @@ import ./tokens { Kind, Token }
 // `end` is where a token that's missing from the end is reported.
 pub data Reader { tokens: [Token], at: Size = 0, end: Size }
 
+// Returns a reader that's only for finding out what's there. None of its errors reaches the caller,
+// so it has no end to report them at.
+pub fn Reader.lookahead(tokens: [Token], at: Size = 0) -> Reader { Reader { tokens, at, end: 0 } }
+
 pub fn Reader.peek(self, ahead: Size = 0) -> Kind? { @tokens.get(@at + ahead)?.kind }
+
+pub fn Reader.is_at_number(self) -> Bool { @peek() is some(:number(_)) }
 
 // Says whether a token has no space before it.
 pub fn Reader.touches_previous(self, ahead: Size) -> Bool {

@@ -13,7 +13,7 @@ fn split_side_by_side(divided: Divided, default: DecimalMark?) -> List<Split> {
   if divided.dividers.size < 2 { return [] }
   lines.refuse_stacked_numbers(divided.tokens)
   (body, ending) = cut_ending(tidy_gaps(divided.tokens, divided.text), divided.text.size)
-  at = captions.opening_size(body.tokens)
+  (_, at) = captions.read_opening(body.tokens, body.end)
   var cuts = List<List<SidePair>>(), errors = List<Error>()
   for tokens in marks.try_marks(body.tokens, divided.tokens, default) {
     for style in grammar.styles(tokens) {

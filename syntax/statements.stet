@@ -8,10 +8,9 @@ import ./accounts { is_list }
 import ./captions
 import ./commas { with_implied_commas }
 import ./dividers { Divided }
-import ./grammar { read_phrases }
+import ./grammar { read_phrases, side_offsets }
 import ./lines
 import ./marks
-import ./measures
 import ./phrases { Phrase, Restatement, Style }
 import ./reader { Reader }
 import ./tidying { refuse_milliliters, tidy, tidy_gaps }
@@ -143,7 +142,7 @@ fn refuse_more_numbers(after: [Token]) {
 
 // Returns the tokens before the legend that ends the text, and that legend's if there is one.
 fn cut_ending(tokens: [Token], end: Size) -> (StatementTokens, List<Token>) {
-  size = captions.size_before_ending(tokens, end)
+  size = captions.size_before_ending(tokens)
   (
     StatementTokens { tokens: tokens[..size], end: tokens.get(size)?.start else end },
     tokens[size..],
