@@ -3,24 +3,29 @@
 import ../errors { Error }
 import ./tokens { Token, is_bracket, is_number }
 
-// Follows the numbers and the brackets of a text, a token at a time.
-type Tally {
-  total: Size,
-  seen: Int = 0,
-  // Each open bracket's offset, and how many numbers came before it.
-  unclosed: List<(Size, Int)> = [],
+// Follows the numbers and the brackets of a text, a token at a time. Each is known by its offset.
+type Nesting {
+  first_number: Size? = none,
+  latest_number: Size? = none,
+  last_number: Size?,
+  unclosed: List<Size> = [],
 }
 
-fn Tally.new(tokens: [Token]) -> Tally { Tally { total: tokens.count(is_number) } }
+fn Nesting.new(tokens: [Token]) -> Nesting {
+  Nesting { last_number: tokens.last_where(is_number)?.start }
+}
 
 // If the token closes a bracket, returns that one's offset, and whether the two are idle.
-inline fn Tally.pass(edit self, token: Token) -> (Size, Bool)? {
+inline fn Nesting.pass(edit self, token: Token) -> (Size, Bool)? {
   if is_number(token) {
-    @seen += 1
+    @first_number = @first_number else token.start
+    @latest_number = token.start
   } else if token.kind is :open {
-    @unclosed.push((token.start, @seen))
-  } else if token.kind is :close and @unclosed.pop() is some((offset, before)) {
-    return (offset, @seen == before or (before == 0 and @seen == @total))
+    @unclosed.push(token.start)
+  } else if token.kind is :close and @unclosed.pop() is some(offset) {
+    holds_some = @latest_number is some(latest) and offset < latest
+    holds_first = @first_number is some(first) and offset < first
+    return (offset, not holds_some or (holds_first and @latest_number == @last_number))
   }
 
   none
@@ -28,9 +33,9 @@ inline fn Tally.pass(edit self, token: Token) -> (Size, Bool)? {
 
 // Drops the brackets that hold all of the numbers, or none. Any that aren't matched are kept.
 pub fn without_idle_brackets(tokens: [Token]) -> List<Token> {
-  var tally = Tally(tokens), idle = Set<Size>()
+  var nesting = Nesting(tokens), idle = Set<Size>()
   for token in tokens {
-    if tally.pass(token) is some((offset, true)) { idle.extend([offset, token.start]) }
+    if nesting.pass(token) is some((offset, true)) { idle.extend([offset, token.start]) }
   }
 
   tokens.filter(token => not (is_bracket(token) and idle.has(token.start)))
@@ -43,9 +48,9 @@ pub fn without_brackets(tokens: [Token]) -> List<Token> {
     result == tokens.filter(token => token.kind is not (:open | :close))
   }
 
-  var tally = Tally(tokens), kept = List<Token>()
+  var nesting = Nesting(tokens), kept = List<Token>()
   for token in tokens {
-    closed = tally.pass(token)
+    closed = nesting.pass(token)
     if token.kind is :close {
       (offset, is_idle) = closed else fail misplaced(token.start)
       if not is_idle { fail misplaced(offset) }
@@ -54,7 +59,7 @@ pub fn without_brackets(tokens: [Token]) -> List<Token> {
     }
   }
 
-  if tally.unclosed.last() is some((offset, _)) { fail misplaced(offset) }
+  if nesting.unclosed.last() is some(offset) { fail misplaced(offset) }
   kept
 }
 
